@@ -1,0 +1,110 @@
+// Which letters a label offers, how good each one is, and where its underline goes.
+import unicode
+
+// A key on the keyboard, written as it is on the key's cap. So both "s" and "S" offer 'S'.
+pub type Letter = Char
+
+// Where a letter stands in its label, from the easiest to spot to the hardest. The underline of a
+// `faint` letter is too short to see, or is crossed by its tail. An `accented` one may take two
+// keys to type.
+pub table Place | penalty: Int {
+  first         | 2
+  word_start    | 3
+  inside        | 7
+  faint         | 9
+  accented      | 12
+}
+
+// `at` counts characters from the start of the label.
+pub data Choice { letter: Letter, place: Place, at: Size }
+
+// A label cut in three, so that its middle can be underlined.
+pub data Underlined { before: Text, marked: Text = "", after: Text = "" }
+
+// Returns the key that types this character, or none if it can't be an access letter.
+pub fn letter_of(character: Char) -> Letter? {
+  if not unicode.is_letter(character) and not unicode.is_digit(character) { return none }
+  if needs_input_method(character) { return none }
+
+  // Turkish pairs İ with i, and English pairs I with i, so they all have to count as one key.
+  if character == 'İ' { return 'I' }
+  unicode.upper_char(unicode.fold_char(character))
+}
+
+// These take several keys to write. By custom, such a label ends in a Latin letter, as in 保存(S).
+// The marks that Japanese shares between its scripts, such as ー, are in the "common" one.
+fn needs_input_method(character: Char) -> Bool {
+  unicode.script(character) is :han | :hiragana | :katakana | :hangul | :common
+    and not character.is_digit()
+}
+
+pub fn occurs_in(letter: Letter, label: Str) -> Bool {
+  label.char_list().any(character => letter_of(character) == letter)
+}
+
+// Returns the label's letters in reading order, each one once.
+pub fn letters_in(label: Str) -> List<Letter> {
+  claim every letter: Letter { result.has(letter) == occurs_in(letter, label) }
+
+  var found = List<Letter>()
+  for character in label.char_list() {
+    if letter_of(character) is some(letter) and not found.has(letter) { found.push(letter) }
+  }
+
+  found
+}
+
+// Returns each of the label's letters at the best place that it has, with the best letters first.
+pub fn choices(label: Str) -> List<Choice> {
+  characters = label.char_list()
+  var all = List<Choice>()
+  for at, character in characters {
+    letter = letter_of(character) else continue
+    place = place_of(character, characters[..at], is_first: all.is_empty())
+    all.push(Choice { letter, place, at })
+  }
+
+  var best = List<Choice>()
+  for choice in all.sorted_by(choice => choice.place.penalty) {
+    if not best.any(other => other.letter == choice.letter) { best.push(choice) }
+  }
+
+  best
+}
+
+fn place_of(character: Char, earlier: [Char], is_first: Bool = false) -> Place {
+  if is_accented_latin(character) { return :accented }
+  previous = earlier.last() else return :first
+  if not unicode.is_word_char(previous) {
+    return if is_first { :first } else { :word_start }
+  }
+
+  if character is 'i' | 'l' | 'g' | 'j' | 'p' | 'q' | 'y' { :faint } else { :inside }
+}
+
+fn is_accented_latin(character: Char) -> Bool {
+  unicode.script(character) == :latin and character is not 'a'..='z' | 'A'..='Z'
+}
+
+// Marks the best place of `letter` in the label, or nothing if it has none.
+pub fn underline(label: Str, letter: Letter?) -> Underlined {
+  choice = choices(label).first_where(choice => choice.letter == letter)
+    else return Underlined { before: label }
+
+  // A vowel sign or an accent that follows the letter is drawn as one shape with it.
+  characters = label.char_list()
+  var end = choice.at + 1
+  while characters.get(end) is some(next) and unicode.mark_category(next) is not none { end += 1 }
+
+  Underlined {
+    before: text_of(characters[..choice.at]),
+    marked: text_of(characters[choice.at..end]),
+    after: text_of(characters[end..]),
+  }
+}
+
+fn text_of(characters: [Char]) -> Text {
+  var text = ""
+  for character in characters { text.push_char(character) }
+  text
+}

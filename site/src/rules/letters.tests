@@ -1,0 +1,46 @@
+fn spelled(label: Str) -> Text { text_of(choices(label).map(choice => choice.letter)) }
+
+fn bracketed(label: Str, letter: Letter?) -> Text {
+  parts = underline(label, letter)
+  "{parts.before}[{parts.marked}]{parts.after}"
+}
+
+test "word beginnings come first, and faint or accented letters last" {
+  expect spelled("Save as PDF…") == "SAPVEDF"
+  expect spelled("Align") == "ANLIG"
+  expect spelled("Öffnen") == "FNEÖ"
+  expect spelled("(none)") == "NOE"
+}
+
+test "digits and other alphabets are letters, and punctuation isn't" {
+  expect spelled("100%") == "10"
+  expect spelled("Файл") == "ФАЙЛ"
+  expect spelled("… → !") == ""
+}
+
+test "a Japanese label offers only the Latin letter that was added to it" {
+  expect spelled("コピー(C)") == "C"
+  expect spelled("保存") == ""
+}
+
+test "characters that share a key are one letter" {
+  expect letters_in("İıiI") == ['I']
+  expect letters_in("Σσς") == ['Σ']
+}
+
+test "the underline goes on the best place, and takes the letter's marks with it" {
+  expect bracketed("Save As", 'A') == "Save [A]s"
+  expect bracketed("Größe ändern", 'E') == "Größ[e] ändern"
+  expect bracketed("किताब", 'क') == "[कि]ताब"
+  expect bracketed("Save", 'X') == "Save[]"
+  expect bracketed("Save", none) == "Save[]"
+}
+
+test "every letter of a label is a choice, and underlining it keeps the label whole" (label: Text) {
+  expect choices(label).map(choice => choice.letter).sorted() == letters_in(label).sorted()
+  for letter in letters_in(label) {
+    parts = underline(label, letter)
+    expect parts.before + parts.marked + parts.after == label
+    expect letter_of(parts.marked.char_list()[0]) == letter
+  }
+}
