@@ -1,0 +1,122 @@
+// The letters of one language. The page shows no letter that doesn't come from a Lettering, so the
+// claims here hold whatever the search proposes.
+import ./letters { Letter, letters_in, occurs_in }
+import ./rows { Row, are_rivals, is_shown, pins_fit }
+
+// `letters[i]` belongs to `rows[i]`.
+pub type Lettering { pub readonly rows: List<Row>, pub readonly letters: List<Letter?> }
+  claim keeps_the_rules(@rows, @letters)
+  claim every i in 0..@rows.size { @letters[i] is not none or is_shut_out(@rows, @letters, i) }
+
+// One of the letters that a row's label offers, and the positions of the rivals that have it.
+pub data Contest { letter: Letter, holders: List<Size> }
+
+spec fn keeps_the_rules(rows: [Row], letters: [Letter?]) -> Bool {
+  letters.size == rows.size
+    // Every assigned letter occurs in its label.
+    and (every i in 0..rows.size {
+      if letters[i] is some(letter) { occurs_in(letter, rows[i].label) }
+    })
+    // No two siblings that are visible together share one.
+    and (every i in 0..rows.size {
+      every j in 0..rows.size {
+        if letters[i] is not none and are_rivals(rows[i], rows[j]) { letters[i] != letters[j] }
+      }
+    })
+    // A pinned row has its pin.
+    and (every i in 0..rows.size { rows[i].pin is none or letters[i] == rows[i].pin })
+}
+
+// Rivals hold every letter of this row's label.
+spec fn is_shut_out(rows: [Row], letters: [Letter?], at: Int) -> Bool {
+  require letters.size == rows.size, 0 <= at < rows.size
+
+  every letter: Letter {
+    if occurs_in(letter, rows[at].label) {
+      any j in 0..rows.size { letters[j] == letter and are_rivals(rows[at], rows[j]) }
+    }
+  }
+}
+
+// Gives out the pins, then each proposed letter that breaks no rule, and then any letter that's
+// still free to a row that has none.
+pub fn Lettering.new(rows: List<Row>, proposed: [Letter?]) -> Lettering {
+  proved require pins_fit(rows)
+  claim result.rows == rows
+
+  var letters = rows.map(row => row.pin)
+  for at in 0..rows.size {
+    invariant keeps_the_rules(rows, letters)
+
+    if proposed.get(at) is some(some(letter)) and occurs_in(letter, rows[at].label) {
+      if letters[at] is none and is_free(rows, letters, at, letter) { letters[at] = letter }
+    }
+  }
+
+  for at in 0..rows.size {
+    invariant keeps_the_rules(rows, letters)
+    invariant every i in 0..at { letters[i] is not none or is_shut_out(rows, letters, i) }
+
+    if letters[at] is none {
+      letters[at] =
+        letters_in(rows[at].label).first_where(letter => is_free(rows, letters, at, letter))
+    }
+  }
+
+  Lettering { rows, letters }
+}
+
+fn is_free(rows: [Row], letters: [Letter?], at: Size, letter: Letter) -> Bool {
+  require letters.size == rows.size, at < rows.size
+
+  every j in 0..rows.size { not (letters[j] == letter and are_rivals(rows[at], rows[j])) }
+}
+
+// Lists each letter of a row's label, with the rivals that hold it.
+pub fn Lettering.contests(self, at: Size) -> List<Contest> {
+  require at < @rows.size
+  claim result.map(contest => contest.letter) == letters_in(@rows[at].label)
+  claim every contest in result {
+    every j in 0..@rows.size {
+      contest.holders.has(j) == (@letters[j] == contest.letter and are_rivals(@rows[at], @rows[j]))
+    }
+  }
+
+  // So a row that has no letter always has someone to blame for each of its choices.
+  claim if @letters[at] is none {
+    every contest in result { not contest.holders.is_empty() }
+  }
+
+  letters_in(@rows[at].label).map(letter => Contest { letter, holders: @holders(at, letter) })
+}
+
+fn Lettering.holders(self, at: Size, letter: Letter) -> List<Size> {
+  require at < @rows.size
+  claim every j in 0..@rows.size {
+    result.has(j) == (@letters[j] == letter and are_rivals(@rows[at], @rows[j]))
+  }
+
+  var found = List<Size>()
+  for j, other in @rows {
+    if @letters[j] == letter and are_rivals(@rows[at], other) { found.push(j) }
+  }
+
+  found
+}
+
+// Whatever the app is doing, a key that's typed in a menu can only mean one of its rows.
+pub proof fn a_key_is_never_ambiguous(
+  lettering: Lettering,
+  situation: Map<Int, Int>,
+  i: Size,
+  j: Size,
+) {
+  require i < lettering.rows.size, j < lettering.rows.size
+
+  spec (a, b) = (lettering.rows[i], lettering.rows[j])
+  claim if a.parent == b.parent
+      and is_shown(a.condition, situation)
+      and is_shown(b.condition, situation) {
+    a.id == b.id or lettering.letters[i] is none or lettering.letters[i] != lettering.letters[j]
+  }
+}

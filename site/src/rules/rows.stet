@@ -1,0 +1,64 @@
+// The menus as they read in one language, and which of their rows compete for letters.
+import json { Json }
+import ./letters { Letter, occurs_in }
+
+pub type Id = Int
+pub type Uses = Int where 0 <= it <= 1_000_000_000, "Give a count from 0 to 1,000,000,000."
+
+// The letters that lead from the menu bar to a row, such as "FS" for File, then Save.
+pub type Sequence = Text
+
+// A switch is something about the app that's in one state at a time, such as what's selected. A row
+// with a condition is shown only while that switch is in one of these states.
+pub data Condition { switch: Id, states: List<Id> }
+pub Condition is Json
+
+// A command, or a menu that holds other rows. A row with no parent is on the menu bar. `shipped` is
+// its sequence in the previous release.
+pub data Row {
+  id: Id,
+  parent: Id? = none,
+  label: Text,
+  is_menu: Bool = false,
+  uses: Uses = 0,
+  condition: Condition? = none,
+  pin: Letter? = none,
+  shipped: Sequence? = none,
+}
+
+// `situation` has the state that each switch is in.
+pub fn is_shown(condition: Condition?, situation: Map<Id, Id>) -> Bool {
+  wanted = condition else return true
+  situation.get(wanted.switch) is some(state) and wanted.states.has(state)
+}
+
+pub fn can_appear_together(first: Condition?, second: Condition?) -> Bool {
+  // Rows that are said to be apart are never shown at once, whatever the app is doing.
+  claim every situation: Map<Id, Id> {
+    if is_shown(first, situation) and is_shown(second, situation) { result }
+  }
+
+  (some(a), some(b)) = (first, second) else return true
+  a.switch != b.switch or a.states.any(state => b.states.has(state))
+}
+
+// Rivals are siblings that can be seen together, so they can't have the same letter.
+pub fn are_rivals(a: Row, b: Row) -> Bool {
+  a.id != b.id and a.parent == b.parent and can_appear_together(a.condition, b.condition)
+}
+
+pub fn Row.is_pin_in_label(self) -> Bool {
+  letter = @pin else return true
+  occurs_in(letter, @label)
+}
+
+pub fn pins_clash(a: Row, b: Row) -> Bool {
+  a.pin is not none and a.pin == b.pin and are_rivals(a, b)
+}
+
+// Whether every pin can be honored.
+pub fn pins_fit(rows: [Row]) -> Bool {
+  rows.all(row => {
+    row.pin is none or (row.is_pin_in_label() and rows.all(other => not pins_clash(row, other)))
+  })
+}
