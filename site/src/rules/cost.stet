@@ -1,0 +1,42 @@
+// What's wrong with a choice of letters. Costs are compared field by field, so no amount of a later
+// field outweighs one of an earlier field.
+pub data Cost {
+  // Rows that no sequence leads to.
+  out_of_reach: Int = 0,
+  // Commands that have lost the sequence they had in the previous release.
+  disturbed: Int = 0,
+  // How much the commands that are out of reach or disturbed get used.
+  uses_affected: Int = 0,
+  // How hard the letters are to guess, counted once for each use.
+  awkwardness: Int = 0,
+}
+
+pub Cost is Ordered
+
+pub fn Cost.plus(self, other: Cost) -> Cost {
+  Cost {
+    out_of_reach: @out_of_reach + other.out_of_reach,
+    disturbed: @disturbed + other.disturbed,
+    uses_affected: @uses_affected + other.uses_affected,
+    awkwardness: @awkwardness + other.awkwardness,
+  }
+}
+
+pub fn Cost.minus(self, other: Cost) -> Cost {
+  Cost {
+    out_of_reach: @out_of_reach - other.out_of_reach,
+    disturbed: @disturbed - other.disturbed,
+    uses_affected: @uses_affected - other.uses_affected,
+    awkwardness: @awkwardness - other.awkwardness,
+  }
+}
+
+pub fn total(costs: [Cost]) -> Cost {
+  var sum = Cost {}
+  for cost in costs { sum = sum.plus(cost) }
+  sum
+}
+
+expect Cost { disturbed: 99, uses_affected: 99 } < Cost { out_of_reach: 1 }
+expect Cost { uses_affected: 99, awkwardness: 99 } < Cost { disturbed: 1 }
+expect Cost { awkwardness: 99 } < Cost { uses_affected: 1 }

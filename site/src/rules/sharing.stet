@@ -1,0 +1,100 @@
+// The cheapest letters for one menu, where rows that are never seen together may share.
+//
+// The rows are put in groups whose members are all rivals, and each group is matched by itself.
+// Where rivals from two groups end up with one letter, the search tries it both ways: one of them
+// gives the letter up, or all of its rivals do. Matching the groups separately never costs more
+// than the real answer, so a branch that's already as dear as the best answer can be dropped.
+import ./cost { Cost, total }
+import ./letters { Letter }
+import ./matching { Bid, cheapest }
+import ./rows { Row, are_rivals }
+
+// With sharing this is as hard as coloring a graph, so the search can't always be finished while
+// someone is dragging. After this many branches, it settles for the best answer so far.
+const usual_patience = 400
+
+pub data Answer { won: List<Bid>, cost: Cost, is_cheapest: Bool }
+
+// The bids that are still allowed, and what each group's own matching makes of them.
+type Branch { bids: List<List<Bid>>, won: List<Bid>, cost: Cost = Cost {} }
+
+type Menu { rivals: List<List<Size>>, groups: List<List<Size>> }
+
+data Clash { row: Size, letter: Letter }
+
+// `bids[i]` has the bids of `rows[i]`, which `matching.cheapest` describes.
+pub fn best_answer(rows: [Row], bids: List<List<Bid>>, patience: Int = usual_patience) -> Answer {
+  menu = Menu(rows)
+  var best: Answer? = none, tried = 0
+  var open: List<Branch> = [menu.first_branch(bids)]
+  while open.pop() is some(branch) {
+    if best is some(answer) {
+      if branch.cost >= answer.cost { continue }
+      if tried >= patience { return Answer { ..answer, is_cheapest: false } }
+    }
+
+    tried += 1
+    match menu.find_clash(branch.won) {
+      none => best = Answer { won: branch.won, cost: branch.cost, is_cheapest: true }
+      some(clash) => open.append(menu.ways_out(branch, clash))
+    }
+  }
+
+  best else panic("the first branch is followed until it has no clash")
+}
+
+fn Menu.new(rows: [Row]) -> Menu {
+  positions = List.filled_by(rows.size, at => Size(at))
+  rivals = rows.map(row => positions.filter(other => are_rivals(row, rows[other])))
+
+  // The rows with the most rivals go first, so that one group has all that are always shown.
+  var groups = List<List<Size>>()
+  for at in positions.sorted_by(at => -Int(rivals[at].size)) {
+    match groups.find_where(group => group.all(member => rivals[at].has(member))) {
+      some(found) => groups[found].push(at)
+      none => groups.push([at])
+    }
+  }
+
+  Menu { rivals, groups }
+}
+
+fn Menu.first_branch(self, bids: List<List<Bid>>) -> Branch {
+  var branch = Branch { bids, won: List.filled(bids.size, Bid { letter: none, cost: Cost {} }) }
+  for group in @groups { branch.rematch(group) }
+  branch
+}
+
+fn Menu.find_clash(self, won: [Bid]) -> Clash? {
+  for group in reverse @groups {
+    for row in group {
+      letter = won[row].letter else continue
+      if @rivals[row].any(rival => won[rival].letter == letter) { return Clash { row, letter } }
+    }
+  }
+
+  none
+}
+
+// The cheaper way is last, so that it's tried first.
+fn Menu.ways_out(self, branch: Branch, clash: Clash) -> List<Branch> {
+  yields = @forbid(branch, clash.letter, [clash.row])
+  keeps = @forbid(branch, clash.letter, @rivals[clash.row])
+  if yields.cost < keeps.cost { [keeps, yields] } else { [yields, keeps] }
+}
+
+fn Menu.forbid(self, take branch: Branch, letter: Letter, rows: [Size]) -> Branch {
+  for row in rows { branch.bids[row].retain(bid => bid.letter != letter) }
+  for group in @groups {
+    if group.any(row => branch.won[row].letter == letter and rows.has(row)) {
+      branch.rematch(group)
+    }
+  }
+
+  branch
+}
+
+fn Branch.rematch(edit self, group: [Size]) {
+  for at, bid in cheapest(group.map(row => @bids[row])) { @won[group[at]] = bid }
+  @cost = total(@won.map(bid => bid.cost))
+}
