@@ -1,7 +1,7 @@
 // The letters of one language. The page shows no letter that doesn't come from a Lettering, so the
 // claims here hold whatever the search proposes.
 import ./letters { Letter, letters_in, occurs_in }
-import ./rows { Row, are_rivals, is_shown, pins_fit }
+import ./rows { Id, Row, Sequence, are_rivals, is_shown, pins_fit }
 
 // `letters[i]` belongs to `rows[i]`.
 pub type Lettering { pub readonly rows: List<Row>, pub readonly letters: List<Letter?> }
@@ -72,6 +72,25 @@ fn is_free(rows: [Row], letters: [Letter?], at: Size, letter: Letter) -> Bool {
   every j in 0..rows.size { not (letters[j] == letter and are_rivals(rows[at], rows[j])) }
 }
 
+// The sequence of each row that has one. A row has none if it, or a menu above it, has no letter.
+pub fn Lettering.sequences(self) -> Map<Id, Sequence> {
+  var positions = Map<Id, Size>()
+  for at, row in @rows { positions[row.id] = at }
+
+  var found = Map<Id, Sequence>()
+  for at, row in @rows {
+    if @sequence_at(at, positions) is some(sequence) { found[row.id] = sequence }
+  }
+
+  found
+}
+
+fn Lettering.sequence_at(self, at: Size, positions: Map<Id, Size>) -> Sequence? {
+  letter = try @letters[at]
+  parent = @rows[at].parent else return "{letter}"
+  "{try @sequence_at(positions[parent], positions)}{letter}"
+}
+
 // Lists each letter of a row's label, with the rivals that hold it.
 pub fn Lettering.contests(self, at: Size) -> List<Contest> {
   require at < @rows.size
@@ -107,7 +126,7 @@ fn Lettering.holders(self, at: Size, letter: Letter) -> List<Size> {
 // Whatever the app is doing, a key that's typed in a menu can only mean one of its rows.
 pub proof fn a_key_is_never_ambiguous(
   lettering: Lettering,
-  situation: Map<Int, Int>,
+  situation: Map<Id, Id>,
   i: Size,
   j: Size,
 ) {

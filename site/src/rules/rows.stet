@@ -62,3 +62,12 @@ pub fn pins_fit(rows: [Row]) -> Bool {
     row.pin is none or (row.is_pin_in_label() and rows.all(other => not pins_clash(row, other)))
   })
 }
+
+// Whether this is a command that people have learned a sequence for.
+pub fn Row.is_familiar(self) -> Bool { not @is_menu and @shipped is not none }
+
+// The letter that people are used to typing after `prefix`, on their way to this command.
+pub fn Row.familiar_letter_after(self, prefix: Str) -> Letter? {
+  if @is_menu { return none }
+  (try (try @shipped).strip_prefix(prefix)).char_list().first()
+}

@@ -1,0 +1,136 @@
+// Chooses the letters of a whole tree of menus.
+//
+// A submenu's letter matters to every command inside it. So what a letter costs a submenu is the
+// cost of the best plan for its own rows, given the sequence that the letter would begin them with.
+import ./cost { Cost, total }
+import ./lettering { Lettering }
+import ./letters { Choice, Letter, choices }
+import ./matching { Bid }
+import ./rows { Id, Row, Sequence, are_rivals, pins_fit }
+import ./sharing
+
+// The letters for all that's inside one menu, by each row's position. `is_cheapest` is false if a
+// search had to be cut short.
+pub data Plan { picks: List<(Size, Letter?)> = [], cost: Cost = Cost {}, is_cheapest: Bool = true }
+
+pub data Assignment { lettering: Lettering, is_cheapest: Bool }
+
+type Tree { rows: [Row], children: Map<Id?, List<Size>> }
+
+// A row, and what hangs on its letter. `inside` is the plan for its own rows if none of them can
+// keep a familiar sequence, and `inside_with` has a plan for each letter with which some can.
+type Bidder {
+  row: read Row,
+  cost_of_no_letter: Cost,
+  weight: Int,
+  inside: Plan,
+  inside_with: Map<Letter, Plan>,
+}
+
+pub fn assign(rows: List<Row>) -> Assignment {
+  proved require pins_fit(rows)
+  claim result.lettering.rows == rows
+
+  best = plan(rows, none, "")
+  var proposed: List<Letter?> = List.filled(rows.size, none)
+  for (at, letter) in best.picks { proposed[at] = letter }
+  Assignment { lettering: Lettering(rows, proposed), is_cheapest: best.is_cheapest }
+}
+
+// Plans all that's inside `menu`, given the sequence that leads to it.
+pub fn plan(rows: [Row], menu: Id?, prefix: Sequence?) -> Plan {
+  var children = Map<Id?, List<Size>>()
+  for at, row in rows { children.get_or_insert(row.parent, []).push(at) }
+
+  // Ties go by age and not by position, so that putting a menu in a new order changes no letter.
+  for _, edit siblings in children { siblings.sort_by(at => rows[at].id) }
+  Tree { rows, children }.plan(menu, prefix)
+}
+
+fn Tree.plan(self, menu: Id?, prefix: Sequence?) -> Plan {
+  positions = @children.get(menu) else return Plan {}
+  siblings = positions.map(at => @rows[at])
+  bidders = positions.map(at => @bidder(at, prefix))
+  answer = sharing.best_answer(siblings, bidders.map(bidder => bidder.bids(siblings, prefix)))
+
+  var best = Plan { cost: answer.cost, is_cheapest: answer.is_cheapest }
+  for i, bidder in bidders {
+    letter = answer.won[i].letter
+    best.picks.push((positions[i], letter))
+    best.picks.extend(bidder.plan_inside(letter).picks)
+    if not bidder.has_cheapest_plans() { best.is_cheapest = false }
+  }
+
+  best
+}
+
+fn Tree.bidder(self, at: Size, prefix: Sequence?) -> Bidder {
+  row = @rows[at]
+  below = @positions_below(row.id).map(position => @rows[position])
+  var inside_with = Map<Letter, Plan>()
+  if prefix is some(start) {
+    for letter in below.filter_map(other => other.familiar_letter_after(start)) {
+      if not inside_with.has(letter) { inside_with[letter] = @plan(row.id, "{start}{letter}") }
+    }
+  }
+
+  lost = cost_of_losing(row).plus(total(below.map(cost_of_losing)))
+  inside = @plan(row.id, none)
+  Bidder {
+    row,
+    cost_of_no_letter: Cost { ..lost, awkwardness: inside.cost.awkwardness },
+    weight: lost.uses_affected + 1,
+    inside,
+    inside_with,
+  }
+}
+
+fn Tree.positions_below(self, menu: Id) -> List<Size> {
+  positions = @children.get(menu) else return []
+  positions + positions.flat_map(at => @positions_below(@rows[at].id))
+}
+
+// A pinned row bids only for its pin, and none of its rivals does.
+fn Bidder.bids(self, siblings: [Row], prefix: Sequence?) -> List<Bid> {
+  offered = choices(@row.label)
+  if @row.pin is some(pin) {
+    return offered.filter(choice => choice.letter == pin).map(choice => @bid(choice, prefix))
+  }
+
+  reserved = siblings.filter(other => other.pin is not none and are_rivals(@row, other))
+  var bids = offered
+    .filter(choice => not reserved.any(other => other.pin == choice.letter))
+    .map(choice => @bid(choice, prefix))
+  bids.push(Bid { letter: none, cost: @cost_of_no_letter })
+  bids
+}
+
+fn Bidder.bid(self, choice: Choice, prefix: Sequence?) -> Bid {
+  // A row's old letter is the easiest to guess, even if the row has moved to another menu.
+  is_old_letter = @row.shipped?.char_list().last() == choice.letter
+  var cost = Cost { awkwardness: if is_old_letter { 0 } else { choice.place.penalty * @weight } }
+
+  sequence = prefix.map(start => "{start}{choice.letter}")
+  if @row.is_familiar() and @row.shipped != sequence {
+    cost = Cost { ..cost, disturbed: 1, uses_affected: @row.uses }
+  }
+
+  Bid { letter: choice.letter, cost: cost.plus(@plan_inside(choice.letter).cost) }
+}
+
+fn Bidder.plan_inside(self, letter: Letter?) -> read Plan {
+  if letter is some(key) and @inside_with.get(key) is some(found) { return found }
+  @inside
+}
+
+fn Bidder.has_cheapest_plans(self) -> Bool {
+  @inside.is_cheapest and @inside_with.all((_, inside) => inside.is_cheapest)
+}
+
+fn cost_of_losing(row: Row) -> Cost {
+  Cost {
+    out_of_reach: 1,
+    disturbed: if row.is_familiar() { 1 } else { 0 },
+    uses_affected: row.uses,
+  }
+}

@@ -1,0 +1,173 @@
+import ./letters { letters_in }
+import ./rows { Condition }
+
+fn keys(rows: List<Row>) -> List<Text> {
+  if not pins_fit(rows) { panic("the test's pins don't fit") }
+  sequences = assign(rows).lettering.sequences()
+  rows.map(row => sequences.get(row.id) else "-")
+}
+
+fn bar(labels: [Str]) -> List<Row> {
+  List.filled_by(labels.size, at => Row { id: at, label: labels[at] })
+}
+
+test "word beginnings are favored, and the busier command gets the one that both want" {
+  var rows = bar(["Save", "Save As", "Send"])
+  rows[2].uses = 50
+  expect keys(rows) == ["V", "A", "S"]
+  rows[0].uses = 90
+  expect keys(rows) == ["S", "A", "E"]
+}
+
+test "a familiar letter is kept against a busier newcomer" {
+  var rows = bar(["Print", "Publish"])
+  rows[0].shipped = "P"
+  rows[1].uses = 1_000_000_000
+  expect keys(rows) == ["P", "U"]
+}
+
+test "a familiar letter is given up if a newcomer has no other, by the less used of its rivals" {
+  var rows = bar(["Open", "New", "On"])
+  rows[0] = Row { ..rows[0], shipped: "O", uses: 9 }
+  rows[1] = Row { ..rows[1], shipped: "N", uses: 8 }
+  expect keys(rows) == ["O", "E", "N"]
+}
+
+test "of two menus, the one with fewer familiar commands gives way, however much it's used" {
+  rows = [
+    Row { id: 1, label: "Open", is_menu: true },
+    Row { id: 2, label: "New", is_menu: true },
+    Row { id: 3, label: "On", is_menu: true },
+    Row { id: 4, parent: 1, label: "A", shipped: "OA", uses: 900 },
+    Row { id: 5, parent: 2, label: "A", shipped: "NA" },
+    Row { id: 6, parent: 2, label: "B", shipped: "NB" },
+  ]
+  expect keys(rows) == ["E", "N", "O", "EA", "NA", "NB"]
+}
+
+test "a new menu takes the letter that keeps the sequences of the commands moved into it" {
+  rows = [
+    Row { id: 1, label: "Format", is_menu: true },
+    Row { id: 2, parent: 1, label: "Bold", shipped: "TB" },
+  ]
+  expect keys(rows) == ["T", "TB"]
+}
+
+test "a command that moves to another menu takes its old letter along" {
+  rows = [
+    Row { id: 1, label: "Layout", is_menu: true },
+    Row { id: 2, parent: 1, label: "Crop", shipped: "ER" },
+  ]
+  expect keys(rows) == ["L", "LR"]
+}
+
+test "the least used command goes without, and nothing in a menu with no letter has a sequence" {
+  var rows = bar(["On", "No", "Noon"])
+  rows[0].uses = 2
+  rows[2].uses = 1
+  expect keys(rows) == ["O", "-", "N"]
+  expect keys([Row { id: 1, label: "…", is_menu: true }, Row { id: 2, parent: 1, label: "A" }])
+    == ["-", "-"]
+  expect keys([]).is_empty()
+}
+
+// Generated trees are compared with a search that tries every letter for every row.
+table Word | text: Str {
+  a        | "a"
+  b        | "b"
+  ab       | "ab"
+  ba       | "ba"
+  bc       | "bc"
+  abc      | "abc"
+}
+
+table Keys | text: Str {
+  a        | "A"
+  b        | "B"
+  aa       | "AA"
+  ab       | "AB"
+  ba       | "BA"
+  cb       | "CB"
+  aab      | "AAB"
+}
+
+type Small = Int where 0 <= it <= 3
+
+data Sketch {
+  word: Word,
+  parent: Small,
+  uses: Small,
+  state: Bool?,
+  is_pinned: Bool,
+  shipped: Keys?,
+}
+
+type Sketches = List<Sketch> where it.size <= 6
+
+fn rows_of(sketches: [Sketch]) -> List<Row> {
+  var rows = List<Row>()
+  for id, sketch in sketches {
+    rows.push(Row {
+      id,
+      parent: if sketch.parent < min(id, 3) { sketch.parent } else { none },
+      label: sketch.word.text,
+      uses: sketch.uses,
+      condition: sketch.state.map(is_on => Condition {
+        switch: 0,
+        states: [if is_on { 1 } else { 2 }],
+      }),
+      pin: if sketch.is_pinned { letters_in(sketch.word.text).last() } else { none },
+      shipped: sketch.shipped.map(shipped => "{shipped.text}"),
+    })
+
+    if not pins_fit(rows) { rows[id].pin = none }
+    if rows[id].parent is some(parent) {
+      rows[parent] = Row { ..rows[parent], is_menu: true, uses: 0 }
+    }
+  }
+
+  rows
+}
+
+// The rows out of reach, the familiar commands disturbed, and the uses of both.
+fn harm(rows: [Row], letters: [Letter?]) -> (Int, Int, Int) {
+  var sequences = List<Text?>(), lost = 0, disturbed = 0, uses = 0
+  for at, row in rows {
+    start: Text? = if row.parent is some(parent) { sequences[parent] } else { "" }
+    sequence: Text? = if (start, letters[at]) is (some(s), some(l)) { "{s}{l}" } else { none }
+    is_disturbed = not row.is_menu and row.shipped is not none and row.shipped != sequence
+    if sequence is none { lost += 1 }
+    if is_disturbed { disturbed += 1 }
+    if sequence is none or is_disturbed { uses += row.uses }
+    sequences.push(sequence)
+  }
+
+  (lost, disturbed, uses)
+}
+
+fn least_harm(rows: [Row], chosen: List<Letter?>) -> (Int, Int, Int)? {
+  row = rows.get(chosen.size) else return harm(rows, chosen)
+  var options: List<Letter?> = [row.pin]
+  if row.pin is none {
+    options.extend(letters_in(row.label).map(letter => some(letter)))
+  }
+
+  for at, taken in chosen {
+    if taken is not none and are_rivals(row, rows[at]) { options.retain(option => option != taken) }
+  }
+
+  options.filter_map(option => least_harm(rows, chosen + [option])).min()
+}
+
+test "no other letters leave fewer rows out of reach, or disturb fewer" (sketches: Sketches) {
+  rows = rows_of(sketches)
+  if not pins_fit(rows) { panic("rows_of drops the pins that don't fit") }
+  assignment = assign(rows)
+  expect assignment.is_cheapest
+  expect harm(rows, assignment.lettering.letters) == least_harm(rows, [])
+}
+
+test "the order of the rows makes no difference" (sketches: Sketches) {
+  rows = rows_of(sketches)
+  expect keys(rows) == keys(rows.reversed()).reversed()
+}
