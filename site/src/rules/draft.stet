@@ -1,0 +1,105 @@
+// All that a designer has written down. Anyone can build a Draft, so it may make no sense. One that
+// has been checked is a Design.
+import json { Json }
+import ./letters { Letter }
+import ./rows { Condition, Id, Row, Sequence, Uses }
+
+pub type Kind = command | menu | divider
+
+pub data Item {
+  key id: Id,
+  parent: Id? = none,
+  kind: Kind = :command,
+  uses: Uses = 0,
+  condition: Condition? = none,
+}
+
+pub data Language { key id: Id, name: Text }
+pub type Languages = List<Language> where it.size >= 1
+pub data State { key id: Id, name: Text }
+pub data Switch { key id: Id, name: Text, states: List<State> }
+
+// One item in one language.
+pub data Cell { item: Id, language: Id }
+
+// Siblings are in the order of `items`. Items, languages, switches and states all take their ids
+// from `next_id`. `release` counts the releases so far, and `shipped` has the last one's sequences.
+pub data Draft {
+  languages: Languages,
+  switches: List<Switch> = [],
+  items: List<Item> = [],
+  labels: Map<Cell, Text> = Map(),
+  pins: Map<Cell, Letter> = Map(),
+  shipped: Map<Cell, Sequence> = Map(),
+  release: u32 = 0,
+  next_id: Id,
+}
+
+pub Draft is Json
+
+// The language whose labels stand in for any that haven't been translated.
+pub fn Draft.first_language(self) -> Id { @languages[0].id }
+
+pub fn Draft.item(self, id: Id) -> read Item? { @items.first_where(item => item.id == id) }
+
+pub fn Draft.children(self, parent: Id?) -> List<Item> {
+  @items.filter(item => item.parent == parent)
+}
+
+// All that's inside `parent`, at any depth, in the order of an outline.
+pub fn Draft.items_below(self, parent: Id?) -> List<Item> {
+  @children(parent)
+    .flat_map(item => if item.kind == :menu { [item] + @items_below(item.id) } else { [item] })
+}
+
+pub fn Draft.label(self, item: Id, language: Id) -> Text {
+  @labels.get(Cell { item, language })
+    else @labels.get(Cell { item, language: @first_language() })
+    else ""
+}
+
+pub fn Draft.is_translated(self, item: Id, language: Id) -> Bool {
+  @labels.has(Cell { item, language })
+}
+
+// The labels on the way to an item, such as "File › Export › PNG".
+pub fn Draft.path(self, item: Id, language: Id) -> Text {
+  parent = @item(item)?.parent else return @label(item, language)
+  "{@path(parent, language)} › {@label(item, language)}"
+}
+
+pub fn Draft.language_name(self, id: Id) -> Text {
+  @languages.first_where(language => language.id == id)?.name else ""
+}
+
+// The commands and menus, as they read in one language.
+pub fn Draft.rows(self, language: Id) -> List<Row> {
+  claim result.map(row => row.id)
+    == @items.filter(item => item.kind != :divider).map(item => item.id)
+  claim every row in result {
+    row.label == @label(row.id, language) and row.pin == @pins.get(Cell { item: row.id, language })
+  }
+
+  @items.filter(item => item.kind != :divider).map(item => @row(item, language))
+}
+
+fn Draft.row(self, item: Item, language: Id) -> Row {
+  claim result.id == item.id and result.parent == item.parent and result.condition == item.condition
+
+  cell = Cell { item: item.id, language }
+  Row {
+    id: item.id,
+    parent: item.parent,
+    label: @label(item.id, language),
+    is_menu: item.kind == :menu,
+    uses: item.uses,
+    condition: item.condition,
+    pin: @pins.get(cell),
+    shipped: @shipped.get(cell),
+  }
+}
+
+pub fn Draft.new_id(edit self) -> Id {
+  @next_id += 1
+  @next_id - 1
+}
