@@ -1,0 +1,122 @@
+import ./helpers { cell_of, change, design_of, english, id_of, listing }
+
+fn two_menus() -> Design {
+  design_of([["File", "Save", "Close"], ["Edit", "Cut", "Select"]])
+}
+
+fn move_into(design: Design, label: Str, menu: Str) -> Edit {
+  :move(Move { item: id_of(design, label), parent: id_of(design, menu) })
+}
+
+test "a command moves to just before the item that's named" {
+  var design = two_menus()
+  change(edit design, :move(Move {
+    item: id_of(design, "Cut"),
+    parent: id_of(design, "File"),
+    before: id_of(design, "Close"),
+  }))
+
+  expect listing(design) == "File=F Save=FS Cut=FU Close=FC Edit=E Select=ES"
+}
+
+test "after a release, a busier newcomer leaves the old letters alone" {
+  var design = two_menus()
+  change(edit design, :ship)
+  change(edit design, :add(id_of(design, "File"), :command, " Share ", english))
+  change(edit design, :set_uses(id_of(design, "Share"), 1000))
+  expect design.draft.release == 1
+  expect listing(design) == "File=F Save=FS Close=FC Share=FH Edit=E Cut=EC Select=ES"
+}
+
+test "an edit that a pin couldn't survive is refused" {
+  var design = two_menus()
+  for label in ["Save", "Select"] { change(edit design, :pin(cell_of(design, label), 'E')) }
+  expect apply(design, :relabel(cell_of(design, "Save"), "Sync")) fails Flaw.pin_not_in_label(
+    _,
+    'E',
+  )
+  expect apply(design, move_into(design, "Select", "File")) fails Flaw.pins_clash(_, _, 'E')
+  change(edit design, :pin(cell_of(design, "Select"), none))
+  change(edit design, move_into(design, "Select", "File"))
+  expect listing(design) == "File=F Save=FE Close=FC Select=FS Edit=E Cut=EC"
+}
+
+test "a menu can't go inside itself, and takes its contents when it's removed" {
+  var design = two_menus()
+  change(edit design, :pin(cell_of(design, "Cut"), 'T'))
+  change(edit design, move_into(design, "Edit", "File"))
+  expect apply(design, move_into(design, "File", "Edit")) fails Flaw.inside_itself
+  change(edit design, :remove(id_of(design, "File")))
+  expect design.draft.items.is_empty()
+    and design.draft.labels.is_empty()
+    and design.draft.pins.is_empty()
+}
+
+test "a language has its own labels, and a blank one falls back on the first" {
+  var design = two_menus()
+  cell = Cell { item: id_of(design, "Edit"), language: design.draft.next_id }
+  change(edit design, :add_language("Français"))
+  change(edit design, :relabel(cell, "E\u{301}dition"))
+  expect listing(design, language: 1) == "File=F Save=FS Close=FC Édition=D Cut=DC Select=DS"
+  change(edit design, :relabel(cell, " "))
+  expect listing(design, language: 1) == listing(design)
+  expect apply(design, :relabel(cell_of(design, "Edit"), "")) fails Flaw.no_label
+  expect apply(design, :remove_language(english)) fails Flaw.no_label
+}
+
+test "items share a letter for as long as a switch keeps them apart" {
+  var design = design_of([["Music", "Play", "Pause"]])
+  change(edit design, :add_switch("Player", ["Stopped", "Playing"]))
+  switch = copy design.draft.switches[0]
+  for at, label in ["Play", "Pause"] {
+    condition = Condition { switch: switch.id, states: [switch.states[at].id] }
+    change(edit design, :set_condition(id_of(design, label), condition))
+  }
+
+  expect listing(design) == "Music=M Play=MP Pause=MP"
+  expect apply(design, :remove_switch_or_state(switch.states[0].id)) fails Flaw.never_shown(_)
+  change(edit design, :remove_switch_or_state(switch.id))
+  expect listing(design) == "Music=M Play=MP Pause=MA"
+}
+
+type Spot = Int where 0 <= it <= 7
+
+type Step =
+  | add(Spot, Kind, Spot)
+  | move(Spot, Spot)
+  | pin(Spot, Spot)
+  | relabel(Spot, Spot)
+  | remove(Spot)
+  | ship
+
+const words: List<Text> = ["On", "No", "One", "Neon", "Open", "Nope", "Pen", "…"]
+
+fn edit_for(step: Step, items: [Item]) -> Edit? {
+  match step {
+    :add(at, kind, word) => :add(items.get(at)?.id, kind, words[word], english)
+    :move(at, to) => :move(Move { item: try items.get(at)?.id, parent: items.get(to)?.id })
+    :pin(at, letter) =>
+      :pin(Cell { item: try items.get(at)?.id, language: english }, "ONEP".char_list().get(letter))
+    :relabel(at, word) =>
+      :relabel(Cell { item: try items.get(at)?.id, language: english }, words[word])
+    :remove(at) => :remove(try items.get(at)?.id)
+    :ship => Edit.ship
+  }
+}
+
+test "however a design came about, releasing it changes none of its commands' sequences" (
+  steps: List<Step>,
+) {
+  var design = design_of([["Open", "On", "No"], ["One", "Pen"]])
+  for step in steps {
+    design = apply(design, edit_for(step, design.draft.items) else continue) catch _ { continue }
+  }
+
+  before = design.assign(0).lettering.sequences()
+  after = apply(design, :ship).assign(0).lettering.sequences()
+  for item in design.draft.items {
+    if item.kind == :command and before.has(item.id) {
+      expect after.get(item.id) == before.get(item.id)
+    }
+  }
+}
