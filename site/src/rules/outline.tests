@@ -1,0 +1,72 @@
+import ./helpers { listing }
+
+test "indents make submenus, and an & marks the previous release's letter" {
+  design = read_outline("""
+    English     | Deutsch     | Uses
+
+    &File       | Da&tei
+      S&ave     | &Speichern  | 1,200
+      ---
+      E&xport
+        P&DF    |             | 7
+      Print     | Drucken
+    Edit
+    """)
+  expect listing(design) == "File=F Save=FA Export=FX PDF=FXD Print=FP Edit=E"
+  expect listing(design, language: 1) == "Datei=T Speichern=TS Export=TX PDF=TXD Drucken=TD Edit=E"
+  expect design.draft.items.map(item => item.kind)
+    == [:menu, :command, :divider, :menu, :command, :command, :menu]
+  expect design.draft.items.map(item => item.uses) == [0, 1200, 0, 0, 7, 0, 0]
+  expect design.draft.release == 1
+}
+
+test "tabs can be the columns or the indents, and with no & there's no release" {
+  columns = read_outline("English\tFrançais\tUses\r\nFile\tFichier\t\r\n  Quit\tQuitter\t3\r\n")
+  expect listing(columns, language: 1) == "Fichier=F Quitter=FQ" and columns.draft.release == 0
+  expect listing(read_outline("English\nFile\n\tQuit")) == "File=F Quit=FQ"
+}
+
+test "an ampersand that's doubled, or isn't before a letter, is part of the label" {
+  expect read_marked("R&&D &Notes") == Marked { label: "R&D Notes", letter: 'N' }
+  expect read_marked("Find & Replace&") == Marked { label: "Find & Replace&", letter: none }
+}
+
+test "a mistake is reported with its line" {
+  expect read_outline(" \n") fails Mistake { line: 1, .. }
+  expect read_outline("English") fails Mistake {
+    line: 1,
+    message: "Put the menus below the languages.",
+  }
+
+  expect read_outline("\n&File\n  &Save") fails Mistake { line: 2, .. }
+  expect read_outline("Uses\nFile") fails Mistake { line: 1, .. }
+  expect read_outline("English\n---") fails Mistake { line: 2, .. }
+  expect read_outline("English\nFile\n  ---\n    Save") fails Mistake { line: 4, .. }
+  expect read_outline("English\nFile | Datei") fails Mistake { line: 2, .. }
+  expect read_outline("English | Deutsch\nFile\n  | Neu") fails Mistake { line: 3, .. }
+  expect read_outline("English | Uses\nFile\n\n  Save | lots") fails Mistake { line: 4, .. }
+  steps = List.filled_by(20, depth => "{" ".repeat(depth)}More")
+  expect read_outline("English\n{steps.join("\n")}") fails Mistake { line: 14, .. }
+}
+
+table Piece | text: Str {
+  word      | "ab"
+  mark      | "&"
+  bar       | "|"
+  indent    | "  "
+  line      | "\n"
+  dash      | "-"
+  digit     | "7"
+  tab       | "\t"
+}
+
+test "any text is either read or explained" (pieces: List<Piece>) {
+  design = read_outline(
+    "English | Uses\n{pieces.map(piece => piece.text).join("")}"
+  ) catch mistake {
+    expect mistake.line >= 1 and not mistake.message.is_empty()
+    return
+  }
+
+  expect not listing(design).is_empty()
+}
