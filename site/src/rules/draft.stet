@@ -72,6 +72,13 @@ pub fn Draft.language_name(self, id: Id) -> Text {
   @languages.first_where(language => language.id == id)?.name else ""
 }
 
+// The states in which a condition holds, such as "Shape, Photo".
+pub fn Draft.state_names(self, condition: Condition) -> Text {
+  states =
+    @switches.flat_map(switch => switch.states.filter(state => condition.states.has(state.id)))
+  states.map(state => state.name).join(", ")
+}
+
 // The commands and menus, as they read in one language.
 pub fn Draft.rows(self, language: Id) -> List<Row> {
   claim result.map(row => row.id)

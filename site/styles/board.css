@@ -1,0 +1,47 @@
+/* The menus, drawn as if every one had been pulled down from the menu bar. */
+.board { display: flex; flex: 1; align-items: start; min-height: 0; padding: 0 1.25rem 1.25rem; overflow: auto }
+
+.strand { flex: 1 0 15.5rem; max-width: 21rem; min-width: 0 }
+
+.bar-title { margin: 0 0 0.4rem; padding: 0.2rem 0.85rem 0.2rem 0.3rem; background: var(--ink); font: 600 1rem var(--font-sans) }
+.strand:first-child .bar-title { border-radius: var(--radius) 0 0 var(--radius) }
+.strand:last-child .bar-title { border-radius: 0 var(--radius) var(--radius) 0 }
+.bar-title .line { --primary-text: #ffd98a; color: white }
+
+.submenu-title { margin: 0.9rem 0.6rem 0.3rem 1.3rem; color: var(--muted-foreground); font: 600 0.78rem var(--font-sans) }
+.submenu-title + .menu { margin-inline-start: 0.9rem }
+
+.menu {
+  margin-inline-end: 0.6rem;
+  padding: 0.25rem;
+  border: 1px solid var(--rule);
+  border-radius: var(--radius);
+  background: var(--paper);
+  box-shadow: 0 6px 16px -8px #2a200f40;
+}
+
+.menu ul { margin: 0; padding: 0; list-style: none }
+.menu li { margin: 0 }
+.menu hr { flex: 1; margin: 0.3rem 0; border-color: var(--rule) }
+
+.line { display: flex; align-items: center; gap: 0.3rem; width: 100%; min-height: 2rem; padding: 0.1rem 0.4rem; border-radius: 5px }
+.line .label { min-width: 0; overflow-wrap: anywhere; line-height: 1.3 }
+.line .keys { margin-inline-start: auto }
+.line svg { flex: none; width: 0.85rem; height: 0.85rem }
+.line.untranslated .label { font-style: italic }
+.line.unlettered { background: var(--lost-wash); color: var(--lost) }
+
+.pin { display: flex; color: var(--primary-text) }
+
+.when {
+  flex: 0 20 auto;
+  min-width: 1.5rem;
+  padding: 0 0.35rem;
+  overflow: hidden;
+  border: 1px dashed var(--muted-foreground);
+  border-radius: 1rem;
+  color: var(--muted-foreground);
+  font-size: 0.68rem;
+  text-overflow: ellipsis;
+  white-space: nowrap;
+}
