@@ -1,6 +1,7 @@
 @import "stet/look";
 @import "./styles/frame.css";
 @import "./styles/board.css";
+@import "./styles/side.css";
 
 @palette { color: #4440c8; gray: warm }
 

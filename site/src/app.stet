@@ -1,4 +1,5 @@
 import ./board { Board }
+import ./report { Report }
 import ./workspace
 
 view Page() {
@@ -10,6 +11,7 @@ view Page() {
       <div class="toolbar"><LanguagePicker/></div>
       <Board/>
     </main>
+    <aside class="side" aria-label="Details"><Report/></aside>
   </div>
 }
 

@@ -1,6 +1,7 @@
 // Every menu at once, hanging open from its menu bar. A submenu is drawn below the menu it's in.
 import icons { Icon }
 import ./parts { Keys, Label }
+import ./rules/changes { is_disturbed }
 import ./rules/draft { Item }
 import ./workspace
 
@@ -34,6 +35,9 @@ view Line(item: Item) {
     <div
       class="line"
       class.unlettered={workspace.keymap.letter(item.id) is none}
+      class.disturbed={
+        workspace.keymap.row(item.id) is some(row) and is_disturbed(row, workspace.keymap)
+      }
       class.untranslated={not workspace.draft.is_translated(item.id, workspace.language)}
     >
       <Label parts={workspace.keymap.underlined(item.id)}/>

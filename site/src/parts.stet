@@ -19,3 +19,11 @@ pub view Keys(sequence: Str?) {
     }
   </span>
 }
+
+pub view Shift(before: Str?, after: Str?) {
+  <span class="shift">
+    <Keys sequence={before}/>
+    <span class="arrow" role="img" aria-label="becomes">"→"</span>
+    <Keys sequence={after}/>
+  </span>
+}

@@ -15,6 +15,7 @@ pub live keymaps = keymaps_of(@design)
 // The first language is shown if the chosen one has been removed.
 pub live language_position = @draft.languages.find_where(it => it.id == @chosen_language) else 0
 pub live language = @draft.languages[@language_position].id
+pub live language_name = @draft.languages[@language_position].name
 pub live keymap = @keymaps[@language_position]
 
 pub fn choose_language(id: Id) { @chosen_language = id }

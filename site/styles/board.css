@@ -29,6 +29,7 @@
 .line .keys { margin-inline-start: auto }
 .line svg { flex: none; width: 0.85rem; height: 0.85rem }
 .line.untranslated .label { font-style: italic }
+.line.disturbed { background: var(--changed-wash) }
 .line.unlettered { background: var(--lost-wash); color: var(--lost) }
 
 .pin { display: flex; color: var(--primary-text) }

@@ -13,6 +13,8 @@ pub type Keymap {
   positions: Map<Id, Size>,
 }
 
+pub data Rivalry { letter: Letter, rivals: List<Row> }
+
 // Returns a keymap for each of the design's languages, in their order.
 pub fn keymaps_of(design: Design) -> List<Keymap> {
   List.filled_by(design.draft.languages.size, at => Keymap(design, at))
@@ -42,4 +44,13 @@ pub fn Keymap.underlined(self, item: Id) -> Underlined {
 // The rows that have no letter of their own.
 pub fn Keymap.unlettered(self) -> List<Row> {
   @lettering.rows.filter(row => @letter(row.id) is none)
+}
+
+// Lists each letter of an item's label, with the rivals that hold it.
+pub fn Keymap.rivalries(self, item: Id) -> List<Rivalry> {
+  contests = @lettering.contests(@positions.get(item) else return [])
+  contests.map(contest => Rivalry {
+    letter: contest.letter,
+    rivals: contest.holders.map(at => @lettering.rows[at]),
+  })
 }

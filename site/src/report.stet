@@ -1,0 +1,113 @@
+// How the chosen language stands: who has no letter and why, and what has changed since the
+// release.
+import ./parts { Keys, Label, Shift }
+import ./rules/changes { Change, Tally, disturbed, hijackers, summarize }
+import ./rules/rows { Row }
+import ./workspace
+
+pub view Report() {
+  live summary = summarize(workspace.keymap)
+
+  <dl class="figures">
+    <Figure name="commands have keys" tally={@summary.reachable}/>
+    if workspace.draft.release > 0 {
+      <Figure name="familiar sequences kept" tally={@summary.kept}/>
+    }
+    <Figure name="letters begin a word" tally={@summary.at_word_start}/>
+  </dl>
+  if not workspace.keymap.is_cheapest {
+    <p class="alert warning">
+      "One menu has too many ways of sharing letters to try them all. These letters keep every rule, but there may be better ones."
+    </p>
+  }
+  <Unlettered/>
+  <SinceRelease/>
+}
+
+view Figure(name: Str, tally: Tally) {
+  <div>
+    <dt>{name}</dt>
+    <dd><strong>"{tally.count}"</strong>" of {tally.out_of}"</dd>
+  </div>
+}
+
+view Unlettered() {
+  live rows = workspace.keymap.unlettered()
+
+  <section>
+    <h2>"Without a letter"</h2>
+    if @rows.is_empty() {
+      <p class="muted">"Nothing is missing a letter in {workspace.language_name}."</p>
+    }
+    for row in @rows key row.id { <ShutOut row={row}/> }
+  </section>
+}
+
+view ShutOut(row: Row) {
+  live rivalries = workspace.keymap.rivalries(row.id)
+  live inside = workspace.draft.items_below(row.id).count(item => item.kind == :command)
+
+  <article class="shut-out">
+    <h3>{workspace.draft.path(row.id, workspace.language)}</h3>
+    <p>
+      if @rivalries.is_empty() {
+        "Its label has no letter that one key can type. Add one, as in “{row.label} (A)”."
+      } else {
+        "Rivals hold every letter of its label."
+      }
+      if @inside > 0 {
+        " That leaves {@inside.with_noun("command", "commands")} inside it without keys."
+      }
+    </p>
+    <ul class="rivals">
+      for rivalry in @rivalries key rivalry.letter {
+        <li>
+          <Keys sequence="{rivalry.letter}"/>
+          for rival in rivalry.rivals key rival.id { <Rival rival={rival}/> }
+        </li>
+      }
+    </ul>
+  </article>
+}
+
+view Rival(rival: Row) {
+  <span class="rival">
+    <Label parts={workspace.keymap.underlined(rival.id)}/>
+    if rival.pin is not none { <small>" pinned"</small> }
+  </span>
+}
+
+view SinceRelease() {
+  live changes = disturbed(workspace.keymap)
+  live release = workspace.draft.release
+
+  <section>
+    <h2>
+      if @release == 0 { "Familiar sequences" } else { "Changed since release {@release}" }
+    </h2>
+    if @release == 0 {
+      <p class="muted">"There are none until your first release. After that, they're defended."</p>
+    } else if @changes.is_empty() {
+      <p class="muted">"No familiar sequence has changed in {workspace.language_name}."</p>
+    }
+    <ul class="changes">
+      for change in @changes { <Disturbance change={change}/> }
+    </ul>
+  </section>
+}
+
+view Disturbance(change: Change) {
+  live others = hijackers(workspace.keymap, change.item).map(row => row.label)
+  live uses = workspace.keymap.row(change.item)?.uses else 0
+
+  <li>
+    <span class="what">
+      <bdi>{workspace.draft.path(change.item, workspace.language)}</bdi>
+      <small>
+        "{@uses.with_commas()} {if @uses == 1 { "use" } else { "uses" }}"
+        if not @others.is_empty() { " · the old keys now reach {@others.join(" or ")}" }
+      </small>
+    </span>
+    <Shift before={change.before} after={change.after}/>
+  </li>
+}

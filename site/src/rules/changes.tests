@@ -1,0 +1,37 @@
+import ./helpers { id_of }
+import ./outline { read_outline }
+
+// Open and New have to make way for On and No, and the menu "…" can't be opened by a key.
+const crowded = """
+  English   | Uses
+  &File
+    &Open   | 5
+    &New    | 9
+    &Save
+    On
+    No
+  …
+    About
+  """
+
+test "the disturbed commands are listed with their old and new keys, the most used first" {
+  design = read_outline(crowded)
+  expect disturbed(Keymap(design, 0)) == [
+    Change { item: id_of(design, "New"), before: "FN", after: "FW" },
+    Change { item: id_of(design, "Open"), before: "FO", after: "FE" },
+  ]
+}
+
+test "an old sequence is traced to the command that now has it" {
+  design = read_outline(crowded)
+  keymap = Keymap(design, 0)
+  expect hijackers(keymap, id_of(design, "Open")).map(row => row.label) == ["On"]
+  expect hijackers(keymap, id_of(design, "Save")).is_empty()
+}
+
+test "the summary counts commands, and a command in a menu with no letter is out of reach" {
+  summary = summarize(Keymap(read_outline(crowded), 0))
+  expect summary.reachable == Tally { count: 5, out_of: 6 }
+  expect summary.kept == Tally { count: 1, out_of: 3 }
+  expect summary.at_word_start == Tally { count: 5, out_of: 7 }
+}
