@@ -1,18 +1,65 @@
+import icons { Icon }
+import widgets/shortcuts
+import widgets/toasts
 import ./board { Board }
+import ./preview
 import ./report { Report }
 import ./workspace
 
+type Shortcut = undo | redo
+
+const commands = [
+  shortcuts.Command { id: Shortcut.undo, label: "Undo", keys: "mod+z" },
+  shortcuts.Command { id: Shortcut.redo, label: "Redo", keys: "mod+shift+z" },
+  shortcuts.Command { id: Shortcut.redo, label: "Redo", keys: "mod+y" },
+]
+
 view Page() {
-  <div class="app">
+  var listener = shortcuts.Listener()
+
+  <div
+    class="app"
+    on.keydown={if @listener.press(event, commands) is some(shortcut) { run(shortcut) }}
+  >
     <header class="masthead">
       <h1><u>"A"</u>" " <u>"L"</u>"etter for " <u>"E"</u>"very " <u>"C"</u>"ommand"</h1>
+      <div class="actions">
+        <button
+          class="ghost icon"
+          aria-label="Undo edit"
+          title="Undo"
+          disabled={not workspace.can_undo}
+          on.click={workspace.undo()}
+        >
+          <Icon name={icons.undo_2}/>
+        </button>
+        <button
+          class="ghost icon"
+          aria-label="Redo edit"
+          title="Redo"
+          disabled={not workspace.can_redo}
+          on.click={workspace.redo()}
+        >
+          <Icon name={icons.redo_2}/>
+        </button>
+      </div>
     </header>
     <main>
       <div class="toolbar"><LanguagePicker/></div>
       <Board/>
     </main>
-    <aside class="side" aria-label="Details"><Report/></aside>
+    <aside class="side" aria-label="Details">
+      if preview.trial is some(trial) { <preview.DropPreview trial={trial}/> } else { <Report/> }
+    </aside>
+    <toasts.ToastList/>
   </div>
+}
+
+fn run(shortcut: Shortcut) {
+  match shortcut {
+    :undo => workspace.undo()
+    :redo => workspace.redo()
+  }
 }
 
 view LanguagePicker() {

@@ -1,6 +1,9 @@
 // Every menu at once, hanging open from its menu bar. A submenu is drawn below the menu it's in.
 import icons { Icon }
+import extra/sortable
+import ./moving
 import ./parts { Keys, Label }
+import ./preview
 import ./rules/changes { is_disturbed }
 import ./rules/draft { Item }
 import ./workspace
@@ -21,10 +24,16 @@ pub view Board() {
 }
 
 view Card(menu: Item) {
+  list = moving.list_of(menu.id) else return
+
   <div class="menu">
-    <ul aria-label={workspace.draft.path(menu.id, workspace.language)}>
-      for item in workspace.draft.children(menu.id) { <li><Line item={item}/></li> }
-    </ul>
+    <sortable.Column
+      board={moving.board}
+      index={list}
+      label={workspace.draft.path(menu.id, workspace.language)}
+    >
+      view row(item) { <Line item={item}/> }
+    </sortable.Column>
   </div>
 }
 
@@ -34,21 +43,24 @@ view Line(item: Item) {
   } else {
     <div
       class="line"
-      class.unlettered={workspace.keymap.letter(item.id) is none}
+      class.unlettered={preview.keymap.letter(item.id) is none}
       class.disturbed={
-        workspace.keymap.row(item.id) is some(row) and is_disturbed(row, workspace.keymap)
+        preview.keymap.row(item.id) is some(row) and is_disturbed(row, preview.keymap)
+      }
+      class.proposed={
+        preview.keymap.sequences.get(item.id) != workspace.keymap.sequences.get(item.id)
       }
       class.untranslated={not workspace.draft.is_translated(item.id, workspace.language)}
     >
-      <Label parts={workspace.keymap.underlined(item.id)}/>
+      <Label parts={preview.keymap.underlined(item.id)}/>
       if item.kind == :menu and item.parent is not none { <Icon name={icons.chevron_right}/> }
-      if workspace.keymap.row(item.id)?.pin is not none {
+      if preview.keymap.row(item.id)?.pin is not none {
         <span class="pin" role="img" aria-label="pinned"><Icon name={icons.pin}/></span>
       }
       if item.condition is some(condition) {
         <small class="when">{workspace.draft.state_names(condition)}</small>
       }
-      <Keys sequence={workspace.keymap.sequences.get(item.id)}/>
+      <Keys sequence={preview.keymap.sequences.get(item.id)}/>
     </div>
   }
 }

@@ -1,11 +1,17 @@
 // The design that's being worked on, which is saved in the browser, and what's derived from it.
 import storage
+import extra/undo
+import widgets/toasts
+import ./rules/design { Design }
+import ./rules/edits { Edit, apply }
 import ./rules/keymap { keymaps_of }
 import ./rules/rows { Id }
 import ./rules/sample { inkwell }
 
-live store = storage.slot("design", inkwell())
+// Once another tab has saved, Undo here would erase its work.
+live store = storage.slot("design", inkwell(), on.outside_change: @history.clear())
 
+var history = undo.History<Design>.new(max_steps: 200)
 var chosen_language: Id? = none
 
 pub live design = @store.value
@@ -17,5 +23,37 @@ pub live language_position = @draft.languages.find_where(it => it.id == @chosen_
 pub live language = @draft.languages[@language_position].id
 pub live language_name = @draft.languages[@language_position].name
 pub live keymap = @keymaps[@language_position]
+pub live can_undo = @history.can_undo()
+pub live can_redo = @history.can_redo()
 
 pub fn choose_language(id: Id) { @chosen_language = id }
+
+// Makes an edit, or returns the reason why it can't be made.
+pub fn attempt(change: Edit) -> Text? {
+  edited = apply(@design, change) catch flaw { return flaw.explain(@draft) }
+  replace_design(edited)
+  none
+}
+
+// Makes an edit, or shows the reason why it can't be made. Returns whether it was made.
+pub fn make(change: Edit) -> ignorable Bool {
+  reason = attempt(change) else return true
+  toasts.show(reason, kind: :error, duration: 8s)
+  false
+}
+
+pub fn replace_design(next: Design) {
+  if next == @design { return }
+  @history.record(@design)
+  @store.set(next)
+}
+
+pub fn undo() {
+  var restored = copy @design
+  if @history.undo(edit restored) { @store.set(restored) }
+}
+
+pub fn redo() {
+  var restored = copy @design
+  if @history.redo(edit restored) { @store.set(restored) }
+}

@@ -30,6 +30,8 @@
 .line svg { flex: none; width: 0.85rem; height: 0.85rem }
 .line.untranslated .label { font-style: italic }
 .line.disturbed { background: var(--changed-wash) }
+.line.proposed { background: var(--proposed-wash) }
+.line.proposed kbd { border-color: var(--primary-text); color: var(--primary-text) }
 .line.unlettered { background: var(--lost-wash); color: var(--lost) }
 
 .pin { display: flex; color: var(--primary-text) }
@@ -46,3 +48,20 @@
   text-overflow: ellipsis;
   white-space: nowrap;
 }
+
+.menu .sortable { gap: 0; min-height: 2rem }
+
+.menu .sortable-row {
+  gap: 0;
+  min-height: 0;
+  padding: 0;
+  border: 0;
+  border-radius: 5px;
+  background: var(--paper);
+  box-shadow: none;
+}
+
+.menu .sortable-handle { flex: none; width: 0.75rem; min-width: 0; height: 1.1rem; min-height: 0; margin-inline: 0.15rem; padding: 0; opacity: 0.3 }
+.menu .sortable-row:hover .sortable-handle, .menu .sortable-handle:focus-visible { opacity: 1 }
+.menu .sortable-row:has(hr) .sortable-handle { height: 0.8rem; overflow: hidden }
+.menu .sortable-row:has(hr):not(:hover) .sortable-handle:not(:focus-visible) { opacity: 0 }

@@ -9,7 +9,7 @@
 }
 
 .side section { margin-top: 1.4rem }
-.side h2 { margin: 0 0 0.5rem; font-size: 1.2rem; letter-spacing: 0 }
+.side h2 { margin: 0 0 0.5rem; font: 600 1.25rem var(--font-heading); letter-spacing: 0 }
 .side h3 { margin: 0; font: 600 0.95rem var(--font-sans); overflow-wrap: anywhere }
 .side p { margin: 0.25rem 0; font-size: 0.875rem }
 .side ul { margin: 0; padding: 0; list-style: none }
@@ -33,3 +33,11 @@
 .shift { display: inline-flex; flex: none; align-items: center; gap: 0.3rem }
 .shift .arrow { color: var(--muted-foreground) }
 .shift .keys:first-child kbd { border-style: dashed; background: none; color: var(--muted-foreground) }
+
+.side .preview h3 { margin: 1rem 0 0.25rem }
+.side .verdict { font-size: 0.95rem }
+
+.tag { flex: none; font-size: 0.72rem; font-weight: 600 }
+.tag.lost { color: var(--lost) }
+.tag.changed { color: var(--changed) }
+.tag.kept { color: var(--kept) }

@@ -1,0 +1,20 @@
+// Steps and questions that the page's tests share.
+import test_tabs { BrowserTab, css, wait }
+
+pub fn label(text: Str) -> Text { css(".board .label", text: text) }
+
+// Each row of a menu as its label and its keys, such as "Save=FS".
+pub fn menu(tab: BrowserTab, path: Str) -> Text {
+  labels = tab.texts(css(".board [aria-label=\"{path}\"] .label"))
+  keys = tab.texts(css(".board [aria-label=\"{path}\"] .keys"))
+  List.filled_by(labels.size, at => "{labels[at]}={keys[at].replace(" ", "")}").join(" ")
+}
+
+// Picks a row up with the mouse, and holds it just above another.
+pub fn hold_above(tab: BrowserTab, held: Str, target: Str) {
+  tab.point_at(label(held), 4.0, 4.0)
+  tab.pointer_down()
+  tab.point_at(label(held), 14.0, 4.0)
+  tab.point_at(label(target), 4.0, 1.0)
+  wait(500ms)
+}

@@ -1,0 +1,88 @@
+import test_tabs { BrowserTab, css, open_tab, wait }
+import ./helpers { hold_above, menu }
+
+with test_tabs
+
+const tools =
+  "Pen=TP Pencil=TC Line=TL Spline=TI Ellipse=TE Lasso=TO Slice=TS Clone=TN Pan=TA Lens=—"
+
+fn open_wide() -> BrowserTab {
+  tab = open_tab("/")
+  tab.resize(1440, 900)
+  tab
+}
+
+// In Russian, Лупа had taken the А from Лассо, which now gets it back.
+test "dragging a command shows every sequence that would change, before the drop" {
+  tab = open_wide()
+  hold_above(tab, "Lens", "Rulers")
+  expect tab.texts(css(".verdict")) == ["5 key sequences change, in 4 languages."]
+  expect tab.texts(css(".preview h3")) == ["English", "Deutsch", "Français", "Русский"]
+  expect tab.texts(css(".preview bdi")) == ["Lens", "Lupe", "Loupe", "Лассо", "Лупа"]
+  expect tab.texts(css(".preview .keys"))[..4] == ["—", "V L", "W U", "A U"]
+  expect tab.texts(css(".preview .tag")) == ["gets keys", "as released"]
+  expect tab.is_disabled("Undo edit")
+
+  tab.pointer_up()
+  expect menu(tab, "View").ends_with("Hide Grid=VG Lens=VL Rulers=VR Full Screen=VF")
+  expect tab.count(css(".preview")) == 0
+    and tab.is_visible("Nothing is missing a letter in English.")
+}
+
+// With Slice gone there's an S for Lens. Clone still needs Spline's old N.
+test "the preview has the rows that are left behind too, and Escape puts everything back" {
+  tab = open_wide()
+  hold_above(tab, "Slice", "Rulers")
+  expect tab.texts(css(".preview bdi"))[..2] == ["Slice", "Lens"]
+  expect tab.texts(css(".preview .keys"))[..4] == ["T S", "V S", "—", "T S"]
+  expect tab.texts(css(".preview .tag"))[..2] == ["was familiar", "gets keys"]
+  expect menu(tab, "Tools").ends_with("Lens=TS")
+
+  tab.press("escape")
+  tab.pointer_up()
+  expect menu(tab, "Tools") == tools
+  expect tab.count(css(".preview")) == 0 and tab.is_disabled("Undo edit")
+}
+
+test "a new order within a menu changes no keys" {
+  tab = open_wide()
+  hold_above(tab, "Lens", "Pen")
+  expect tab.is_visible("No key sequence changes, in any language.")
+  tab.pointer_up()
+  expect menu(tab, "Tools") == "Lens=— {tools.trim_suffix(" Lens=—")}"
+}
+
+test "a submenu can't be dropped inside itself" {
+  tab = open_wide()
+  before = menu(tab, "File")
+  hold_above(tab, "Export", "Drawing…")
+  expect tab.texts(css(".preview .alert")) == ["A menu can't go inside itself."]
+  tab.pointer_up()
+  expect tab.has_text(css(".toast"), "A menu can't go inside itself.")
+  expect menu(tab, "File") == before and tab.is_disabled("Undo edit")
+}
+
+test "a move by the keys can be undone and redone, and outlasts a reload" {
+  tab = open_wide()
+  tab.press_in("Move Lens", "space")
+  tab.press("left")
+  tab.press("space")
+  moved = menu(tab, "View")
+  expect moved.contains("Lens=VL")
+
+  tab.press("ctrl+z")
+  expect menu(tab, "Tools") == tools
+  tab.click("Redo edit")
+  tab.reload()
+  expect menu(tab, "View") == moved
+}
+
+test "a change in another tab shows here, and can't be erased by Undo" {
+  (tab, other) = (open_wide(), open_wide())
+  hold_above(tab, "Lens", "Rulers")
+  tab.pointer_up()
+  hold_above(other, "Pan", "Rulers")
+  other.pointer_up()
+  wait(1s)
+  expect menu(tab, "View").contains("Lens=VL Pan=VP") and tab.is_disabled("Undo edit")
+}
