@@ -2,6 +2,7 @@
 @import "./styles/frame.css";
 @import "./styles/board.css";
 @import "./styles/side.css";
+@import "./styles/inspector.css";
 
 @palette { color: #4440c8; gray: warm }
 

@@ -2,6 +2,7 @@ import icons { Icon }
 import widgets/shortcuts
 import widgets/toasts
 import ./board { Board }
+import ./inspector { Inspector }
 import ./preview
 import ./report { Report }
 import ./workspace
@@ -49,7 +50,13 @@ view Page() {
       <Board/>
     </main>
     <aside class="side" aria-label="Details">
-      if preview.trial is some(trial) { <preview.DropPreview trial={trial}/> } else { <Report/> }
+      if preview.trial is some(trial) {
+        <preview.DropPreview trial={trial}/>
+      } else if workspace.selected is some(item) {
+        <Inspector item={item} key={item.id}/>
+      } else {
+        <Report/>
+      }
     </aside>
     <toasts.ToastList/>
   </div>

@@ -38,29 +38,33 @@ view Card(menu: Item) {
 }
 
 view Line(item: Item) {
-  if item.kind == :divider {
-    <hr/>
-  } else {
-    <div
-      class="line"
-      class.unlettered={preview.keymap.letter(item.id) is none}
-      class.disturbed={
-        preview.keymap.row(item.id) is some(row) and is_disturbed(row, preview.keymap)
-      }
-      class.proposed={
-        preview.keymap.sequences.get(item.id) != workspace.keymap.sequences.get(item.id)
-      }
-      class.untranslated={not workspace.draft.is_translated(item.id, workspace.language)}
-    >
-      <Label parts={preview.keymap.underlined(item.id)}/>
-      if item.kind == :menu and item.parent is not none { <Icon name={icons.chevron_right}/> }
-      if preview.keymap.row(item.id)?.pin is not none {
-        <span class="pin" role="img" aria-label="pinned"><Icon name={icons.pin}/></span>
-      }
-      if item.condition is some(condition) {
-        <small class="when">{workspace.draft.state_names(condition)}</small>
-      }
-      <Keys sequence={preview.keymap.sequences.get(item.id)}/>
-    </div>
+  live is_selected = workspace.selected?.id == item.id
+  live row = preview.keymap.row(item.id)
+
+  <button
+    class="plain line"
+    class.unlettered={@row is not none and preview.keymap.letter(item.id) is none}
+    class.disturbed={@row is some(shown) and is_disturbed(shown, preview.keymap)}
+    class.proposed={
+      preview.keymap.sequences.get(item.id) != workspace.keymap.sequences.get(item.id)
+    }
+    class.untranslated={not workspace.draft.is_translated(item.id, workspace.language)}
+    aria-label={if item.kind == :divider { some("Divider") } else { none }}
+    aria-pressed={@is_selected}
+    on.click={workspace.select(if @is_selected { none } else { item.id })}
+  >
+    if item.kind == :divider { <span class="divider"></span> } else { <Wording item={item}/> }
+  </button>
+}
+
+view Wording(item: Item) {
+  <Label parts={preview.keymap.underlined(item.id)}/>
+  if item.kind == :menu and item.parent is not none { <Icon name={icons.chevron_right}/> }
+  if preview.keymap.row(item.id)?.pin is not none {
+    <span class="pin" role="img" aria-label="pinned"><Icon name={icons.pin}/></span>
   }
+  if item.condition is some(condition) {
+    <small class="when">{workspace.draft.state_names(condition)}</small>
+  }
+  <Keys sequence={preview.keymap.sequences.get(item.id)}/>
 }

@@ -48,7 +48,11 @@ view ShutOut(row: Row) {
   live inside = workspace.draft.items_below(row.id).count(item => item.kind == :command)
 
   <article class="shut-out">
-    <h3>{workspace.draft.path(row.id, workspace.language)}</h3>
+    <h3>
+      <button class="link" on.click={workspace.select(row.id)}>
+        {workspace.draft.path(row.id, workspace.language)}
+      </button>
+    </h3>
     <p>
       if @rivalries.is_empty() {
         "Its label has no letter that one key can type. Add one, as in “{row.label} (A)”."

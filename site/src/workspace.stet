@@ -13,6 +13,7 @@ live store = storage.slot("design", inkwell(), on.outside_change: @history.clear
 
 var history = undo.History<Design>.new(max_steps: 200)
 var chosen_language: Id? = none
+var chosen_item: Id? = none
 
 pub live design = @store.value
 pub live draft = @design.draft
@@ -23,10 +24,13 @@ pub live language_position = @draft.languages.find_where(it => it.id == @chosen_
 pub live language = @draft.languages[@language_position].id
 pub live language_name = @draft.languages[@language_position].name
 pub live keymap = @keymaps[@language_position]
+pub live selected = @draft.items.first_where(item => item.id == @chosen_item)
 pub live can_undo = @history.can_undo()
 pub live can_redo = @history.can_redo()
 
 pub fn choose_language(id: Id) { @chosen_language = id }
+
+pub fn select(item: Id?) { @chosen_item = item }
 
 // Makes an edit, or returns the reason why it can't be made.
 pub fn attempt(change: Edit) -> Text? {

@@ -22,9 +22,12 @@
 
 .menu ul { margin: 0; padding: 0; list-style: none }
 .menu li { margin: 0 }
-.menu hr { flex: 1; margin: 0.3rem 0; border-color: var(--rule) }
 
-.line { display: flex; align-items: center; gap: 0.3rem; width: 100%; min-height: 2rem; padding: 0.1rem 0.4rem; border-radius: 5px }
+.line { display: flex; flex: 1 1 0; min-width: 0; align-items: center; gap: 0.3rem; width: 100%; min-height: 2rem; padding: 0.1rem 0.4rem; border-radius: 5px; text-align: start }
+.line:hover { background: color-mix(in srgb, currentColor 7%, transparent) }
+.line[aria-pressed="true"] { outline: 2px solid var(--primary-text); outline-offset: -2px }
+.line:has(.divider) { min-height: 0.8rem }
+.divider { flex: 1; border-top: 1px solid var(--rule) }
 .line .label { min-width: 0; overflow-wrap: anywhere; line-height: 1.3 }
 .line .keys { margin-inline-start: auto }
 .line svg { flex: none; width: 0.85rem; height: 0.85rem }
@@ -61,7 +64,8 @@
   box-shadow: none;
 }
 
+.menu .sortable-row.lifted { box-shadow: 0 0 0 1px var(--primary-text), 0 8px 20px #0004 }
 .menu .sortable-handle { flex: none; width: 0.75rem; min-width: 0; height: 1.1rem; min-height: 0; margin-inline: 0.15rem; padding: 0; opacity: 0.3 }
 .menu .sortable-row:hover .sortable-handle, .menu .sortable-handle:focus-visible { opacity: 1 }
-.menu .sortable-row:has(hr) .sortable-handle { height: 0.8rem; overflow: hidden }
-.menu .sortable-row:has(hr):not(:hover) .sortable-handle:not(:focus-visible) { opacity: 0 }
+.menu .sortable-row:has(.divider) .sortable-handle { height: 0.8rem; overflow: hidden }
+.menu .sortable-row:has(.divider):not(:hover) .sortable-handle:not(:focus-visible) { opacity: 0 }

@@ -22,7 +22,7 @@
 .figures strong { color: var(--foreground); font: 600 1.9rem/1.2 var(--font-heading) }
 
 .shut-out { margin-bottom: 0.5rem; padding: 0.7rem 0.8rem; border-radius: var(--radius); background: var(--lost-wash) }
-.shut-out h3 { color: var(--lost) }
+.shut-out h3 button { color: var(--lost); font: inherit; text-align: start; white-space: normal }
 .side .rivals { display: grid; grid-template-columns: 1fr 1fr; gap: 0.3rem 0.5rem; margin-top: 0.4rem }
 .rivals li { display: flex; flex-wrap: wrap; align-items: center; gap: 0 0.4rem; overflow-wrap: anywhere }
 

@@ -1,0 +1,108 @@
+import test_tabs { BrowserTab, css, open_tab }
+import ./helpers { label, menu }
+
+with test_tabs
+
+fn inspect(name: Str) -> BrowserTab {
+  tab = open_tab("/")
+  tab.click(label(name))
+  tab
+}
+
+fn enter(tab: BrowserTab, field: Str, text: Str) {
+  tab.type(field, text)
+  tab.press("enter")
+}
+
+test "each letter of the label says who holds it, and each language has its keys" {
+  tab = inspect("Share…")
+  expect tab.texts(css(".picker strong")) == ["S", "H", "A", "R", "E"]
+  expect tab.texts(css(".picker small")) == ["Save", "in use", "Save As…", "free", "Export"]
+  expect tab.value("Label in Français") == "Envoyer…" and tab.value("Uses") == "750"
+  expect tab.texts(css(".translation .keys")) == ["F H", "D D", "F V", "Ф Т"]
+  tab.click("Close")
+  expect tab.is_visible("Without a letter")
+}
+
+test "pinning a letter makes its holder give way, until it's unpinned" {
+  tab = inspect("Share…")
+  before = menu(tab, "File")
+  tab.click("Pin A")
+  expect menu(tab, "File").contains("Save As…=FV Share…=FA")
+  tab.click("Pin A")
+  expect menu(tab, "File") == before
+}
+
+test "a letter that a rival has pinned can't be taken" {
+  tab = inspect("Share…")
+  tab.click("Pin S")
+  expect tab.has_text(
+    css(".toast"),
+    "“Save” and “Share…” would be seen together, both pinned to S in English.",
+  )
+  expect menu(tab, "File").contains("Save=FS") and tab.is_disabled("Undo edit")
+}
+
+test "a new label brings new letters" {
+  tab = inspect("Lens")
+  enter(tab, "Label in English", " Magnifier ")
+  expect menu(tab, "Tools").ends_with("Magnifier=TM")
+    and tab.value("Label in English") == "Magnifier"
+  tab.click("Undo edit")
+  expect tab.value("Label in English") == "Lens"
+}
+
+test "a label that drops its pinned letter is refused, and stays in the field until Escape" {
+  tab = inspect("Save")
+  enter(tab, "Label in English", "Keep")
+  expect tab.has_text(css(".refusal"), "“Save” is pinned to S in English")
+  expect tab.value("Label in English") == "Keep" and menu(tab, "File").contains("Save=FS")
+  tab.press("escape")
+  expect tab.value("Label in English") == "Save" and tab.count(css(".refusal")) == 0
+}
+
+test "a label that's left half typed goes to its own item, and not to the next one selected" {
+  tab = inspect("Rulers")
+  tab.type("Label in English", "Ruler")
+  tab.click(label("Quit"))
+  expect menu(tab, "View").contains("Ruler=VR") and tab.value("Label in English") == "Quit"
+}
+
+test "a blank translation falls back on the first language, which can't be blank itself" {
+  tab = inspect("Quit")
+  enter(tab, "Label in Deutsch", "")
+  enter(tab, "Label in English", "")
+  expect tab.texts(css(".refusal")) == ["It needs a label in English."]
+  tab.click("Deutsch")
+  expect tab.texts(css(".untranslated .label")) == ["Quit"]
+}
+
+test "usage decides who goes without, and a count that makes no sense is ignored" {
+  tab = inspect("Lens")
+  enter(tab, "Uses", "-5")
+  enter(tab, "Uses", "many")
+  expect tab.is_disabled("Undo edit")
+  enter(tab, "Uses", "600")
+  expect menu(tab, "Tools").ends_with("Clone=— Pan=TA Lens=TN")
+}
+
+test "a submenu can be moved onto the menu bar, along it, and deleted with all that it holds" {
+  tab = inspect("Export")
+  tab.type("Inside", "The menu bar")
+  expect tab.is_disabled("Move right")
+  tab.click("Move left")
+  tab.click("Move left")
+  tab.click("Move right")
+  expect tab.texts(css(".bar-title .label")) == ["File", "Edit", "View", "Export", "Tools"]
+  expect menu(tab, "Export") == "Picture…=XP Drawing…=XD Document…=XO"
+  tab.click("Delete, with the 3 items inside")
+  expect tab.texts(css(".figures dd"))[0] == "31 of 32"
+}
+
+test "a move that would put two pins on one letter is refused" {
+  tab = inspect("Paste")
+  tab.click("Pin P")
+  before = tab.value("Inside")
+  tab.type("Inside", "Tools")
+  expect tab.has_text(css(".toast"), "both pinned to P") and tab.value("Inside") == before
+}
