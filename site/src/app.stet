@@ -1,6 +1,7 @@
 import icons { Icon }
 import widgets/shortcuts
 import widgets/toasts
+import ./adding { AddMenu }
 import ./board { Board }
 import ./inspector { Inspector }
 import ./preview
@@ -46,7 +47,7 @@ view Page() {
       </div>
     </header>
     <main>
-      <div class="toolbar"><LanguagePicker/></div>
+      <div class="toolbar"><LanguagePicker/> <AddMenu/></div>
       <Board/>
     </main>
     <aside class="side" aria-label="Details">

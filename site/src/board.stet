@@ -1,6 +1,7 @@
 // Every menu at once, hanging open from its menu bar. A submenu is drawn below the menu it's in.
 import icons { Icon }
 import extra/sortable
+import ./adding { AddItem }
 import ./moving
 import ./parts { Keys, Label }
 import ./preview
@@ -34,6 +35,7 @@ view Card(menu: Item) {
     >
       view row(item) { <Line item={item}/> }
     </sortable.Column>
+    <AddItem menu={menu.id}/>
   </div>
 }
 

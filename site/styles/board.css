@@ -69,3 +69,12 @@
 .menu .sortable-row:hover .sortable-handle, .menu .sortable-handle:focus-visible { opacity: 1 }
 .menu .sortable-row:has(.divider) .sortable-handle { height: 0.8rem; overflow: hidden }
 .menu .sortable-row:has(.divider):not(:hover) .sortable-handle:not(:focus-visible) { opacity: 0 }
+
+.add { display: flex; flex-flow: row wrap; align-items: center; gap: 0.25rem; margin: 0.15rem 0 0 }
+.add input { flex: 1 1 8rem; width: 0; min-height: 1.9rem; padding-block: 0; padding-inline-start: 1.4rem; border-color: transparent; background: none; box-shadow: none }
+.add input:hover { border-color: var(--rule) }
+.add .icon { color: var(--muted-foreground) }
+.add .row { flex: 1 0 100%; gap: 0.25rem }
+
+.add-menu { display: flex; flex-flow: row nowrap; gap: 0.25rem; margin: 0; margin-inline-start: auto }
+.add-menu input { width: 9rem }
