@@ -3,6 +3,7 @@
 @import "./styles/board.css";
 @import "./styles/side.css";
 @import "./styles/inspector.css";
+@import "./styles/dialogs.css";
 
 @palette { color: #4440c8; gray: warm }
 

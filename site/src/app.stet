@@ -6,6 +6,7 @@ import ./board { Board }
 import ./inspector { Inspector }
 import ./preview
 import ./report { Report }
+import ./setup
 import ./workspace
 
 type Shortcut = undo | redo
@@ -47,7 +48,11 @@ view Page() {
       </div>
     </header>
     <main>
-      <div class="toolbar"><LanguagePicker/> <AddMenu/></div>
+      <div class="toolbar">
+        <LanguagePicker/>
+        <button class="ghost icon" aria-label="Edit languages" title="Edit languages" on.click={setup.open(:languages)}><Icon name={icons.languages}/></button>
+        <AddMenu/>
+      </div>
       <Board/>
     </main>
     <aside class="side" aria-label="Details">
@@ -59,6 +64,7 @@ view Page() {
         <Report/>
       }
     </aside>
+    <setup.SetupDialog/>
     <toasts.ToastList/>
   </div>
 }

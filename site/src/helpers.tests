@@ -1,7 +1,19 @@
 // Steps and questions that the page's tests share.
-import test_tabs { BrowserTab, css, wait }
+import test_tabs { BrowserTab, css, open_tab, wait }
 
 pub fn label(text: Str) -> Text { css(".board .label", text: text) }
+
+// Opens the page with this item selected.
+pub fn inspect(name: Str) -> BrowserTab {
+  tab = open_tab("/")
+  tab.click(label(name))
+  tab
+}
+
+pub fn enter(tab: BrowserTab, field: Str, text: Str) {
+  tab.type(field, text)
+  tab.press("enter")
+}
 
 // Each row of a menu as its label and its keys, such as "Save=FS".
 pub fn menu(tab: BrowserTab, path: Str) -> Text {

@@ -6,6 +6,7 @@ import ./rules/draft { Cell, Item }
 import ./rules/edits { Edit, Move }
 import ./rules/keymap { Rivalry }
 import ./rules/rows { Id }
+import ./showing { ConditionFields }
 import ./workspace
 
 pub view Inspector(item: Item) {
@@ -29,6 +30,7 @@ pub view Inspector(item: Item) {
     <section class="settings">
       if item.kind == :command { <UsesField item={item}/> }
       <Placement item={item}/>
+      if item.kind != :divider { <ConditionFields item={item}/> }
     </section>
     <DeleteButton item={item}/>
   </div>

@@ -1,18 +1,7 @@
-import test_tabs { BrowserTab, css, open_tab }
-import ./helpers { label, menu }
+import test_tabs { css }
+import ./helpers { enter, inspect, label, menu }
 
 with test_tabs
-
-fn inspect(name: Str) -> BrowserTab {
-  tab = open_tab("/")
-  tab.click(label(name))
-  tab
-}
-
-fn enter(tab: BrowserTab, field: Str, text: Str) {
-  tab.type(field, text)
-  tab.press("enter")
-}
 
 test "each letter of the label says who holds it, and each language has its keys" {
   tab = inspect("Share…")

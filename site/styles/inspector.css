@@ -32,3 +32,6 @@
 .settings { display: grid; grid-template-columns: 4.5rem minmax(0, 1fr); align-items: center; gap: 0.4rem 0.5rem; padding-top: 1.1rem; border-top: 1px solid var(--rule); font-size: 0.85rem }
 .settings > label { display: contents; font-size: inherit; font-weight: 400 }
 .settings select, .settings > label > input { grid-column: 2; width: 100% }
+
+.states { display: flex; flex-wrap: wrap; grid-column: 2; align-items: center; gap: 0.3rem 0.9rem }
+.states .link { font-size: 0.8rem }
