@@ -13,6 +13,7 @@ pub type Edit =
   | add(parent: Id?, kind: Kind, label: Text, language: Id)
   | remove(item: Id)
   | move(Move)
+  | fold(items: List<Id>)
   | relabel(cell: Cell, label: Text)
   | pin(cell: Cell, letter: Letter?)
   | set_uses(item: Id, uses: Uses)
@@ -43,6 +44,7 @@ pub fn apply(design: Design, change: Edit) -> Design fails Flaw {
     :add(parent, kind, label, language) => add(edit draft, parent, kind, label, language)
     :remove(item) => remove(edit draft, item)
     :move(move) => move_item(edit draft.items, move)
+    :fold(items) => fold(edit draft, items)
     :relabel(cell, label) => relabel(edit draft.labels, cell, label)
     :pin(cell, some(letter)) => draft.pins[cell] = letter
     :pin(cell, none) => draft.pins.retain((pinned, _) => pinned != cell)
@@ -96,6 +98,39 @@ fn move_item(edit items: List<Item>, move: Move) {
   item = items.remove(position_of(items, move.item))
   at = items.find_where(other => other.id == move.before) else items.size
   items.insert(at, Item { ..item, parent: move.parent })
+}
+
+// Moves some siblings into a new submenu, which takes the place of the first.
+pub fn fold(edit draft: Draft, items: [Id]) {
+  at = position_of(draft.items, items.first() else fail Flaw.damaged)
+  submenu = draft.new_id()
+  parent = draft.items[at].parent
+  for edit item in draft.items {
+    if items.has(item.id) { item.parent = submenu }
+  }
+
+  draft.items.insert(at, Item { id: submenu, parent, kind: :menu })
+  draft.labels[Cell { item: submenu, language: draft.first_language() }] = "More"
+  for language in draft.languages {
+    if word_for_more(language.name) is some(word) {
+      draft.labels[Cell { item: submenu, language: language.id }] = word
+    }
+  }
+}
+
+table word_for_more(language: Str) -> Str? {
+  "English" => "More"
+  "Deutsch" or "German" => "Mehr"
+  "Français" or "French" => "Plus"
+  "Español" or "Spanish" => "Más"
+  "Italiano" or "Italian" => "Altro"
+  "Português" or "Portuguese" => "Mais"
+  "Nederlands" or "Dutch" => "Meer"
+  "Polski" or "Polish" => "Więcej"
+  "Русский" or "Russian" => "Ещё"
+  "日本語" or "Japanese" => "その他(M)"
+  "中文" or "Chinese" => "更多(M)"
+  else => none
 }
 
 // A blank label is one that hasn't been translated.

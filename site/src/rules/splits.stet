@@ -1,0 +1,111 @@
+// Where to split a menu that has run out of letters.
+//
+// A split folds a run of neighboring items into a new submenu, where they have the whole alphabet
+// to themselves. The runs that are tried are the groups between dividers, and the ends of the menu.
+import ./changes { disturbed }
+import ./cost { Cost, total }
+import ./design { Design }
+import ./draft { Draft, Item }
+import ./edits { fold }
+import ./keymap { Keymap }
+import ./letters { letters_in }
+import ./planner { plan }
+import ./rows { Id }
+import ./trial { Outcome, try_out }
+
+const max_suggestions = 3
+
+// Each run that's tried is planned in every language, so a very long menu has only some ends tried.
+const max_ends = 16
+
+// `menu` is none for the menu bar. `languages` has those in which it's short of letters.
+pub data Crowding { menu: Id?, languages: List<Id> }
+
+// The counts are over all languages. `relieved` is how many fewer rows would lack a letter, and
+// `disturbed` how many more familiar sequences would be lost, which may be negative.
+pub data Split { items: List<Id>, outcome: Outcome, relieved: Int, disturbed: Int }
+
+// A row whose label has no letters is no fault of its menu's, so it doesn't count.
+pub fn crowded_menus(keymaps: [Keymap]) -> List<Crowding> {
+  var found = Map<Id?, List<Id>>()
+  for keymap in keymaps {
+    for row in keymap.unlettered() {
+      if letters_in(row.label).is_empty() { continue }
+      edit languages = found.get_or_insert(row.parent, [])
+      if not languages.has(keymap.language) { languages.push(keymap.language) }
+    }
+  }
+
+  found.map((menu, languages) => Crowding { menu, languages })
+}
+
+// Returns the best splits of a menu, best first. Each has been tried out in full.
+pub fn suggest(design: Design, keymaps: [Keymap], menu: Id?) -> List<Split> {
+  claim every split in result { split.relieved > 0 }
+
+  rated =
+    runs(design.draft.children(menu)).map(run => (estimate(design.draft, keymaps, menu, run), run))
+  var splits = List<Split>()
+  for (_, items) in rated.sorted_by(((cost, _)) => cost)[..min(rated.size, max_suggestions)] {
+    :allowed(outcome) = try_out(design, keymaps, :fold(items)) else continue
+    relieved = count_unlettered(keymaps) - count_unlettered(outcome.keymaps)
+    lost = count_disturbed(outcome.keymaps) - count_disturbed(keymaps)
+    if relieved > 0 {
+      splits.push(Split { items, outcome, relieved, disturbed: lost })
+    }
+  }
+
+  splits
+}
+
+// The groups come first, so that a split at a divider wins a tie.
+fn runs(siblings: [Item]) -> List<List<Id>> {
+  count = row_count(siblings)
+
+  // A submenu of one item is only worth offering if there's no other way.
+  fewest = max(1, min(2, count - 1))
+  var found = List<List<Id>>()
+  for run in groups(siblings) + ends(siblings) {
+    ids = run.map(item => item.id)
+    if fewest <= row_count(run) < count and not found.has(ids) { found.push(ids) }
+  }
+
+  found
+}
+
+fn groups(siblings: [Item]) -> List<List<Item>> {
+  var found: List<List<Item>> = [[]]
+  for item in siblings {
+    if item.kind == :divider { found.push([]) } else { found[found.size - 1].push(item) }
+  }
+
+  found
+}
+
+// Returns the runs that go on to the end of the menu, shortest first.
+fn ends(siblings: [Item]) -> List<List<Item>> {
+  step = max(1, siblings.size.ceil_div(max_ends))
+  var found = List<List<Item>>()
+  for start in reverse 0..siblings.size {
+    is_due = (siblings.size - start) % step == 0
+    if is_due and siblings[start].kind != :divider { found.push(siblings[start..].list()) }
+  }
+
+  found
+}
+
+fn row_count(items: [Item]) -> Int { items.count(item => item.kind != :divider) }
+
+// Plans just this menu as it would be after the split, which is much quicker than the whole design.
+fn estimate(draft: Draft, keymaps: [Keymap], menu: Id?, run: [Id]) -> Cost {
+  var folded = copy draft
+  fold(edit folded, run) catch _ { panic("a run is made of the menu's own items") }
+  total(keymaps.map(keymap => {
+    prefix = if menu is some(id) { keymap.sequences.get(id) } else { some("") }
+    plan(folded.rows(keymap.language), menu, prefix).cost
+  }))
+}
+
+fn count_unlettered(keymaps: [Keymap]) -> Int { keymaps.sum(keymap => keymap.unlettered().size) }
+
+fn count_disturbed(keymaps: [Keymap]) -> Int { keymaps.sum(keymap => disturbed(keymap).size) }
