@@ -2,6 +2,7 @@
 import icons { Icon }
 import extra/sortable
 import ./adding { AddItem }
+import ./crowding
 import ./moving
 import ./parts { Keys, Label }
 import ./preview
@@ -52,6 +53,7 @@ view Line(item: Item) {
     }
     class.untranslated={not workspace.draft.is_translated(item.id, workspace.language)}
     aria-label={if item.kind == :divider { some("Divider") } else { none }}
+    class.folding={crowding.considered?.items.has(item.id) else false}
     aria-pressed={@is_selected}
     on.click={workspace.select(if @is_selected { none } else { item.id })}
   >

@@ -1,4 +1,6 @@
-// While an item is being dragged, the page shows the letters as they would be after the drop.
+// While an item is being dragged or a split considered, the page shows the letters as they would be
+// afterward.
+import ./crowding
 import ./moving
 import ./parts { Shift }
 import ./rules/changes { Change }
@@ -10,7 +12,8 @@ pub live trial: Trial? =
 
 pub live keymap = match @trial {
   some(:allowed(outcome)) => outcome.keymaps[workspace.language_position]
-  else => workspace.keymap
+  some(:refused(_)) => workspace.keymap
+  none => if crowding.considered is some(split) { split.outcome.keymaps[workspace.language_position] } else { workspace.keymap }
 }
 
 pub view DropPreview(trial: Trial) {

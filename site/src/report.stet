@@ -1,5 +1,6 @@
 // How the chosen language stands: who has no letter and why, and what has changed since the
 // release.
+import ./crowding { CrowdedMenus }
 import ./parts { Keys, Label, Shift }
 import ./rules/changes { Change, Tally, disturbed, hijackers, summarize }
 import ./rules/rows { Row }
@@ -21,6 +22,7 @@ pub view Report() {
     </p>
   }
   <Unlettered/>
+  <CrowdedMenus/>
   <SinceRelease/>
 }
 

@@ -9,7 +9,7 @@ pub view ConditionFields(item: Item) {
 
   // The item starts out shown in every state, and the person unticks the ones that it's hidden in.
   fn depend_on(id: Id?) {
-    chosen = workspace.draft.switches.first_where(it => it.id == id)
+    chosen: read Switch? = workspace.draft.switches.first_where(it => it.id == id)
     condition = chosen.map(it => Condition { switch: it.id, states: it.states.map(state => state.id) })
     workspace.make(:set_condition(item.id, condition))
   }

@@ -35,6 +35,7 @@
 .line.disturbed { background: var(--changed-wash) }
 .line.proposed { background: var(--proposed-wash) }
 .line.proposed kbd { border-color: var(--primary-text); color: var(--primary-text) }
+.line.folding { border-radius: 0; box-shadow: inset 3px 0 var(--primary-text) }
 .line.unlettered { background: var(--lost-wash); color: var(--lost) }
 
 .pin { display: flex; color: var(--primary-text) }

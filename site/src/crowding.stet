@@ -1,0 +1,89 @@
+// The menus that have run out of letters, and the splits that are suggested for them.
+import icons { Icon }
+import ./rules/rows { Id }
+import ./rules/splits { Crowding, Split, crowded_menus, suggest }
+import ./workspace
+
+pub live crowded = crowded_menus(workspace.keymaps)
+
+// The split that's under the pointer or has the focus. The board shows what it would do.
+pub var considered: Split? = none
+
+// A suggestion that's no longer drawn never hears that the pointer has left it.
+task forget_stale_split {
+  restart on workspace.design, workspace.selected
+
+  @considered = none
+}
+
+pub view CrowdedMenus() {
+  if @crowded.is_empty() { return }
+
+  <section>
+    <h2>"Overcrowded menus"</h2>
+    for crowding in @crowded key crowding.menu { <CrowdedMenu crowding={crowding}/> }
+  </section>
+}
+
+view CrowdedMenu(crowding: Crowding) {
+  live splits = suggest(workspace.design, workspace.keymaps, crowding.menu)
+  live name =
+    crowding.menu.map(menu => workspace.draft.path(menu, workspace.language)) else "The menu bar"
+  live languages = crowding.languages.map(id => workspace.draft.language_name(id)).join(", ")
+
+  <article class="crowded">
+    <p>
+      <strong><bdi>{@name}</bdi></strong>
+      " is short of letters in {@languages}. "
+      if @splits.is_empty() {
+        "No split was found that helps, so try rewording a label or moving an item."
+      } else {
+        "Fold one of these runs into a submenu. The counts are over all languages."
+      }
+    </p>
+    for split in @splits key split.items { <Suggestion split={split}/> }
+  </article>
+}
+
+view Suggestion(split: Split) {
+  <button
+    class="plain suggestion"
+    on.pointerenter={@considered = split}
+    on.pointerleave={@considered = none}
+    on.focus={@considered = split}
+    on.blur={@considered = none}
+    on.click={fold(split.items, event.click_count)}
+  >
+    <Icon name={icons.scissors}/>
+    <span>
+      <strong>{describe_run(split.items)}</strong>
+      <small>{describe_effect(split)}</small>
+    </span>
+  </button>
+}
+
+// Another suggestion may slide under the pointer, and mustn't take the second half of a double
+// click.
+fn fold(items: List<Id>, click_count: Int) {
+  if click_count <= 1 { workspace.make(:fold(items)) }
+}
+
+fn describe_run(items: [Id]) -> Text {
+  labels = items
+    .map(item => workspace.draft.label(item, workspace.language))
+    .filter(label => not label.is_empty())
+  if labels.size <= 3 { return labels.join(", ") }
+  "{labels[0]} to {labels[labels.size - 1]} ({labels.size} items)"
+}
+
+fn describe_effect(split: Split) -> Text {
+  gain = "Fills {split.relieved.with_noun("missing letter", "missing letters")}"
+  count = split.disturbed.abs().with_noun("familiar sequence", "familiar sequences")
+  if split.disturbed > 0 {
+    "{gain}, costs {count}"
+  } else if split.disturbed < 0 {
+    "{gain}, wins back {count}"
+  } else {
+    "{gain}, costs no familiar sequence"
+  }
+}

@@ -1,0 +1,49 @@
+import test_tabs { css, open_tab }
+import ./helpers { menu }
+
+with test_tabs
+
+const best_split = ".suggestion:first-of-type"
+
+// The first two move Pan in all four languages, and give Лассо back its А in Russian. The first
+// also gives Spline back its N. The third moves Lasso and Slice everywhere, and Лассо had already
+// moved.
+test "an overcrowded menu comes with splits, the gentlest first" {
+  tab = open_tab("/")
+  expect tab.has_text(css(".crowded"), "Tools is short of letters in English.")
+  expect tab.texts(css(".suggestion strong"))
+    == ["Clone, Pan, Lens", "Pan, Lens", "Lasso, Slice, Clone"]
+  expect tab.texts(css(".suggestion small"))
+    == [2, 3, 6].map(cost => "Fills 1 missing letter, costs {cost} familiar sequences")
+}
+
+test "pointing at a split shows it on the board, and changes nothing" {
+  tab = open_tab("/")
+  before = menu(tab, "Tools")
+  tab.hover(css(best_split))
+  expect tab.texts(css(".folding .label")) == ["Clone", "Pan", "Lens"]
+  expect menu(tab, "Tools").ends_with("Clone=TMC Pan=TMA Lens=TML")
+  tab.hover(css("h1"))
+  expect menu(tab, "Tools") == before and tab.is_disabled("Undo edit")
+}
+
+test "taking a split makes a submenu in every language, and the crowding goes" {
+  tab = open_tab("/")
+  tab.double_click(css(best_split))
+  expect menu(tab, "Tools").ends_with("More=TM")
+    and menu(tab, "Tools › More") == "Clone=TMC Pan=TMA Lens=TML"
+  expect tab.count(css(".crowded")) == 0 and tab.count(css(".folding")) == 0
+  tab.click("Deutsch")
+  expect menu(tab, "Werkzeuge › Mehr") == "Klonen=WHK Hand=WHH Lupe=WHL"
+  tab.click("Undo edit")
+  expect tab.count(css(".crowded")) == 1 and tab.is_disabled("Undo edit")
+}
+
+test "a split that's being pointed at is forgotten when Undo takes it away" {
+  tab = open_tab("/")
+  tab.click(css(best_split))
+  tab.click("Undo edit")
+  tab.hover(css(best_split))
+  tab.press("ctrl+y")
+  expect tab.count(css(".folding")) == 0
+}
