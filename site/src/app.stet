@@ -1,9 +1,12 @@
 import icons { Icon }
+import widgets/dialog
 import widgets/shortcuts
 import widgets/toasts
 import ./adding { AddMenu }
 import ./board { Board }
+import ./files { FileDialogs }
 import ./inspector { Inspector }
+import ./masthead { Masthead }
 import ./preview
 import ./report { Report }
 import ./setup
@@ -24,29 +27,7 @@ view Page() {
     class="app"
     on.keydown={if @listener.press(event, commands) is some(shortcut) { run(shortcut) }}
   >
-    <header class="masthead">
-      <h1><u>"A"</u>" " <u>"L"</u>"etter for " <u>"E"</u>"very " <u>"C"</u>"ommand"</h1>
-      <div class="actions">
-        <button
-          class="ghost icon"
-          aria-label="Undo edit"
-          title="Undo"
-          disabled={not workspace.can_undo}
-          on.click={workspace.undo()}
-        >
-          <Icon name={icons.undo_2}/>
-        </button>
-        <button
-          class="ghost icon"
-          aria-label="Redo edit"
-          title="Redo"
-          disabled={not workspace.can_redo}
-          on.click={workspace.redo()}
-        >
-          <Icon name={icons.redo_2}/>
-        </button>
-      </div>
-    </header>
+    <Masthead/>
     <main>
       <div class="toolbar">
         <LanguagePicker/>
@@ -65,6 +46,8 @@ view Page() {
       }
     </aside>
     <setup.SetupDialog/>
+    <FileDialogs/>
+    <dialog.ConfirmDialog/>
     <toasts.ToastList/>
   </div>
 }

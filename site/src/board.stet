@@ -3,6 +3,7 @@ import icons { Icon }
 import extra/sortable
 import ./adding { AddItem }
 import ./crowding
+import ./files
 import ./moving
 import ./parts { Keys, Label }
 import ./preview
@@ -12,6 +13,7 @@ import ./workspace
 
 pub view Board() {
   <div class="board">
+    if workspace.draft.items.is_empty() { <NoMenus/> }
     for menu in workspace.draft.children(none) {
       <section class="strand">
         <h2 class="bar-title"><Line item={menu}/></h2>
@@ -22,6 +24,17 @@ pub view Board() {
         }
       </section>
     }
+  </div>
+}
+
+view NoMenus() {
+  <div class="empty">
+    <h2>"No menus yet"</h2>
+    <p>"Name the first one under “New menu”, or bring in the ones that you have."</p>
+    <div class="row">
+      <button on.click={files.ask_for_outline()}>"Paste an outline"</button>
+      <button on.click={files.load_sample()}>"See the sample"</button>
+    </div>
   </div>
 }
 

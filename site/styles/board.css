@@ -79,3 +79,5 @@
 
 .add-menu { display: flex; flex-flow: row nowrap; gap: 0.25rem; margin: 0; margin-inline-start: auto }
 .add-menu input { width: 9rem }
+
+.board .empty { flex: 1; padding-block: 4rem }

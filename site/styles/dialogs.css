@@ -9,3 +9,6 @@ dialog > footer { display: flex; justify-content: end; gap: 0.5rem; margin-top: 
 .switch { margin: 0.75rem 0; padding: 0.3rem 0.6rem 0.6rem; border-radius: var(--radius); background: var(--desk) }
 .switch > .named input { font-weight: 600 }
 .switch-states { margin-inline-start: 1.5rem }
+
+dialog.outline { width: min(44rem, 94vw); max-width: none }
+dialog.outline textarea { width: 100%; height: 16rem; max-height: none; field-sizing: fixed; font: 0.85rem/1.5 ui-monospace, "DejaVu Sans Mono", monospace; white-space: pre }

@@ -1,0 +1,133 @@
+// Ways to get a design in and out of the page. Undo brings back one that was replaced.
+import browser
+import icons { Icon }
+import json
+import widgets/dialog
+import widgets/menus
+import widgets/toasts
+import ./rules/design { Design }
+import ./rules/outline { read_outline }
+import ./rules/sample { inkwell }
+import ./workspace
+
+const example_outline = """
+  English    | Deutsch    | Uses
+  &File      | &Datei
+    &Save    | &Speichern | 5200
+    ---
+    E&xport  | E&xportieren
+      Print  | Drucken    | 40
+  """
+
+type Prompt = outline | file
+
+var prompt: Prompt? = none
+
+// This outlasts its dialog, so that a stray click or Escape doesn't lose what was typed.
+var outline_text = ""
+
+pub fn ask_for_outline() { @prompt = :outline }
+
+pub fn load_sample() { load(inkwell(), "The sample is loaded.") }
+
+fn load(design: Design, news: Str) {
+  is_new = design != workspace.design
+  workspace.select(none)
+  workspace.replace_design(design)
+  @prompt = none
+  toasts.show(if is_new { "{news} Undo brings back what was here." } else { news })
+}
+
+pub view DesignMenu() {
+  <menus.Menu class="ghost" aria-label="Design">
+    view label() { "Design" <Icon name={icons.chevron_down}/> }
+    <menus.MenuItem on.click={ask_for_outline()}>"Paste an outline…"</menus.MenuItem>
+    <menus.MenuItem on.click={@prompt = :file}>"Open a saved design…"</menus.MenuItem>
+    <menus.MenuItem on.click={download()}>"Save a copy"</menus.MenuItem>
+    <hr/>
+    <menus.MenuItem on.click={load(Design.blank(), "Here's a clean slate.")}>
+      "Start from nothing"
+    </menus.MenuItem>
+    <menus.MenuItem on.click={load_sample()}>"Load the sample"</menus.MenuItem>
+  </menus.Menu>
+}
+
+fn download() {
+  Files.download(File([json.encode(workspace.design)], "menus.json"))
+}
+
+pub view FileDialogs() {
+  match @prompt {
+    some(:outline) => <OutlineDialog/>
+    some(:file) => <OpenDialog/>
+    none => {}
+  }
+}
+
+view OutlineDialog() {
+  var problem: Text? = none
+
+  fn read() {
+    design = read_outline(@outline_text) catch mistake {
+      @problem = "Line {mistake.line}: {mistake.message}"
+      return
+    }
+
+    load(design, "The outline is loaded.")
+  }
+
+  <dialog.Dialog class="outline" aria-label="Paste an outline" on.close={@prompt = none}>
+    <h2>"Paste an outline"</h2>
+    <p class="muted">
+      "Name the languages on the first line, and indent what's inside a menu. Separate the columns with bars, or paste them from a spreadsheet. Put an & before each letter of your previous release."
+    </p>
+    <textarea
+      aria-label="Outline"
+      placeholder={example_outline}
+      spellcheck="false"
+      wrap="off"
+      value={edit @outline_text}
+    ></textarea>
+    if @problem is some(message) { <p class="alert danger" role="alert">{message}</p> }
+    <footer>
+      <button on.click={@prompt = none}>"Cancel"</button>
+      <button class="primary" disabled={@outline_text.is_blank()} on.click={read()}>
+        "Replace the menus"
+      </button>
+    </footer>
+  </dialog.Dialog>
+}
+
+view OpenDialog() {
+  var failures = 0
+
+  action open(file: File) {
+    restart if running
+
+    text = await Files.read_text(file)
+    match json.try_decode<Design>(text else "") {
+      some(design) => load(design, "The design is open.")
+      none => @failures += 1
+    }
+  }
+
+  <dialog.Dialog aria-label="Open a saved design" on.close={@prompt = none}>
+    <h2>"Open a saved design"</h2>
+    <label>
+      "A file from “Save a copy”"
+      // A new key empties the field, so that the same file can be chosen again once it's mended.
+      <input
+        type="file"
+        accept=".json"
+        key={@failures}
+        on.change={for file in event.files { open(file) }}
+      />
+    </label>
+    if @failures > 0 {
+      <p class="alert danger" role="alert">
+        "That file isn't a design from this page, or it's been damaged."
+      </p>
+    }
+    <footer><button on.click={@prompt = none}>"Cancel"</button></footer>
+  </dialog.Dialog>
+}

@@ -1,0 +1,78 @@
+import test_tabs { BrowserTab, css, open_tab }
+import ./helpers { enter, menu }
+
+with test_tabs
+
+fn choose(tab: BrowserTab, item: Str) {
+  tab.click("Design")
+  tab.click(item)
+}
+
+test "shipping says what the release changes, and makes its sequences the familiar ones" {
+  tab = open_tab("/")
+  before = menu(tab, "Tools")
+  tab.click("Ship release 2")
+
+  // They're Spline in English, Drucken in German and Лассо in Russian.
+  expect tab.has_text(css("dialog"), "changes 3 familiar sequences and is missing 1 letter.")
+  tab.click("Cancel")
+  expect tab.is_disabled("Undo edit")
+
+  tab.click("Ship release 2")
+  tab.click("Ship it")
+  expect menu(tab, "Tools") == before and tab.texts(css(".figures dd"))[1] == "34 of 34"
+  expect tab.is_visible("Changed since release 2") and tab.count(css(".disturbed")) == 0
+}
+
+test "a pasted outline replaces the menus, once its mistake is mended, and Undo brings them back" {
+  tab = open_tab("/")
+  choose(tab, "Paste an outline…")
+  tab.type("Outline", "English | Uses\n&Game\n  Ne&w | lots")
+  tab.click("Replace the menus")
+  expect tab.texts(css("dialog .alert"))
+    == ["Line 3: “lots” isn't a count from 0 to 1,000,000,000."]
+  tab.press("escape")
+  choose(tab, "Paste an outline…")
+  tab.type("Outline", tab.value("Outline").replace("lots", "5\n  Next"))
+  tab.click("Replace the menus")
+  expect menu(tab, "Game") == "New=GW Next=GN" and tab.count(css(".languages button")) == 1
+  tab.click("Undo edit")
+  expect tab.texts(css(".bar-title .label")) == ["File", "Edit", "View", "Tools"]
+}
+
+test "the example in the outline's field is one that can be read" {
+  expect read_outline(example_outline).draft.items.size == 5
+}
+
+test "a design can be built from nothing" {
+  tab = open_tab("/")
+  choose(tab, "Start from nothing")
+  expect tab.is_visible("No menus yet") and tab.is_disabled("Ship release 1")
+  expect tab.texts(css(".figures dd")) == ["0 of 0", "0 of 0"]
+  enter(tab, "New menu", "Game")
+  enter(tab, "Add to Game", "Quit")
+  expect menu(tab, "Game") == "Quit=GQ" and not tab.is_visible("No menus yet")
+}
+
+test "a saved copy opens again, and one with a pin that can't be honored is turned away" {
+  tab = open_tab("/")
+  enter(tab, "Add to View", "Mirror")
+  choose(tab, "Save a copy")
+  saved = tab.downloads()[0].text()
+  tab.add_file("good.json", "application/json", saved.bytes)
+  tab.add_file("bad.json", "application/json", saved.replace(`"Undo"`, `"Revert"`).bytes)
+  choose(tab, "Start from nothing")
+
+  choose(tab, "Open a saved design…")
+  tab.type(css("[type=file]"), "bad.json")
+  expect tab.has_text(css("dialog"), "it's been damaged")
+  tab.type(css("[type=file]"), "good.json")
+  expect menu(tab, "View").ends_with("Mirror=VM") and tab.count(css(".pin")) == 3
+}
+
+test "saved text that can't be read gives the sample" {
+  tab = open_tab("/")
+  tab.store(:local, "design", `{"draft": {"languages": [], "next_id": 0}}`)
+  tab.reload()
+  expect tab.texts(css(".bar-title .label")) == ["File", "Edit", "View", "Tools"]
+}
