@@ -1,16 +1,20 @@
 import icons { Icon }
 import widgets/dialog
 import widgets/shortcuts
+import widgets/tabs
 import widgets/toasts
 import ./adding { AddMenu }
 import ./board { Board }
 import ./files { FileDialogs }
 import ./inspector { Inspector }
 import ./masthead { Masthead }
+import ./overview { Overview }
 import ./preview
 import ./report { Report }
 import ./setup
 import ./workspace
+
+table Screen | title: Str { menus | "Menus"; overview | "All languages" }
 
 type Shortcut = undo | redo
 
@@ -28,14 +32,7 @@ view Page() {
     on.keydown={if @listener.press(event, commands) is some(shortcut) { run(shortcut) }}
   >
     <Masthead/>
-    <main>
-      <div class="toolbar">
-        <LanguagePicker/>
-        <button class="ghost icon" aria-label="Edit languages" title="Edit languages" on.click={setup.open(:languages)}><Icon name={icons.languages}/></button>
-        <AddMenu/>
-      </div>
-      <Board/>
-    </main>
+    <Workbench/>
     <aside class="side" aria-label="Details">
       if preview.trial is some(trial) {
         <preview.DropPreview trial={trial}/>
@@ -50,6 +47,29 @@ view Page() {
     <dialog.ConfirmDialog/>
     <toasts.ToastList/>
   </div>
+}
+
+view Workbench() {
+  var screen = Screen.menus
+
+  <main>
+    <div class="toolbar">
+      <tabs.Tabs id="screens" aria-label="Screens" items={Screen.all} selected={@screen} on.select={@screen = value}>
+        view label(screen) { {screen.title} }
+      </tabs.Tabs>
+      <LanguagePicker/>
+      <button class="ghost icon" aria-label="Edit languages" title="Edit languages" on.click={setup.open(:languages)}>
+        <Icon name={icons.languages}/>
+      </button>
+      if @screen == :menus { <AddMenu/> }
+    </div>
+    <tabs.Panel id="screens" class="screen">
+      match @screen {
+        :menus => <Board/>
+        :overview => <Overview/>
+      }
+    </tabs.Panel>
+  </main>
 }
 
 fn run(shortcut: Shortcut) {

@@ -37,3 +37,13 @@ body { background: var(--desk) }
   font-weight: 700;
   line-height: 1.1rem;
 }
+
+.toolbar [role="tablist"] { margin: 0 }
+.screen { display: flex; flex: 1; flex-direction: column; min-height: 0; margin: 0; padding: 0 }
+
+.overview { display: flex; flex-direction: column; gap: 0.6rem; min-height: 0; padding: 0 1.25rem 1.25rem }
+.overview > :last-child { min-height: 0; margin-inline: 0; border: 1px solid var(--rule); border-radius: var(--radius); background: var(--paper) }
+.overview td { padding-block: 0.1rem }
+.overview td:has(.line) { padding-inline: 0.3rem }
+.overview .line { justify-content: start; gap: 0.45rem }
+.overview .line .keys { order: -1; min-width: 2.5rem; margin: 0 }

@@ -42,7 +42,7 @@
 .tag.changed { color: var(--changed) }
 .tag.kept { color: var(--kept) }
 
-.suggestion { display: flex; align-items: center; gap: 0.6rem; width: 100%; margin-top: 0.35rem; padding: 0.4rem 0.6rem; border: 1px solid var(--rule); border-radius: var(--radius); text-align: start }
+.suggestion { display: flex; justify-content: start; align-items: center; gap: 0.6rem; width: 100%; margin-top: 0.35rem; padding: 0.4rem 0.6rem; border: 1px solid var(--rule); border-radius: var(--radius); text-align: start }
 .suggestion:hover, .suggestion:focus-visible { border-color: var(--primary-text); background: var(--proposed-wash) }
 .suggestion svg { flex: none; color: var(--primary-text) }
 .suggestion span { min-width: 0; overflow-wrap: anywhere }
