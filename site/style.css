@@ -4,6 +4,7 @@
 @import "./styles/side.css";
 @import "./styles/inspector.css";
 @import "./styles/dialogs.css";
+@import "./styles/rehearsal.css";
 
 @palette { color: #4440c8; gray: warm }
 

@@ -10,11 +10,16 @@ import ./inspector { Inspector }
 import ./masthead { Masthead }
 import ./overview { Overview }
 import ./preview
+import ./rehearsal { Rehearsal }
 import ./report { Report }
 import ./setup
 import ./workspace
 
-table Screen | title: Str { menus | "Menus"; overview | "All languages" }
+table Screen | title: Str {
+  menus | "Menus"
+  overview | "All languages"
+  rehearsal | "Try it"
+}
 
 type Shortcut = undo | redo
 
@@ -67,6 +72,7 @@ view Workbench() {
       match @screen {
         :menus => <Board/>
         :overview => <Overview/>
+        :rehearsal => <Rehearsal/>
       }
     </tabs.Panel>
   </main>
