@@ -16,9 +16,9 @@ import ./setup
 import ./workspace
 
 table Screen | title: Str {
-  menus | "Menus"
-  overview | "All languages"
-  rehearsal | "Try it"
+  menus      | "Menus"
+  overview   | "All languages"
+  rehearsal  | "Try it"
 }
 
 type Shortcut = undo | redo
@@ -59,11 +59,22 @@ view Workbench() {
 
   <main>
     <div class="toolbar">
-      <tabs.Tabs id="screens" aria-label="Screens" items={Screen.all} selected={@screen} on.select={@screen = value}>
+      <tabs.Tabs
+        id="screens"
+        aria-label="Screens"
+        items={Screen.all}
+        selected={@screen}
+        on.select={@screen = value}
+      >
         view label(screen) { {screen.title} }
       </tabs.Tabs>
       <LanguagePicker/>
-      <button class="ghost icon" aria-label="Edit languages" title="Edit languages" on.click={setup.open(:languages)}>
+      <button
+        class="ghost icon"
+        aria-label="Edit languages"
+        title="Edit languages"
+        on.click={setup.open(:languages)}
+      >
         <Icon name={icons.languages}/>
       </button>
       if @screen == :menus { <AddMenu/> }

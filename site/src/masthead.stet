@@ -10,10 +10,22 @@ pub view Masthead() {
   <header class="masthead">
     <h1><u>"A"</u>" " <u>"L"</u>"etter for " <u>"E"</u>"very " <u>"C"</u>"ommand"</h1>
     <div class="actions">
-      <button class="ghost icon" aria-label="Undo edit" title="Undo" disabled={not workspace.can_undo} on.click={workspace.undo()}>
+      <button
+        class="ghost icon"
+        aria-label="Undo edit"
+        title="Undo"
+        disabled={not workspace.can_undo}
+        on.click={workspace.undo()}
+      >
         <Icon name={icons.undo_2}/>
       </button>
-      <button class="ghost icon" aria-label="Redo edit" title="Redo" disabled={not workspace.can_redo} on.click={workspace.redo()}>
+      <button
+        class="ghost icon"
+        aria-label="Redo edit"
+        title="Redo"
+        disabled={not workspace.can_redo}
+        on.click={workspace.redo()}
+      >
         <Icon name={icons.redo_2}/>
       </button>
       <DesignMenu/>
@@ -32,6 +44,8 @@ action ship() {
   missing = workspace.keymaps.sum(keymap => keymap.unlettered().size)
   detail = "Today's sequences become the familiar ones, which later edits will disturb as little as they can. Over all languages, this release changes {changed.with_noun("familiar sequence", "familiar sequences")} and is missing {missing.with_noun("letter", "letters")}."
   if await dialog.confirm("Ship release {release}?", detail: detail, accept: "Ship it") {
-    if workspace.make(:ship) { toasts.show("Release {workspace.draft.release} is shipped.", kind: :success) }
+    if workspace.make(:ship) {
+      toasts.show("Release {workspace.draft.release} is shipped.", kind: :success)
+    }
   }
 }

@@ -13,7 +13,11 @@ pub live trial: Trial? =
 pub live keymap = match @trial {
   some(:allowed(outcome)) => outcome.keymaps[workspace.language_position]
   some(:refused(_)) => workspace.keymap
-  none => if crowding.considered is some(split) { split.outcome.keymaps[workspace.language_position] } else { workspace.keymap }
+  none => if crowding.considered is some(split) {
+    split.outcome.keymaps[workspace.language_position]
+  } else {
+    workspace.keymap
+  }
 }
 
 pub view DropPreview(trial: Trial) {

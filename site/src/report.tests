@@ -1,4 +1,6 @@
+import json
 import test_tabs { css, open_tab }
+import ./rules/helpers { large_design }
 
 with test_tabs
 
@@ -27,4 +29,16 @@ test "a familiar sequence that changed is listed with where its old keys now lea
   expect tab.texts(css(".disturbed .label")) == ["Spline"]
   tab.click("Français")
   expect tab.is_visible("No familiar sequence has changed in Français.")
+}
+
+// In language D, the menu of 41 rows has more ways to share letters than the search will try.
+test "a large design is lettered, and the page admits it when a search was cut short" {
+  set_time_limit(120s)
+
+  tab = open_tab("/")
+  tab.store(:local, "design", json.encode(large_design()))
+  expect tab.texts(css(".figures dd"))[0] == "319 of 330" and tab.count(css(".shut-out")) == 11
+  expect tab.count(css(".suggestion")) == 3 and tab.count(css(".side .alert")) == 0
+  tab.click("D")
+  expect tab.has_text(css(".side .alert"), "there may be better ones")
 }

@@ -119,18 +119,18 @@ pub fn fold(edit draft: Draft, items: [Id]) {
 }
 
 table word_for_more(language: Str) -> Str? {
-  "English" => "More"
-  "Deutsch" or "German" => "Mehr"
-  "Français" or "French" => "Plus"
-  "Español" or "Spanish" => "Más"
-  "Italiano" or "Italian" => "Altro"
+  "English"                   => "More"
+  "Deutsch" or "German"       => "Mehr"
+  "Français" or "French"      => "Plus"
+  "Español" or "Spanish"      => "Más"
+  "Italiano" or "Italian"     => "Altro"
   "Português" or "Portuguese" => "Mais"
-  "Nederlands" or "Dutch" => "Meer"
-  "Polski" or "Polish" => "Więcej"
-  "Русский" or "Russian" => "Ещё"
-  "日本語" or "Japanese" => "その他(M)"
-  "中文" or "Chinese" => "更多(M)"
-  else => none
+  "Nederlands" or "Dutch"     => "Meer"
+  "Polski" or "Polish"        => "Więcej"
+  "Русский" or "Russian"      => "Ещё"
+  "日本語" or "Japanese"      => "その他(M)"
+  "中文" or "Chinese"         => "更多(M)"
+  else                        => none
 }
 
 // A blank label is one that hasn't been translated.

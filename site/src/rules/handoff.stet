@@ -7,7 +7,9 @@ import ./letters { Underlined }
 // Returns a row for each command and menu, with its marked label and its sequence in each language.
 pub fn labels_as_csv(draft: Draft, keymaps: [Keymap]) -> Text {
   var sheet = csv.Writer.for_people(',')
-  sheet.write_row(["Item"] + draft.languages.flat_map(language => [language.name, "{language.name} keys"]))
+  sheet.write_row(
+    ["Item"] + draft.languages.flat_map(language => [language.name, "{language.name} keys"])
+  )
   for item in draft.items_below(none) {
     if item.kind == :divider { continue }
     sheet.write_cell(draft.path(item.id, draft.first_language()))
@@ -28,5 +30,7 @@ fn with_ampersand(label: Underlined) -> Text {
   "{label.before.replace("&", "&&")}{mark}{label.marked}{label.after.replace("&", "&&")}"
 }
 
-expect with_ampersand(Underlined { before: "R&D ", marked: "N", after: "otes &c" }) == "R&&D &Notes &&c"
+expect with_ampersand(Underlined { before: "R&D ", marked: "N", after: "otes &c" })
+  == "R&&D &Notes &&c"
+
 expect with_ampersand(Underlined { before: "Q&A" }) == "Q&&A"

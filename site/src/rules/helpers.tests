@@ -1,8 +1,10 @@
 // Lets tests speak of items by their labels in the first language.
+import random
 import ./design { Design }
 import ./draft { Cell, Kind }
 import ./edits { Edit, apply }
-import ./rows { Id }
+import ./outline { read_outline }
+import ./rows { Condition, Id }
 
 pub const english = 0
 
@@ -44,4 +46,46 @@ pub fn listing(design: Design, language: Size = 0) -> Text {
       item => "{draft.label(item.id, draft.languages[language].id)}={sequences.get(item.id) else "?"}"
     )
     .join(" ")
+}
+
+// An app of 330 commands in six languages, with made-up labels. Its first menu has 40 commands,
+// which is more than the alphabet, and in every menu six commands depend on a switch.
+pub fn large_design() -> Design {
+  var rng = random.new(7)
+  var outline = "A | B | C | D | E | F | Uses\n"
+  for menu in 0..10 {
+    outline.add("{made_up_labels(edit rng)}\n")
+    for _ in 0..(if menu == 0 { 40 } else { 20 }) {
+      outline.add("  {made_up_labels(edit rng)} | {rng.below(5000)}\n")
+    }
+
+    outline.add("  {made_up_labels(edit rng)}\n")
+    for _ in 0..11 {
+      outline.add("    {made_up_labels(edit rng)} | {rng.below(500)}\n")
+    }
+  }
+
+  var draft = copy apply(read_outline(outline), :add_switch("Mode", ["X", "Y", "Z"])).draft
+  switch = copy draft.switches[0]
+  for menu in draft.children(none) {
+    for at, child in draft.children(menu.id)[..6] {
+      edit item = draft.items.first_where(item => item.id == child.id) else continue
+      item.condition = Condition { switch: switch.id, states: [switch.states[at % 3].id] }
+    }
+  }
+
+  Design(draft)
+}
+
+fn made_up_labels(edit rng: random.Rng) -> Text {
+  // Common letters are repeated, so that the labels compete as real ones do.
+  letters = "eeeeeetttttaaaaooooiiiinnnnsssrrrhhlllddccuummfpgwybvkxjqz".char_list()
+  var labels = List<Text>()
+  for _ in 0..6 {
+    var label = ""
+    for _ in 0..4 + rng.below(9) { label.push_char(letters[rng.below(letters.size)]) }
+    labels.push(label)
+  }
+
+  labels.join(" | ")
 }

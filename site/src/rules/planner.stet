@@ -15,7 +15,7 @@ pub data Plan { picks: List<(Size, Letter?)> = [], cost: Cost = Cost {}, is_chea
 
 pub data Assignment { lettering: Lettering, is_cheapest: Bool }
 
-type Tree { rows: [Row], children: Map<Id?, List<Size>> }
+type Tree { rows: [Row], children: Map<Id?, List<Size>>, patience: Int }
 
 // A row, and what hangs on its letter. `inside` is the plan for its own rows if none of them can
 // keep a familiar sequence, and `inside_with` has a plan for each letter with which some can.
@@ -38,20 +38,26 @@ pub fn assign(rows: List<Row>) -> Assignment {
 }
 
 // Plans all that's inside `menu`, given the sequence that leads to it.
-pub fn plan(rows: [Row], menu: Id?, prefix: Sequence?) -> Plan {
+pub fn plan(
+  rows: [Row],
+  menu: Id?,
+  prefix: Sequence?,
+  patience: Int = sharing.usual_patience,
+) -> Plan {
   var children = Map<Id?, List<Size>>()
   for at, row in rows { children.get_or_insert(row.parent, []).push(at) }
 
   // Ties go by age and not by position, so that putting a menu in a new order changes no letter.
   for _, edit siblings in children { siblings.sort_by(at => rows[at].id) }
-  Tree { rows, children }.plan(menu, prefix)
+  Tree { rows, children, patience }.plan(menu, prefix)
 }
 
 fn Tree.plan(self, menu: Id?, prefix: Sequence?) -> Plan {
   positions = @children.get(menu) else return Plan {}
   siblings = positions.map(at => @rows[at])
   bidders = positions.map(at => @bidder(at, prefix))
-  answer = sharing.best_answer(siblings, bidders.map(bidder => bidder.bids(siblings, prefix)))
+  bids = bidders.map(bidder => bidder.bids(siblings, prefix))
+  answer = sharing.best_answer(siblings, bids, patience: @patience)
 
   var best = Plan { cost: answer.cost, is_cheapest: answer.is_cheapest }
   for i, bidder in bidders {

@@ -6,12 +6,12 @@
 // than the real answer, so a branch that's already as dear as the best answer can be dropped.
 import ./cost { Cost, total }
 import ./letters { Letter }
-import ./matching { Bid, cheapest }
+import ./matching { Bid, cheapest, cheapest_without, unseated }
 import ./rows { Row, are_rivals }
 
 // With sharing this is as hard as coloring a graph, so the search can't always be finished while
 // someone is dragging. After this many branches, it settles for the best answer so far.
-const usual_patience = 400
+pub const usual_patience = 400
 
 pub data Answer { won: List<Bid>, cost: Cost, is_cheapest: Bool }
 
@@ -60,8 +60,8 @@ fn Menu.new(rows: [Row]) -> Menu {
 }
 
 fn Menu.first_branch(self, bids: List<List<Bid>>) -> Branch {
-  var branch = Branch { bids, won: List.filled(bids.size, Bid { letter: none, cost: Cost {} }) }
-  for group in @groups { branch.rematch(group) }
+  var branch = Branch { bids, won: List.filled(bids.size, unseated) }
+  for group in @groups { branch.adopt(group, cheapest(group.map(row => bids[row]))) }
   branch
 }
 
@@ -86,15 +86,18 @@ fn Menu.ways_out(self, branch: Branch, clash: Clash) -> List<Branch> {
 fn Menu.forbid(self, take branch: Branch, letter: Letter, rows: [Size]) -> Branch {
   for row in rows { branch.bids[row].retain(bid => bid.letter != letter) }
   for group in @groups {
-    if group.any(row => branch.won[row].letter == letter and rows.has(row)) {
-      branch.rematch(group)
-    }
+    won = cheapest_without(
+      letter,
+      group.map(row => branch.bids[row]),
+      group.map(row => branch.won[row]),
+    )
+    branch.adopt(group, won)
   }
 
   branch
 }
 
-fn Branch.rematch(edit self, group: [Size]) {
-  for at, bid in cheapest(group.map(row => @bids[row])) { @won[group[at]] = bid }
+fn Branch.adopt(edit self, group: [Size], won: [Bid]) {
+  for at, bid in won { @won[group[at]] = bid }
   @cost = total(@won.map(bid => bid.cost))
 }

@@ -96,13 +96,14 @@ fn ends(siblings: [Item]) -> List<List<Item>> {
 
 fn row_count(items: [Item]) -> Int { items.count(item => item.kind != :divider) }
 
-// Plans just this menu as it would be after the split, which is much quicker than the whole design.
+// Plans just this menu as it would be after the split, and takes the first way of sharing that
+// works. That's much quicker than trying the split out.
 fn estimate(draft: Draft, keymaps: [Keymap], menu: Id?, run: [Id]) -> Cost {
   var folded = copy draft
   fold(edit folded, run) catch _ { panic("a run is made of the menu's own items") }
   total(keymaps.map(keymap => {
     prefix = if menu is some(id) { keymap.sequences.get(id) } else { some("") }
-    plan(folded.rows(keymap.language), menu, prefix).cost
+    plan(folded.rows(keymap.language), menu, prefix, patience: 0).cost
   }))
 }
 
