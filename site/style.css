@@ -5,6 +5,7 @@
 @import "./styles/inspector.css";
 @import "./styles/dialogs.css";
 @import "./styles/rehearsal.css";
+@import "./styles/narrow.css";
 
 @palette { color: #4440c8; gray: warm }
 

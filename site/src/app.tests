@@ -1,4 +1,5 @@
 import test_tabs { css, open_tab }
+import ./helpers { label }
 
 with test_tabs
 
@@ -10,7 +11,7 @@ test "each menu shows its labels, their underlined letters and their sequences" 
   expect tab.texts(css(`[aria-label="File › Export"] u`)) == ["P", "D", "o"]
   expect tab.texts(css(`[aria-label="File › Export"] kbd`)).join("") == "FEPFEDFEO"
   expect tab.texts(css(".unlettered .label")) == ["Lens"]
-  expect tab.count(css(".pin")) == 3
+  expect tab.count(css(".board .pin")) == 3
 }
 
 test "commands that are never seen together share a letter" {
@@ -25,4 +26,17 @@ test "each language has its own letters" {
   tab.click("Русский")
   expect tab.texts(css(".bar-title u")) == ["Ф", "П", "В", "И"]
   expect tab.count(css(".unlettered")) == 0
+}
+
+test "every screen fits a phone, and the inspector comes up within it" {
+  tab = open_tab("/")
+  tab.resize(390, 800)
+  for screen in ["Try it", "All languages", "Menus"] {
+    tab.click(screen)
+    expect not tab.overflows_horizontally(css("html"))
+  }
+
+  tab.click(label("Open…"))
+  sheet = tab.bounding_box(css(".side"))
+  expect sheet.y >= 399.0 and sheet.y + sheet.height <= 801.0
 }

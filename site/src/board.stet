@@ -25,6 +25,19 @@ pub view Board() {
       </section>
     }
   </div>
+  <Legend/>
+}
+
+view Legend() {
+  <ul class="legend">
+    <li class="advice">
+      "Click an item to edit it or pin its letter. Drag it to see which keys would change."
+    </li>
+    <li><span class="swatch changed"></span>"Keys changed"</li>
+    <li><span class="swatch lost"></span>"No letter"</li>
+    <li><span class="pin"><Icon name={icons.pin}/></span>"Pinned"</li>
+    <li><span class="swatch sometimes"></span>"Shown at times"</li>
+  </ul>
 }
 
 view NoMenus() {
@@ -75,13 +88,15 @@ view Line(item: Item) {
 }
 
 view Wording(item: Item) {
-  <Label parts={preview.keymap.underlined(item.id)}/>
-  if item.kind == :menu and item.parent is not none { <Icon name={icons.chevron_right}/> }
-  if preview.keymap.row(item.id)?.pin is not none {
-    <span class="pin" role="img" aria-label="pinned"><Icon name={icons.pin}/></span>
-  }
-  if item.condition is some(condition) {
-    <small class="when">{workspace.draft.state_names(condition)}</small>
-  }
+  <span class="words">
+    <Label parts={preview.keymap.underlined(item.id)}/>
+    if item.kind == :menu and item.parent is not none { <Icon name={icons.chevron_right}/> }
+    if preview.keymap.row(item.id)?.pin is not none {
+      <span class="pin" role="img" aria-label="pinned"><Icon name={icons.pin}/></span>
+    }
+    if item.condition is some(condition) {
+      <small class="when">{workspace.draft.state_names(condition)}</small>
+    }
+  </span>
   <Keys sequence={preview.keymap.sequences.get(item.id)}/>
 }

@@ -67,7 +67,7 @@ test "a saved copy opens again, and one with a pin that can't be honored is turn
   tab.type(css("[type=file]"), "bad.json")
   expect tab.has_text(css("dialog"), "it's been damaged")
   tab.type(css("[type=file]"), "good.json")
-  expect menu(tab, "View").ends_with("Mirror=VM") and tab.count(css(".pin")) == 3
+  expect menu(tab, "View").ends_with("Mirror=VM") and tab.count(css(".board .pin")) == 3
 }
 
 test "saved text that can't be read gives the sample" {

@@ -48,7 +48,7 @@ view LetterPicker(cell: Cell) {
       } else if @pin is some(letter) {
         "{letter} is pinned, so it won't change. Press it again to unpin it."
       } else {
-        "Press a letter to pin it. A rival that holds it will make way."
+        "Press a letter to pin it. A rival that holds it makes way, unless it's pinned too."
       }
     </p>
     <div class="picker">

@@ -9,6 +9,7 @@ import ./workspace
 pub view Masthead() {
   <header class="masthead">
     <h1><u>"A"</u>" " <u>"L"</u>"etter for " <u>"E"</u>"very " <u>"C"</u>"ommand"</h1>
+    <p class="tagline">"Menu keys in every language, without breaking people's habits"</p>
     <div class="actions">
       <button
         class="ghost icon"

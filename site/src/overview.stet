@@ -26,7 +26,7 @@ live commands = workspace.draft.items_below(none)
   })
 
 live language_columns = workspace.draft.languages.map(
-  language => data_table.column("{language.id}", language.name, has_data: false)
+  language => data_table.column("{language.id}", language.name, width: 200, has_data: false)
 )
 
 pub view Overview() {
@@ -42,7 +42,12 @@ pub view Overview() {
         <Icon name={icons.download}/>"Download the labels"
       </button>
     </div>
-    <data_table.Table table={@table} label="Commands" empty="There are no commands yet.">
+    <data_table.Table
+      table={@table}
+      label="Commands"
+      cards={false}
+      empty="There are no commands yet."
+    >
       view cell(command, field) {
         if workspace.keymaps.first_where(it => "{it.language}" == field) is some(keymap) {
           <Translation item={command.id} keymap={keymap}/>

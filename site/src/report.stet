@@ -69,7 +69,9 @@ view ShutOut(row: Row) {
       for rivalry in @rivalries key rivalry.letter {
         <li>
           <Keys sequence="{rivalry.letter}"/>
-          for rival in rivalry.rivals key rival.id { <Rival rival={rival}/> }
+          <div>
+            for rival in rivalry.rivals key rival.id { <Rival rival={rival}/> }
+          </div>
         </li>
       }
     </ul>
@@ -77,10 +79,10 @@ view ShutOut(row: Row) {
 }
 
 view Rival(rival: Row) {
-  <span class="rival">
+  <div class="rival">
     <Label parts={workspace.keymap.underlined(rival.id)}/>
     if rival.pin is not none { <small>" pinned"</small> }
-  </span>
+  </div>
 }
 
 view SinceRelease() {

@@ -21,6 +21,8 @@ body { background: var(--desk) }
 .masthead h1 { margin: 0; font-size: 1.5rem; font-weight: 600; letter-spacing: 0 }
 .masthead h1 u { color: var(--primary-text); text-decoration-thickness: 2px; text-underline-offset: 4px }
 
+.tagline { margin: 0.3rem 0 0; color: var(--muted-foreground); font-size: 0.875rem }
+
 .actions { display: flex; flex-wrap: wrap; align-items: center; gap: 0.25rem; margin-inline-start: auto }
 
 .app > main { grid-area: main; display: flex; flex-direction: column; min-height: 0 }

@@ -24,7 +24,7 @@
 .shut-out { margin-bottom: 0.5rem; padding: 0.7rem 0.8rem; border-radius: var(--radius); background: var(--lost-wash) }
 .shut-out h3 button { color: var(--lost); font: inherit; text-align: start; white-space: normal }
 .side .rivals { display: grid; grid-template-columns: 1fr 1fr; gap: 0.3rem 0.5rem; margin-top: 0.4rem }
-.rivals li { display: flex; flex-wrap: wrap; align-items: center; gap: 0 0.4rem; overflow-wrap: anywhere }
+.rivals li { display: flex; align-items: start; gap: 0.4rem; overflow-wrap: anywhere }
 
 .changes li { display: flex; align-items: center; gap: 0.5rem; padding: 0.35rem 0; border-top: 1px solid var(--rule) }
 .changes .what { flex: 1; min-width: 0; overflow-wrap: anywhere }
