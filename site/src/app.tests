@@ -40,3 +40,9 @@ test "every screen fits a phone, and the inspector comes up within it" {
   sheet = tab.bounding_box(css(".side"))
   expect sheet.y >= 399.0 and sheet.y + sheet.height <= 801.0
 }
+
+test "nothing that someone does at random makes the page panic or hang" {
+  set_time_limit(120s)
+
+  open_tab("/").run_random_steps(120)
+}

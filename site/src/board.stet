@@ -71,6 +71,7 @@ view Line(item: Item) {
   live row = preview.keymap.row(item.id)
 
   <button
+    id="item-{item.id}"
     class="plain line"
     class.unlettered={@row is not none and preview.keymap.letter(item.id) is none}
     class.disturbed={@row is some(shown) and is_disturbed(shown, preview.keymap)}
@@ -81,7 +82,12 @@ view Line(item: Item) {
     aria-label={if item.kind == :divider { some("Divider") } else { none }}
     class.folding={crowding.considered?.items.has(item.id) else false}
     aria-pressed={@is_selected}
-    on.click={workspace.select(if @is_selected { none } else { item.id })}
+    on.click={
+      workspace.select(if @is_selected { none } else { item.id })
+
+      // A click that's made with a key has no count. The inspector is many presses of Tab away.
+      if event.click_count == 0 { Window.focus("inspector") }
+    }
   >
     if item.kind == :divider { <span class="divider"></span> } else { <Wording item={item}/> }
   </button>

@@ -10,7 +10,12 @@ import ./showing { ConditionFields }
 import ./workspace
 
 pub view Inspector(item: Item) {
-  <div class="inspector">
+  fn close() {
+    workspace.select(none)
+    Window.focus("item-{item.id}")
+  }
+
+  <div class="inspector" id="inspector" tabindex="-1">
     <header>
       <h2>
         if item.kind == :divider {
@@ -19,7 +24,7 @@ pub view Inspector(item: Item) {
           {workspace.draft.path(item.id, workspace.language)}
         }
       </h2>
-      <button class="ghost icon" aria-label="Close" on.click={workspace.select(none)}>
+      <button class="ghost icon" aria-label="Close" on.click={close()}>
         <Icon name={icons.x}/>
       </button>
     </header>

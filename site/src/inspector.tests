@@ -1,4 +1,4 @@
-import test_tabs { css }
+import test_tabs { css, open_tab }
 import ./helpers { enter, inspect, label, menu }
 
 with test_tabs
@@ -94,4 +94,13 @@ test "a move that would put two pins on one letter is refused" {
   before = tab.value("Inside")
   tab.type("Inside", "Tools")
   expect tab.has_text(css(".toast"), "both pinned to P") and tab.value("Inside") == before
+}
+
+test "someone at the keyboard is taken to the inspector, and back to the item" {
+  tab = open_tab("/")
+  row = css(`[aria-label="Tools"] li:last-child .line`)
+  tab.press_in(row, "enter")
+  expect tab.is_focused(css(".inspector"))
+  tab.press_in("Close", "enter")
+  expect tab.is_focused(row)
 }

@@ -1,5 +1,5 @@
-import test_tabs { BrowserTab, css, open_tab, wait }
-import ./helpers { hold_above, menu }
+import test_tabs { BrowserTab, css, open_blank_tab, open_tab, wait }
+import ./helpers { enter, hold_above, label, menu }
 
 with test_tabs
 
@@ -85,4 +85,49 @@ test "a change in another tab shows here, and can't be erased by Undo" {
   other.pointer_up()
   wait(1s)
   expect menu(tab, "View").contains("Lens=VL Pan=VP") and tab.is_disabled("Undo edit")
+}
+
+test "a label that's half typed when a drag begins isn't lost" {
+  tab = open_wide()
+  tab.click(label("Lens"))
+  tab.type("Label in English", "Magnifier")
+  hold_above(tab, "Pan", "Rulers")
+  tab.pointer_up()
+  expect menu(tab, "Tools").contains("Magnifier=TM") and menu(tab, "View").contains("Pan=VP")
+}
+
+test "a drag outlasts an Undo that takes away the menu it's over" {
+  tab = open_wide()
+  enter(tab, "New menu", "Help")
+  tab.press_in("Move Lens", "space")
+  tab.press("right")
+  expect tab.texts(css(".preview .keys"))[..2] == ["—", "H L"]
+  tab.press("ctrl+z")
+  tab.press("space")
+  expect tab.count(css(".preview")) == 0 and tab.count(label("Lens")) == 1
+  expect tab.texts(css(".bar-title .label")).size == 4
+}
+
+test "a finger that rests on a row can drag it" {
+  tab = open_blank_tab()
+  tab.add_touch_screen()
+  tab.visit("/")
+  tab.resize(1440, 900)
+  tab.finger_down(label("Lens"), 4.0, 4.0)
+  wait(1s)
+  tab.finger_move(label("Rulers"), 4.0, 1.0)
+  wait(500ms)
+  expect tab.is_visible("If you drop it here")
+  tab.finger_up()
+  expect menu(tab, "View").contains("Lens=VL") and tab.count(css(".inspector")) == 0
+}
+
+test "holding a row at the board's edge scrolls to the menus that don't fit" {
+  tab = open_tab("/")
+  tab.resize(950, 700)
+  hold_above(tab, "Quit", "Copy")
+  tab.point_at(css(".board"), 575.0, 150.0)
+  wait(3s)
+  tab.pointer_up()
+  expect menu(tab, "Tools").contains("Quit=TQ")
 }

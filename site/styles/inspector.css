@@ -1,4 +1,5 @@
 /* The details of the item that's selected. */
+.inspector { outline: none }
 .inspector > header { display: flex; align-items: start; justify-content: space-between; gap: 0.5rem }
 .inspector > header h2 { margin: 0.25rem 0 0; overflow-wrap: anywhere }
 .side .inspector section { margin-top: 1.1rem }

@@ -1,6 +1,5 @@
 // How a language's key sequences differ from the previous release's, and how it's doing overall.
 import ./keymap { Keymap }
-import ./letters { choices }
 import ./rows { Id, Row, Sequence, can_appear_together }
 
 pub data Change { key item: Id, before: Sequence?, after: Sequence? }
@@ -49,15 +48,10 @@ pub fn summarize(keymap: Keymap) -> Summary {
   Summary {
     reachable: tally(commands, row => keymap.sequences.has(row.id)),
     kept: tally(familiar, row => not is_disturbed(row, keymap)),
-    at_word_start: tally(lettered, row => is_at_word_start(row, keymap)),
+    at_word_start: tally(lettered, row => keymap.underlined(row.id).begins_word()),
   }
 }
 
 fn tally(rows: [Row], counts: fn(Row) -> Bool) -> Tally {
   Tally { count: rows.count(counts), out_of: rows.size }
-}
-
-fn is_at_word_start(row: Row, keymap: Keymap) -> Bool {
-  choice = choices(row.label).first_where(choice => choice.letter == keymap.letter(row.id))
-  choice?.place is some(:first | :word_start)
 }

@@ -35,3 +35,8 @@ test "the summary counts commands, and a command in a menu with no letter is out
   expect summary.kept == Tally { count: 1, out_of: 3 }
   expect summary.at_word_start == Tally { count: 5, out_of: 7 }
 }
+
+test "an accented letter can begin a word too" {
+  design = read_outline("Deutsch\n&Öffnen\n  Zu&rück")
+  expect summarize(Keymap(design, 0)).at_word_start == Tally { count: 1, out_of: 2 }
+}

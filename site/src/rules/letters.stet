@@ -103,6 +103,11 @@ pub fn underline(label: Str, letter: Letter?) -> Underlined {
   }
 }
 
+pub fn Underlined.begins_word(self) -> Bool {
+  previous = @before.char_list().last() else return true
+  not unicode.is_word_char(previous)
+}
+
 fn text_of(characters: [Char]) -> Text {
   var text = ""
   for character in characters { text.push_char(character) }
