@@ -87,12 +87,16 @@ pub fn Draft.rows(self, language: Id) -> List<Row> {
     row.label == @label(row.id, language) and row.pin == @pins.get(Cell { item: row.id, language })
   }
 
+  claim every row in result {
+    any item in @items {
+      item.id == row.id and item.parent == row.parent and item.condition == row.condition
+    }
+  }
+
   @items.filter(item => item.kind != :divider).map(item => @row(item, language))
 }
 
 fn Draft.row(self, item: Item, language: Id) -> Row {
-  claim result.id == item.id and result.parent == item.parent and result.condition == item.condition
-
   cell = Cell { item: item.id, language }
   Row {
     id: item.id,

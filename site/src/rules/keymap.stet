@@ -43,7 +43,22 @@ pub fn Keymap.underlined(self, item: Id) -> Underlined {
 
 // The rows that have no letter of their own.
 pub fn Keymap.unlettered(self) -> List<Row> {
-  @lettering.rows.filter(row => @letter(row.id) is none)
+  claim every at, row in @lettering.rows {
+    if @lettering.letters[at] is none { result.has(row) }
+  }
+
+  claim every row in result {
+    any at in 0..@lettering.rows.size {
+      @lettering.rows[at] == row and @lettering.letters[at] is none
+    }
+  }
+
+  var found = List<Row>()
+  for at, row in @lettering.rows {
+    if @lettering.letters[at] is none { found.push(row) }
+  }
+
+  found
 }
 
 // Lists each letter of an item's label, with the rivals that hold it.

@@ -38,6 +38,11 @@ pub fn can_appear_together(first: Condition?, second: Condition?) -> Bool {
     if is_shown(first, situation) and is_shown(second, situation) { result }
   }
 
+  // And rows are kept from sharing only if nothing keeps them apart.
+  claim if first is some(a) and second is some(b) and a.switch == b.switch {
+    result == any state: Id { a.states.has(state) and b.states.has(state) }
+  }
+
   (some(a), some(b)) = (first, second) else return true
   a.switch != b.switch or a.states.any(state => b.states.has(state))
 }
