@@ -1,12 +1,43 @@
 /* The menus, drawn as if every one had been pulled down from the menu bar. */
-.board { display: grid; grid-auto-columns: minmax(13.5rem, 21rem); grid-auto-flow: column; grid-template-rows: max-content; flex: 1; min-height: 0; padding: 0 1.25rem 1.25rem; overflow: auto }
+.board {
+  display: grid;
+  grid-auto-columns: minmax(13.5rem, 21rem);
+  grid-auto-flow: column;
+  grid-template-rows: max-content;
+  flex: 1;
+  min-height: 0;
+  padding: 0 1.25rem 1.25rem;
+  overflow: auto;
+}
 
-.bar-title { position: sticky; top: 0; z-index: 1; margin: 0 0 0.4rem; padding: 0.2rem 0.85rem 0.2rem 0.3rem; background: var(--ink); font: 600 1rem var(--font-sans) }
-.strand:first-child .bar-title { border-start-start-radius: var(--radius); border-end-start-radius: var(--radius) }
-.strand:last-child .bar-title { border-start-end-radius: var(--radius); border-end-end-radius: var(--radius) }
+.bar-title {
+  position: sticky;
+  top: 0;
+  z-index: 1;
+  margin: 0 0 0.4rem;
+  padding: 0.2rem 0.85rem 0.2rem 0.3rem;
+  background: var(--ink);
+  font: 600 1rem var(--font-sans);
+}
+
+.strand:first-child .bar-title {
+  border-start-start-radius: var(--radius);
+  border-end-start-radius: var(--radius);
+}
+
+.strand:last-child .bar-title {
+  border-start-end-radius: var(--radius);
+  border-end-end-radius: var(--radius);
+}
+
 .bar-title .line { --primary-text: #ffd98a; color: white }
 
-.submenu-title { margin: 0.9rem 0.6rem 0.3rem 1.3rem; color: var(--muted-foreground); font: 600 0.78rem var(--font-sans) }
+.submenu-title {
+  margin: 0.9rem 0.6rem 0.3rem 1.3rem;
+  color: var(--muted-foreground);
+  font: 600 0.78rem var(--font-sans);
+}
+
 .submenu-title + .menu { margin-inline-start: 0.9rem }
 
 .menu {
@@ -21,12 +52,32 @@
 .menu ul { margin: 0; padding: 0; list-style: none }
 .menu li { margin: 0 }
 
-.line { display: flex; flex: 1 1 0; min-width: 0; align-items: center; gap: 0.3rem; width: 100%; min-height: 2rem; padding: 0.1rem 0.4rem; border-radius: 5px; text-align: start }
+.line {
+  display: flex;
+  flex: 1 1 0;
+  min-width: 0;
+  align-items: center;
+  gap: 0.3rem;
+  width: 100%;
+  min-height: 2rem;
+  padding: 0.1rem 0.4rem;
+  border-radius: 5px;
+  text-align: start;
+}
+
 .line:hover { background: color-mix(in srgb, currentColor 7%, transparent) }
 .line[aria-pressed="true"] { outline: 2px solid var(--primary-text); outline-offset: -2px }
 .line:has(.divider) { min-height: 0.8rem }
 .divider { flex: 1; border-top: 1px solid var(--rule) }
-.line .words { display: flex; flex-wrap: wrap; align-items: center; gap: 0.15rem 0.3rem; min-width: 0 }
+
+.line .words {
+  display: flex;
+  flex-wrap: wrap;
+  align-items: center;
+  gap: 0.15rem 0.3rem;
+  min-width: 0;
+}
+
 .line .label { min-width: 0; overflow-wrap: anywhere; line-height: 1.3 }
 .line .keys { margin-inline-start: auto }
 .line svg { flex: none; width: 0.85rem; height: 0.85rem }
@@ -63,24 +114,64 @@
 }
 
 .menu .sortable-row.lifted { box-shadow: 0 0 0 1px var(--primary-text), 0 8px 20px #0004 }
-.menu .sortable-handle { flex: none; width: 0.75rem; min-width: 0; height: 1.1rem; min-height: 0; margin-inline: 0.15rem; padding: 0; opacity: 0.3 }
+
+.menu .sortable-handle {
+  flex: none;
+  width: 0.75rem;
+  min-width: 0;
+  height: 1.1rem;
+  min-height: 0;
+  margin-inline: 0.15rem;
+  padding: 0;
+  opacity: 0.3;
+}
+
 .menu .sortable-row:hover .sortable-handle, .menu .sortable-handle:focus-visible { opacity: 1 }
 .menu .sortable-row:has(.divider) .sortable-handle { height: 0.8rem; overflow: hidden }
 .menu .sortable-row:has(.divider):not(:hover) .sortable-handle:not(:focus-visible) { opacity: 0 }
 
 .add { display: flex; flex-flow: row wrap; align-items: center; gap: 0.25rem; margin: 0.15rem 0 0 }
-.add input { flex: 1 1 8rem; width: 0; min-height: 1.9rem; padding-block: 0; padding-inline-start: 1.4rem; border-color: transparent; background: none; box-shadow: none }
+
+.add input {
+  flex: 1 1 8rem;
+  width: 0;
+  min-height: 1.9rem;
+  padding-block: 0;
+  padding-inline-start: 1.4rem;
+  border-color: transparent;
+  background: none;
+  box-shadow: none;
+}
+
 .add input:hover { border-color: var(--rule) }
 .add .icon { align-self: center; color: var(--muted-foreground) }
 .add .row { flex: 1 0 100%; gap: 0.25rem }
 
-.add-menu { display: flex; flex-flow: row nowrap; gap: 0.25rem; margin: 0; margin-inline-start: auto }
+.add-menu {
+  display: flex;
+  flex-flow: row nowrap;
+  gap: 0.25rem;
+  margin: 0;
+  margin-inline-start: auto;
+}
+
 .add-menu input { width: 9rem }
 
 .board:has(.empty) { grid-auto-columns: 1fr }
 .board .empty { padding-block: 4rem }
 
-.legend { display: flex; flex-wrap: wrap; gap: 0.2rem 1rem; margin: 0; padding: 0.5rem 1.25rem; border-top: 1px solid var(--rule); color: var(--muted-foreground); font-size: 0.78rem; list-style: none }
+.legend {
+  display: flex;
+  flex-wrap: wrap;
+  gap: 0.2rem 1rem;
+  margin: 0;
+  padding: 0.5rem 1.25rem;
+  border-top: 1px solid var(--rule);
+  color: var(--muted-foreground);
+  font-size: 0.78rem;
+  list-style: none;
+}
+
 .legend li { display: flex; align-items: center; gap: 0.3rem; margin: 0 }
 .legend .advice { margin-inline-end: auto; color: var(--foreground) }
 .legend svg { width: 0.85rem; height: 0.85rem }

@@ -19,15 +19,32 @@ body { background: var(--desk) }
 }
 
 .masthead h1 { margin: 0; font-size: 1.5rem; font-weight: 600; letter-spacing: 0 }
-.masthead h1 u { color: var(--primary-text); text-decoration-thickness: 2px; text-underline-offset: 4px }
+
+.masthead h1 u {
+  color: var(--primary-text);
+  text-decoration-thickness: 2px;
+  text-underline-offset: 4px;
+}
 
 .tagline { margin: 0.3rem 0 0; color: var(--muted-foreground); font-size: 0.875rem }
 
-.actions { display: flex; flex-wrap: wrap; align-items: center; gap: 0.25rem; margin-inline-start: auto }
+.actions {
+  display: flex;
+  flex-wrap: wrap;
+  align-items: center;
+  gap: 0.25rem;
+  margin-inline-start: auto;
+}
 
 .app > main { grid-area: main; display: flex; flex-direction: column; min-height: 0 }
 
-.toolbar { display: flex; flex-wrap: wrap; align-items: center; gap: 0.5rem 1rem; padding: 0.75rem 1.25rem }
+.toolbar {
+  display: flex;
+  flex-wrap: wrap;
+  align-items: center;
+  gap: 0.5rem 1rem;
+  padding: 0.75rem 1.25rem;
+}
 
 .count {
   min-width: 1.1rem;
@@ -43,8 +60,22 @@ body { background: var(--desk) }
 .toolbar [role="tablist"] { margin: 0 }
 .screen { display: flex; flex: 1; flex-direction: column; min-height: 0; margin: 0; padding: 0 }
 
-.overview { display: flex; flex-direction: column; gap: 0.6rem; min-height: 0; padding: 0 1.25rem 1.25rem }
-.overview > :last-child { min-height: 0; margin-inline: 0; border: 1px solid var(--rule); border-radius: var(--radius); background: var(--paper) }
+.overview {
+  display: flex;
+  flex-direction: column;
+  gap: 0.6rem;
+  min-height: 0;
+  padding: 0 1.25rem 1.25rem;
+}
+
+.overview > :last-child {
+  min-height: 0;
+  margin-inline: 0;
+  border: 1px solid var(--rule);
+  border-radius: var(--radius);
+  background: var(--paper);
+}
+
 .overview td { padding-block: 0.1rem }
 .overview td:has(.line) { padding-inline: 0.3rem }
 .overview .line { justify-content: start; gap: 0.45rem }
