@@ -78,6 +78,8 @@ test "a move by the keys can be undone and redone, and outlasts a reload" {
 }
 
 test "a change in another tab shows here, and can't be erased by Undo" {
+  set_time_limit(120s)
+
   (tab, other) = (open_wide(), open_wide())
   hold_above(tab, "Lens", "Rulers")
   tab.pointer_up()

@@ -1,4 +1,4 @@
-import ./helpers { id_of }
+import ./helpers { cell_of, change, id_of }
 import ./outline { read_outline }
 
 // Open and New have to make way for On and No, and the menu "…" can't be opened by a key.
@@ -39,4 +39,10 @@ test "the summary counts commands, and a command in a menu with no letter is out
 test "an accented letter can begin a word too" {
   design = read_outline("Deutsch\n&Öffnen\n  Zu&rück")
   expect summarize(Keymap(design, 0)).at_word_start == Tally { count: 1, out_of: 2 }
+}
+
+test "an old sequence is also traced to a command that runs before it has all been typed" {
+  var design = read_outline("English\n&File\n  &Export\n    &Picture\n  Erase")
+  change(edit design, :pin(cell_of(design, "Erase"), 'E'))
+  expect hijackers(Keymap(design, 0), id_of(design, "Picture")).map(row => row.label) == ["Erase"]
 }

@@ -77,7 +77,7 @@ fn Reader.read_item(edit self, line: Str) {
     item.kind = :divider
   } else {
     if parent is none { item.kind = :menu }
-    item.uses = @read_uses(cells)
+    if parent is not none { item.uses = @read_uses(cells) }
     @read_labels(item, cells)
   }
 
@@ -85,7 +85,8 @@ fn Reader.read_item(edit self, line: Str) {
   @draft.items.push(item)
 }
 
-// Finds the nearest line above that's indented less, which is thereby a menu.
+// Finds the nearest line above that's indented less, which is thereby a menu. A menu's use is that
+// of its commands, so any count of its own is dropped.
 fn Reader.open_parent(edit self, indent: Size) -> Id? {
   @above.retain(open => open.indent < indent)
   position = try @above.last()?.position
@@ -93,7 +94,7 @@ fn Reader.open_parent(edit self, indent: Size) -> Id? {
   if @draft.items[position].kind == :divider { fail @mistake("It's indented under a divider.") }
 
   edit menu = @draft.items[position]
-  menu.kind = :menu
+  menu = Item { ..menu, kind: :menu, uses: 0 }
   menu.id
 }
 

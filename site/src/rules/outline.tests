@@ -7,7 +7,7 @@ test "indents make submenus, and an & marks the previous release's letter" {
     &File       | Da&tei
       S&ave     | &Speichern  | 1,200
       ---
-      E&xport
+      E&xport   |             | 99
         P&DF    |             | 7
       Print     | Drucken
     Edit
