@@ -1,5 +1,5 @@
 import test_tabs { css, open_tab }
-import ./helpers { menu }
+import ./steps { menu }
 
 with test_tabs
 

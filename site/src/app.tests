@@ -1,5 +1,5 @@
 import test_tabs { css, open_tab }
-import ./helpers { label }
+import ./steps { label }
 
 with test_tabs
 

@@ -1,5 +1,7 @@
+import json
 import test_tabs { css, open_tab }
-import ./helpers { menu }
+import ./steps { menu }
+import ./rules/outline { read_outline }
 
 with test_tabs
 
@@ -46,4 +48,13 @@ test "a split that's being pointed at is forgotten when Undo takes it away" {
   tab.hover(css(best_split))
   tab.press("ctrl+y")
   expect tab.count(css(".folding")) == 0
+}
+
+test "a split that folds the newcomers away wins back the sequences that they had taken" {
+  tab = open_tab("/")
+  outline = "English\n&File\n  &Open\n  &New\n  ---\n  On\n  No\n  Pen\n  Pew"
+  tab.store(:local, "design", json.encode(read_outline(outline)))
+  expect tab.texts(css(".suggestion strong"))[0] == "On to Pew (4 items)"
+  expect tab.texts(css(".suggestion small"))[0]
+    == "Fills 1 missing letter, wins back 1 familiar sequence"
 }

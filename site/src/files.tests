@@ -1,5 +1,5 @@
 import test_tabs { BrowserTab, css, open_tab }
-import ./helpers { enter, menu }
+import ./steps { enter, menu }
 
 with test_tabs
 

@@ -1,5 +1,5 @@
 import test_tabs { css, open_tab }
-import ./helpers { enter, inspect, label, menu }
+import ./steps { enter, inspect, label, menu }
 
 with test_tabs
 

@@ -1,5 +1,5 @@
 import test_tabs { BrowserTab, css, open_blank_tab, open_tab, wait }
-import ./helpers { enter, hold_above, label, menu }
+import ./steps { enter, hold_above, label, menu }
 
 with test_tabs
 
@@ -132,4 +132,13 @@ test "holding a row at the board's edge scrolls to the menus that don't fit" {
   wait(3s)
   tab.pointer_up()
   expect menu(tab, "Tools").contains("Quit=TQ")
+}
+
+test "the preview begins with the language that's showing, and the board stays in it" {
+  tab = open_wide()
+  tab.click("Français")
+  hold_above(tab, "Loupe", "Règles")
+  expect tab.texts(css(".preview h3")) == ["Français", "English", "Deutsch", "Русский"]
+  expect tab.texts(css(".proposed .label")) == ["Loupe"]
+    and menu(tab, "Outils").contains("Loupe=AO")
 }

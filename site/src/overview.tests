@@ -36,3 +36,9 @@ test "the download marks each letter with an ampersand" {
   expect lines[1] == "File,&File,F,&Datei,D,&Fichier,F,&Файл,Ф"
   expect lines[40] == "Tools › Lens,Lens,,L&upe,WU,Lo&upe,OU,Луп&а,ИА"
 }
+
+test "a changed sequence is marked only in the language where it changed" {
+  tab = open_overview()
+  tab.type("Search the labels", "print")
+  expect tab.texts(css("tbody .disturbed .label")) == ["Drucken…"]
+}

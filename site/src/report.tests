@@ -1,5 +1,6 @@
 import json
 import test_tabs { css, open_tab }
+import ./steps { inspect }
 import ./rules/helpers { large_design }
 
 with test_tabs
@@ -41,4 +42,13 @@ test "a large design is lettered, and the page admits it when a search was cut s
   expect tab.count(css(".suggestion")) == 3 and tab.count(css(".side .alert")) == 0
   tab.click("D")
   expect tab.has_text(css(".side .alert"), "there may be better ones")
+}
+
+test "a rival that's pinned is marked, since it will never give way" {
+  tab = inspect("Ellipse")
+  tab.click("Pin E")
+  tab.click("Close")
+  expect tab.texts(css(".rival")) == ["Line", "Ellipse pinned", "Clone", "Slice"]
+  tab.click("Tools › Lens")
+  expect tab.value("Label in English") == "Lens"
 }

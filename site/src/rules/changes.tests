@@ -1,5 +1,6 @@
 import ./helpers { cell_of, change, id_of }
 import ./outline { read_outline }
+import ./sample { inkwell }
 
 // Open and New have to make way for On and No, and the menu "…" can't be opened by a key.
 const crowded = """
@@ -45,4 +46,10 @@ test "an old sequence is also traced to a command that runs before it has all be
   var design = read_outline("English\n&File\n  &Export\n    &Picture\n  Erase")
   change(edit design, :pin(cell_of(design, "Erase"), 'E'))
   expect hijackers(Keymap(design, 0), id_of(design, "Picture")).map(row => row.label) == ["Erase"]
+}
+
+test "a command that only shared its old keys with another isn't blamed for taking them" {
+  var design = inkwell()
+  change(edit design, :pin(cell_of(design, "Hide Grid"), 'H'))
+  expect hijackers(Keymap(design, 0), id_of(design, "Hide Grid")).is_empty()
 }

@@ -46,7 +46,9 @@ test "a menu can't go inside itself, and takes its contents when it's removed" {
   change(edit design, :pin(cell_of(design, "Cut"), 'T'))
   change(edit design, move_into(design, "Edit", "File"))
   expect apply(design, move_into(design, "File", "Edit")) fails Flaw.inside_itself
+  change(edit design, :ship)
   change(edit design, :remove(id_of(design, "File")))
+  expect design.draft.shipped.is_empty()
   expect design.draft.items.is_empty()
     and design.draft.labels.is_empty()
     and design.draft.pins.is_empty()
