@@ -29,7 +29,7 @@ pub view AddItem(menu: Id) {
         type="button"
         class="ghost icon small"
         aria-label="Add a divider to {@path}"
-        title="Add a divider"
+        data-tip="Add a divider"
         on.click={workspace.make(:add(menu, :divider, "", workspace.language))}
       >
         <Icon name={icons.separator_horizontal}/>
@@ -61,7 +61,7 @@ pub view AddMenu() {
       autocomplete="off"
       value={edit @label}
     />
-    <button class="icon" aria-label="Add menu" title="Add menu" disabled={@label.is_blank()}>
+    <button class="icon" aria-label="Add menu" data-tip="Add menu" disabled={@label.is_blank()}>
       <Icon name={icons.plus}/>
     </button>
   </form>

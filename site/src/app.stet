@@ -3,6 +3,7 @@ import widgets/dialog
 import widgets/shortcuts
 import widgets/tabs
 import widgets/toasts
+import widgets/tooltips
 import ./adding { AddMenu }
 import ./board { Board }
 import ./files { FileDialogs }
@@ -51,6 +52,7 @@ view Page() {
     <FileDialogs/>
     <dialog.ConfirmDialog/>
     <toasts.ToastList/>
+    <tooltips.Tooltips/>
   </div>
 }
 
@@ -72,7 +74,7 @@ view Workbench() {
       <button
         class="ghost icon"
         aria-label="Edit languages"
-        title="Edit languages"
+        data-tip="Edit languages"
         on.click={setup.open(:languages)}
       >
         <Icon name={icons.languages}/>
@@ -107,7 +109,7 @@ view LanguagePicker() {
       >
         {language.name}
         if missing > 0 {
-          <span class="count" title="{missing} without a letter">"{missing}"</span>
+          <span class="count" data-tip="{missing} without a letter">"{missing}"</span>
         }
       </button>
     }

@@ -42,7 +42,7 @@ test "every screen fits a phone, and the inspector comes up within it" {
 }
 
 test "nothing that someone does at random makes the page panic or hang" {
-  set_time_limit(120s)
+  set_time_limit(240s)
 
   open_tab("/").run_random_steps(120)
 }

@@ -2,6 +2,7 @@
 import browser
 import icons { Icon }
 import json
+import uploads
 import widgets/dialog
 import widgets/menus
 import widgets/toasts
@@ -99,7 +100,7 @@ view OutlineDialog() {
 }
 
 view OpenDialog() {
-  var failures = 0
+  var has_failed = false
 
   action open(file: File) {
     restart if running
@@ -107,23 +108,23 @@ view OpenDialog() {
     text = await Files.read_text(file)
     match json.try_decode<Design>(text else "") {
       some(design) => load(design, "The design is open.")
-      none => @failures += 1
+      none => @has_failed = true
     }
   }
 
   <dialog.Dialog aria-label="Open a saved design" on.close={@prompt = none}>
     <h2>"Open a saved design"</h2>
-    <label>
-      "A file from “Save a copy”"
-      // A new key empties the field, so that the same file can be chosen again once it's mended.
-      <input
-        type="file"
+    <uploads.DropZone class="empty" on.files={for file in value { open(file) }}>
+      <p>"Drop a file from “Save a copy” here."</p>
+      <uploads.FileButton
         accept=".json"
-        key={@failures}
-        on.change={for file in event.files { open(file) }}
-      />
-    </label>
-    if @failures > 0 {
+        multiple={false}
+        on.files={for file in value { open(file) }}
+      >
+        "Choose a file"
+      </uploads.FileButton>
+    </uploads.DropZone>
+    if @has_failed {
       <p class="alert danger" role="alert">
         "That file isn't a design from this page, or it's been damaged."
       </p>

@@ -66,7 +66,7 @@ test "a saved copy opens again, and one with a pin that can't be honored is turn
   choose(tab, "Open a saved design…")
   tab.type(css("[type=file]"), "bad.json")
   expect tab.has_text(css("dialog"), "it's been damaged")
-  tab.type(css("[type=file]"), "good.json")
+  tab.drop_files(css(".drop-zone"), ["good.json"])
   expect menu(tab, "View").ends_with("Mirror=VM") and tab.count(css(".board .pin")) == 3
 }
 

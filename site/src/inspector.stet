@@ -83,7 +83,7 @@ view LetterButton(cell: Cell, rivalry: Rivalry, is_pinned: Bool) {
     class.held={not @holders.is_empty()}
     aria-label="Pin {rivalry.letter}"
     aria-pressed={is_pinned}
-    title={@note}
+    data-tip={@note}
     on.click={workspace.make(:pin(cell, if is_pinned { none } else { rivalry.letter }))}
   >
     <strong>"{rivalry.letter}"</strong>

@@ -14,7 +14,7 @@ pub view Masthead() {
       <button
         class="ghost icon"
         aria-label="Undo edit"
-        title="Undo"
+        data-tip="Undo"
         disabled={not workspace.can_undo}
         on.click={workspace.undo()}
       >
@@ -23,7 +23,7 @@ pub view Masthead() {
       <button
         class="ghost icon"
         aria-label="Redo edit"
-        title="Redo"
+        data-tip="Redo"
         disabled={not workspace.can_redo}
         on.click={workspace.redo()}
       >

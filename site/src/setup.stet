@@ -78,7 +78,7 @@ view Named(id: Id, name: Str, removal: Edit?) {
       <button
         class="ghost icon"
         aria-label="Remove {name}"
-        title="Remove"
+        data-tip="Remove"
         on.click={workspace.make(change)}
       >
         <Icon name={icons.trash_2}/>
@@ -103,7 +103,7 @@ view NewName(what: Str, on.add: Text) {
       autocomplete="off"
       value={edit @name}
     />
-    <button class="icon" aria-label="Add {what}" title="Add" disabled={@name.is_blank()}>
+    <button class="icon" aria-label="Add {what}" data-tip="Add" disabled={@name.is_blank()}>
       <Icon name={icons.plus}/>
     </button>
   </form>
