@@ -1,7 +1,7 @@
 // Lets tests speak of items by their labels in the first language.
 import random
 import ./design { Design }
-import ./draft { Cell, Kind }
+import ./draft { Cell, Item, Kind }
 import ./edits { Edit, apply }
 import ./outline { read_outline }
 import ./rows { Condition, Id }
@@ -77,15 +77,40 @@ pub fn large_design() -> Design {
   Design(draft)
 }
 
-fn made_up_labels(edit rng: random.Rng) -> Text {
-  // Common letters are repeated, so that the labels compete as real ones do.
-  letters = "eeeeeetttttaaaaooooiiiinnnnsssrrrhhlllddccuummfpgwybvkxjqz".char_list()
-  var labels = List<Text>()
-  for _ in 0..6 {
-    var label = ""
-    for _ in 0..4 + rng.below(9) { label.push_char(letters[rng.below(letters.size)]) }
-    labels.push(label)
+// One File menu of made-up commands, of which more than half depend on one of two switches. At 40
+// commands, the search nearly always runs out of patience.
+pub fn long_menu(seed: u64, size: Size) -> Design {
+  var rng = random.new(seed)
+  var design = design_of([["File"]])
+  for name in ["Mode", "Tool"] { change(edit design, :add_switch(name, ["X", "Y", "Z"])) }
+
+  var draft = copy design.draft
+  for _ in 0..size {
+    switch = copy draft.switches[rng.below(2)]
+    condition = Condition { switch: switch.id, states: [switch.states[rng.below(3)].id] }
+    id = draft.new_id()
+    draft.labels[Cell { item: id, language: english }] = made_up_label(edit rng)
+    draft.items.push(Item {
+      id,
+      parent: id_of(design, "File"),
+      uses: rng.below(5000),
+      condition: if rng.below(5) < 3 { condition } else { none },
+    })
   }
 
+  Design(draft)
+}
+
+fn made_up_labels(edit rng: random.Rng) -> Text {
+  var labels = List<Text>()
+  for _ in 0..6 { labels.push(made_up_label(edit rng)) }
   labels.join(" | ")
+}
+
+fn made_up_label(edit rng: random.Rng) -> Text {
+  // Common letters are repeated, so that the labels compete as real ones do.
+  letters = "eeeeeetttttaaaaooooiiiinnnnsssrrrhhlllddccuummfpgwybvkxjqz".char_list()
+  var label = ""
+  for _ in 0..4 + rng.below(9) { label.push_char(letters[rng.below(letters.size)]) }
+  label
 }

@@ -57,7 +57,9 @@ fn Tree.plan(self, menu: Id?, prefix: Sequence?) -> Plan {
   siblings = positions.map(at => @rows[at])
   bidders = positions.map(at => @bidder(at, prefix))
   bids = bidders.map(bidder => bidder.bids(siblings, prefix))
+  familiar = siblings.map(row => row.released_letter(prefix))
   answer = sharing.best_answer(siblings, bids, patience: @patience)
+    .or_known(familiar, siblings, bids, patience: @patience)
 
   var best = Plan { cost: answer.cost, is_cheapest: answer.is_cheapest }
   for i, bidder in bidders {

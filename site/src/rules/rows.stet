@@ -76,3 +76,9 @@ pub fn Row.familiar_letter_after(self, prefix: Str) -> Letter? {
   if @is_menu { return none }
   (try (try @shipped).strip_prefix(prefix)).char_list().first()
 }
+
+// The letter with which this row would keep its sequence, in a menu that `prefix` leads to.
+pub fn Row.released_letter(self, prefix: Sequence?) -> Letter? {
+  [letter] = (try (try @shipped).strip_prefix(try prefix)).char_list() else return none
+  letter
+}

@@ -43,6 +43,31 @@ pub fn best_answer(rows: [Row], bids: List<List<Bid>>, patience: Int = usual_pat
   best else panic("the first branch is followed until it has no clash")
 }
 
+// A search that was cut short may have missed an answer that's already known, such as the letters
+// of the previous release. This lets each row have its letter from `known`, unless an earlier rival
+// has taken it, and fits the other rows around them. It returns that answer if it's no dearer.
+pub fn Answer.or_known(
+  self,
+  known: [Letter?],
+  rows: [Row],
+  bids: List<List<Bid>>,
+  patience: Int = usual_patience,
+) -> Answer {
+  if @is_cheapest or known.all(letter => letter is none) { return self }
+
+  var allowed = copy bids
+  for at, letter in known {
+    if letter is none or not allowed[at].any(bid => bid.letter == letter) { continue }
+    allowed[at].retain(bid => bid.letter == letter)
+    for other, row in rows {
+      if are_rivals(rows[at], row) { allowed[other].retain(bid => bid.letter != letter) }
+    }
+  }
+
+  fitted = best_answer(rows, allowed, patience: patience)
+  if fitted.cost <= @cost { Answer { ..fitted, is_cheapest: false } } else { self }
+}
+
 fn Menu.new(rows: [Row]) -> Menu {
   positions = List.filled_by(rows.size, at => Size(at))
   rivals = rows.map(row => positions.filter(other => are_rivals(row, rows[other])))

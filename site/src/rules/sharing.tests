@@ -72,6 +72,27 @@ test "a search that's cut short has no clash, and admits that it may not be best
   expect answer.cost == least or not answer.is_cheapest
 }
 
+test "a search that's cut short is as cheap as any answer that it's given to fall back on" (
+  bidders: Bidders,
+) {
+  rows = List.filled_by(bidders.size, at => row_of(at, bidders[at]))
+  bids = bidders.map(bids_of)
+  (best, least) = answer_for(bidders, usual_patience)
+  known = best.won.map(bid => bid.letter)
+  answer = best_answer(rows, bids, patience: 0).or_known(known, rows, bids, patience: 0)
+  expect answer.cost == least and not has_clash(rows, answer.won)
+}
+
+test "known letters that clash, or that a row doesn't bid for, are passed over" (bidders: Bidders) {
+  rows = List.filled_by(bidders.size, at => row_of(at, bidders[at]))
+  bids = bidders.map(bids_of)
+  dear = Answer { won: [], cost: Cost { out_of_reach: 99 }, is_cheapest: false }
+  answer = dear.or_known(List.filled(rows.size, some(Char('X'))), rows, bids)
+  expect not has_clash(rows, answer.won)
+  expect answer.won.any(bid => bid.letter == 'X') == bidders.any(bidder => bidder.x is not none)
+  for at, bid in answer.won { expect bids[at].has(bid) }
+}
+
 test "a newcomer pushes a whole chain of rows along" {
   (answer, _) = answer_for(
     [
