@@ -32,9 +32,28 @@ pub fn assign(rows: List<Row>) -> Assignment {
   claim result.lettering.rows == rows
 
   best = plan(rows, none, "")
-  var proposed: List<Letter?> = List.filled(rows.size, none)
-  for (at, letter) in best.picks { proposed[at] = letter }
-  Assignment { lettering: Lettering(rows, proposed), is_cheapest: best.is_cheapest }
+  var lettering = Lettering(rows, best.letters(rows.size))
+
+  // A search that was cut short may get further when it starts from its own answer, as it will once
+  // that's released. Whatever it would find then is taken now, so that a release changes nothing.
+  while not best.is_cheapest {
+    invariant lettering.rows == rows
+
+    sequences = lettering.sequences()
+    if sequences.size == rows.size { break }
+    released = rows.map(row => Row { ..row, shipped: sequences.get(row.id) })
+    next = Lettering(rows, plan(released, none, "").letters(rows.size))
+    if next.sequences().size <= sequences.size { break }
+    lettering = next
+  }
+
+  Assignment { lettering, is_cheapest: best.is_cheapest }
+}
+
+fn Plan.letters(self, row_count: Size) -> List<Letter?> {
+  var letters: List<Letter?> = List.filled(row_count, none)
+  for (at, letter) in @picks { letters[at] = letter }
+  letters
 }
 
 // Plans all that's inside `menu`, given the sequence that leads to it.
