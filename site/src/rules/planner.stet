@@ -15,7 +15,13 @@ pub data Plan { picks: List<(Size, Letter?)> = [], cost: Cost = Cost {}, is_chea
 
 pub data Assignment { lettering: Lettering, is_cheapest: Bool }
 
-type Tree { rows: [Row], children: Map<Id?, List<Size>>, patience: Int }
+// `known` has the picks of an earlier plan, to fall back on if a search is cut short.
+type Tree {
+  rows: [Row],
+  children: Map<Id?, List<Size>>,
+  patience: Int,
+  known: Map<Size, Letter?> = Map(),
+}
 
 // A row, and what hangs on its letter. `inside` is the plan for its own rows if none of them can
 // keep a familiar sequence, and `inside_with` has a plan for each letter with which some can.
@@ -77,7 +83,9 @@ fn Tree.plan(self, menu: Id?, prefix: Sequence?) -> Plan {
   bidders = positions.map(at => @bidder(at, prefix))
   bids = bidders.map(bidder => bidder.bids(siblings, prefix))
   familiar = siblings.map(row => row.released_letter(prefix))
+  known = positions.map(at => @known.get(at) else none)
   answer = sharing.best_answer(siblings, bids, patience: @patience)
+    .or_known(known, siblings, bids, patience: @patience)
     .or_known(familiar, siblings, bids, patience: @patience)
 
   var best = Plan { cost: answer.cost, is_cheapest: answer.is_cheapest }
@@ -101,14 +109,32 @@ fn Tree.bidder(self, at: Size, prefix: Sequence?) -> Bidder {
     }
   }
 
+  // The sequence that leads to a menu makes no difference to how much can be reached inside it. But
+  // one search may be luckier than another, and the menu mustn't change its letter for that.
+  var inside = @plan(row.id, none)
+  if prefix is some(start) and not inside_with.is_empty() {
+    luckiest = copy (inside_with.values() + [inside]).min_by(found => found.cost.out_of_reach)
+      else panic("there's at least one plan")
+    for letter, edit found in inside_with {
+      @catch_up(edit found, luckiest, row.id, "{start}{letter}")
+    }
+
+    @catch_up(edit inside, luckiest, row.id, none)
+  }
+
   lost = cost_of_losing(row).plus(total(below.map(cost_of_losing)))
-  inside = @plan(row.id, none)
   Bidder {
     row,
     cost_of_no_letter: Cost { ..lost, awkwardness: inside.cost.awkwardness },
     weight: lost.uses_affected + 1,
     inside,
     inside_with,
+  }
+}
+
+fn Tree.catch_up(self, edit behind: Plan, ahead: Plan, menu: Id, prefix: Sequence?) {
+  if behind.cost.out_of_reach > ahead.cost.out_of_reach {
+    behind = Tree { ..self, known: Map.of_pairs(ahead.picks) }.plan(menu, prefix)
   }
 }
 

@@ -26,3 +26,10 @@ test "a familiar sequence is only given up for a newcomer if that brings more wi
   expect after.sequences.size >= before.sequences.size
   expect disturbed(after).is_empty() or after.sequences.size > before.sequences.size
 }
+
+// With these seeds, the search gets one more command in if it ignores the familiar sequences.
+test "a menu doesn't change its own letter just because a search inside it was luckier" {
+  var design = apply(long_menu(each(19, 23, 37, 43, 54), 40), :ship)
+  change(edit design, :add(id_of(design, "File"), :command, "Rotate", english))
+  expect Keymap(design, 0).letter(id_of(design, "File")) == 'F'
+}
