@@ -9,6 +9,8 @@ import ./rows { pins_fit }
 
 pub type Design { pub readonly draft: Draft }
   claim flaw_in_shape(@draft) is none
+  claim @draft.items.all_distinct(item => item.id)
+  claim @draft.languages.all_distinct(language => language.id)
   claim every language in @draft.languages { pins_fit(@draft.rows(language.id)) }
 
 pub Design is Json
@@ -38,6 +40,7 @@ pub fn Design.assign(self, at: Size) -> Assignment {
   require at < @draft.languages.size
   spec language = @draft.languages[at].id
   claim result.lettering.rows == @draft.rows(language)
+  claim result.lettering.rows.all_distinct(row => row.id)
 
   // These say again, of the design's own labels and pins, what every Lettering says of its rows.
   claim every i, row in result.lettering.rows {

@@ -53,6 +53,12 @@ pub fn Draft.items_below(self, parent: Id?) -> List<Item> {
 }
 
 pub fn Draft.label(self, item: Id, language: Id) -> Text {
+  spec original = @labels.get(Cell { item, language: @languages[0].id })
+  claim match @labels.get(Cell { item, language }) {
+    some(translation) => result == translation
+    none => result == (original else "")
+  }
+
   @labels.get(Cell { item, language })
     else @labels.get(Cell { item, language: @first_language() })
     else ""
@@ -81,19 +87,25 @@ pub fn Draft.state_names(self, condition: Condition) -> Text {
 
 // The commands and menus, as they read in one language.
 pub fn Draft.rows(self, language: Id) -> List<Row> {
-  claim result.map(row => row.id)
-    == @items.filter(item => item.kind != :divider).map(item => item.id)
-  claim every row in result {
-    row.label == @label(row.id, language) and row.pin == @pins.get(Cell { item: row.id, language })
-  }
-
-  claim every row in result {
-    any item in @items {
-      item.id == row.id and item.parent == row.parent and item.condition == row.condition
-    }
-  }
+  spec labeled = @items.filter(item => item.kind != :divider)
+  claim result.size == labeled.size
+  claim every at, item in labeled { @is_row_of(result[at], item, language) }
+  claim if @items.all_distinct(item => item.id) { result.all_distinct(row => row.id) }
 
   @items.filter(item => item.kind != :divider).map(item => @row(item, language))
+}
+
+// The row has all that the draft says of this item in this language, and nothing else.
+pub spec fn Draft.is_row_of(self, row: Row, item: Item, language: Id) -> Bool {
+  cell = Cell { item: item.id, language }
+  row.id == item.id
+    and row.parent == item.parent
+    and row.is_menu == (item.kind == :menu)
+    and row.uses == item.uses
+    and row.condition == item.condition
+    and row.label == @label(item.id, language)
+    and row.pin == @pins.get(cell)
+    and row.shipped == @shipped.get(cell)
 }
 
 fn Draft.row(self, item: Item, language: Id) -> Row {

@@ -19,6 +19,10 @@ pub type Flaw =
 
 // Finds anything that keeps a draft from being a tree of labeled items.
 pub fn flaw_in_shape(draft: Draft) -> Flaw? {
+  // Two rows with one id wouldn't count as rivals, so the rules for letters depend on this.
+  claim if result is none { draft.items.all_distinct(item => item.id) }
+  claim if result is none { draft.languages.all_distinct(language => language.id) }
+
   if not has_sound_ids(draft) { return :damaged }
   if names(draft).any(name => name.is_blank()) { return :no_name }
 
