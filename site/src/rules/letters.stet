@@ -56,20 +56,40 @@ pub fn letters_in(label: Str) -> List<Letter> {
 
 // Returns each of the label's letters at the best place that it has, with the best letters first.
 pub fn choices(label: Str) -> List<Choice> {
+  claim every choice in result { stands_at(choice, label.char_list()) }
+  claim every letter: Letter { offers(result, letter) == occurs_in(letter, label) }
+
   characters = label.char_list()
   var all = List<Choice>()
   for at, character in characters {
+    invariant every choice in all { stands_at(choice, characters) }
+    invariant every i in 0..at {
+      if letter_of(characters[i]) is some(letter) { offers(all, letter) }
+    }
+
     letter = letter_of(character) else continue
     place = place_of(character, characters[..at], is_first: all.is_empty())
     all.push(Choice { letter, place, at })
   }
 
   var best = List<Choice>()
-  for choice in all.sorted_by(choice => choice.place.penalty) {
+  ranked = all.sorted_by(choice => choice.place.penalty)
+  for at, choice in ranked {
+    invariant every other in best { stands_at(other, characters) }
+    invariant every other in ranked[..at] { offers(best, other.letter) }
+
     if not best.any(other => other.letter == choice.letter) { best.push(choice) }
   }
 
   best
+}
+
+spec fn offers(choices: [Choice], letter: Letter) -> Bool {
+  any choice in choices { choice.letter == letter }
+}
+
+spec fn stands_at(choice: Choice, characters: [Char]) -> Bool {
+  choice.at < characters.size and letter_of(characters[choice.at]) == choice.letter
 }
 
 fn place_of(character: Char, earlier: [Char], is_first: Bool = false) -> Place {
@@ -88,6 +108,9 @@ fn is_accented_latin(character: Char) -> Bool {
 
 // Marks the best place of `letter` in the label, or nothing if it has none.
 pub fn underline(label: Str, letter: Letter?) -> Underlined {
+  claim result.reads_as(label)
+  claim result.marks(if letter is some(key) and occurs_in(key, label) { letter } else { none })
+
   choice = choices(label).first_where(choice => choice.letter == letter)
     else return Underlined { before: label }
 
@@ -96,20 +119,44 @@ pub fn underline(label: Str, letter: Letter?) -> Underlined {
   var end = choice.at + 1
   while characters.get(end) is some(next) and unicode.mark_category(next) is not none { end += 1 }
 
-  Underlined {
-    before: text_of(characters[..choice.at]),
-    marked: text_of(characters[choice.at..end]),
-    after: text_of(characters[end..]),
+  parts = Underlined {
+    before: Text.from_chars(characters[..choice.at]),
+    marked: Text.from_chars(characters[choice.at..end]),
+    after: Text.from_chars(characters[end..]),
   }
+
+  proof parts_make_the_whole(label, parts, choice.at, end)
+  parts
+}
+
+proof fn parts_make_the_whole(label: Str, parts: Underlined, start: Int, end: Int) {
+  spec codes = utf8_chars(label)
+
+  require 0 <= start <= end <= codes.size
+  require utf8_chars(parts.before) == codes[..start]
+  require utf8_chars(parts.marked) == codes[start..end]
+  require utf8_chars(parts.after) == codes[end..]
+
+  claim parts.reads_as(label)
+
+  utf8_chars_join(parts.before, parts.marked)
+  utf8_chars_join(parts.before + parts.marked, parts.after)
+  utf8_back(parts.before + parts.marked + parts.after, label)
+}
+
+pub spec fn Underlined.reads_as(self, label: Str) -> Bool { @before + @marked + @after == label }
+
+// What's underlined is one character that this key types, with any marks that are drawn on it. With
+// no key, nothing is.
+pub spec fn Underlined.marks(self, letter: Letter?) -> Bool {
+  if letter is none { return @marked.is_empty() }
+  characters = @marked.char_list()
+  characters.size > 0
+    and letter_of(characters[0]) == letter
+    and every at in 1..characters.size { unicode.mark_category(characters[at]) is not none }
 }
 
 pub fn Underlined.begins_word(self) -> Bool {
   previous = @before.char_list().last() else return true
   not unicode.is_word_char(previous)
-}
-
-fn text_of(characters: [Char]) -> Text {
-  var text = ""
-  for character in characters { text.push_char(character) }
-  text
 }

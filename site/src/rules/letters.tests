@@ -1,4 +1,4 @@
-fn spelled(label: Str) -> Text { text_of(choices(label).map(choice => choice.letter)) }
+fn spelled(label: Str) -> Text { Text.from_chars(choices(label).map(choice => choice.letter)) }
 
 fn bracketed(label: Str, letter: Letter?) -> Text {
   parts = underline(label, letter)
