@@ -74,21 +74,57 @@ fn is_free(rows: [Row], letters: [Letter?], at: Size, letter: Letter) -> Bool {
 
 // The sequence of each row that has one. A row has none if it, or a menu above it, has no letter.
 pub fn Lettering.sequences(self) -> Map<Id, Sequence> {
-  var positions = Map<Id, Size>()
-  for at, row in @rows { positions[row.id] = at }
+  claim if @rows.all_distinct(row => row.id) { @is_spelled_by(result) }
 
+  // A row may be listed before its menu, so this goes round until it finds no more.
   var found = Map<Id, Sequence>()
-  for at, row in @rows {
-    if @sequence_at(at, positions) is some(sequence) { found[row.id] = sequence }
-  }
+  loop {
+    invariant if @rows.all_distinct(row => row.id) { @is_partly_spelled_by(found) }
 
-  found
+    var has_grown = false
+    for at, row in @rows {
+      invariant if @rows.all_distinct(row => row.id) { @is_partly_spelled_by(found) }
+      invariant if @rows.all_distinct(row => row.id) and not has_grown {
+        every i in 0..at { is_spelled(@rows[i], @letters[i], found) }
+      }
+
+      if found.has(row.id) { continue }
+      letter = @letters[at] else continue
+      found[row.id] = match row.parent {
+        some(menu) => "{found.get(menu) else continue}{letter}"
+        none => "{letter}"
+      }
+
+      has_grown = true
+    }
+
+    if not has_grown { return found }
+  }
 }
 
-fn Lettering.sequence_at(self, at: Size, positions: Map<Id, Size>) -> Sequence? {
-  letter = try @letters[at]
-  parent = @rows[at].parent else return "{letter}"
-  "{try @sequence_at(positions[parent], positions)}{letter}"
+// `sequences` has the right sequence for each row, and nothing else.
+pub spec fn Lettering.is_spelled_by(self, sequences: Map<Id, Sequence>) -> Bool {
+  (every at, row in @rows { is_spelled(row, @letters[at], sequences) })
+    and (every id, _ in sequences {
+      any row in @rows { row.id == id }
+    })
+}
+
+spec fn Lettering.is_partly_spelled_by(self, sequences: Map<Id, Sequence>) -> Bool {
+  (every at, row in @rows {
+    if sequences.has(row.id) { is_spelled(row, @letters[at], sequences) }
+  })
+    and (every id, _ in sequences {
+      any row in @rows { row.id == id }
+    })
+}
+
+// A row's sequence is its menu's and then its own letter. If either is missing, it has none.
+pub spec fn is_spelled(row: Row, letter: Letter?, sequences: Map<Id, Sequence>) -> Bool {
+  key = letter else return not sequences.has(row.id)
+  menu = row.parent else return sequences.get(row.id) is some(own) and own == "{key}"
+  start = sequences.get(menu) else return not sequences.has(row.id)
+  sequences.get(row.id) is some(whole) and whole == "{start}{key}"
 }
 
 // Lists each letter of a row's label, with the rivals that hold it.
