@@ -137,6 +137,8 @@ pub fn Lettering.contests(self, at: Size) -> List<Contest> {
     }
   }
 
+  claim every contest in result { @are_positions(contest.holders) }
+
   // So a row that has no letter always has someone to blame for each of its choices.
   claim if @letters[at] is none {
     every contest in result { not contest.holders.is_empty() }
@@ -151,12 +153,19 @@ fn Lettering.holders(self, at: Size, letter: Letter) -> List<Size> {
     result.has(j) == (@letters[j] == letter and are_rivals(@rows[at], @rows[j]))
   }
 
+  claim @are_positions(result)
+
   var found = List<Size>()
   for j, other in @rows {
     if @letters[j] == letter and are_rivals(@rows[at], other) { found.push(j) }
   }
 
   found
+}
+
+// Each is the position of a different row.
+pub spec fn Lettering.are_positions(self, positions: [Size]) -> Bool {
+  positions.all_distinct(at => at) and every at in positions { at < @rows.size }
 }
 
 // Whatever the app is doing, a key that's typed in a menu can only mean one of its rows.
