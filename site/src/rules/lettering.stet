@@ -79,8 +79,6 @@ pub fn Lettering.sequences(self) -> Map<Id, Sequence> {
   // A row may be listed before its menu, so this goes round until it finds no more.
   var found = Map<Id, Sequence>()
   loop {
-    invariant if @rows.all_distinct(row => row.id) { @is_partly_spelled_by(found) }
-
     var has_grown = false
     for at, row in @rows {
       invariant if @rows.all_distinct(row => row.id) { @is_partly_spelled_by(found) }

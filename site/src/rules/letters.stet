@@ -75,7 +75,6 @@ pub fn choices(label: Str) -> List<Choice> {
   var best = List<Choice>()
   ranked = all.sorted_by(choice => choice.place.penalty)
   for at, choice in ranked {
-    invariant every other in best { stands_at(other, characters) }
     invariant every other in ranked[..at] { offers(best, other.letter) }
 
     if not best.any(other => other.letter == choice.letter) { best.push(choice) }
@@ -139,8 +138,6 @@ proof fn parts_make_the_whole(label: Str, parts: Underlined, start: Int, end: In
 
   claim parts.reads_as(label)
 
-  utf8_chars_join(parts.before, parts.marked)
-  utf8_chars_join(parts.before + parts.marked, parts.after)
   utf8_back(parts.before + parts.marked + parts.after, label)
 }
 

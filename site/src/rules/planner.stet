@@ -43,8 +43,6 @@ pub fn assign(rows: List<Row>) -> Assignment {
   // A search that was cut short may get further when it starts from its own answer, as it will once
   // that's released. Whatever it would find then is taken now, so that a release changes nothing.
   while not best.is_cheapest {
-    invariant lettering.rows == rows
-
     sequences = lettering.sequences()
     if sequences.size == rows.size { break }
     released = rows.map(row => Row { ..row, shipped: sequences.get(row.id) })
