@@ -42,12 +42,22 @@ pub fn Draft.first_language(self) -> Id { @languages[0].id }
 
 pub fn Draft.item(self, id: Id) -> read Item? { @items.first_where(item => item.id == id) }
 
+// Whether this is a command or a menu, in one of the languages.
+pub fn Draft.has_cell(self, cell: Cell) -> Bool {
+  @items.any(item => item.id == cell.item and item.kind != :divider)
+    and @languages.any(language => language.id == cell.language)
+}
+
 pub fn Draft.children(self, parent: Id?) -> List<Item> {
   @items.filter(item => item.parent == parent)
 }
 
 // All that's inside `parent`, at any depth, in the order of an outline.
 pub fn Draft.items_below(self, parent: Id?) -> List<Item> {
+  claim every item in result {
+    @items.has(item) and (item.parent == parent or any menu in result { item.parent == menu.id })
+  }
+
   @children(parent)
     .flat_map(item => if item.kind == :menu { [item] + @items_below(item.id) } else { [item] })
 }

@@ -3,6 +3,7 @@ import unicode
 import ./design { Design }
 import ./draft { Cell, Draft, Item, Kind, Language, State, Switch }
 import ./flaws { Flaw }
+import ./keymap { Keymap, keymaps_of }
 import ./letters { Letter }
 import ./rows { Condition, Id, Sequence, Uses }
 
@@ -29,15 +30,30 @@ pub type Edit =
 
 // Returns the design with the edit made, or fails with the flaw that it would have.
 pub fn apply(design: Design, change: Edit) -> Design fails Flaw {
-  // A pin stays until it's changed by hand, or its item or language is deleted.
+  // Pinning sets just that pin, and only on a command or a menu in one of the languages.
+  claim if succeeds and change is :pin(cell, letter) {
+    result.draft.pins.get(cell) == letter and design.draft.has_cell(cell)
+  }
+
+  // No other pin comes, goes or changes, unless it's deleted with its item or its language.
   claim if succeeds {
-    every cell, letter in design.draft.pins {
-      result.draft.pins.get(cell) == letter
+    every cell: Cell {
+      result.draft.pins.get(cell) == design.draft.pins.get(cell)
         or (change is :pin(pinned, _) and pinned == cell)
-        or (change is :remove(_) and result.draft.item(cell.item) is none)
-        or change == :remove_language(cell.language)
+        or (deletes(change, cell, result.draft) and not result.draft.pins.has(cell))
     }
   }
+
+  // A release records just the sequences that were showing. No other edit rewrites that record.
+  claim if succeeds and change == :ship { records(result.draft.shipped, keymaps_of(design)) }
+  claim if succeeds and change != :ship {
+    every cell: Cell {
+      result.draft.shipped.get(cell) == design.draft.shipped.get(cell)
+        or (deletes(change, cell, result.draft) and not result.draft.shipped.has(cell))
+    }
+  }
+
+  claim if succeeds and change is :remove(id) { is_removal_of(id, design.draft, result.draft) }
 
   var draft = copy design.draft
   match change {
@@ -46,8 +62,7 @@ pub fn apply(design: Design, change: Edit) -> Design fails Flaw {
     :move(move) => move_item(edit draft.items, move)
     :fold(items) => fold(edit draft, items)
     :relabel(cell, label) => relabel(edit draft.labels, cell, label)
-    :pin(cell, some(letter)) => draft.pins[cell] = letter
-    :pin(cell, none) => draft.pins.retain((pinned, _) => pinned != cell)
+    :pin(cell, letter) => pin(edit draft, cell, letter)
     :set_uses(item, uses) => draft.items[position_of(draft.items, item)].uses = uses
     :set_condition(item, condition) =>
       draft.items[position_of(draft.items, item)].condition = condition
@@ -58,12 +73,26 @@ pub fn apply(design: Design, change: Edit) -> Design fails Flaw {
     :remove_switch_or_state(id) => remove_switch_or_state(edit draft, id)
     :rename(id, name) => rename(edit draft, id, tidy(name))
     :ship => {
-      draft.shipped = all_sequences(design)
+      draft.shipped = all_sequences(keymaps_of(design))
       draft.release += 1
     }
   }
 
   Design(draft)
+}
+
+spec fn deletes(change: Edit, cell: Cell, after: Draft) -> Bool {
+  (change is :remove(_) and after.item(cell.item) is none)
+    or change == :remove_language(cell.language)
+}
+
+// The item goes, and any other only goes if its menu does.
+spec fn is_removal_of(id: Id, before: Draft, after: Draft) -> Bool {
+  after.item(id) is none and every item in before.items {
+    after.items.has(item)
+      or item.id == id
+      or (item.parent is some(menu) and after.item(menu) is none)
+  }
 }
 
 // An accent that was typed as a separate mark is joined to its letter, so that é is never taken for
@@ -83,7 +112,16 @@ fn add(edit draft: Draft, parent: Id?, kind: Kind, label: Str, language: Id) {
 }
 
 fn remove(edit draft: Draft, id: Id) {
-  gone = Set.of([id] + draft.items_below(id).map(item => item.id))
+  proved require draft.items.all_distinct(item => item.id)
+  claim is_removal_of(id, old draft, draft)
+
+  below = draft.items_below(id)
+  gone = Set.of([id] + below.map(item => item.id))
+  prove every item in below { item.parent is some(menu) and gone.has(menu) }
+  prove every item in draft.items {
+    if gone.has(item.id) { item.id == id or below.has(item) }
+  }
+
   draft.items.retain(item => not gone.has(item.id))
   forget(edit draft, cell => gone.has(cell.item))
 }
@@ -139,6 +177,14 @@ fn relabel(edit labels: Map<Cell, Text>, cell: Cell, typed: Str) {
   if label.is_empty() { _ = labels.swap_remove(cell) } else { labels[cell] = label }
 }
 
+fn pin(edit draft: Draft, cell: Cell, letter: Letter?) {
+  if not draft.has_cell(cell) { fail Flaw.damaged }
+  match letter {
+    some(key) => draft.pins[cell] = key
+    none => draft.pins.retain((pinned, _) => pinned != cell)
+  }
+}
+
 // The first language stays, since the others fall back on its labels.
 fn remove_language(edit draft: Draft, id: Id) {
   if id == draft.first_language() { fail Flaw.no_label }
@@ -181,13 +227,40 @@ fn rename(edit draft: Draft, id: Id, name: Str) {
   }
 }
 
-fn all_sequences(design: Design) -> Map<Cell, Sequence> {
+fn all_sequences(keymaps: [Keymap]) -> Map<Cell, Sequence> {
+  claim if keymaps.all_distinct(keymap => keymap.language) { records(result, keymaps) }
+
   var found = Map<Cell, Sequence>()
-  for at, language in design.draft.languages {
-    for item, sequence in design.assign(at).lettering.sequences() {
-      found[Cell { item, language: language.id }] = sequence
+  for at, keymap in keymaps {
+    invariant every cell, _ in found {
+      any done in keymaps[..at] { done.language == cell.language }
+    }
+
+    invariant if keymaps.all_distinct(each => each.language) { records(found, keymaps[..at]) }
+
+    for item, sequence in keymap.sequences {
+      invariant every cell, _ in found {
+        any done in keymaps[..at + 1] { done.language == cell.language }
+      }
+
+      invariant if keymaps.all_distinct(each => each.language) {
+        records(found, keymaps[..at]) and every id: Id {
+          found.get(Cell { item: id, language: keymap.language })
+            == if _rest.has(id) { none } else { keymap.sequences.get(id) }
+        }
+      }
+
+      found[Cell { item, language: keymap.language }] = sequence
     }
   }
 
   found
+}
+
+spec fn records(shipped: Map<Cell, Sequence>, keymaps: [Keymap]) -> Bool {
+  every keymap in keymaps {
+    every item: Id {
+      shipped.get(Cell { item, language: keymap.language }) == keymap.sequences.get(item)
+    }
+  }
 }

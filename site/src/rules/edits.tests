@@ -41,6 +41,19 @@ test "an edit that a pin couldn't survive is refused" {
   expect listing(design) == "File=F Save=FE Close=FC Select=FS Edit=E Cut=EC"
 }
 
+test "only a command or a menu can be pinned, and only in one of the languages" {
+  design = design_of([["File", "-", "Save"]])
+  save = cell_of(design, "Save")
+  unused = design.draft.next_id
+  for cell in [
+    Cell { ..save, item: save.item - 1 },
+    Cell { ..save, item: unused },
+    Cell { ..save, language: unused },
+  ] {
+    expect apply(design, :pin(cell, 'S')) fails Flaw.damaged
+  }
+}
+
 test "a menu can't go inside itself, and takes its contents when it's removed" {
   var design = two_menus()
   change(edit design, :pin(cell_of(design, "Cut"), 'T'))
