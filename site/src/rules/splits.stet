@@ -41,21 +41,45 @@ pub fn crowded_menus(keymaps: [Keymap]) -> List<Crowding> {
 
 // Returns the best splits of a menu, best first. Each has been tried out in full.
 pub fn suggest(design: Design, keymaps: [Keymap], menu: Id?) -> List<Split> {
-  claim every split in result { split.relieved > 0 }
+  claim every split in result { split.is_honest(design, keymaps) }
 
   rated =
     runs(design.draft.children(menu)).map(run => (estimate(design.draft, keymaps, menu, run), run))
-  var splits = List<Split>()
-  for (_, items) in rated.sorted_by(((cost, _)) => cost)[..min(rated.size, max_suggestions)] {
-    :allowed(outcome) = try_out(design, keymaps, :fold(items)) else continue
-    relieved = count_unlettered(keymaps) - count_unlettered(outcome.keymaps)
-    lost = count_disturbed(outcome.keymaps) - count_disturbed(keymaps)
-    if relieved > 0 {
-      splits.push(Split { items, outcome, relieved, disturbed: lost })
-    }
+  rated
+    .sorted_by(((cost, _)) => cost)[..min(rated.size, max_suggestions)]
+    .filter_map(((_, run)) => try_split(design, keymaps, run))
+}
+
+// It shows what folding its items will do, its counts are right, and it helps.
+spec fn Split.is_honest(self, design: Design, now: [Keymap]) -> Bool {
+  try_out(design, now, :fold(@items)) == :allowed(@outcome)
+    and @relieved == count_unlettered(now) - count_unlettered(@outcome.keymaps)
+    and @disturbed == count_disturbed(@outcome.keymaps) - count_disturbed(now)
+    and helps(design, now, @outcome.keymaps)
+}
+
+// Fewer rows lack a letter afterward. Nor is that because they've been hidden in a submenu that has
+// none itself, or that has taken the letter of another.
+spec fn helps(design: Design, now: [Keymap], after: [Keymap]) -> Bool {
+  count_unlettered(after) < count_unlettered(now)
+    and count_reachable(after) >= count_reachable(now)
+    and every keymap in after { keymap.letter(design.draft.next_id) is not none }
+}
+
+fn try_split(design: Design, now: [Keymap], items: List<Id>) -> Split? {
+  claim if result is some(split) { split.items == items and split.is_honest(design, now) }
+  claim if try_out(design, now, :fold(items)) is :allowed(outcome) {
+    (result is not none) == helps(design, now, outcome.keymaps)
   }
 
-  splits
+  :allowed(outcome) = try_out(design, now, :fold(items)) else return none
+  relieved = count_unlettered(now) - count_unlettered(outcome.keymaps)
+  if relieved <= 0 or count_reachable(outcome.keymaps) < count_reachable(now) { return none }
+  submenu = design.draft.next_id
+  if outcome.keymaps.any(keymap => keymap.letter(submenu) is none) { return none }
+
+  lost = count_disturbed(outcome.keymaps) - count_disturbed(now)
+  Split { items, outcome, relieved, disturbed: lost }
 }
 
 // The groups come first, so that a split at a divider wins a tie.
@@ -110,3 +134,9 @@ fn estimate(draft: Draft, keymaps: [Keymap], menu: Id?, run: [Id]) -> Cost {
 fn count_unlettered(keymaps: [Keymap]) -> Int { keymaps.sum(keymap => keymap.unlettered().size) }
 
 fn count_disturbed(keymaps: [Keymap]) -> Int { keymaps.sum(keymap => disturbed(keymap).size) }
+
+fn count_reachable(keymaps: [Keymap]) -> Int {
+  keymaps.sum(
+    keymap => keymap.lettering.rows.count(row => not row.is_menu and keymap.sequences.has(row.id))
+  )
+}

@@ -1,6 +1,7 @@
 import ./edits { apply }
-import ./helpers { design_of, id_of, listing }
+import ./helpers { cell_of, change, design_of, english, id_of, listing }
 import ./keymap { keymaps_of }
+import ./outline { read_outline }
 
 // Each suggestion for the first menu, as the labels that it would fold away.
 fn suggested(design: Design) -> List<Text> {
@@ -38,4 +39,20 @@ test "the menu bar can be split, and so can a menu of two" {
 test "a menu that one split can't cure is still helped" {
   design = design_of([["File"] + List.filled(40, "Abc")])
   expect suggest(design, keymaps_of(design), id_of(design, "File"))[0].relieved == 3
+}
+
+// In Japanese the submenu is その他(M), which has just one letter to offer.
+test "a split isn't suggested if its submenu would have no letter, and so strand what's in it" {
+  var design = design_of([["File", "M", "X", "Y", "X", "Y"]])
+  change(edit design, :pin(cell_of(design, "M"), 'M'))
+  expect suggested(design)[0] == "X Y"
+  change(edit design, :rename(english, "日本語"))
+  expect suggested(design).is_empty()
+}
+
+// If the second group were folded, its submenu would take the M that three commands depend on.
+test "a split isn't suggested if it would leave more commands without keys" {
+  design =
+    read_outline("日本語\nFile\n  M\n    A\n    B\n    C\n  X\n  Y\n  ---\n  X\n  Y\n  Q\n  Z")
+  expect suggested(design) == ["M X Y"]
 }
