@@ -3,7 +3,7 @@
 // A split folds a run of neighboring items into a new submenu, where they have the whole alphabet
 // to themselves. The runs that are tried are the groups between dividers, and the ends of the menu.
 import ./changes { disturbed }
-import ./cost { Cost, total }
+import ./cost { Cost }
 import ./design { Design }
 import ./draft { Draft, Item }
 import ./edits { fold }
@@ -15,7 +15,8 @@ import ./trial { Outcome, try_out }
 
 const max_suggestions = 3
 
-// Each run that's tried is planned in every language, so a very long menu has only some ends tried.
+// Each run that's tried is planned in every language, so a very long menu has only some ends tried
+// at first.
 const max_ends = 16
 
 // `menu` is none for the menu bar. `languages` has those in which it's short of letters.
@@ -24,6 +25,9 @@ pub data Crowding { menu: Id?, languages: List<Id> }
 // The counts are over all languages. `relieved` is how many fewer rows would lack a letter, and
 // `disturbed` how many more familiar sequences would be lost, which may be negative.
 pub data Split { items: List<Id>, outcome: Outcome, relieved: Int, disturbed: Int }
+
+// A quick guess at what folding a run would do. `is_hopeful` is whether it seems to help.
+data Estimate { items: List<Id>, is_hopeful: Bool, cost: Cost }
 
 // A row whose label has no letters is no fault of its menu's, so it doesn't count.
 pub fn crowded_menus(keymaps: [Keymap]) -> List<Crowding> {
@@ -41,13 +45,37 @@ pub fn crowded_menus(keymaps: [Keymap]) -> List<Crowding> {
 
 // Returns the best splits of a menu, best first. Each has been tried out in full.
 pub fn suggest(design: Design, keymaps: [Keymap], menu: Id?) -> List<Split> {
+  claim result.size <= max_suggestions
   claim every split in result { split.is_honest(design, keymaps) }
 
-  rated =
-    runs(design.draft.children(menu)).map(run => (estimate(design.draft, keymaps, menu, run), run))
-  rated
-    .sorted_by(((cost, _)) => cost)[..min(rated.size, max_suggestions)]
-    .filter_map(((_, run)) => try_split(design, keymaps, run))
+  // There's a suggestion whenever any run both seems to help and does.
+  claim if result.is_empty() {
+    every run in all_runs(design.draft.children(menu)) {
+      not estimate(design.draft, keymaps, menu, run).is_hopeful
+        or try_split(design, keymaps, run) is none
+    }
+  }
+
+  siblings = design.draft.children(menu)
+  usual = ranked(design.draft, keymaps, menu, usual_runs(siblings))
+  splits = usual[..min(usual.size, max_suggestions)].filter_map(
+    guess => try_split(design, keymaps, guess.items)
+  )
+  if not splits.is_empty() { return splits }
+
+  for guess in ranked(design.draft, keymaps, menu, all_runs(siblings)) {
+    if guess.is_hopeful and try_split(design, keymaps, guess.items) is some(split) {
+      return [split]
+    }
+  }
+
+  []
+}
+
+fn ranked(draft: Draft, keymaps: [Keymap], menu: Id?, runs: [List<Id>]) -> List<Estimate> {
+  runs
+    .map(run => estimate(draft, keymaps, menu, run))
+    .sorted_by(guess => (not guess.is_hopeful, guess.cost))
 }
 
 // It shows what folding its items will do, its counts are right, and it helps.
@@ -82,16 +110,20 @@ fn try_split(design: Design, now: [Keymap], items: List<Id>) -> Split? {
   Split { items, outcome, relieved, disturbed: lost }
 }
 
-// The groups come first, so that a split at a divider wins a tie.
-fn runs(siblings: [Item]) -> List<List<Id>> {
-  count = row_count(siblings)
+// A submenu of one item is only worth offering if there's no other way.
+fn usual_runs(siblings: [Item]) -> List<List<Id>> {
+  runs(siblings, 2, max(1, siblings.size.ceil_div(max_ends)))
+}
 
-  // A submenu of one item is only worth offering if there's no other way.
-  fewest = max(1, min(2, count - 1))
+fn all_runs(siblings: [Item]) -> List<List<Id>> { runs(siblings, 1, 1) }
+
+// The groups come first, so that a split at a divider wins a tie.
+fn runs(siblings: [Item], fewest_rows: Int, step: Int) -> List<List<Id>> {
+  count = row_count(siblings)
   var found = List<List<Id>>()
-  for run in groups(siblings) + ends(siblings) {
+  for run in groups(siblings) + ends(siblings, step) {
     ids = run.map(item => item.id)
-    if fewest <= row_count(run) < count and not found.has(ids) { found.push(ids) }
+    if fewest_rows <= row_count(run) < count and not found.has(ids) { found.push(ids) }
   }
 
   found
@@ -107,8 +139,7 @@ fn groups(siblings: [Item]) -> List<List<Item>> {
 }
 
 // Returns the runs that go on to the end of the menu, shortest first.
-fn ends(siblings: [Item]) -> List<List<Item>> {
-  step = max(1, siblings.size.ceil_div(max_ends))
+fn ends(siblings: [Item], step: Int) -> List<List<Item>> {
   var found = List<List<Item>>()
   for start in reverse 0..siblings.size {
     is_due = (siblings.size - start) % step == 0
@@ -122,13 +153,28 @@ fn row_count(items: [Item]) -> Int { items.count(item => item.kind != :divider) 
 
 // Plans just this menu as it would be after the split, and takes the first way of sharing that
 // works. That's much quicker than trying the split out.
-fn estimate(draft: Draft, keymaps: [Keymap], menu: Id?, run: [Id]) -> Cost {
+fn estimate(draft: Draft, keymaps: [Keymap], menu: Id?, run: List<Id>) -> Estimate {
+  claim result.items == run
+
   var folded = copy draft
   fold(edit folded, run) catch _ { panic("a run is made of the menu's own items") }
-  total(keymaps.map(keymap => {
+  var cost = Cost {}, relieved = 0, is_submenu_lettered = true
+  for keymap in keymaps {
+    rows = folded.rows(keymap.language)
     prefix = if menu is some(id) { keymap.sequences.get(id) } else { some("") }
-    plan(folded.rows(keymap.language), menu, prefix, patience: 0).cost
-  }))
+    planned = plan(rows, menu, prefix, patience: 0)
+    cost = cost.plus(planned.cost)
+    for (at, letter) in planned.picks {
+      if rows[at].id == draft.next_id {
+        if letter is none { is_submenu_lettered = false }
+      } else {
+        if keymap.letter(rows[at].id) is none { relieved += 1 }
+        if letter is none { relieved -= 1 }
+      }
+    }
+  }
+
+  Estimate { items: run, is_hopeful: relieved > 0 and is_submenu_lettered, cost }
 }
 
 fn count_unlettered(keymaps: [Keymap]) -> Int { keymaps.sum(keymap => keymap.unlettered().size) }
