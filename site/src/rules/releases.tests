@@ -1,8 +1,11 @@
 // What a release promises, on menus so long that the search can't be finished.
 import ./changes { disturbed }
-import ./edits { apply }
-import ./helpers { change, english, id_of, long_menu }
-import ./keymap { Keymap }
+import ./design { Design }
+import ./draft { Cell, Draft }
+import ./edits { Edit, Move, apply }
+import ./helpers { change, english, id_of, large_design, long_menu }
+import ./keymap { Keymap, keymaps_of }
+import ./letters { letters_in }
 
 test "most of these menus do run the search out of patience" {
   expect List
@@ -32,4 +35,65 @@ test "a menu doesn't change its own letter just because a search inside it was l
   var design = apply(long_menu(each(19, 23, 37, 43, 54), 40), :ship)
   change(edit design, :add(id_of(design, "File"), :command, "Rotate", english))
   expect Keymap(design, 0).letter(id_of(design, "File")) == 'F'
+}
+
+test "releasing the large design changes no sequence in any language" {
+  design = large_design()
+  after = keymaps_of(apply(design, :ship))
+  for at, before in keymaps_of(design) { expect after[at].sequences == before.sequences }
+}
+
+type Spot = Int where 0 <= it <= 29
+type Step = duplicate(Spot) | remove(Spot) | pin(Spot) | always_show(Spot) | fold(Spot) | ship
+type Steps = List<Step> where it.size <= 4
+
+fn edit_for(step: Step, draft: Draft) -> Edit {
+  commands = draft.items.filter(item => item.kind == :command)
+  match step {
+    :duplicate(at) =>
+      :add(commands[at].parent, :command, draft.label(commands[at].id, english), english)
+    :remove(at) => :remove(commands[at].id)
+    :pin(at) => {
+      cell = Cell { item: commands[at].id, language: english }
+      :pin(cell, letters_in(draft.label(cell.item, english)).last())
+    }
+    :always_show(at) => :set_condition(commands[at].id, none)
+    :fold(at) => :fold([commands[at].id])
+    :ship => :ship
+  }
+}
+
+fn edited_menu(seed: u64, steps: [Step]) -> Design {
+  var design = long_menu(seed, 40)
+  for step in steps {
+    design = apply(design, edit_for(step, design.draft)) catch _ { continue }
+  }
+
+  design
+}
+
+test "however a long menu came about, neither a release nor work elsewhere disturbs it" (
+  seed: u64,
+  steps: Steps,
+) {
+  set_time_limit(120s)
+
+  var design = edited_menu(seed, steps)
+  before = Keymap(design, 0).sequences
+  change(edit design, :ship)
+  expect Keymap(design, 0).sequences == before
+
+  change(edit design, :add(none, :menu, "Format", english))
+  change(edit design, :add(id_of(design, "Format"), :command, "Bold", english))
+  expect disturbed(Keymap(design, 0)).is_empty()
+}
+
+// The preview of a drag counts on this, since it leaves out the place within a menu.
+test "a new order within a long menu changes no sequence" (seed: u64, steps: Steps, at: Spot) {
+  set_time_limit(120s)
+
+  design = edited_menu(seed, steps)
+  item = design.draft.children(id_of(design, "File"))[at]
+  moved = apply(design, :move(Move { item: item.id, parent: item.parent }))
+  expect Keymap(moved, 0).sequences == Keymap(design, 0).sequences
 }
