@@ -47,11 +47,16 @@ pub fn assign(rows: List<Row>) -> Assignment {
     if sequences.size == rows.size { break }
     released = rows.map(row => Row { ..row, shipped: sequences.get(row.id) })
     next = Lettering(rows, plan(released, none, "").letters(rows.size))
-    if next.sequences().size <= sequences.size { break }
+    if reach(rows, next.sequences()) <= reach(rows, sequences) { break }
     lettering = next
   }
 
   Assignment { lettering, is_cheapest: best.is_cheapest }
+}
+
+// How many rows have a sequence, and then how much they're used.
+fn reach(rows: [Row], sequences: Map<Id, Sequence>) -> (Int, Int) {
+  (sequences.size, rows.sum(row => if sequences.has(row.id) { row.uses } else { 0 }))
 }
 
 fn Plan.letters(self, row_count: Size) -> List<Letter?> {

@@ -1,7 +1,7 @@
 // What a release promises, on menus so long that the search can't be finished.
 import ./changes { disturbed }
 import ./design { Design }
-import ./draft { Cell, Draft }
+import ./draft { Cell, Draft, Item }
 import ./edits { Edit, Move, apply }
 import ./helpers { change, english, id_of, large_design, long_menu }
 import ./keymap { Keymap, keymaps_of }
@@ -35,6 +35,14 @@ test "a menu doesn't change its own letter just because a search inside it was l
   var design = apply(long_menu(each(19, 23, 37, 43, 54), 40), :ship)
   change(edit design, :add(id_of(design, "File"), :command, "Rotate", english))
   expect Keymap(design, 0).letter(id_of(design, "File")) == 'F'
+}
+
+// With these seeds, a second search finds that an empty submenu could give way to a command.
+test "a release doesn't hand one row's letter to another that's used more" {
+  var draft = copy long_menu(each(47, 49, 54, 62), 44).draft
+  for edit item in draft.items[1..7] { item = Item { ..item, kind: :menu, uses: 0 } }
+  design = Design(draft)
+  expect Keymap(apply(design, :ship), 0).sequences == Keymap(design, 0).sequences
 }
 
 test "releasing the large design changes no sequence in any language" {
