@@ -10,7 +10,7 @@ import ./edits { fold }
 import ./keymap { Keymap }
 import ./letters { letters_in }
 import ./planner { plan }
-import ./rows { Id }
+import ./rows { Id, Row }
 import ./trial { Outcome, try_out }
 
 const max_suggestions = 3
@@ -31,9 +31,37 @@ data Estimate { items: List<Id>, is_hopeful: Bool, cost: Cost }
 
 // A row whose label has no letters is no fault of its menu's, so it doesn't count.
 pub fn crowded_menus(keymaps: [Keymap]) -> List<Crowding> {
+  claim every menu: Id? {
+    every language: Id {
+      (any crowding in result { crowding.menu == menu and crowding.languages.has(language) })
+        == any keymap in keymaps {
+          keymap.language == language and is_crowded(keymap.unlettered(), menu)
+        }
+    }
+  }
+
   var found = Map<Id?, List<Id>>()
-  for keymap in keymaps {
-    for row in keymap.unlettered() {
+  for done, keymap in keymaps {
+    invariant every menu: Id? {
+      every language: Id {
+        (found.get(menu) is some(languages) and languages.has(language))
+          == any other in keymaps[..done] {
+            other.language == language and is_crowded(other.unlettered(), menu)
+          }
+      }
+    }
+
+    rows = keymap.unlettered()
+    spec earlier = found
+    for at, row in rows {
+      invariant every menu: Id? {
+        every language: Id {
+          (found.get(menu) is some(languages) and languages.has(language))
+            == ((earlier.get(menu) is some(languages) and languages.has(language))
+              or (keymap.language == language and is_crowded(rows[..at], menu)))
+        }
+      }
+
       if letters_in(row.label).is_empty() { continue }
       edit languages = found.get_or_insert(row.parent, [])
       if not languages.has(keymap.language) { languages.push(keymap.language) }
@@ -41,6 +69,10 @@ pub fn crowded_menus(keymaps: [Keymap]) -> List<Crowding> {
   }
 
   found.map((menu, languages) => Crowding { menu, languages })
+}
+
+spec fn is_crowded(unlettered: [Row], menu: Id?) -> Bool {
+  any row in unlettered { row.parent == menu and not letters_in(row.label).is_empty() }
 }
 
 // Returns the best splits of a menu, best first. Each has been tried out in full.
