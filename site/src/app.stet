@@ -16,6 +16,10 @@ import ./report { Report }
 import ./setup
 import ./workspace
 
+// The design only changes by an edit, which keeps the pins, or by Undo, Redo or loading another.
+claim never uses workspace.replace_design except [workspace.attempt, files.load]
+claim never uses Storage.set except [workspace.replace_design, workspace.undo, workspace.redo]
+
 table Screen | title: Str {
   menus      | "Menus"
   overview   | "All languages"
