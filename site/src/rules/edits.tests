@@ -1,3 +1,4 @@
+import json
 import ./helpers { cell_of, change, design_of, english, id_of, listing }
 
 fn two_menus() -> Design {
@@ -119,14 +120,69 @@ fn edit_for(step: Step, items: [Item]) -> Edit? {
   }
 }
 
-test "however a design came about, releasing it changes none of its commands' sequences" (
-  steps: List<Step>,
-) {
+fn design_after(steps: [Step]) -> Design {
   var design = design_of([["Open", "On", "No"], ["One", "Pen"]])
   for step in steps {
     design = apply(design, edit_for(step, design.draft.items) else continue) catch _ { continue }
   }
 
+  design
+}
+
+// The claims would all hold if every edit were refused. These labels are plain ASCII, and every
+// item is always shown.
+test "a pin is only refused if its label lacks the letter, or a sibling has pinned it" (
+  steps: List<Step>,
+) {
+  design = design_after(steps)
+  draft = design.draft
+  for item in draft.items.filter(item => item.kind != :divider) {
+    cell = Cell { item: item.id, language: english }
+    expect apply(design, :pin(cell, none)) succeeds
+    for letter in "ONEP".char_list() {
+      is_taken = draft.children(item.parent)
+        .any(other => other != item and draft.pins.get(Cell { ..cell, item: other.id }) == letter)
+      is_in_label = draft.labels[cell].upper_ascii().contains("{letter}")
+      expect is_accepted(design, :pin(cell, letter)) == (is_in_label and not is_taken)
+    }
+  }
+}
+
+test "a command can go in any menu that hasn't its pin, and nothing else about it changes" (
+  steps: List<Step>,
+) {
+  design = design_after(steps)
+  draft = design.draft
+  for item in draft.items.filter(item => item.kind == :command) {
+    pinned = draft.pins.get(Cell { item: item.id, language: english })
+    for menu in draft.items.filter(other => other.kind == :menu and other.id != item.parent) {
+      is_taken = pinned is not none
+        and draft.children(menu.id)
+          .any(other => draft.pins.get(Cell { item: other.id, language: english }) == pinned)
+      move = Edit.move(Move { item: item.id, parent: menu.id })
+      expect is_accepted(design, move) == not is_taken
+      if is_taken { continue }
+
+      items = draft.items.filter(other => other != item) + [Item { ..item, parent: menu.id }]
+      expect apply(design, move).draft == Draft { ..draft, items }
+    }
+  }
+}
+
+fn is_accepted(design: Design, made: Edit) -> Bool {
+  _ = apply(design, made) catch _ { return false }
+  true
+}
+
+test "however a design came about, it reads back from JSON" (steps: List<Step>) {
+  design = design_after(steps)
+  expect json.try_decode<Design>(json.encode(design)) == design
+}
+
+test "however a design came about, releasing it changes none of its commands' sequences" (
+  steps: List<Step>,
+) {
+  design = design_after(steps)
   before = design.assign(0).lettering.sequences()
   after = apply(design, :ship).assign(0).lettering.sequences()
   for item in design.draft.items {

@@ -167,6 +167,37 @@ test "no other letters leave fewer rows out of reach, or disturb fewer" (sketche
   expect harm(rows, assignment.lettering.letters) == least_harm(rows, [])
 }
 
+table Phrase | text: Str | initials: Str {
+  ab         | "ab"      | "A"
+  ba         | "ba"      | "B"
+  a_b        | "a b"     | "AB"
+  ca_b       | "ca b"    | "CB"
+  dc_ba      | "dc ba"   | "DB"
+  abcd       | "abcd"    | "A"
+}
+
+data Newcomer { phrase: Phrase, uses: Small, state: Bool? }
+type Newcomers = List<Newcomer> where it.size <= 6
+
+test "nothing has a letter from inside a word while one that begins a word is free" (
+  newcomers: Newcomers,
+) {
+  var rows = List<Row>()
+  for id, newcomer in newcomers {
+    condition =
+      newcomer.state.map(is_on => Condition { switch: 0, states: [if is_on { 1 } else { 2 }] })
+    rows.push(Row { id, label: newcomer.phrase.text, uses: newcomer.uses, condition })
+  }
+
+  letters = keys(rows)
+  for at, newcomer in newcomers {
+    if newcomer.phrase.initials.contains(letters[at]) { continue }
+    for initial in newcomer.phrase.initials.char_list() {
+      expect rows.any(rival => are_rivals(rows[at], rival) and letters[rival.id] == "{initial}")
+    }
+  }
+}
+
 test "the order of the rows makes no difference" (sketches: Sketches) {
   rows = rows_of(sketches)
   expect keys(rows) == keys(rows.reversed()).reversed()

@@ -1,0 +1,48 @@
+import ./helpers { design_of }
+import ./keymap { keymaps_of }
+import ./letters { letter_of }
+
+table Piece | text: Str {
+  word      | "ab"
+  capital   | "B"
+  accented  | "é"
+  ampersand | "&"
+  comma     | ","
+  quote     | "\""
+  space     | " "
+}
+
+type Labels = List<List<Piece>> where it.size <= 4
+
+// Reads a label as Windows does, giving what's drawn and the key that's underlined.
+fn as_drawn(marked: Str) -> (Text, Text) {
+  var drawn = "", keys = "", follows_ampersand = false
+  for character in marked.char_list() {
+    if character == '&' and not follows_ampersand {
+      follows_ampersand = true
+      continue
+    }
+
+    if follows_ampersand and letter_of(character) is some(key) { keys.push_char(key) }
+    drawn.push_char(character)
+    follows_ampersand = false
+  }
+
+  (drawn, keys)
+}
+
+// The parentheses keep a label from being blank, or from losing a space at either end.
+test "an app that's given the downloaded labels draws them as written, with the page's letters" (
+  labels: Labels,
+) {
+  written = labels.map(pieces => "({pieces.map(piece => piece.text).join("")})")
+  design = design_of([["File"] + written])
+  keymaps = keymaps_of(design)
+  lines = csv.rows(labels_as_csv(design.draft, keymaps), ',')
+  expect lines.size == written.size + 2
+  for at, label in written {
+    key = keymaps[0].letter(design.draft.items[at + 1].id).map(letter => "{letter}")
+    expect as_drawn(lines[at + 2][1]) == (label, key else "")
+    expect lines[at + 2][2] == (key.map(last => "F{last}") else "")
+  }
+}
