@@ -48,6 +48,12 @@ test "an old sequence is also traced to a command that runs before it has all be
   expect hijackers(Keymap(design, 0), id_of(design, "Picture")).map(row => row.label) == ["Erase"]
 }
 
+test "an old sequence is traced to a submenu that it now opens" {
+  var design = read_outline("English\n&File\n  &Erase\n  Export\n    Picture")
+  change(edit design, :pin(cell_of(design, "Export"), 'E'))
+  expect hijackers(Keymap(design, 0), id_of(design, "Erase")).map(row => row.label) == ["Export"]
+}
+
 test "a command that only shared its old keys with another isn't blamed for taking them" {
   var design = inkwell()
   change(edit design, :pin(cell_of(design, "Hide Grid"), 'H'))

@@ -80,6 +80,21 @@ test "a language has its own labels, and a blank one falls back on the first" {
   expect apply(design, :remove_language(english)) fails Flaw.no_label
 }
 
+test "a language takes its labels, pins and release with it, but the first can't go" {
+  var design = design_of([["File"]])
+  change(edit design, :ship)
+  before = copy design.draft
+  cell = Cell { item: id_of(design, "File"), language: design.draft.next_id }
+  change(edit design, :add_language("Deutsch"))
+  change(edit design, :relabel(cell, "Datei"))
+  change(edit design, :pin(cell, 'T'))
+  change(edit design, :ship)
+  expect apply(design, :remove_language(english)) fails Flaw.no_label
+  expect apply(design, :rename(cell.language, " ")) fails Flaw.no_name
+  change(edit design, :remove_language(cell.language))
+  expect design.draft == Draft { ..before, release: 2, next_id: before.next_id + 1 }
+}
+
 test "items share a letter for as long as a switch keeps them apart" {
   var design = design_of([["Music", "Play", "Pause"]])
   change(edit design, :add_switch("Player", ["Stopped", "Playing"]))

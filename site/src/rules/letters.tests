@@ -18,9 +18,9 @@ test "digits and other alphabets are letters, and punctuation isn't" {
   expect spelled("… → !") == ""
 }
 
-test "a Japanese label offers only the Latin letter that was added to it" {
+test "a Japanese or Korean label offers only the Latin letter that was added to it" {
   expect spelled("コピー(C)") == "C"
-  expect spelled("保存") == ""
+  for label in ["保存", "ひらく", "저장"] { expect spelled(label) == "" }
 }
 
 test "characters that share a key are one letter" {

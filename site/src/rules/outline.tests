@@ -31,6 +31,12 @@ test "an ampersand that's doubled, or isn't before a letter, is part of the labe
   expect read_marked("Find & Replace&") == Marked { label: "Find & Replace&", letter: none }
 }
 
+test "only a label's first mark counts, and only if the menus above it are marked too" {
+  expect read_marked("&Save &As").letter == 'S'
+  design = read_outline("English\nFile\n  &Save\n&Edit\n  Cu&t")
+  expect design.draft.shipped.values() == ["E", "ET"]
+}
+
 test "a mistake is reported with its line" {
   expect read_outline(" \n") fails Mistake { line: 1, .. }
   expect read_outline("English") fails Mistake {

@@ -19,6 +19,23 @@ test "word beginnings are favored, and the busier command gets the one that both
   expect keys(rows) == ["S", "A", "E"]
 }
 
+test "a menu is as busy as the commands inside it" {
+  rows = [
+    Row { id: 1, label: "Sa", is_menu: true },
+    Row { id: 2, label: "Se", is_menu: true },
+    Row { id: 3, parent: 1, label: "A", uses: each(1, 9) },
+    Row { id: 4, parent: 2, label: "A", uses: 5 },
+  ]
+  expect keys(rows)[..2] == if rows[2].uses > 5 { ["S", "E"] } else { ["A", "S"] }
+}
+
+test "a label's first word is favored over its others" {
+  expect keys(bar(["Save All", "All Send"])) == ["S", "A"]
+  var rows = bar(["Save All", "Send"])
+  rows[0].uses = 6
+  expect keys(rows) == ["S", "E"]
+}
+
 test "a familiar letter is kept against a busier newcomer" {
   var rows = bar(["Print", "Publish"])
   rows[0].shipped = "P"

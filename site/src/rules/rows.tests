@@ -16,3 +16,11 @@ test "a row's rivals are its siblings, and not itself or the rows of other menus
   expect not are_rivals(cut, Row { id: 5, parent: 4, label: "Close" })
   expect not are_rivals(cut, cut)
 }
+
+test "a row's released letter only counts in the menu that it was released in" {
+  save = Row { id: 1, label: "Save", shipped: "FS" }
+  expect save.released_letter("F") == 'S'
+  for prefix in [some("E"), some(""), some("FS"), none] {
+    expect save.released_letter(prefix.map(it => "{it}")) is none
+  }
+}

@@ -89,6 +89,7 @@ test "known letters that clash, or that a row doesn't bid for, are passed over" 
   dear = Answer { won: [], cost: Cost { out_of_reach: 99 }, is_cheapest: false }
   answer = dear.or_known(List.filled(rows.size, some(Char('X'))), rows, bids)
   expect not has_clash(rows, answer.won)
+  expect not answer.is_cheapest
   expect answer.won.any(bid => bid.letter == 'X') == bidders.any(bidder => bidder.x is not none)
   for at, bid in answer.won { expect bids[at].has(bid) }
 }
