@@ -184,6 +184,17 @@ test "no other letters leave fewer rows out of reach, or disturb fewer" (sketche
   expect harm(rows, assignment.lettering.letters) == least_harm(rows, [])
 }
 
+test "a plan that's cut short at any depth admits it, and its cost is that of its letters" (
+  sketches: Sketches,
+) {
+  rows = rows_of(sketches)
+  hasty = plan(rows, none, "", patience: 0)
+  cost = hasty.cost
+  expect harm(rows, hasty.letters(rows.size))
+    == (cost.out_of_reach, cost.disturbed, cost.uses_affected)
+  expect cost == plan(rows, none, "").cost or not hasty.is_cheapest
+}
+
 table Phrase | text: Str | initials: Str {
   ab         | "ab"      | "A"
   ba         | "ba"      | "B"

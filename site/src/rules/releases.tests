@@ -105,3 +105,10 @@ test "a new order within a long menu changes no sequence" (seed: u64, steps: Ste
   moved = apply(design, :move(Move { item: item.id, parent: item.parent }))
   expect Keymap(moved, 0).sequences == Keymap(design, 0).sequences
 }
+
+// With these seeds, the search would finish if there were no familiar sequences to defend.
+test "it's admitted when the search for the fewest disturbances is the one that's cut short" {
+  var design = apply(long_menu(each(10, 76), 34), :ship)
+  change(edit design, :add(id_of(design, "File"), :command, "Rotate", english))
+  expect not Keymap(design, 0).is_cheapest
+}
