@@ -22,6 +22,15 @@ test "pinning a letter makes its holder give way, until it's unpinned" {
   expect menu(tab, "File") == before
 }
 
+test "a pin goes to the language that's showing, and to no other" {
+  tab = inspect("Share…")
+  tab.click("Deutsch")
+  tab.click("Pin N")
+  expect menu(tab, "Datei").contains("Senden…=DN")
+  tab.click("English")
+  expect menu(tab, "File").contains("Share…=FH") and tab.count(css(".board .pin")) == 3
+}
+
 test "a letter that a rival has pinned can't be taken" {
   tab = inspect("Share…")
   tab.click("Pin S")

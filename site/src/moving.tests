@@ -37,6 +37,7 @@ test "the preview has the rows that are left behind too, and Escape puts everyth
   expect tab.texts(css(".preview .keys"))[..4] == ["T S", "V S", "—", "T S"]
   expect tab.texts(css(".preview .tag"))[..2] == ["was familiar", "gets keys"]
   expect menu(tab, "Tools").ends_with("Lens=TS")
+  expect tab.texts(css(`[aria-label="Tools"] u`)).last() == "s"
 
   tab.press("escape")
   tab.pointer_up()

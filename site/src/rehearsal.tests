@@ -41,3 +41,9 @@ test "the sequences of another alphabet work too" {
   tab.click(css(".window-body"))
   expect run(tab, "фэч") == ["Файл › Экспорт › Чертёж…"]
 }
+
+test "a letter that's typed with Ctrl is left to the browser" {
+  tab = open_rehearsal()
+  tab.press("ctrl+e")
+  expect run(tab, "tl") == ["Tools › Line"]
+}

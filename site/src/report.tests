@@ -1,9 +1,18 @@
 import json
-import test_tabs { css, open_tab }
-import ./steps { inspect }
-import ./rules/helpers { large_design }
+import test_tabs { BrowserTab, css, open_tab }
+import ./steps { inspect, menu }
+import ./rules/design { Design }
+import ./rules/helpers { cell_of, change, english, id_of, large_design, long_menu }
+import ./rules/outline { read_outline }
+import ./rules/rows { Condition }
 
 with test_tabs
+
+fn open_with(design: Design) -> BrowserTab {
+  tab = open_tab("/")
+  tab.store(:local, "design", json.encode(design))
+  tab
+}
 
 // The sample has 35 commands and 5 menus. Five of the commands are new, and Lens has no letter. Of
 // the 39 letters, those of Share, Document, Cut, Pencil, Spline, Lasso, Clone and Pan are mid-word.
@@ -36,8 +45,7 @@ test "a familiar sequence that changed is listed with where its old keys now lea
 test "a large design is lettered, and the page admits it when a search was cut short" {
   set_time_limit(120s)
 
-  tab = open_tab("/")
-  tab.store(:local, "design", json.encode(large_design()))
+  tab = open_with(large_design())
   expect tab.texts(css(".figures dd"))[0] == "319 of 330" and tab.count(css(".shut-out")) == 11
   expect tab.count(css(".suggestion")) == 3 and tab.count(css(".side .alert")) == 0
   tab.click("D")
@@ -51,4 +59,40 @@ test "a rival that's pinned is marked, since it will never give way" {
   expect tab.texts(css(".rival")) == ["Line", "Ellipse pinned", "Clone", "Slice"]
   tab.click("Tools › Lens")
   expect tab.value("Label in English") == "Lens"
+}
+
+// Sun and Sum share the S that the empty submenu wants, and the second O has lost out in Edit.
+test "everything with no letter is listed, with all who share its choices and each crowded menu" {
+  var design = read_outline("English | Uses\nFile\n  Sun\n  Sum\nEdit\n  O | 2\n  O!\n  Cut")
+  change(edit design, :add_switch("Sky", ["Day", "Night"]))
+  switch = copy design.draft.switches[0]
+  for at, name in ["Sun", "Sum"] {
+    condition = Condition { switch: switch.id, states: [switch.states[at].id] }
+    change(edit design, :set_condition(id_of(design, name), condition))
+    change(edit design, :pin(cell_of(design, name), 'S'))
+  }
+
+  change(edit design, :add(id_of(design, "File"), :menu, "S", english))
+  tab = open_with(design)
+  expect tab.texts(css(".shut-out h3")) == ["Edit › O!", "File › S"]
+  expect tab.texts(css(".rival")) == ["O", "Sun pinned", "Sum pinned"]
+  expect tab.texts(css(".crowded p strong")) == ["Edit", "File"]
+}
+
+test "every familiar sequence that changed is listed, the most used first" {
+  tab = open_with(read_outline("English | Uses\n&File\n  &Open | 5\n  &New | 9\n  On\n  No"))
+  expect tab.texts(css(".changes bdi")) == ["File › New", "File › Open"]
+  expect tab.texts(css(".changes .keys")) == ["F N", "F W", "F O", "F E"]
+}
+
+test "shipping a menu whose search was cut short leaves every key as it was" {
+  set_time_limit(120s)
+
+  tab = open_with(long_menu(0, 40))
+  expect tab.has_text(css(".side .alert"), "there may be better ones")
+  before = menu(tab, "File")
+  tab.click("Ship release 1")
+  tab.click("Ship it")
+  expect menu(tab, "File") == before
+  expect tab.is_visible("No familiar sequence has changed in English.")
 }
