@@ -44,10 +44,9 @@ pub fn crowded_menus(keymaps: [Keymap]) -> List<Crowding> {
   for done, keymap in keymaps {
     invariant every menu: Id? {
       every language: Id {
-        (found.get(menu) is some(languages) and languages.has(language))
-          == any other in keymaps[..done] {
-            other.language == language and is_crowded(other.unlettered(), menu)
-          }
+        is_listed(found, menu, language) == any other in keymaps[..done] {
+          other.language == language and is_crowded(other.unlettered(), menu)
+        }
       }
     }
 
@@ -56,8 +55,8 @@ pub fn crowded_menus(keymaps: [Keymap]) -> List<Crowding> {
     for at, row in rows {
       invariant every menu: Id? {
         every language: Id {
-          (found.get(menu) is some(languages) and languages.has(language))
-            == ((earlier.get(menu) is some(languages) and languages.has(language))
+          is_listed(found, menu, language)
+            == (is_listed(earlier, menu, language)
               or (keymap.language == language and is_crowded(rows[..at], menu)))
         }
       }
@@ -73,6 +72,10 @@ pub fn crowded_menus(keymaps: [Keymap]) -> List<Crowding> {
 
 spec fn is_crowded(unlettered: [Row], menu: Id?) -> Bool {
   any row in unlettered { row.parent == menu and not letters_in(row.label).is_empty() }
+}
+
+spec fn is_listed(found: Map<Id?, List<Id>>, menu: Id?, language: Id) -> Bool {
+  found.get(menu) is some(languages) and languages.has(language)
 }
 
 // Returns the best splits of a menu, best first. Each has been tried out in full.
