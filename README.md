@@ -38,7 +38,8 @@ Pins come first. After that, each of these outranks all those below it:
 
 The whole tree is weighed at once, so a menu's letter counts for every command below it. With
 sharing, the search can be too long to finish. It then stops at the best answer so far, which still
-keeps every rule, and the page says so.
+keeps every rule, and the page says so. Even then, shipping a release changes no sequence, and the
+released letters are kept unless others are better by the list above.
 
 Where the brief was silent:
 
@@ -50,44 +51,73 @@ Where the brief was silent:
 - An item depends on one switch at most, and sharing goes by the two items' own conditions.
 - A menu is overcrowded when rivals leave one of its items with no letter, in any language. A split
   folds a group or the end of the menu into a "More" submenu, and up to three are offered.
+- A split helps if fewer items lack a letter afterward, the submenu has a letter in every language,
+  and no more commands are without keys than before, over all languages. Only those are offered.
 - The menu bar holds only menus, and they nest at most 12 deep.
 
 ## What's proved, and what's only tested
 
-These are proved for every design, whatever the search proposes:
+These are proved for every design, whatever the search proposes. They run from the items, labels and
+pins that you wrote to the letters, lists and figures that the page looks up.
 
-- Every assigned letter occurs in its label.
+- Every assigned letter occurs in its label. That's the character that's underlined, and underlining
+  leaves the label as it was.
 - No two siblings that can be shown together have the same letter, whatever state the app is in.
-- A pinned item has its pinned letter. No edit changes or drops a pin, other than pinning or
-  unpinning that item, or deleting it or its language. Undo, and loading another design, replace
-  the pins along with everything else.
+- An item's sequence is its menu's sequence and then its own letter, and it has none if either is
+  missing. No two items that can be got to at the same time have the same sequence.
+- A pinned item has its pinned letter. Pinning or unpinning sets just that pin. No other edit adds,
+  changes or drops a pin, except to drop it with its item or its language. Removing an item takes
+  no other with it, unless that one's menu goes too.
 - An item goes without a letter only if rivals hold every letter of its label. The list of items
-  with no letter is complete, and the rivals that are found for each letter are exactly its holders.
-- Given the sequences, the items that are picked out as changed by a drag, and the commands picked
-  out as changed since the release, are exactly those whose sequences differ.
+  with no letter has just those, and the rivals for each letter are just its holders, each once.
+- The search is given each item's own usage count and released sequence. A release records just the
+  sequences that were showing, and no other edit changes them, except to drop a deleted item's or
+  language's.
+- The items listed as changed by a drag, and the commands listed as changed since the release, are
+  just those whose sequences differ, each once and with its old and new keys. The figures for
+  commands with keys and for familiar sequences kept are right.
+- The menus listed as overcrowded are just those that are, with their languages.
+- A split that's offered previews what folding its items will do, with the right counts. If none is
+  offered, then none of the runs that were considered both passed a quick estimate and helped.
+
+The compiler also checks that the page only saves a design through an edit, Undo, Redo or loading
+another. Those last three replace the pins along with everything else, as does a save in another
+tab.
+
+The proofs stop there. They don't say that a call ends or never panics, or what a view draws. They
+take for granted which characters count as the same key.
 
 That the items make a tree with distinct ids, and that the pins fit, is checked on every edit, and
-whenever a design is read from a file or from storage. That a split reduces the number of missing
-letters is checked before it's offered.
+whenever a design is read from a file or from storage. That a split helps is checked each time,
+by trying it out before it's offered.
 
 The rest is only tested:
 
 - That the letters are the *best* ones. Points 1 to 3 above are compared with trying every
-  possibility on small generated trees, and point 4 has examples.
-- Which characters count as letters and as the same key, and where the underline is drawn.
-- Looking up an item's letter, joining letters into sequences, and the counts.
-- That fair edits are accepted, that good splits are found, and the outline and the CSV.
+  possibility on generated trees of up to six items. For point 4, generated menus never pass over a
+  free word beginning, and the rest has examples.
+- Menus of 30 to 44 items with sharing, where the search is cut short. On generated ones, a release
+  changes no sequence, and nor does a new order or work in another menu. A newcomer only disturbs
+  others if more is then within reach. How *few* it disturbs isn't checked at that size.
+- That the runs considered for a split are the menu's groups and ends, and that the estimate misses
+  none that helps. That's compared with folding each in turn, on generated menus of up to eight
+  items.
+- Which characters count as letters and as the same key, and which of a letter's places in a label
+  gets the underline.
+- The order of the lists, the figure for word beginnings, and where an old sequence now leads.
+- That fair edits are accepted, what they do to the rest of the design, and the outline and the CSV.
 - All that the page draws and does. Its tests read back the figures, lists and previews, and drag
   with a mouse, a finger and the keys.
 
 Every edit letters the whole design again. On a hard test design, with 330 commands, six languages
-and a menu of 41 items, that took about 0.3 s, and finding splits took about as long again.
+and a menu of 41 items, that took about 0.2 s in Chromium, and finding splits took about 0.1 s more.
 
 ## The code
 
 site/src/rules has no page in it. `lettering` holds the rules, `design` and `edits` guard the pins,
-and `planner`, `sharing` and `matching` search a tree, a menu and a group of rivals. In site/src,
-`workspace` has the state, and each other file is one part of the page.
+and `planner`, `sharing` and `matching` search a tree, a menu and a group of rivals. The page looks
+letters up in a `keymap`, and `promises` proves the rules of those in a designer's terms. In
+site/src, `workspace` has the state, and each other file is one part of the page.
 
 The page uses Stet's look, sortable, data_table, undo, dialog, menus, tabs, toasts, tooltips,
 shortcuts, uploads and icons. It leaves these:
