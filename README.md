@@ -70,9 +70,9 @@ pins that you wrote to the letters, lists and figures that the page looks up.
   no other with it, unless that one's menu goes too.
 - An item goes without a letter only if rivals hold every letter of its label. The list of items
   with no letter has just those, and the rivals for each letter are just its holders, each once.
-- The search is given each item's own usage count and released sequence. A release records just the
-  sequences that were showing, and no other edit changes them, except to drop a deleted item's or
-  language's.
+- The usage count and released sequence that are looked up for an item are its own. In each
+  language, a release records just the sequences that were showing. No other edit changes them,
+  except to drop a deleted item's or language's.
 - The items listed as changed by a drag, and the commands listed as changed since the release, are
   just those whose sequences differ, each once and with its old and new keys. The figures for
   commands with keys and for familiar sequences kept are right.
