@@ -112,3 +112,10 @@ test "it's admitted when the search for the fewest disturbances is the one that'
   change(edit design, :add(id_of(design, "File"), :command, "Rotate", english))
   expect not Keymap(design, 0).is_cheapest
 }
+
+// With these seeds, the search stops while a letter that unlettered rivals both want is still free.
+test "a letter that's left over goes to the same command, whichever comes first in the menu" {
+  design = long_menu(each(10, 160), 50)
+  reversed = Design(Draft { ..design.draft, items: design.draft.items.reversed() })
+  expect Keymap(reversed, 0).sequences == Keymap(design, 0).sequences
+}
