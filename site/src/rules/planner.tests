@@ -1,3 +1,4 @@
+import ./helpers { english, long_menu }
 import ./letters { letters_in }
 import ./rows { Condition }
 
@@ -193,6 +194,19 @@ test "a plan that's cut short at any depth admits it, and its cost is that of it
   expect harm(rows, hasty.letters(rows.size))
     == (cost.out_of_reach, cost.disturbed, cost.uses_affected)
   expect cost == plan(rows, none, "").cost or not hasty.is_cheapest
+}
+
+type Length = Int where 20 <= it <= 50
+
+// A Lettering would give out a letter that was left over by position, and without weighing it.
+test "however soon a plan is cut short, its letters are the ones that the page shows" (
+  seed: u64,
+  length: Length,
+) {
+  rows = long_menu(seed, length).draft.rows(english)
+  if not pins_fit(rows) { panic("a long menu has no pins") }
+  letters = plan(rows, none, "", patience: 0).letters(rows.size)
+  expect Lettering(rows, letters).letters == letters
 }
 
 table Phrase | text: Str | initials: Str {
