@@ -30,7 +30,7 @@ pub fn best_answer(rows: [Row], bids: List<List<Bid>>, patience: Int = usual_pat
   while open.pop() is some(branch) {
     if best is some(answer) {
       if branch.cost >= answer.cost { continue }
-      if tried >= patience { return Answer { ..answer, is_cheapest: false } }
+      if tried >= patience { return menu.settle_for(answer.won, bids) }
     }
 
     tried += 1
@@ -88,6 +88,19 @@ fn Menu.first_branch(self, bids: List<List<Bid>>) -> Branch {
   var branch = Branch { bids, won: List.filled(bids.size, unseated) }
   for group in @groups { branch.adopt(group, cheapest(group.map(row => bids[row]))) }
   branch
+}
+
+// A row that gave up a letter on the way to this answer may find that no rival took it after all.
+fn Menu.settle_for(self, take won: List<Bid>, bids: [List<Bid>]) -> Answer {
+  for row, rivals in @rivals {
+    if won[row].letter is not none { continue }
+    free = bids[row].filter(
+      bid => bid.letter is not none and not rivals.any(rival => won[rival].letter == bid.letter)
+    )
+    if free.min_by(bid => bid.cost) is some(bid) { won[row] = bid }
+  }
+
+  Answer { cost: total(won.map(bid => bid.cost)), won, is_cheapest: false }
 }
 
 fn Menu.find_clash(self, won: [Bid]) -> Clash? {
