@@ -119,3 +119,12 @@ test "a letter that's left over goes to the same command, whichever comes first 
   reversed = Design(Draft { ..design.draft, items: design.draft.items.reversed() })
   expect Keymap(reversed, 0).sequences == Keymap(design, 0).sequences
 }
+
+// A search with no limit finds that 7 and 5 commands have to make way, and no fewer.
+test "a newcomer in a long menu disturbs no more commands than it has to" {
+  (seed, size, fewest) = each((9, 36, 7), (21, 40, 5))
+  var design = apply(long_menu(u64(seed), size), :ship)
+  change(edit design, :add(id_of(design, "File"), :command, "Rotate", english))
+  after = Keymap(design, 0)
+  expect after.unlettered().is_empty() and disturbed(after).size == fewest
+}
