@@ -6,6 +6,7 @@ import ./edits { Edit, Move, apply }
 import ./helpers { change, english, id_of, large_design, long_menu }
 import ./keymap { Keymap, keymaps_of }
 import ./letters { letters_in }
+import ./planner { plan }
 
 test "most of these menus do run the search out of patience" {
   expect List
@@ -127,4 +128,18 @@ test "a newcomer in a long menu disturbs no more commands than it has to" {
   change(edit design, :add(id_of(design, "File"), :command, "Rotate", english))
   after = Keymap(design, 0)
   expect after.unlettered().is_empty() and disturbed(after).size == fewest
+}
+
+// The search has a limit, so there are other menus in which it still falls short.
+test "in these long menus, a newcomer does no more harm than a far longer search finds it must" {
+  set_time_limit(120s)
+
+  var design = apply(long_menu(u64(each(0..48)), each(32, 36)), :ship)
+  change(edit design, :add(id_of(design, "File"), :command, "Rotate", english))
+  after = Keymap(design, 0)
+  if after.is_cheapest { return }
+
+  least = plan(design.draft.rows(english), none, "", patience: 20_000).cost
+  expect (Int(after.unlettered().size), Int(disturbed(after).size))
+    == (least.out_of_reach, least.disturbed)
 }
