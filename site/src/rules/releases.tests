@@ -107,9 +107,9 @@ test "a new order within a long menu changes no sequence" (seed: u64, steps: Ste
   expect Keymap(moved, 0).sequences == Keymap(design, 0).sequences
 }
 
-// With these seeds, the search would finish if there were no familiar sequences to defend.
+// With these seeds, the search would finish if the menu's letter let no familiar sequence be kept.
 test "it's admitted when the search for the fewest disturbances is the one that's cut short" {
-  var design = apply(long_menu(each(10, 76), 34), :ship)
+  var design = apply(long_menu(each(37, 225), 36), :ship)
   change(edit design, :add(id_of(design, "File"), :command, "Rotate", english))
   expect not Keymap(design, 0).is_cheapest
 }

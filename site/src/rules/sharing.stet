@@ -10,7 +10,8 @@ import ./matching { Bid, cheapest, cheapest_without, unseated }
 import ./rows { Row, are_rivals }
 
 // With sharing this is as hard as coloring a graph, so the search can't always be finished while
-// someone is dragging. After this many branches, it settles for the best answer so far.
+// someone is dragging. After this many branches, it settles for the best answer so far. If that
+// would disturb a familiar sequence, it first tries as many again.
 pub const usual_patience = 400
 
 pub data Answer { won: List<Bid>, cost: Cost, is_cheapest: Bool }
@@ -30,7 +31,8 @@ pub fn best_answer(rows: [Row], bids: List<List<Bid>>, patience: Int = usual_pat
   while open.pop() is some(branch) {
     if best is some(answer) {
       if branch.cost >= answer.cost { continue }
-      if tried >= patience { return menu.settle_for(answer.won, bids) }
+      limit = if answer.cost.disturbed > 0 { 2 * patience } else { patience }
+      if tried >= limit { return menu.settle_for(answer.won, bids) }
     }
 
     tried += 1
@@ -38,6 +40,10 @@ pub fn best_answer(rows: [Row], bids: List<List<Bid>>, patience: Int = usual_pat
       none => best = Answer { won: branch.won, cost: branch.cost, is_cheapest: true }
       some(clash) => open.append(menu.ways_out(branch, clash))
     }
+
+    // Going deep finds an answer soon, but then stays near it, and a far better one may begin with
+    // a different early choice. So the extra branches are taken cheapest first.
+    if best is not none and tried >= patience { open.sort_with((a, b) => a.cost > b.cost) }
   }
 
   best else panic("the first branch is followed until it has no clash")
