@@ -26,6 +26,16 @@ test "tabs can be the columns or the indents, and with no & there's no release" 
   expect listing(read_outline("English\nFile\n\tQuit")) == "File=F Quit=FQ"
 }
 
+test "an outline from a web page or a Japanese keyboard keeps its indents" {
+  space = each("\u{a0}\u{a0}", "\u{3000}")
+  expect listing(read_outline("English\nFile\n{space}Open\n{space}\n{space}Save"))
+    == "File=F Open=FO Save=FS"
+}
+
+test "a line that only looks level with the one above isn't put inside it" {
+  expect read_outline("English\nFile\n\tOpen\n    Save") fails Mistake { line: 4, .. }
+}
+
 test "an ampersand that's doubled, or isn't before a letter, is part of the label" {
   expect read_marked("R&&D &Notes") == Marked { label: "R&D Notes", letter: 'N' }
   expect read_marked("Find & Replace&") == Marked { label: "Find & Replace&", letter: none }
