@@ -86,3 +86,51 @@ test "any text is either read or explained" (pieces: List<Piece>) {
 
   expect not listing(design).is_empty()
 }
+
+table Indent | text: Str {
+  spaces     | "  "
+  no_break   | "\u{a0}\u{a0}"
+  both       | "\u{a0} "
+  tab        | "\t"
+  wide       | "\u{3000}"
+}
+
+type Depth = Int where 0 <= it <= 3
+data Line { depth: Depth, indent: Indent }
+
+// Returns the outline, and the path that someone would read for each of its items.
+fn drawn(lines: [Line]) -> (Text, List<Text>) {
+  var outline = "English\nFile", paths: List<Text> = ["File"], above: List<Text> = ["File"]
+  for at, line in lines {
+    above.truncate(min(line.depth, above.size))
+    outline.add("\n{line.indent.text.repeat(above.size)}Item {at}")
+    above.push("Item {at}")
+    paths.push(above.join(" › "))
+  }
+
+  (outline, paths)
+}
+
+fn paths_in(design: Design) -> List<Text> {
+  design.draft.items.map(item => design.draft.path(item.id, 0))
+}
+
+test "an outline is read as the tree that it shows, whatever it's indented with" (
+  depths: List<Depth>,
+  indent: Indent,
+) {
+  (outline, paths) = drawn(depths.map(depth => Line { depth, indent }))
+  expect paths_in(read_outline(outline)) == paths
+}
+
+test "an outline that mixes its indents is read as the tree that it shows, or refused" (
+  lines: List<Line>,
+) {
+  (outline, paths) = drawn(lines)
+  design = read_outline(outline) catch _ {
+    expect lines.any(line => line.indent is :tab | :wide)
+    return
+  }
+
+  expect paths_in(design) == paths
+}
