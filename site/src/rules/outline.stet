@@ -7,6 +7,7 @@
 //
 // An & marks the letter of the previous release, as it does in Windows and Qt, and && is a plain &.
 // Tabs may stand for the bars, so that the columns can be pasted from a spreadsheet.
+import unicode
 import ./design { Design }
 import ./draft { Cell, Draft, Item, Language }
 import ./edits { tidy }
@@ -17,7 +18,7 @@ import ./rows { Id, Uses }
 pub data Mistake { line: Int, message: Text }
 
 data Marked { label: Text, letter: Letter? }
-data OpenItem { position: Size, indent: Size }
+data OpenItem { position: Size, indent: Text }
 
 // `above` has the items that the next line could go inside, outermost first.
 type Reader {
@@ -31,13 +32,13 @@ type Reader {
 
 pub fn read_outline(text: Str) -> Design fails Mistake {
   lines = text.lines()
-  first = lines.find_where(line => not line.is_blank())
+  first = lines.find_where(line => not tidy(line).is_empty())
     else fail Mistake { line: 1, message: "Begin with a line that names the languages." }
 
   var reader = Reader(lines[first], first + 1)
   for at in first + 1..lines.size {
     reader.line = at + 1
-    if not lines[at].is_blank() { reader.read_item(lines[at]) }
+    if not tidy(lines[at]).is_empty() { reader.read_item(lines[at]) }
   }
 
   if reader.draft.items.is_empty() { fail reader.mistake("Put the menus below the languages.") }
@@ -69,7 +70,7 @@ fn Reader.read_item(edit self, line: Str) {
     fail @mistake("It needs a label in {@draft.languages[0].name}.")
   }
 
-  indent = line.size - line.trim_start().size
+  indent = indent_of(line)
   parent = @open_parent(indent)
   var item = Item { id: @draft.new_id(), parent }
   if cells[0].bytes.all(byte => byte == '-') {
@@ -85,10 +86,23 @@ fn Reader.read_item(edit self, line: Str) {
   @draft.items.push(item)
 }
 
+// A web page indents with no-break spaces, which are as wide as plain ones.
+fn indent_of(line: Str) -> Text {
+  (indent, _) = unicode.split_prefix_where(line, character => tidy("{character}").is_empty())
+  indent.replace("\u{a0}", " ")
+}
+
 // Finds the nearest line above that's indented less, which is thereby a menu. A menu's use is that
 // of its commands, so any count of its own is dropped.
-fn Reader.open_parent(edit self, indent: Size) -> Id? {
-  @above.retain(open => open.indent < indent)
+fn Reader.open_parent(edit self, indent: Str) -> Id? {
+  // There's no telling how many spaces a tab stands for.
+  if @above.any(
+    open => not indent.starts_with(open.indent) and not open.indent.starts_with(indent)
+  ) {
+    fail @mistake("Indent it as the lines above are, without mixing tabs and kinds of space.")
+  }
+
+  @above.retain(open => open.indent.size < indent.size)
   position = try @above.last()?.position
   if @above.size == max_depth { fail @mistake("Menus can be nested only {max_depth} deep.") }
   if @draft.items[position].kind == :divider { fail @mistake("It's indented under a divider.") }
