@@ -40,6 +40,18 @@ test "a pasted outline replaces the menus, once its mistake is mended, and Undo 
   expect tab.texts(css(".bar-title .label")) == ["File", "Edit", "View", "Tools"]
 }
 
+fn paste(tab: BrowserTab, outline: Str) {
+  choose(tab, "Paste an outline…")
+  tab.type("Outline", outline)
+  tab.click("Replace the menus")
+}
+
+test "the page says so when it can't use a letter that an outline marks" {
+  tab = open_tab("/")
+  paste(tab, "English\nFile\n  Sen&d")
+  expect tab.texts(css(".toast[data-kind=warning]")).any(text => text.contains("on line 3"))
+}
+
 test "the example in the outline's field is one that can be read" {
   expect read_outline(example_outline).draft.items.size == 5
 }
