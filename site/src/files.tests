@@ -52,6 +52,20 @@ test "the page says so when it can't use a letter that an outline marks" {
   expect tab.texts(css(".toast[data-kind=warning]")).any(text => text.contains("on line 3"))
 }
 
+test "each mark in an outline is either a familiar sequence or in the warning" {
+  (file, export, pdf, datei) = (each("", "&"), each("", "&"), each("", "&"), each("", "&"))
+  tab = open_tab("/")
+  paste(tab, "English | Deutsch\n{file}File | {datei}Datei\n  {export}Export\n    {pdf}PDF")
+
+  // The two lower lines have their marks in both languages.
+  marks = file.size + datei.size + 2 * (export.size + pdf.size)
+  saved = json.decode<Design>(tab.stored(:local, "design") else "")
+  lost = marks - saved.draft.shipped.size
+  warnings = tab.texts(css(".toast[data-kind=warning]"))
+  expect warnings.size == min(lost, 1)
+  expect warnings.all(text => text.contains(lost.with_noun("marked letter", "marked letters")))
+}
+
 test "the example in the outline's field is one that can be read" {
   expect read_outline(example_outline).draft.items.size == 5
 }
