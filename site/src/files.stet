@@ -7,7 +7,7 @@ import widgets/dialog
 import widgets/menus
 import widgets/toasts
 import ./rules/design { Design }
-import ./rules/outline { read_outline }
+import ./rules/outline { reading_of }
 import ./rules/sample { inkwell }
 import ./workspace
 
@@ -65,16 +65,27 @@ pub view FileDialogs() {
   }
 }
 
+fn warn_of_unused_marks(lines: [Int]) {
+  first = lines.first() else return
+  count = lines.size.with_noun("marked letter", "marked letters")
+  toasts.show(
+    "Over all languages, {count} won't be defended, beginning on line {first}. Put an & in each menu above it too.",
+    kind: :warning,
+    duration: 0s,
+  )
+}
+
 view OutlineDialog() {
   var problem: Text? = none
 
   fn read() {
-    design = read_outline(@outline_text) catch mistake {
+    reading = reading_of(@outline_text) catch mistake {
       @problem = "Line {mistake.line}: {mistake.message}"
       return
     }
 
-    load(design, "The outline is loaded.")
+    load(reading.design, "The outline is loaded.")
+    warn_of_unused_marks(reading.unused_marks)
   }
 
   <dialog.Dialog class="outline" aria-label="Paste an outline" on.close={@prompt = none}>

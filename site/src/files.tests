@@ -1,5 +1,6 @@
 import test_tabs { BrowserTab, css, open_tab }
 import ./steps { enter, menu }
+import ./rules/outline { read_outline }
 
 with test_tabs
 

@@ -17,6 +17,10 @@ import ./rows { Id, Uses }
 
 pub data Mistake { line: Int, message: Text }
 
+// A marked letter makes no sequence if a menu above it has no mark. `unused_marks` has the line of
+// each such letter, in each language.
+pub data Reading { design: Design, unused_marks: List<Int> }
+
 data Marked { label: Text, letter: Letter? }
 data OpenItem { position: Size, indent: Text }
 
@@ -27,10 +31,13 @@ type Reader {
   column_count: Size,
   uses_column: Size?,
   above: List<OpenItem> = [],
+  unused_marks: List<Int> = [],
   line: Int,
 }
 
-pub fn read_outline(text: Str) -> Design fails Mistake {
+pub fn read_outline(text: Str) -> Design fails Mistake { reading_of(text).design }
+
+pub fn reading_of(text: Str) -> Reading fails Mistake {
   lines = text.lines()
   first = lines.find_where(line => not tidy(line).is_empty())
     else fail Mistake { line: 1, message: "Begin with a line that names the languages." }
@@ -43,7 +50,8 @@ pub fn read_outline(text: Str) -> Design fails Mistake {
 
   if reader.draft.items.is_empty() { fail reader.mistake("Put the menus below the languages.") }
   if not reader.draft.shipped.is_empty() { reader.draft.release = 1 }
-  Design(reader.draft) catch flaw { fail reader.mistake(flaw.explain(reader.draft)) }
+  design = Design(reader.draft) catch flaw { fail reader.mistake(flaw.explain(reader.draft)) }
+  Reading { design, unused_marks: reader.unused_marks }
 }
 
 fn Reader.new(header: Str, line: Int) -> Reader {
@@ -127,7 +135,10 @@ fn Reader.read_labels(edit self, item: Item, cells: [Text]) {
 
     letter = marked.letter else continue
     start = if item.parent is some(menu) {
-      @draft.shipped.get(Cell { ..cell, item: menu }) else continue
+      @draft.shipped.get(Cell { ..cell, item: menu }) else {
+        @unused_marks.push(@line)
+        continue
+      }
     } else {
       ""
     }
