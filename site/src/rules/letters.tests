@@ -12,6 +12,16 @@ test "word beginnings come first, and faint or accented letters last" {
   expect spelled("(none)") == "NOE"
 }
 
+test "what follows an apostrophe begins a word in l'image, but not in What's" {
+  expect spelled("What's New") == "WNHATSE"
+  expect spelled("Don’t Save") == "DSONTAVE"
+  expect spelled("Voir l'image") == "VLIORMAEG"
+}
+
+test "a Greek letter with an accent comes last, as a Latin one does" {
+  expect spelled("Έξοδος") == "ΞΟΔΣΈ"
+}
+
 test "digits and other alphabets are letters, and punctuation isn't" {
   expect spelled("100%") == "10"
   expect spelled("Файл") == "ФАЙЛ"
