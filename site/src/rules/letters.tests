@@ -22,6 +22,40 @@ test "a Greek letter with an accent comes last, as a Latin one does" {
   expect spelled("Έξοδος") == "ΞΟΔΣΈ"
 }
 
+// Each has its word beginnings in capitals.
+table Word | text: Str {
+  plain    | "Save"
+  whats    | "What's"
+  dont     | "Don’t"
+  youre    | "You're"
+  image    | "L'Image"
+  objet    | "D’Objet"
+  quoted   | "'Up'"
+  joined   | "Full-Zoom"
+  enclosed | "(Beta)"
+}
+
+test "the letters that are favored, and counted as beginning a word, are just those that do" (
+  words: List<Word>,
+) {
+  label = words.map(word => word.text).join(" ")
+  for choice in choices(label) {
+    begins_word = label.contains("{choice.letter}")
+    expect (choice.place is :first | :word_start) == begins_word
+    expect underline(label, choice.letter).begins_word() == begins_word
+  }
+}
+
+// Й and Ё have keys of their own, so Cyrillic isn't among these.
+test "no Latin or Greek letter with an accent is favored over a plain one" {
+  for code in 0xC0..0x2000 {
+    character = Char.of(code) else continue
+    if unicode.script(character) is not :latin | :greek { continue }
+    if letter_of(character) is none or unicode.nfd("{character}").char_count() == 1 { continue }
+    expect choices("{character}q")[0].letter == 'Q'
+  }
+}
+
 test "digits and other alphabets are letters, and punctuation isn't" {
   expect spelled("100%") == "10"
   expect spelled("Файл") == "ФАЙЛ"
