@@ -68,7 +68,7 @@ pub fn choices(label: Str) -> List<Choice> {
     }
 
     letter = letter_of(character) else continue
-    place = place_of(character, characters[..at], is_first: all.is_empty())
+    place = place_of(characters[..at], characters[at..], is_first: all.is_empty())
     all.push(Choice { letter, place, at })
   }
 
@@ -91,18 +91,34 @@ spec fn stands_at(choice: Choice, characters: [Char]) -> Bool {
   choice.at < characters.size and letter_of(characters[choice.at]) == choice.letter
 }
 
-fn place_of(character: Char, earlier: [Char], is_first: Bool = false) -> Place {
-  if is_accented_latin(character) { return :accented }
-  previous = earlier.last() else return :first
-  if not unicode.is_word_char(previous) {
+// The letter is the first of `rest`.
+fn place_of(earlier: [Char], rest: [Char], is_first: Bool = false) -> Place {
+  character = rest[0]
+  if is_accented(character) { return :accented }
+  if begins_word(earlier, rest) {
     return if is_first { :first } else { :word_start }
   }
 
   if character is 'i' | 'l' | 'g' | 'j' | 'p' | 'q' | 'y' { :faint } else { :inside }
 }
 
-fn is_accented_latin(character: Char) -> Bool {
-  unicode.script(character) == :latin and character is not 'a'..='z' | 'A'..='Z'
+fn is_accented(character: Char) -> Bool {
+  match unicode.script(character) {
+    :latin => character is not 'a'..='z' | 'A'..='Z'
+    :greek => unicode.nfd("{character}").char_count() > 1
+    else => false
+  }
+}
+
+fn begins_word(earlier: [Char], rest: [Char]) -> Bool {
+  previous = earlier.last() else return true
+  if unicode.is_word_char(previous) { return false }
+
+  // After an apostrophe, a letter or two is an ending, as in What's, and more is a word, as in
+  // l'image.
+  follows_word = earlier.get(earlier.size - 2) is some(before) and unicode.is_word_char(before)
+  length = rest.find_where(character => not unicode.is_word_char(character)) else rest.size
+  not (previous is '\'' | '’' and follows_word and length <= 2)
 }
 
 // Marks the best place of `letter` in the label, or nothing if it has none.
@@ -154,6 +170,5 @@ pub spec fn Underlined.marks(self, letter: Letter?) -> Bool {
 }
 
 pub fn Underlined.begins_word(self) -> Bool {
-  previous = @before.char_list().last() else return true
-  not unicode.is_word_char(previous)
+  begins_word(@before.char_list(), (@marked + @after).char_list())
 }
