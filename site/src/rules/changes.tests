@@ -1,5 +1,7 @@
+import ./design { Design }
 import ./helpers { cell_of, change, id_of }
 import ./outline { read_outline }
+import ./rows { Condition }
 import ./sample { inkwell }
 
 // Open and New have to make way for On and No, and the menu "…" can't be opened by a key.
@@ -58,4 +60,25 @@ test "a command that only shared its old keys with another isn't blamed for taki
   var design = inkwell()
   change(edit design, :pin(cell_of(design, "Hide Grid"), 'H'))
   expect hijackers(Keymap(design, 0), id_of(design, "Hide Grid")).is_empty()
+}
+
+// Table and Text share a T, and both have a command on TS until Sort is pinned to R.
+fn twin_menus(conditions: [(Str, List<Size>)]) -> Design {
+  var design = read_outline("English\n&Table\n  &Sort\n&Text\n  &Style")
+  change(edit design, :add_switch("Selection", ["A", "B", "C"]))
+  switch = copy design.draft.switches[0]
+  for (label, states) in conditions {
+    condition = Condition { switch: switch.id, states: states.map(at => switch.states[at].id) }
+    change(edit design, :set_condition(id_of(design, label), condition))
+  }
+
+  change(edit design, :pin(cell_of(design, "Sort"), 'R'))
+  design
+}
+
+test "nor is one that had the same keys in a menu that's never seen at the same time" {
+  design = twin_menus([("Table", [0]), ("Text", [1])])
+  keymap = Keymap(design, 0)
+  expect keymap.sequences.get(id_of(design, "Style")) == "TS"
+  expect hijackers(keymap, id_of(design, "Sort")).is_empty()
 }
