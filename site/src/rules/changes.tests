@@ -1,7 +1,7 @@
 import ./design { Design }
 import ./helpers { cell_of, change, id_of }
 import ./outline { read_outline }
-import ./rows { Condition }
+import ./rows { Condition, is_shown }
 import ./sample { inkwell }
 
 // Open and New have to make way for On and No, and the menu "…" can't be opened by a key.
@@ -81,4 +81,31 @@ test "nor is one that had the same keys in a menu that's never seen at the same 
   keymap = Keymap(design, 0)
   expect keymap.sequences.get(id_of(design, "Style")) == "TS"
   expect hijackers(keymap, id_of(design, "Sort")).is_empty()
+}
+
+type State = Size where it <= 2
+type States = List<State> where 1 <= it.size <= 3
+
+test "old keys are said to reach a command just if, in some state, they do and both are shown" (
+  table_states: States,
+  sort_states: States,
+  text_states: States,
+  style_states: States,
+) {
+  design = twin_menus([
+    ("Table", table_states.map(at => Size(at))),
+    ("Sort", sort_states.map(at => Size(at))),
+    ("Text", text_states.map(at => Size(at))),
+    ("Style", style_states.map(at => Size(at))),
+  ])
+
+  keymap = Keymap(design, 0)
+  switch = design.draft.switches[0]
+  are_shown_at_once = switch.states.any(state => {
+    situation = Map.of_pairs([(switch.id, state.id)])
+    design.draft.items.all(item => is_shown(item.condition, situation))
+  })
+
+  is_reached = keymap.sequences.get(id_of(design, "Style")) == "TS" and are_shown_at_once
+  expect hijackers(keymap, id_of(design, "Sort")).map(row => row.label).has("Style") == is_reached
 }
