@@ -1,6 +1,6 @@
 // How a language's key sequences differ from the previous release's, and how it's doing overall.
 import ./keymap { Keymap }
-import ./rows { Id, Row, Sequence, can_appear_together }
+import ./rows { Condition, Id, Row, Sequence }
 
 pub data Change { key item: Id, before: Sequence?, after: Sequence? }
 
@@ -47,8 +47,27 @@ pub fn hijackers(keymap: Keymap, item: Id) -> List<Row> {
   keymap.lettering.rows.filter(other => {
     sequence = keymap.sequences.get(other.id) else return false
     is_reached = if other.is_menu { habit == sequence } else { habit.starts_with(sequence) }
-    is_reached and other.id != item and can_appear_together(row.condition, other.condition)
+    is_reached
+      and other.id != item
+      and can_all_hold(conditions_on(keymap, item) + conditions_on(keymap, other.id))
   })
+}
+
+// An item's own condition, and those of the menus that it's in.
+fn conditions_on(keymap: Keymap, item: Id) -> List<Condition> {
+  var conditions = List<Condition>(), next: Id? = item
+  while next is some(id) and keymap.row(id) is some(row) {
+    if row.condition is some(condition) { conditions.push(condition) }
+    next = row.parent
+  }
+
+  conditions
+}
+
+fn can_all_hold(conditions: [Condition]) -> Bool {
+  conditions.all(condition => condition.states.any(state => {
+    conditions.all(other => other.switch != condition.switch or other.states.has(state))
+  }))
 }
 
 pub fn summarize(keymap: Keymap) -> Summary {
