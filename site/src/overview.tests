@@ -37,6 +37,12 @@ test "the download marks each letter with an ampersand" {
   expect lines[40] == "Tools › Lens,Lens,,L&upe,WU,Lo&upe,OU,Луп&а,ИА"
 }
 
+test "the download has the mark that Excel needs to read other alphabets" {
+  tab = open_overview()
+  tab.click("Download the labels")
+  expect tab.downloads()[0].body.starts_with("\u{feff}")
+}
+
 test "a changed sequence is marked only in the language where it changed" {
   tab = open_overview()
   tab.type("Search the labels", "print")

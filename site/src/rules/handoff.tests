@@ -31,6 +31,12 @@ fn as_drawn(marked: Str) -> (Text, Text) {
   (drawn, keys)
 }
 
+test "a label that begins with a sign reaches the app as it was written" {
+  design = design_of([["File", "+ Layer", "@Mention"]])
+  lines = csv.rows(labels_as_csv(design.draft, keymaps_of(design)), ',')
+  expect (lines[2][1], lines[3][1]) == ("+ &Layer", "@&Mention")
+}
+
 // The parentheses keep a label from being blank, or from losing a space at either end.
 test "an app that's given the downloaded labels draws them as written, with the page's letters" (
   labels: Labels,
