@@ -1,15 +1,21 @@
+import ./edits { tidy }
 import ./helpers { design_of }
 import ./keymap { keymaps_of }
 import ./letters { letter_of }
 
-table Piece | text: Str {
-  word      | "ab"
-  capital   | "B"
-  accented  | "é"
-  ampersand | "&"
-  comma     | ","
-  quote     | "\""
-  space     | " "
+table Piece  | text: Str {
+  word       | "ab"
+  capital    | "B"
+  accented   | "é"
+  ampersand  | "&"
+  comma      | ","
+  quote      | "\""
+  space      | " "
+  equals     | "="
+  at         | "@"
+  plus       | "+"
+  minus      | "-"
+  apostrophe | "'"
 }
 
 type Labels = List<List<Piece>> where it.size <= 4
@@ -37,11 +43,11 @@ test "a label that begins with a sign reaches the app as it was written" {
   expect (lines[2][1], lines[3][1]) == ("+ &Layer", "@&Mention")
 }
 
-// The parentheses keep a label from being blank, or from losing a space at either end.
+// The parenthesis keeps a label from being blank, or a divider.
 test "an app that's given the downloaded labels draws them as written, with the page's letters" (
   labels: Labels,
 ) {
-  written = labels.map(pieces => "({pieces.map(piece => piece.text).join("")})")
+  written = labels.map(pieces => tidy("{pieces.map(piece => piece.text).join("")})"))
   design = design_of([["File"] + written])
   keymaps = keymaps_of(design)
   lines = csv.rows(labels_as_csv(design.draft, keymaps), ',')
