@@ -3,9 +3,10 @@ import browser
 import fields
 import icons { Icon }
 import extra/data_table
+import widgets/menus
 import ./parts { Keys, Label }
 import ./rules/changes { is_disturbed }
-import ./rules/handoff { labels_as_csv }
+import ./rules/handoff { Audience, labels_as_csv }
 import ./rules/keymap { Keymap }
 import ./rules/rows { Id }
 import ./workspace
@@ -38,9 +39,13 @@ pub view Overview() {
   <div class="overview">
     <div class="row">
       <data_table.Search table={@table} label="Search the labels"/>
-      <button class="end" on.click={download()}>
-        <Icon name={icons.download}/>"Download the labels"
-      </button>
+      <menus.Menu class="end">
+        view label() { <Icon name={icons.download}/>"Download the labels" }
+        <menus.MenuItem on.click={download(:app, "menu-labels.csv")}>"For your app"</menus.MenuItem>
+        <menus.MenuItem on.click={download(:spreadsheet, "menu-sheet.csv")}>
+          "For a spreadsheet"
+        </menus.MenuItem>
+      </menus.Menu>
     </div>
     <data_table.Table
       table={@table}
@@ -77,6 +82,6 @@ view Translation(item: Id, keymap: Keymap) {
   </button>
 }
 
-fn download() {
-  Files.download(File([labels_as_csv(workspace.draft, workspace.keymaps)], "menu-labels.csv"))
+fn download(audience: Audience, name: Str) {
+  Files.download(File([labels_as_csv(workspace.draft, workspace.keymaps, audience)], name))
 }

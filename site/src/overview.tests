@@ -1,5 +1,5 @@
 import csv
-import test_tabs { BrowserTab, css, open_tab }
+import test_tabs { BrowserTab, css, open_tab, wait }
 
 with test_tabs
 
@@ -29,6 +29,7 @@ test "the table sorts by use, and a cell opens its command in its own language" 
 test "the download marks each letter with an ampersand" {
   tab = open_overview()
   tab.click("Download the labels")
+  tab.click(each("For your app", "For a spreadsheet"))
   lines = csv.rows(tab.downloads()[0].text(), ',').map(cells => cells.join(","))
   expect lines.size == 41
   expect lines[0]
@@ -37,10 +38,15 @@ test "the download marks each letter with an ampersand" {
   expect lines[40] == "Tools › Lens,Lens,,L&upe,WU,Lo&upe,OU,Луп&а,ИА"
 }
 
-test "the download has the mark that Excel needs to read other alphabets" {
+test "just the spreadsheet's download has the mark that Excel needs to read other alphabets" {
   tab = open_overview()
-  tab.click("Download the labels")
-  expect tab.downloads()[0].body.starts_with("\u{feff}")
+  for audience in ["For a spreadsheet", "For your app"] {
+    tab.click("Download the labels")
+    tab.click(audience)
+  }
+
+  wait(2s)
+  expect tab.downloads().map(file => file.body.starts_with("\u{feff}")) == [true, false]
 }
 
 test "a changed sequence is marked only in the language where it changed" {

@@ -4,9 +4,17 @@ import ./draft { Draft }
 import ./keymap { Keymap }
 import ./letters { Underlined }
 
+// An app needs each label exactly as it is. A spreadsheet would run one that begins with = or +, so
+// there it gets an apostrophe, and Excel needs a byte-order mark to read other alphabets.
+pub type Audience = app | spreadsheet
+
 // Returns a row for each command and menu, with its marked label and its sequence in each language.
-pub fn labels_as_csv(draft: Draft, keymaps: [Keymap]) -> Text {
-  var sheet = csv.Writer.for_people(',')
+pub fn labels_as_csv(draft: Draft, keymaps: [Keymap], audience: Audience) -> Text {
+  var sheet = match audience {
+    :app => csv.Writer.for_programs(',')
+    :spreadsheet => csv.Writer.for_people(',')
+  }
+
   sheet.write_row(
     ["Item"] + draft.languages.flat_map(language => [language.name, "{language.name} keys"])
   )
@@ -21,7 +29,7 @@ pub fn labels_as_csv(draft: Draft, keymaps: [Keymap]) -> Text {
     sheet.end_row()
   }
 
-  sheet.take_text()
+  if audience == :spreadsheet { "\u{feff}{sheet.take_text()}" } else { sheet.take_text() }
 }
 
 // Windows, Qt and wxWidgets all underline the letter after an &, and show && as a plain one.

@@ -39,7 +39,7 @@ fn as_drawn(marked: Str) -> (Text, Text) {
 
 test "a label that begins with a sign reaches the app as it was written" {
   design = design_of([["File", "+ Layer", "@Mention"]])
-  lines = csv.rows(labels_as_csv(design.draft, keymaps_of(design)), ',')
+  lines = csv.rows(labels_as_csv(design.draft, keymaps_of(design), :app), ',')
   expect (lines[2][1], lines[3][1]) == ("+ &Layer", "@&Mention")
 }
 
@@ -50,11 +50,17 @@ test "an app that's given the downloaded labels draws them as written, with the 
   written = labels.map(pieces => tidy("{pieces.map(piece => piece.text).join("")})"))
   design = design_of([["File"] + written])
   keymaps = keymaps_of(design)
-  lines = csv.rows(labels_as_csv(design.draft, keymaps), ',')
+  lines = csv.rows(labels_as_csv(design.draft, keymaps, :app), ',')
   expect lines.size == written.size + 2
   for at, label in written {
     key = keymaps[0].letter(design.draft.items[at + 1].id).map(letter => "{letter}")
     expect as_drawn(lines[at + 2][1]) == (label, key else "")
     expect lines[at + 2][2] == (key.map(last => "F{last}") else "")
   }
+}
+
+test "a spreadsheet is given no label that it would run as a formula" {
+  design = design_of([["File", each("=A1", "+A1", "-A1", "@A1")]])
+  lines = csv.rows(labels_as_csv(design.draft, keymaps_of(design), :spreadsheet), ',')
+  expect lines[2][1].starts_with("'")
 }
