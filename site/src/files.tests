@@ -67,6 +67,14 @@ test "each mark in an outline is either a familiar sequence or in the warning" {
   expect warnings.all(text => text.contains(lost.with_noun("marked letter", "marked letters")))
 }
 
+test "the browser asks before a reload takes an outline that hasn't been loaded" {
+  tab = open_tab("/")
+  choose(tab, "Paste an outline…")
+  tab.type("Outline", "English\nGame")
+  tab.reload()
+  expect tab.browser_messages() == ["Leave site?"]
+}
+
 test "the example in the outline's field is one that can be read" {
   expect read_outline(example_outline).draft.items.size == 5
 }

@@ -66,6 +66,13 @@ test "a label that's left half typed goes to its own item, and not to the next o
   expect menu(tab, "View").contains("Ruler=VR") and tab.value("Label in English") == "Quit"
 }
 
+test "a label that's refused as another item is selected doesn't go without a word" {
+  tab = inspect("Save")
+  tab.type("Label in English", "Keep")
+  tab.click(label("Quit"))
+  expect tab.texts(css(".toast")).any(text => text.contains("“Save” is pinned to S in English"))
+}
+
 test "a blank translation falls back on the first language, which can't be blank itself" {
   tab = inspect("Quit")
   enter(tab, "Label in Deutsch", "")

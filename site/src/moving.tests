@@ -1,5 +1,5 @@
-import test_tabs { BrowserTab, css, open_blank_tab, open_tab, wait }
-import ./steps { enter, hold_above, label, menu }
+import test_tabs { BrowserTab, css, open_tab, wait }
+import ./steps { enter, hold_above, label, menu, open_with_touch }
 
 with test_tabs
 
@@ -112,10 +112,7 @@ test "a drag outlasts an Undo that takes away the menu it's over" {
 }
 
 test "a finger that rests on a row can drag it" {
-  tab = open_blank_tab()
-  tab.add_touch_screen()
-  tab.visit("/")
-  tab.resize(1440, 900)
+  tab = open_with_touch()
   tab.finger_down(label("Lens"), 4.0, 4.0)
   wait(1s)
   tab.finger_move(label("Rulers"), 4.0, 1.0)
@@ -123,6 +120,18 @@ test "a finger that rests on a row can drag it" {
   expect tab.is_visible("If you drop it here")
   tab.finger_up()
   expect menu(tab, "View").contains("Lens=VL") and tab.count(css(".inspector")) == 0
+}
+
+test "a label that's half typed when a finger begins a drag isn't lost" {
+  tab = open_with_touch()
+  tab.tap(label("Quit"))
+  tab.type("Label in English", "Quit Now")
+  tab.finger_down(label("Lens"), 4.0, 4.0)
+  wait(1s)
+  tab.finger_move(label("Rulers"), 4.0, 1.0)
+  wait(500ms)
+  tab.finger_up()
+  expect menu(tab, "File").contains("Quit Now=FQ") and menu(tab, "View").contains("Lens=VL")
 }
 
 test "holding a row at the board's edge scrolls to the menus that don't fit" {

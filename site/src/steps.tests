@@ -1,5 +1,5 @@
 // Steps and questions that the page's tests share.
-import test_tabs { BrowserTab, css, open_tab, wait }
+import test_tabs { BrowserTab, css, open_blank_tab, open_tab, wait }
 
 pub fn label(text: Str) -> Text { css(".board .label", text: text) }
 
@@ -7,6 +7,14 @@ pub fn label(text: Str) -> Text { css(".board .label", text: text) }
 pub fn inspect(name: Str) -> BrowserTab {
   tab = open_tab("/")
   tab.click(label(name))
+  tab
+}
+
+pub fn open_with_touch() -> BrowserTab {
+  tab = open_blank_tab()
+  tab.add_touch_screen()
+  tab.visit("/")
+  tab.resize(1440, 900)
   tab
 }
 
