@@ -55,13 +55,17 @@ view Card(menu: Item) {
   list = moving.list_of(menu.id) else return
 
   <div class="menu">
-    <sortable.Column
-      board={moving.board}
-      index={list}
-      label={workspace.draft.path(menu.id, workspace.language)}
-    >
-      view row(item) { <Line item={item}/> }
-    </sortable.Column>
+    // A drag's preview takes the inspector's place, so a field there has to save what it holds
+    // first. A mouse takes the focus from it, but a finger doesn't.
+    <div on.touchstart={Window.focus("inspector")}>
+      <sortable.Column
+        board={moving.board}
+        index={list}
+        label={workspace.draft.path(menu.id, workspace.language)}
+      >
+        view row(item) { <Line item={item}/> }
+      </sortable.Column>
+    </div>
     <AddItem menu={menu.id}/>
   </div>
 }

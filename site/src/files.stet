@@ -6,6 +6,7 @@ import uploads
 import widgets/dialog
 import widgets/menus
 import widgets/toasts
+import ./fields { UnsavedTyping }
 import ./rules/design { Design }
 import ./rules/outline { reading_of }
 import ./rules/sample { inkwell }
@@ -26,6 +27,7 @@ var prompt: Prompt? = none
 
 // This outlasts its dialog, so that a stray click or Escape doesn't lose what was typed.
 var outline_text = ""
+var loaded_outline = ""
 
 pub fn ask_for_outline() { @prompt = :outline }
 
@@ -63,6 +65,7 @@ pub view FileDialogs() {
     some(:file) => <OpenDialog/>
     none => {}
   }
+  if not @outline_text.is_blank() and @outline_text != @loaded_outline { <UnsavedTyping/> }
 }
 
 fn warn_of_unused_marks(lines: [Int]) {
@@ -84,6 +87,7 @@ view OutlineDialog() {
       return
     }
 
+    @loaded_outline = @outline_text
     load(reading.design, "The outline is loaded.")
     warn_of_unused_marks(reading.unused_marks)
   }

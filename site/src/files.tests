@@ -73,6 +73,10 @@ test "the browser asks before a reload takes an outline that hasn't been loaded"
   tab.type("Outline", "English\nGame")
   tab.reload()
   expect tab.browser_messages() == ["Leave site?"]
+
+  paste(tab, "English\nGame")
+  tab.reload()
+  expect tab.browser_messages().size == 1
 }
 
 test "the example in the outline's field is one that can be read" {

@@ -1,6 +1,6 @@
 // Everything about the item that's selected.
 import icons { Icon }
-import ./fields { EditField }
+import ./fields { EditField, UnsavedTyping }
 import ./parts { Keys }
 import ./rules/draft { Cell, Item }
 import ./rules/edits { Edit, Move }
@@ -113,7 +113,13 @@ view Labels(item: Id) {
 }
 
 view UsesField(item: Item) {
-  <label>
+  var is_typing = false
+
+  <label
+    on.input={@is_typing = true}
+    on.change={@is_typing = false}
+    on.focusout={@is_typing = false}
+  >
     "Uses"
     <input
       inputmode="numeric"
@@ -121,6 +127,7 @@ view UsesField(item: Item) {
       on.change={workspace.make(:set_uses(item.id, value))}
     />
   </label>
+  if @is_typing { <UnsavedTyping/> }
 }
 
 view Placement(item: Item) {

@@ -42,9 +42,11 @@ pub fn attempt(change: Edit) -> Text? {
 // Makes an edit, or shows the reason why it can't be made. Returns whether it was made.
 pub fn make(change: Edit) -> ignorable Bool {
   reason = attempt(change) else return true
-  toasts.show(reason, kind: :error, duration: 8s)
+  tell_refusal(reason)
   false
 }
+
+pub fn tell_refusal(reason: Str) { toasts.show(reason, kind: :error, duration: 8s) }
 
 pub fn replace_design(next: Design) {
   if next == @design { return }
