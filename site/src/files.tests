@@ -115,3 +115,10 @@ test "saved text that can't be read gives the sample" {
   tab.reload()
   expect tab.texts(css(".bar-title .label")) == ["File", "Edit", "View", "Tools"]
 }
+
+test "the sample doesn't take a saved design's place without a word" {
+  tab = open_tab("/")
+  tab.store(:local, "design", `{"draft": {"languages": [], "next_id": 0}}`)
+  tab.reload()
+  expect tab.texts(css("main [role=alert]")).any(text => text.contains("couldn't be read"))
+}
