@@ -122,3 +122,24 @@ test "the sample doesn't take a saved design's place without a word" {
   tab.reload()
   expect tab.texts(css("main [role=alert]")).any(text => text.contains("couldn't be read"))
 }
+
+test "whatever is in storage is either shown or can be downloaded as it is, even after an edit" {
+  sound = json.encode(read_outline("English\nFile\n  Mine"))
+  saved = each(
+    sound,
+    sound.first_bytes(sound.size / 2),
+    sound.replace(`"menu"`, `"ribbon"`),
+    sound.replace(`"Mine"`, `""`),
+    "null",
+  )
+  tab = open_tab("/")
+  tab.store(:local, "design", saved)
+  if each(true, false) { tab.reload() }
+  enter(tab, "Add to File", "Zip")
+
+  is_shown = menu(tab, "File") == "Mine=FM Zip=FZ"
+  expect tab.is_visible("Download what was saved") == not is_shown
+  if is_shown { return }
+  tab.click("Download what was saved")
+  expect tab.downloads()[0].text() == saved
+}
