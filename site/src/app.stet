@@ -6,7 +6,7 @@ import widgets/toasts
 import widgets/tooltips
 import ./adding { AddMenu }
 import ./board { Board }
-import ./files { FileDialogs }
+import ./files { FileDialogs, UnreadableNotice }
 import ./inspector { Inspector }
 import ./masthead { Masthead }
 import ./overview { Overview }
@@ -64,6 +64,7 @@ view Workbench() {
   var screen = Screen.menus
 
   <main>
+    <UnreadableNotice/>
     <div class="toolbar">
       <tabs.Tabs
         id="screens"

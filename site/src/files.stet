@@ -59,6 +59,17 @@ fn download() {
   Files.download(File([json.encode(workspace.design)], "menus.json"))
 }
 
+pub view UnreadableNotice() {
+  text = workspace.unreadable_text else return
+
+  <p class="alert danger unreadable" role="alert">
+    "The design that was saved in this browser couldn't be read, so the sample has taken its place. "
+    <button class="link" on.click={Files.download(File([text], "unreadable-menus.json"))}>
+      "Download what was saved"
+    </button>
+  </p>
+}
+
 pub view FileDialogs() {
   match @prompt {
     some(:outline) => <OutlineDialog/>

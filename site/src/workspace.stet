@@ -8,12 +8,23 @@ import ./rules/keymap { keymaps_of }
 import ./rules/rows { Id }
 import ./rules/sample { inkwell }
 
+const storage_key = "design"
+
 // Once another tab has saved, Undo here would erase its work.
-live store = storage.slot("design", inkwell(), on.outside_change: @history.clear())
+live store = storage.slot(storage_key, inkwell(), on.outside_change: @history.clear())
 
 var history = undo.History<Design>.new(max_steps: 200)
 var chosen_language: Id? = none
 var chosen_item: Id? = none
+
+// What was saved, if it couldn't be read. It's still here after an edit has been saved over it.
+pub var unreadable_text: Text? = none
+
+task keep_unreadable_text {
+  run while @store.is_unreadable
+
+  @unreadable_text = Storage.get(:local, storage_key)
+}
 
 pub live design = @store.value
 pub live draft = @design.draft

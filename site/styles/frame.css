@@ -38,6 +38,8 @@ body { background: var(--desk) }
 
 .app > main { grid-area: main; display: flex; flex-direction: column; min-height: 0 }
 
+.unreadable { margin: 0.75rem 1.25rem 0 }
+
 .toolbar {
   display: flex;
   flex-wrap: wrap;
