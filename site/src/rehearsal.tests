@@ -1,4 +1,6 @@
+import json
 import test_tabs { BrowserTab, css, open_tab }
+import ./rules/outline { read_outline }
 
 with test_tabs
 
@@ -46,4 +48,24 @@ test "a letter that's typed with Ctrl is left to the browser" {
   tab = open_rehearsal()
   tab.press("ctrl+e")
   expect run(tab, "tl") == ["Tools › Line"]
+}
+
+fn rehearse(outline: Str) -> BrowserTab {
+  tab = open_rehearsal()
+  tab.store(:local, "design", json.encode(read_outline(outline)))
+  tab
+}
+
+test "a letter goes to a submenu that was opened with the mouse, and not to its parent" {
+  tab = open_rehearsal()
+  for name in ["File", "Export"] { tab.click(css(".label", text: name)) }
+  expect run(tab, "p") == ["File › Export › Picture…"]
+}
+
+test "a Turkish keyboard's I works" {
+  expect run(rehearse("Türkçe\n&Dosya\n  Yazd&ır"), "dı") == ["Dosya › Yazdır"]
+}
+
+test "a stray key doesn't keep the next letter from working" {
+  expect run(open_rehearsal(), "v.r") == ["View › Rulers"]
 }
