@@ -69,3 +69,24 @@ test "a Turkish keyboard's I works" {
 test "a stray key doesn't keep the next letter from working" {
   expect run(open_rehearsal(), "v.r") == ["View › Rulers"]
 }
+
+test "the last letter runs its command, however its menus were opened and whatever slips came" {
+  tab = rehearse("English\n&File\n  &Print\n  &Export\n    &Picture\n    &More\n      &Pdf")
+  (path, command) = each(("File", "Print"), ("File Export", "Picture"), ("File Export More", "Pdf"))
+  slip = each("", "z", ".", "f")
+  for name in path.split(' ') {
+    if each(true, false) {
+      tab.click(css(".label", text: name))
+    } else {
+      tab.press(name[..1].lower_ascii())
+    }
+  }
+
+  expect run(tab, "{slip}p") == ["{path.replace(" ", " › ")} › {command}"]
+}
+
+test "whichever character is underlined, typing it runs its command" {
+  letters = "ıİißςΣёაש1é".char_list()
+  letter = letters[each(0..letters.size)]
+  expect run(rehearse("English\n&File\n  &{letter}"), "f{letter}") == ["File › {letter}"]
+}
