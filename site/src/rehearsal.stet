@@ -31,17 +31,30 @@ fn item_with(letter: Letter, menu: Id?) -> Id? {
   visible_in(menu).first_where(item => workspace.keymap.letter(item.id) == letter)?.id
 }
 
-// Once a menu is open, it hears the letters itself.
 fn press_on_bar(key: KeyEvent) {
   menu = item_with(typed_letter(key) else return, none) else return
   key.prevent_default()
   menus.open_menu("try-{menu}")
 }
 
-// The widget would take a wrong letter for the start of a search, and the next one for its second.
-fn ignore_wrong_letter(key: KeyEvent, menu: Id) {
-  if item_with(typed_letter(key) else return, menu) is none { key.stop_propagation() }
+// No character but a space is left to the widget. It has its own idea of which are one key, sends
+// them to the menu that has the focus, and takes a wrong one for the start of a search.
+fn press_in_menu(key: KeyEvent) {
+  if key.key.char_count() != 1 or key.key == " " or key.ctrl or key.meta { return }
+  key.stop_propagation()
+  key.prevent_default()
+  item = item_with(typed_letter(key) else return, innermost_open_menu()) else return
+  Window.focus_match("#try-{item}", 0)
+  Window.click_match("#try-{item}", 0)
 }
+
+fn innermost_open_menu() -> Id? {
+  (id, _) = try Window.find(`[id^="try-"][aria-expanded="true"]`, "id").last()
+  (try id.strip_prefix("try-")).to_int()
+}
+
+// The mouse leaves the focus on a menu's box, where its items don't hear the keys.
+fn focus_an_item() { Window.focus_match(`[role="menu"]:focus [id^="try-"]`, 0) }
 
 pub view Rehearsal() {
   <div class="rehearsal">
@@ -52,6 +65,7 @@ pub view Rehearsal() {
       aria-label="Practice window"
       tabindex="0"
       on.keydown={press_on_bar(event)}
+      on.focusin={focus_an_item()}
     >
       <div class="window-bar">
         for menu in visible_in(none) {
@@ -91,15 +105,17 @@ view Entries(menu: Id) {
     match item.kind {
       :divider => <hr/>
       :command => <menus.MenuItem
+        id="try-{item.id}"
         aria-keyshortcuts={shortcut_of(item)}
-        on.keydown={ignore_wrong_letter(event, menu)}
+        on.keydown={press_in_menu(event)}
         on.click={@last_run = item.id}
       >
         <Label parts={workspace.keymap.underlined(item.id)}/>
       </menus.MenuItem>
       :menu => <menus.Submenu
+        id="try-{item.id}"
         aria-keyshortcuts={shortcut_of(item)}
-        on.keydown={ignore_wrong_letter(event, menu)}
+        on.keydown={press_in_menu(event)}
         popup_class="practice-menu"
       >
         view label() { <Label parts={workspace.keymap.underlined(item.id)}/> }

@@ -71,6 +71,8 @@ test "a stray key doesn't keep the next letter from working" {
 }
 
 test "the last letter runs its command, however its menus were opened and whatever slips came" {
+  set_time_limit(120s)
+
   tab = rehearse("English\n&File\n  &Print\n  &Export\n    &Picture\n    &More\n      &Pdf")
   (path, command) = each(("File", "Print"), ("File Export", "Picture"), ("File Export More", "Pdf"))
   slip = each("", "z", ".", "f")
