@@ -143,3 +143,10 @@ test "whatever is in storage is either shown or can be downloaded as it is, even
   tab.click("Download what was saved")
   expect tab.downloads()[0].text() == saved
 }
+
+test "a file with the highest release number leaves the page its buttons" {
+  tab = open_tab("/")
+  saved = json.encode(inkwell()).replace(`"release":1`, `"release":4294967295`)
+  tab.store(:local, "design", saved)
+  expect tab.is_visible("Ship release 4294967296") and tab.is_visible("Design")
+}
