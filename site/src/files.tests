@@ -150,3 +150,15 @@ test "a file with the highest release number leaves the page its buttons" {
   tab.store(:local, "design", saved)
   expect tab.is_visible("Ship release 4294967296") and tab.is_visible("Design")
 }
+
+test "whichever number in a saved design is made extreme, the page still draws" {
+  saved = json.encode(read_outline("English | Uses\n&File\n  &Save | 5\n  S\n  S"))
+  tab = open_tab("/")
+  for at in 1..saved.size {
+    if saved[at - 1] != ':' or not saved[at].is_digit() { continue }
+    for number in ["-1", "1000000000", "4294967295", "{Int.max_value()}"] {
+      tab.store(:local, "design", "{saved[..at]}{number}{saved[at + 1..]}")
+      expect tab.is_visible("Design") and tab.count(css(".figures")) == 1
+    }
+  }
+}
