@@ -31,7 +31,7 @@ pub view Masthead() {
       </button>
       <DesignMenu/>
       <button class="primary" disabled={workspace.draft.items.is_empty()} on.click={ship()}>
-        "Ship release {workspace.draft.release + 1}"
+        "Ship release {Int(workspace.draft.release) + 1}"
       </button>
     </div>
   </header>
@@ -40,7 +40,7 @@ pub view Masthead() {
 action ship() {
   skip if running
 
-  release = workspace.draft.release + 1
+  release = Int(workspace.draft.release) + 1
   changed = workspace.keymaps.sum(keymap => disturbed(keymap).size)
   missing = workspace.keymaps.sum(keymap => keymap.unlettered().size)
   detail = "Today's sequences become the familiar ones, which later edits will disturb as little as they can. Over all languages, this release changes {changed.with_noun("familiar sequence", "familiar sequences")} and is missing {missing.with_noun("letter", "letters")}."

@@ -6,6 +6,9 @@ import ./rows { Id, Row, pins_clash, pins_fit }
 // The planner and the page recurse once for each level, so a file can't be allowed any depth.
 pub const max_depth = 12
 
+// No amount of editing gets this far, and it leaves room to count on from a file's `next_id`.
+const max_id = 1 << 53
+
 pub type Flaw =
   | pin_not_in_label(cell: Cell, letter: Letter)
   | pins_clash(cell: Cell, rival: Id, letter: Letter)
@@ -42,7 +45,9 @@ fn has_sound_ids(draft: Draft) -> Bool {
   ids = draft.items.map(item => item.id)
     + draft.languages.map(language => language.id)
     + draft.switches.flat_map(switch => [switch.id] + switch.states.map(state => state.id))
-  Set.of(ids).size == ids.size and ids.all(id => 0 <= id < draft.next_id)
+  Set.of(ids).size == ids.size
+    and ids.all(id => 0 <= id < draft.next_id)
+    and draft.next_id <= max_id
 }
 
 fn names(draft: Draft) -> List<Text> {
