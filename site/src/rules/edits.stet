@@ -55,6 +55,22 @@ pub fn apply(design: Design, change: Edit) -> Design fails Flaw {
 
   claim if succeeds and change is :remove(id) { is_removal_of(id, design.draft, result.draft) }
 
+  // No label is lost or reworded, unless it's the one that was edited, or goes with its item or its
+  // language. An id that hasn't been given out yet is no item's.
+  claim if succeeds {
+    every cell: Cell {
+      result.draft.labels.get(cell) == design.draft.labels.get(cell)
+        or (change is :relabel(edited, _) and edited == cell)
+        or deletes(change, cell, result.draft)
+        or cell.item == design.draft.next_id
+    }
+  }
+
+  // No other edit loses an item.
+  claim if succeeds and change is not :remove(_) {
+    keeps_all(design.draft.items, result.draft.items)
+  }
+
   var draft = copy design.draft
   match change {
     :add(parent, kind, label, language) => add(edit draft, parent, kind, label, language)
@@ -84,6 +100,12 @@ pub fn apply(design: Design, change: Edit) -> Design fails Flaw {
 spec fn deletes(change: Edit, cell: Cell, after: Draft) -> Bool {
   (change is :remove(_) and after.item(cell.item) is none)
     or change == :remove_language(cell.language)
+}
+
+spec fn keeps_all(before: [Item], after: [Item]) -> Bool {
+  every item in before {
+    any other in after { other.id == item.id }
+  }
 }
 
 // The item goes, and any other only goes if its menu does.
@@ -133,6 +155,8 @@ fn forget(edit draft: Draft, is_gone: fn(Cell) -> Bool) {
 }
 
 fn move_item(edit items: List<Item>, move: Move) {
+  claim if succeeds { keeps_all(old items, items) }
+
   item = items.remove(position_of(items, move.item))
   at = items.find_where(other => other.id == move.before) else items.size
   items.insert(at, Item { ..item, parent: move.parent })
@@ -140,6 +164,12 @@ fn move_item(edit items: List<Item>, move: Move) {
 
 // Moves some siblings into a new submenu, which takes the place of the first.
 pub fn fold(edit draft: Draft, items: [Id]) {
+  claim keeps_all(old draft.items, draft.items)
+  claim draft.pins == old draft.pins and draft.shipped == old draft.shipped
+  claim every cell: Cell {
+    cell.item == old draft.next_id or draft.labels.get(cell) == (old draft.labels).get(cell)
+  }
+
   at = position_of(draft.items, items.first() else fail Flaw.damaged)
   submenu = draft.new_id()
   parent = draft.items[at].parent
@@ -173,6 +203,10 @@ table word_for_more(language: Str) -> Str? {
 
 // A blank label is one that hasn't been translated.
 fn relabel(edit labels: Map<Cell, Text>, cell: Cell, typed: Str) {
+  claim every other: Cell {
+    other == cell or labels.get(other) == (old labels).get(other)
+  }
+
   label = tidy(typed)
   if label.is_empty() { _ = labels.swap_remove(cell) } else { labels[cell] = label }
 }
