@@ -8,12 +8,32 @@ only in Chromium.
     stet run --watch    # serves it at http://127.0.0.1:8080, with Node 22.15 or later
     stet release        # writes the site to site/dist
 
+## Questions for the owner
+
+The spec is silent on these. Each says what the page does today.
+
+1. **Should replacing a design ask first?** Start from nothing, Load the sample, an outline and a
+   file all replace the saved design at once. Only Undo has the old one, so a reload then loses it.
+   The page could ask, or keep the last one in storage.
+2. **May a new submenu take a familiar command's only letter?** It does, even with one new command
+   in it, since the submenu counts as an item within reach too. Counting only commands would leave
+   the familiar one alone.
+3. **Is one more lettered item worth any number of changed sequences?** It is, so a newcomer to a
+   full menu can shift a dozen familiar commands. The page lists them, and pins prevent it.
+4. **Is a full-width Ｐ the same key as P?** It's a letter of its own, used as a last resort, so
+   siblings can have one each. Merging or dropping it would make saved pins on it invalid.
+5. **Should sharing count the menu's condition?** It doesn't, so two items that could only meet
+   while their menu is hidden don't share. Nor is an item refused if it's only shown while its menu
+   isn't.
+6. **May a split cost one language keys if others gain more?** It may, as the counts are summed.
+
 ## Using it
 
 It opens on a sample drawing app whose Tools menu is one letter short.
 
 - **Type** under a menu to add to it, or use Design › Paste an outline to bring in a whole app. An
-  `&` in the outline marks a letter of your previous release.
+  `&` in the outline marks a letter of your previous release. It only counts if the menus above it
+  have one too, and the page warns of any that don't. A Uses column goes last.
 - **Click** an item to translate it, pin its letter, give it a usage count, or say when it's shown.
   Items that are shown in different states of one *switch*, such as Show Grid and Hide Grid, may
   share a letter.
@@ -22,9 +42,16 @@ It opens on a sample drawing app whose Tools menu is one letter short.
 - **The side panel** lists what has no letter and who holds its choices, where to split an
   overcrowded menu, and which familiar sequences have changed.
 - **All languages** is a table of every command, with a CSV of `&File`-style labels to download.
-  **Try it** is a pretend window in which the letters work.
-- **Ship release** makes today's sequences the familiar ones. Any edit can be undone until the page
-  is reloaded or another tab saves.
+  The one for your app has them exactly. The one for a spreadsheet puts an apostrophe before
+  anything that would run as a formula.
+- **Try it** is a pretend window in which the letters work.
+- **Ship release** makes today's sequences the familiar ones. The last 200 edits can be undone, until
+  the page is reloaded or another tab saves.
+
+Each edit is saved at once, though a browser that's killed can lose the last minute's. The browser
+asks before a reload takes a label, a name or a count that you're changing, or an outline that isn't
+loaded. If the saved design can't be read, the page says so, opens the sample, and offers what was
+saved as a download.
 
 ## How letters are chosen
 
@@ -47,6 +74,8 @@ Where the brief was silent:
   letter, or anything that would show two siblings together with the same pin.
 - Digits count as letters. `é` and `e` are different letters. Chinese, Japanese and Korean characters
   can't be typed with one key, so such a label needs a Latin letter, as in `保存(S)`.
+- After an apostrophe, three letters or more are a word, as in `l'image`, and fewer are an ending,
+  as in `What's`.
 - A label that isn't translated falls back on the first language, which can't be removed.
 - An item depends on one switch at most, and sharing goes by the two items' own conditions.
 - A menu is overcrowded when rivals leave one of its items with no letter, in any language. A split
@@ -68,6 +97,8 @@ pins that you wrote to the letters, lists and figures that the page looks up.
 - A pinned item has its pinned letter. Pinning or unpinning sets just that pin. No other edit adds,
   changes or drops a pin, except to drop it with its item or its language. Removing an item takes
   no other with it, unless that one's menu goes too.
+- No edit loses an item except Delete, or changes a label other than the one that you edited, except
+  to drop it with its item or its language.
 - An item goes without a letter only if rivals hold every letter of its label. The list of items
   with no letter has just those, and the rivals for each letter are just its holders, each once.
 - The usage count and released sequence that are looked up for an item are its own. In each
@@ -96,14 +127,17 @@ The rest is only tested:
 - That the letters are the *best* ones. Points 1 to 3 above are compared with trying every
   possibility on generated trees of up to six items. For point 4, generated menus never pass over a
   free word beginning, and the rest has examples.
-- Menus of 30 to 44 items with sharing, where the search is cut short. On generated ones, a release
-  changes no sequence, and nor does a new order or work in another menu. A newcomer only disturbs
-  others if more is then within reach. How *few* it disturbs isn't checked at that size.
+- Menus of 30 to 50 items with sharing, where the search is cut short. On generated ones, a release
+  changes no sequence, and nor does a new order or work in another menu. The preview of a drag
+  relies on the order not mattering. A newcomer only disturbs others if more is then within reach.
+  On 96 menus of 32 and 36 items, it does no more harm than a far longer search finds it must. That
+  isn't always so: of 400 with 32 to 44 items, 10 had an item unlettered that needn't be, and one
+  had more commands disturbed.
 - That the runs considered for a split are the menu's groups and ends, and that the estimate misses
   none that helps. That's compared with folding each in turn, on generated menus of up to eight
   items.
-- Which characters count as letters and as the same key, and which of a letter's places in a label
-  gets the underline.
+- Which characters count as letters and as the same key, where words begin, and which of a letter's
+  places in a label gets the underline.
 - The order of the lists, the figure for word beginnings, and where an old sequence now leads.
 - That fair edits are accepted, what they do to the rest of the design, and the outline and the CSV.
 - All that the page draws and does. Its tests read back the figures, lists and previews, and drag
@@ -111,6 +145,8 @@ The rest is only tested:
 
 Every edit letters the whole design again. On a hard test design, with 330 commands, six languages
 and a menu of 41 items, that took about 0.2 s in Chromium, and finding splits took about 0.1 s more.
+When no split helps, every one is estimated. In six languages that took about 1 s for a menu of 100
+items, and 5 s for one of 200.
 
 ## The code
 
