@@ -1,11 +1,19 @@
 import json
-import test_tabs { BrowserTab, css, open_tab }
+import test_tabs { BrowserTab, css, open_blank_tab, open_tab }
 import ./rules/outline { read_outline }
 
 with test_tabs
 
-fn open_rehearsal() -> BrowserTab {
-  tab = open_tab("/")
+fn open_rehearsal() -> BrowserTab { go_to_window(open_tab("/")) }
+
+fn rehearse(outline: Str) -> BrowserTab {
+  tab = open_blank_tab()
+  tab.store(:local, "design", json.encode(read_outline(outline)))
+  tab.visit("/")
+  go_to_window(tab)
+}
+
+fn go_to_window(take tab: BrowserTab) -> BrowserTab {
   tab.click("Try it")
   tab.click(css(".window-body"))
   tab
@@ -48,12 +56,6 @@ test "a letter that's typed with Ctrl is left to the browser" {
   tab = open_rehearsal()
   tab.press("ctrl+e")
   expect run(tab, "tl") == ["Tools › Line"]
-}
-
-fn rehearse(outline: Str) -> BrowserTab {
-  tab = open_rehearsal()
-  tab.store(:local, "design", json.encode(read_outline(outline)))
-  tab
 }
 
 test "a letter goes to a submenu that was opened with the mouse, and not to its parent" {
