@@ -1,13 +1,8 @@
-import test_tabs { BrowserTab, css, open_tab }
-import ./steps { enter, menu }
+import test_tabs { css, open_tab }
+import ./steps { choose, enter, menu, paste }
 import ./rules/outline { read_outline }
 
 with test_tabs
-
-fn choose(tab: BrowserTab, item: Str) {
-  tab.click("Design")
-  tab.click(item)
-}
 
 test "shipping says what the release changes, and makes its sequences the familiar ones" {
   tab = open_tab("/")
@@ -39,12 +34,6 @@ test "a pasted outline replaces the menus, once its mistake is mended, and Undo 
   expect menu(tab, "Game") == "New=GW Next=GN" and tab.count(css(".languages button")) == 1
   tab.click("Undo edit")
   expect tab.texts(css(".bar-title .label")) == ["File", "Edit", "View", "Tools"]
-}
-
-fn paste(tab: BrowserTab, outline: Str) {
-  choose(tab, "Paste an outline…")
-  tab.type("Outline", outline)
-  tab.click("Replace the menus")
 }
 
 test "the page says so when it can't use a letter that an outline marks" {

@@ -23,6 +23,18 @@ pub fn enter(tab: BrowserTab, field: Str, text: Str) {
   tab.press("enter")
 }
 
+// Chooses from the Design menu.
+pub fn choose(tab: BrowserTab, item: Str) {
+  tab.click("Design")
+  tab.click(item)
+}
+
+pub fn paste(tab: BrowserTab, outline: Str) {
+  choose(tab, "Paste an outline…")
+  tab.type("Outline", outline)
+  tab.click("Replace the menus")
+}
+
 // Each row of a menu as its label and its keys, such as "Save=FS".
 pub fn menu(tab: BrowserTab, path: Str) -> Text {
   labels = tab.texts(css(".board [aria-label=\"{path}\"] .label"))
