@@ -1,18 +1,10 @@
-import json
-import test_tabs { BrowserTab, css, open_tab }
-import ./steps { inspect, menu }
-import ./rules/design { Design }
+import test_tabs { css, open_tab }
+import ./steps { inspect, menu, open_with }
 import ./rules/helpers { cell_of, change, english, id_of, large_design, long_menu }
 import ./rules/outline { read_outline }
 import ./rules/rows { Condition }
 
 with test_tabs
-
-fn open_with(design: Design) -> BrowserTab {
-  tab = open_tab("/")
-  tab.store(:local, "design", json.encode(design))
-  tab
-}
 
 // The sample has 35 commands and 5 menus. Five of the commands are new, and Lens has no letter. Of
 // the 39 letters, those of Share, Document, Cut, Pencil, Spline, Lasso, Clone and Pan are mid-word.

@@ -1,5 +1,7 @@
 // Steps and questions that the page's tests share.
+import json
 import test_tabs { BrowserTab, css, open_blank_tab, open_tab, wait }
+import ./rules/design { Design }
 
 pub fn label(text: Str) -> Text { css(".board .label", text: text) }
 
@@ -7,6 +9,12 @@ pub fn label(text: Str) -> Text { css(".board .label", text: text) }
 pub fn inspect(name: Str) -> BrowserTab {
   tab = open_tab("/")
   tab.click(label(name))
+  tab
+}
+
+pub fn open_with(design: Design) -> BrowserTab {
+  tab = open_tab("/")
+  tab.store(:local, "design", json.encode(design))
   tab
 }
 
