@@ -12,9 +12,6 @@ only in Chromium.
 
 The spec is silent on these. Each says what the page does today.
 
-1. **Should replacing a design ask first?** Start from nothing, Load the sample, an outline and a
-   file all replace the saved design at once. Only Undo has the old one, so a reload then loses it.
-   The page could ask, or keep the last one in storage.
 2. **May a new submenu take a familiar command's only letter?** It does, even with one new command
    in it, since the submenu counts as an item within reach too. Counting only commands would leave
    the familiar one alone.
@@ -47,6 +44,12 @@ It opens on a sample drawing app whose Tools menu is one letter short.
 - **Try it** is a pretend window in which the letters work.
 - **Ship release** makes today's sequences the familiar ones. The last 200 edits can be undone, until
   the page is reloaded or another tab saves.
+- **Replacing a design** that has your work in it takes your yes. Start from nothing, Load the sample,
+  an outline and a file each ask first, and say how many commands and pins the present design has,
+  over all languages. Save a copy leaves the question open, and Cancel or Escape changes nothing,
+  not even an outline's text. A bad outline or file is refused before any question. Nothing is asked
+  if the present design is exactly the sample, the blank one or the one coming in. Undo brings back
+  what was replaced.
 
 Each edit is saved at once, though a browser that's killed can lose the last minute's. The browser
 asks before a reload takes a label, a name or a count that you're changing, or an outline that isn't
@@ -113,7 +116,8 @@ pins that you wrote to the letters, lists and figures that the page looks up.
 
 The compiler also checks that the page only saves a design through an edit, Undo, Redo or loading
 another. Those last three replace the pins along with everything else, as does a save in another
-tab.
+tab. Another design is only loaded from the dialog that asks, or after the page has found that no
+work would be lost. What counts as work, and which of the dialog's buttons loads it, is only tested.
 
 The proofs stop there. They don't say that a call ends or never panics, or what a view draws. They
 take for granted which characters count as the same key.

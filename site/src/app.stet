@@ -20,6 +20,9 @@ import ./workspace
 claim never uses workspace.replace_design except [workspace.attempt, files.load]
 claim never uses Storage.set except [workspace.replace_design, workspace.undo, workspace.redo]
 
+// Another is only loaded if no work would be lost, or from the dialog that asks.
+claim never uses files.load except [files.offer, files.ReplaceDialog]
+
 table Screen | title: Str {
   menus      | "Menus"
   overview   | "All languages"

@@ -1,4 +1,5 @@
-// Ways to get a design in and out of the page. Undo brings back one that was replaced.
+// Ways to get a design in and out of the page. One that has someone's work in it is only replaced
+// if they say so, and Undo brings it back.
 import browser
 import icons { Icon }
 import json
@@ -21,7 +22,10 @@ const example_outline = """
       Print  | Drucken    | 40
   """
 
-type Prompt = outline | file
+// A design that's on its way in. `outline` is the text that it was read from, if any.
+data Incoming { design: Design, news: Text, outline: Text? = none, unused_marks: List<Int> = [] }
+
+type Prompt = outline | file | replace(Incoming)
 
 var prompt: Prompt? = none
 
@@ -31,14 +35,33 @@ var loaded_outline = ""
 
 pub fn ask_for_outline() { @prompt = :outline }
 
-pub fn load_sample() { load(inkwell(), "The sample is loaded.") }
+pub fn load_sample() {
+  offer(Incoming { design: inkwell(), news: "The sample is loaded." })
+}
 
-fn load(design: Design, news: Str) {
-  is_new = design != workspace.design
+fn start_from_nothing() {
+  offer(Incoming { design: Design.blank(), news: "Here's a clean slate." })
+}
+
+fn offer(incoming: Incoming) {
+  claim before load(_) { last would_lose_work returned false }
+
+  if would_lose_work(incoming.design) { @prompt = :replace(incoming) } else { load(incoming) }
+}
+
+fn would_lose_work(incoming: Design) -> Bool {
+  present = workspace.design
+  present != incoming and present != Design.blank() and present != inkwell()
+}
+
+fn load(incoming: Incoming) {
+  (is_new, news) = (incoming.design != workspace.design, incoming.news)
   workspace.select(none)
-  workspace.replace_design(design)
+  workspace.replace_design(incoming.design)
   @prompt = none
+  if incoming.outline is some(text) { @loaded_outline = text }
   toasts.show(if is_new { "{news} Undo brings back what was here." } else { news })
+  warn_of_unused_marks(incoming.unused_marks)
 }
 
 pub view DesignMenu() {
@@ -48,9 +71,7 @@ pub view DesignMenu() {
     <menus.MenuItem on.click={@prompt = :file}>"Open a saved design…"</menus.MenuItem>
     <menus.MenuItem on.click={download()}>"Save a copy"</menus.MenuItem>
     <hr/>
-    <menus.MenuItem on.click={load(Design.blank(), "Here's a clean slate.")}>
-      "Start from nothing"
-    </menus.MenuItem>
+    <menus.MenuItem on.click={start_from_nothing()}>"Start from nothing"</menus.MenuItem>
     <menus.MenuItem on.click={load_sample()}>"Load the sample"</menus.MenuItem>
   </menus.Menu>
 }
@@ -74,6 +95,7 @@ pub view FileDialogs() {
   match @prompt {
     some(:outline) => <OutlineDialog/>
     some(:file) => <OpenDialog/>
+    some(:replace(incoming)) => <ReplaceDialog incoming={incoming}/>
     none => {}
   }
   if not @outline_text.is_blank() and @outline_text != @loaded_outline { <UnsavedTyping/> }
@@ -98,9 +120,12 @@ view OutlineDialog() {
       return
     }
 
-    @loaded_outline = @outline_text
-    load(reading.design, "The outline is loaded.")
-    warn_of_unused_marks(reading.unused_marks)
+    offer(Incoming {
+      design: reading.design,
+      news: "The outline is loaded.",
+      outline: @outline_text,
+      unused_marks: reading.unused_marks,
+    })
   }
 
   <dialog.Dialog class="outline" aria-label="Paste an outline" on.close={@prompt = none}>
@@ -133,7 +158,7 @@ view OpenDialog() {
 
     text = await Files.read_text(file)
     match json.try_decode<Design>(text else "") {
-      some(design) => load(design, "The design is open.")
+      some(design) => offer(Incoming { design, news: "The design is open." })
       none => @has_failed = true
     }
   }
@@ -157,4 +182,22 @@ view OpenDialog() {
     }
     <footer><button on.click={@prompt = none}>"Cancel"</button></footer>
   </dialog.Dialog>
+}
+
+// The focus starts on Cancel, so that a second press of Enter isn't taken for a yes.
+view ReplaceDialog(incoming: Incoming) {
+  live commands = workspace.draft.items.count(item => item.kind == :command)
+  live pins = workspace.draft.pins.size
+
+  <dialog.AlertDialog aria-label="Replace this design?" on.close={@prompt = none}>
+    <h2>"Replace this design?"</h2>
+    <p>
+      "It has {@commands.with_noun("command", "commands")} and {@pins.with_noun("pin", "pins")}, over all languages. Undo can bring it back, but not after a reload."
+    </p>
+    <footer>
+      <button autofocus on.click={@prompt = none}>"Cancel"</button>
+      <button on.click={download()}>"Save a copy"</button>
+      <button class="danger" on.click={load(incoming)}>"Replace"</button>
+    </footer>
+  </dialog.AlertDialog>
 }

@@ -90,6 +90,7 @@ test "a saved copy opens again, and one with a pin that can't be honored is turn
   tab.add_file("good.json", "application/json", saved.bytes)
   tab.add_file("bad.json", "application/json", saved.replace(`"Undo"`, `"Revert"`).bytes)
   choose(tab, "Start from nothing")
+  tab.click("Replace")
 
   choose(tab, "Open a saved design…")
   tab.type(css("[type=file]"), "bad.json")
