@@ -1,5 +1,5 @@
 import test_tabs { css, open_tab }
-import ./steps { inspect, menu, open_with }
+import ./steps { enter, inspect, menu, open_with }
 import ./rules/helpers { cell_of, change, english, id_of, large_design, long_menu }
 import ./rules/outline { read_outline }
 import ./rules/rows { Condition }
@@ -87,4 +87,36 @@ test "shipping a menu whose search was cut short leaves every key as it was" {
   tab.click("Ship it")
   expect menu(tab, "File") == before
   expect tab.is_visible("No familiar sequence has changed in English.")
+}
+
+const view_with_pup = "English | Uses\n&View\n  &Up | 900\n  &Pan | 40\n  Pup\n    ---"
+
+test "a submenu only moves a familiar command once it has a command of its own" {
+  tab = open_with(read_outline(view_with_pup))
+  expect menu(tab, "View") == "Up=VU Pan=VP Pup=—" and tab.texts(css(".figures dd"))[1] == "2 of 2"
+  expect tab.texts(css(".shut-out h3")) == ["View › Pup"]
+  expect tab.texts(css(".rival")) == ["Pan", "Up"]
+
+  enter(tab, "Add to View › Pup", "Left")
+  expect menu(tab, "View") == "Up=VU Pan=VA Pup=VP" and menu(tab, "View › Pup") == "Left=VPL"
+  expect tab.texts(css(".changes bdi")) == ["View › Pan"]
+}
+
+test "an empty submenu has a letter if that disturbs nobody" {
+  tab = open_with(read_outline(view_with_pup.replace("&", "")))
+  expect menu(tab, "View") == "Up=VU Pan=VA Pup=VP"
+}
+
+test "a submenu only takes a familiar command's one letter if more commands then have keys" {
+  tab = open_with(
+    read_outline("Japanese | Uses\n表示(&V)\n  ズーム(&Z) | 900\n  サイズ(Z)\n    大(L) | 5")
+  )
+  expect menu(tab, "表示(V)") == "ズーム(Z)=VZ サイズ(Z)=—"
+  expect tab.texts(css(".shut-out h3")) == ["表示(V) › サイズ(Z)"]
+  expect tab.texts(css(".rival")) == ["ズーム(Z)"] and tab.texts(css(".figures dd"))[0] == "1 of 2"
+
+  enter(tab, "Add to 表示(V) › サイズ(Z)", "小(S)")
+  expect menu(tab, "表示(V) › サイズ(Z)") == "大(L)=VZL 小(S)=VZS"
+  expect tab.texts(css(".shut-out h3")) == ["表示(V) › ズーム(Z)"]
+  expect tab.texts(css(".figures dd"))[0] == "2 of 3"
 }
