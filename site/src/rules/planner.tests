@@ -114,6 +114,7 @@ type Small = Int where 0 <= it <= 3
 data Sketch {
   word: Word,
   parent: Small,
+  is_menu: Bool,
   uses: Small,
   state: Bool?,
   is_pinned: Bool,
@@ -129,7 +130,8 @@ fn rows_of(sketches: [Sketch]) -> List<Row> {
       id,
       parent: if sketch.parent < min(id, 3) { sketch.parent } else { none },
       label: sketch.word.text,
-      uses: sketch.uses,
+      is_menu: sketch.is_menu,
+      uses: if sketch.is_menu { 0 } else { sketch.uses },
       condition: sketch.state.map(is_on => Condition {
         switch: 0,
         states: [if is_on { 1 } else { 2 }],
@@ -147,24 +149,27 @@ fn rows_of(sketches: [Sketch]) -> List<Row> {
   rows
 }
 
-// The rows out of reach, the familiar commands disturbed, and the uses of both.
-fn harm(rows: [Row], letters: [Letter?]) -> (Int, Int, Int) {
-  var sequences = List<Text?>(), lost = 0, disturbed = 0, uses = 0
+// The commands out of reach, the familiar ones disturbed, the uses of both, and the menus out of
+// reach.
+fn harm(rows: [Row], letters: [Letter?]) -> (Int, Int, Int, Int) {
+  var sequences = List<Text?>(), lost = 0, disturbed = 0, uses = 0, lost_menus = 0
   for at, row in rows {
     start: Text? = if row.parent is some(parent) { sequences[parent] } else { "" }
     sequence: Text? = if (start, letters[at]) is (some(s), some(l)) { "{s}{l}" } else { none }
     is_disturbed = not row.is_menu and row.shipped is not none and row.shipped != sequence
-    if sequence is none { lost += 1 }
+    if sequence is none and not row.is_menu { lost += 1 }
+    if sequence is none and row.is_menu { lost_menus += 1 }
     if is_disturbed { disturbed += 1 }
     if sequence is none or is_disturbed { uses += row.uses }
     sequences.push(sequence)
   }
 
-  (lost, disturbed, uses)
+  (lost, disturbed, uses, lost_menus)
 }
 
-fn least_harm(rows: [Row], chosen: List<Letter?>) -> (Int, Int, Int)? {
-  row = rows.get(chosen.size) else return harm(rows, chosen)
+// Every choice of letters that begins with these, keeps the pins and has no clash.
+fn all_letterings(rows: [Row], chosen: List<Letter?>) -> List<List<Letter?>> {
+  row = rows.get(chosen.size) else return [chosen]
   var options: List<Letter?> = [row.pin]
   if row.pin is none {
     options.extend(letters_in(row.label).map(letter => some(letter)))
@@ -174,15 +179,50 @@ fn least_harm(rows: [Row], chosen: List<Letter?>) -> (Int, Int, Int)? {
     if taken is not none and are_rivals(row, rows[at]) { options.retain(option => option != taken) }
   }
 
-  options.filter_map(option => least_harm(rows, chosen + [option])).min()
+  options.flat_map(option => all_letterings(rows, chosen + [option]))
 }
 
-test "no other letters leave fewer rows out of reach, or disturb fewer" (sketches: Sketches) {
+test "no other letters do less harm, by the first four points of README.md" (sketches: Sketches) {
   rows = rows_of(sketches)
   if not pins_fit(rows) { panic("rows_of drops the pins that don't fit") }
   assignment = assign(rows)
   expect assignment.is_cheapest
-  expect harm(rows, assignment.lettering.letters) == least_harm(rows, [])
+  expect harm(rows, assignment.lettering.letters)
+    == all_letterings(rows, []).map(letters => harm(rows, letters)).min()
+}
+
+// The rows that `is_old` picks are released with the sequences that they get among themselves.
+fn released(rows: List<Row>, is_old: fn(Row) -> Bool) -> List<Row> {
+  old_rows = rows.filter(is_old)
+  if not pins_fit(old_rows) { panic("the test's pins don't fit") }
+  sequences = assign(old_rows).lettering.sequences()
+  rows.map(row => Row { ..row, shipped: sequences.get(row.id) })
+}
+
+// The two figures that the page shows for these letters.
+fn figures(rows: [Row], letters: [Letter?]) -> (Int, Int) {
+  (lost, disturbed, _, _) = harm(rows, letters)
+  (rows.count(row => not row.is_menu) - lost, rows.count(row => row.is_familiar()) - disturbed)
+}
+
+test "whatever is added after a release, no familiar sequence is given up for no gain" (
+  sketches: Sketches,
+) {
+  old_count = each(1..6)
+  rows = released(rows_of(sketches), row => row.id < old_count)
+  if not pins_fit(rows) { panic("rows_of drops the pins that don't fit") }
+  (with_keys, kept) = figures(rows, assign(rows).lettering.letters)
+  for letters in all_letterings(rows, []) {
+    other = figures(rows, letters)
+    expect other.0 < with_keys or other.1 <= kept
+  }
+}
+
+test "a release changes no command's sequence, nor any menu's" (sketches: Sketches) {
+  rows = rows_of(sketches)
+  before = keys(rows)
+  shipped = before.map(sequence => if sequence == "-" { none } else { some(sequence) })
+  expect keys(rows.map(row => Row { ..row, shipped: shipped[row.id] })) == before
 }
 
 test "a plan that's cut short at any depth admits it, and its cost is that of its letters" (
@@ -191,7 +231,8 @@ test "a plan that's cut short at any depth admits it, and its cost is that of it
   rows = rows_of(sketches)
   hasty = plan(rows, none, "", patience: 0)
   cost = hasty.cost
-  expect harm(rows, hasty.letters(rows.size))
+  (lost, disturbed, uses, lost_menus) = harm(rows, hasty.letters(rows.size))
+  expect (lost + lost_menus, disturbed, uses)
     == (cost.out_of_reach, cost.disturbed, cost.uses_affected)
   expect cost == plan(rows, none, "").cost or not hasty.is_cheapest
 }
