@@ -12,11 +12,6 @@ only in Chromium.
 
 The spec is silent on these. Each says what the page does today.
 
-2. **May a new submenu take a familiar command's only letter?** It does, even with one new command
-   in it, since the submenu counts as an item within reach too. Counting only commands would leave
-   the familiar one alone.
-3. **Is one more lettered item worth any number of changed sequences?** It is, so a newcomer to a
-   full menu can shift a dozen familiar commands. The page lists them, and pins prevent it.
 4. **Is a full-width Ｐ the same key as P?** It's a letter of its own, used as a last resort, so
    siblings can have one each. Merging or dropping it would make saved pins on it invalid.
 5. **Should sharing count the menu's condition?** It doesn't, so two items that could only meet
@@ -60,11 +55,16 @@ saved as a download.
 
 Pins come first. After that, each of these outranks all those below it:
 
-1. As few items as possible are out of reach. A menu with no letter strands all that's in it.
+1. As few commands as possible are out of reach. A menu with no letter strands all that's in it.
 2. As few commands as possible lose the sequence that they had in the previous release.
 3. The commands that do lose out are the least used.
-4. Items keep their old letters, or else get ones that begin words, the busiest first. Thin letters,
+4. As few menus as possible are out of reach.
+5. Items keep their old letters, or else get ones that begin words, the busiest first. Thin letters,
    ones with tails and accented ones come last.
+
+So a submenu only disturbs a familiar command if more commands then have keys. But one more command
+within reach is worth any number of changed sequences, since the page lists them and pins prevent
+them.
 
 The whole tree is weighed at once, so a menu's letter counts for every command below it. With
 sharing, the search can be too long to finish. It then stops at the best answer so far, which still
@@ -128,13 +128,15 @@ by trying it out before it's offered.
 
 The rest is only tested:
 
-- That the letters are the *best* ones. Points 1 to 3 above are compared with trying every
-  possibility on generated trees of up to six items. For point 4, generated menus never pass over a
-  free word beginning, and the rest has examples.
+- That the letters are the *best* ones. Points 1 to 4 above are compared with trying every
+  possibility on generated trees of up to six items, some with empty menus. On those, no other
+  letters give as many commands keys and keep more familiar sequences, and a release changes no
+  sequence. For point 5, generated menus never pass over a free word beginning, and the rest has
+  examples.
 - Menus of 30 to 50 items with sharing, where the search is cut short. On generated ones, a release
   changes no sequence, and nor does a new order or work in another menu. The preview of a drag
-  relies on the order not mattering. A newcomer only disturbs others if more is then within reach.
-  On 96 menus of 32 and 36 items, it does no more harm than a far longer search finds it must. That
+  relies on the order not mattering. A newcomer only disturbs others if more commands then have
+  keys. On 96 menus of 32 and 36 items, it does no more harm than a far longer search finds it must. That
   isn't always so: of 400 with 32 to 44 items, 10 had an item unlettered that needn't be, and one
   had more commands disturbed.
 - That the runs considered for a split are the menu's groups and ends, and that the estimate misses

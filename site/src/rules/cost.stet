@@ -1,12 +1,14 @@
 // What's wrong with a choice of letters. Costs are compared field by field, so no amount of a later
 // field outweighs one of an earlier field.
 pub data Cost {
-  // Rows that no sequence leads to.
+  // Commands that no sequence leads to.
   out_of_reach: Int = 0,
   // Commands that have lost the sequence they had in the previous release.
   disturbed: Int = 0,
   // How much the commands that are out of reach or disturbed get used.
   uses_affected: Int = 0,
+  // Menus that no sequence leads to.
+  menus_out_of_reach: Int = 0,
   // How hard the letters are to guess, counted once for each use.
   awkwardness: Int = 0,
 }
@@ -18,6 +20,7 @@ pub fn Cost.plus(self, other: Cost) -> Cost {
     out_of_reach: @out_of_reach + other.out_of_reach,
     disturbed: @disturbed + other.disturbed,
     uses_affected: @uses_affected + other.uses_affected,
+    menus_out_of_reach: @menus_out_of_reach + other.menus_out_of_reach,
     awkwardness: @awkwardness + other.awkwardness,
   }
 }
@@ -27,6 +30,7 @@ pub fn Cost.minus(self, other: Cost) -> Cost {
     out_of_reach: @out_of_reach - other.out_of_reach,
     disturbed: @disturbed - other.disturbed,
     uses_affected: @uses_affected - other.uses_affected,
+    menus_out_of_reach: @menus_out_of_reach - other.menus_out_of_reach,
     awkwardness: @awkwardness - other.awkwardness,
   }
 }
@@ -39,4 +43,5 @@ pub fn total(costs: [Cost]) -> Cost {
 
 expect Cost { disturbed: 99, uses_affected: 99 } < Cost { out_of_reach: 1 }
 expect Cost { uses_affected: 99, awkwardness: 99 } < Cost { disturbed: 1 }
-expect Cost { awkwardness: 99 } < Cost { uses_affected: 1 }
+expect Cost { menus_out_of_reach: 99, awkwardness: 99 } < Cost { uses_affected: 1 }
+expect Cost { awkwardness: 99 } < Cost { menus_out_of_reach: 1 }

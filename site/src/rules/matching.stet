@@ -3,7 +3,7 @@
 // Rows are seated one at a time. A newcomer may push another row off its letter, and that one may
 // push a third, until someone takes a free letter or goes without. Always following the cheapest
 // such chain keeps the whole matching the cheapest. The graph library solves this too, but only
-// for costs of 32 bits, which the four parts of a Cost don't fit in.
+// for costs of 32 bits, which the five parts of a Cost don't fit in.
 import ./cost { Cost }
 import ./letters { Letter }
 

@@ -54,9 +54,11 @@ pub fn assign(rows: List<Row>) -> Assignment {
   Assignment { lettering, is_cheapest: best.is_cheapest }
 }
 
-// How many rows have a sequence, and then how much they're used.
-fn reach(rows: [Row], sequences: Map<Id, Sequence>) -> (Int, Int) {
-  (sequences.size, rows.sum(row => if sequences.has(row.id) { row.uses } else { 0 }))
+// How many commands have a sequence, then how much they're used, and then how many menus have one.
+fn reach(rows: [Row], sequences: Map<Id, Sequence>) -> (Int, Int, Int) {
+  reached = rows.filter(row => sequences.has(row.id))
+  menus = reached.count(row => row.is_menu)
+  (reached.size - menus, reached.sum(row => row.uses), menus)
 }
 
 fn Plan.letters(self, row_count: Size) -> List<Letter?> {
@@ -112,8 +114,9 @@ fn Tree.bidder(self, at: Size, prefix: Sequence?) -> Bidder {
     }
   }
 
-  // The sequence that leads to a menu makes no difference to how much can be reached inside it. But
-  // one search may be luckier than another, and the menu mustn't change its letter for that.
+  // The sequence that leads to a menu makes no difference to how many commands can be reached
+  // inside it. But one search may be luckier than another, and the menu mustn't change its letter
+  // for that.
   var inside = @plan(row.id, none)
   if prefix is some(start) and not inside_with.is_empty() {
     luckiest = copy (inside_with.values() + [inside]).min_by(found => found.cost.out_of_reach)
@@ -185,8 +188,9 @@ fn Bidder.has_cheapest_plans(self) -> Bool {
 
 fn cost_of_losing(row: Row) -> Cost {
   Cost {
-    out_of_reach: 1,
+    out_of_reach: if row.is_menu { 0 } else { 1 },
     disturbed: if row.is_familiar() { 1 } else { 0 },
     uses_affected: row.uses,
+    menus_out_of_reach: if row.is_menu { 1 } else { 0 },
   }
 }

@@ -59,8 +59,9 @@ test "of two menus, the one with fewer familiar commands gives way, however much
     Row { id: 4, parent: 1, label: "A", shipped: "OA", uses: 900 },
     Row { id: 5, parent: 2, label: "A", shipped: "NA" },
     Row { id: 6, parent: 2, label: "B", shipped: "NB" },
+    Row { id: 7, parent: 3, label: "A" },
   ]
-  expect keys(rows) == ["E", "N", "O", "EA", "NA", "NB"]
+  expect keys(rows) == ["E", "N", "O", "EA", "NA", "NB", "OA"]
 }
 
 test "a new menu takes the letter that keeps the sequences of the commands moved into it" {
@@ -231,9 +232,8 @@ test "a plan that's cut short at any depth admits it, and its cost is that of it
   rows = rows_of(sketches)
   hasty = plan(rows, none, "", patience: 0)
   cost = hasty.cost
-  (lost, disturbed, uses, lost_menus) = harm(rows, hasty.letters(rows.size))
-  expect (lost + lost_menus, disturbed, uses)
-    == (cost.out_of_reach, cost.disturbed, cost.uses_affected)
+  expect harm(rows, hasty.letters(rows.size))
+    == (cost.out_of_reach, cost.disturbed, cost.uses_affected, cost.menus_out_of_reach)
   expect cost == plan(rows, none, "").cost or not hasty.is_cheapest
 }
 

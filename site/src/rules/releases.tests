@@ -1,5 +1,5 @@
 // What a release promises, on menus so long that the search can't be finished.
-import ./changes { disturbed }
+import ./changes { disturbed, summarize }
 import ./design { Design }
 import ./draft { Cell, Draft, Item }
 import ./edits { Edit, Move, apply }
@@ -31,6 +31,14 @@ test "a familiar sequence is only given up for a newcomer if that brings more wi
   expect disturbed(after).is_empty() or after.sequences.size > before.sequences.size
 }
 
+test "an empty submenu only disturbs a long menu if its search then reaches more commands" {
+  var design = apply(long_menu(u64(each(0..24)), 40), :ship)
+  before = summarize(Keymap(design, 0))
+  change(edit design, :add(id_of(design, "File"), :menu, "Rotate", english))
+  after = summarize(Keymap(design, 0))
+  expect after.kept == before.kept or after.reachable.count > before.reachable.count
+}
+
 // With these seeds, the search gets one more command in if it ignores the familiar sequences.
 test "a menu doesn't change its own letter just because a search inside it was luckier" {
   var design = apply(long_menu(each(19, 23, 37, 43, 54), 40), :ship)
@@ -38,11 +46,21 @@ test "a menu doesn't change its own letter just because a search inside it was l
   expect Keymap(design, 0).letter(id_of(design, "File")) == 'F'
 }
 
-// With these seeds, a second search finds that an empty submenu could give way to a command.
+// A menu of 44 items, of which the first `count` are empty submenus.
+fn with_empty_submenus(seed: u64, count: Size) -> Design {
+  var draft = copy long_menu(seed, 44).draft
+  for edit item in draft.items[1..1 + count] { item = Item { ..item, kind: :menu, uses: 0 } }
+  Design(draft)
+}
+
 test "a release doesn't hand one row's letter to another that's used more" {
-  var draft = copy long_menu(each(47, 49, 54, 62), 44).draft
-  for edit item in draft.items[1..7] { item = Item { ..item, kind: :menu, uses: 0 } }
-  design = Design(draft)
+  design = with_empty_submenus(each(47, 49, 54, 62), 6)
+  expect Keymap(apply(design, :ship), 0).sequences == Keymap(design, 0).sequences
+}
+
+// With these seeds, a second search reaches the same commands and more of the submenus.
+test "a release doesn't find a letter for a submenu that had none" {
+  design = with_empty_submenus(each(10, 14, 23, 34), 14)
   expect Keymap(apply(design, :ship), 0).sequences == Keymap(design, 0).sequences
 }
 

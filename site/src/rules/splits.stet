@@ -198,7 +198,7 @@ fn estimate(draft: Draft, keymaps: [Keymap], menu: Id?, run: List<Id>) -> Estima
     rows = folded.rows(keymap.language)
     prefix = if menu is some(id) { keymap.sequences.get(id) } else { some("") }
     planned = plan(rows, menu, prefix, patience: 0)
-    cost = cost.plus(planned.cost)
+    cost = cost.plus(counting_menus_as_commands(planned.cost))
     for (at, letter) in planned.picks {
       if rows[at].id == draft.next_id {
         if letter is none { is_submenu_lettered = false }
@@ -210,6 +210,12 @@ fn estimate(draft: Draft, keymaps: [Keymap], menu: Id?, run: List<Id>) -> Estima
   }
 
   Estimate { items: run, is_hopeful: relieved > 0 and is_submenu_lettered, cost }
+}
+
+// A split is meant to fill missing letters, so in ranking them a menu's counts as much as a
+// command's.
+fn counting_menus_as_commands(cost: Cost) -> Cost {
+  Cost { ..cost, out_of_reach: cost.out_of_reach + cost.menus_out_of_reach, menus_out_of_reach: 0 }
 }
 
 fn count_unlettered(keymaps: [Keymap]) -> Int { keymaps.sum(keymap => keymap.unlettered().size) }

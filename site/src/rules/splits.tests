@@ -31,6 +31,13 @@ test "the split that disturbs the fewest familiar sequences comes first" {
   expect listing(best.outcome.design) == "File=F On=FO No=FN Zip=FZ More=FM Cut=FMC Noon=FMN"
 }
 
+// The second A and B are empty submenus. Folding the last two items would disturb nobody, but fill
+// only one of their letters.
+test "a split that fills more letters comes first, even if they're only those of empty submenus" {
+  design = read_outline("English\n&File\n  &A\n  &B\n  ---\n  A\n    ---\n  &C\n  B\n    ---\n  D")
+  expect suggested(design) == ["A C B D", "A B", "B D"]
+}
+
 test "the menu bar can be split, and so can a menu of two" {
   bar = design_of([["On"], ["No"], ["Noon"]])
   expect listing(suggest(bar, keymaps_of(bar), none)[0].outcome.design)
