@@ -64,6 +64,11 @@ test "a release doesn't find a letter for a submenu that had none" {
   expect Keymap(apply(design, :ship), 0).sequences == Keymap(design, 0).sequences
 }
 
+test "a release changes no sequence in a long menu that has no commands yet" {
+  design = with_empty_submenus(each(5, 10, 14), 44)
+  expect Keymap(apply(design, :ship), 0).sequences == Keymap(design, 0).sequences
+}
+
 test "releasing the large design changes no sequence in any language" {
   design = large_design()
   after = keymaps_of(apply(design, :ship))
