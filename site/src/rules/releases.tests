@@ -69,6 +69,13 @@ test "a release changes no sequence in a long menu that has no commands yet" {
   expect Keymap(apply(design, :ship), 0).sequences == Keymap(design, 0).sequences
 }
 
+test "a release changes no sequence, however much of a long menu is empty submenus" {
+  set_time_limit(120s)
+
+  design = with_empty_submenus(u64(each(0..12)), each(22, 36, 43, 44))
+  expect Keymap(apply(design, :ship), 0).sequences == Keymap(design, 0).sequences
+}
+
 test "releasing the large design changes no sequence in any language" {
   design = large_design()
   after = keymaps_of(apply(design, :ship))
