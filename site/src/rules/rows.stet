@@ -71,9 +71,8 @@ pub fn pins_fit(rows: [Row]) -> Bool {
 // Whether this is a command that people have learned a sequence for.
 pub fn Row.is_familiar(self) -> Bool { not @is_menu and @shipped is not none }
 
-// The letter that people are used to typing after `prefix`, on their way to this command.
+// The letter that people are used to typing after `prefix`, on their way to this row.
 pub fn Row.familiar_letter_after(self, prefix: Str) -> Letter? {
-  if @is_menu { return none }
   (try (try @shipped).strip_prefix(prefix)).char_list().first()
 }
 
