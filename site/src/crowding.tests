@@ -1,6 +1,6 @@
 import json
 import test_tabs { css, open_tab }
-import ./steps { menu }
+import ./steps { menu, open_with }
 import ./rules/outline { read_outline }
 
 with test_tabs
@@ -57,4 +57,29 @@ test "a split that folds the newcomers away wins back the sequences that they ha
   expect tab.texts(css(".suggestion strong"))[0] == "On to Pew (4 items)"
   expect tab.texts(css(".suggestion small"))[0]
     == "Fills 1 missing letter, wins back 1 familiar sequence"
+}
+
+// In Japanese the submenu is その他(M), which takes the only letter of 一(M).
+test "a split says in which language it would leave more commands without keys" {
+  tab = open_with(read_outline("""
+    English | Japanese
+    File | ファイル(F)
+      A | 一(M)
+      B | 二(O)
+      C | 三(R)
+      D | 四(E)
+      CC | 五(X)
+      DD | 六(Y)
+    """))
+  expect tab.texts(css(".suggestion strong")) == ["CC, DD"]
+  expect tab.texts(css(".suggestion small")) == [
+    "Fills 1 missing letter, costs no familiar sequence",
+    "Leaves 1 more command without keys in Japanese",
+  ]
+
+  tab.click(css(best_split))
+  expect tab.texts(css(".figures dd"))[0] == "6 of 6"
+  tab.click("Japanese")
+  expect tab.texts(css(".figures dd"))[0] == "5 of 6"
+  expect tab.texts(css(".shut-out h3")) == ["ファイル(F) › 一(M)"]
 }
