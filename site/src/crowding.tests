@@ -1,5 +1,5 @@
 import json
-import test_tabs { css, open_tab }
+import test_tabs { BrowserTab, css, open_tab }
 import ./steps { menu, open_with }
 import ./rules/outline { read_outline }
 
@@ -82,4 +82,49 @@ test "a split says in which language it would leave more commands without keys" 
   tab.click("Japanese")
   expect tab.texts(css(".figures dd"))[0] == "5 of 6"
   expect tab.texts(css(".shut-out h3")) == ["ファイル(F) › 一(M)"]
+}
+
+const languages: List<Text> = ["English", "Japanese", "Chinese"]
+
+fn commands_with_keys(tab: BrowserTab) -> List<Int> {
+  languages.map(language => {
+    tab.click(language)
+    tab.texts(css(".figures strong"))[0].to_int() else panic("the figure is a number")
+  })
+}
+
+// English is three letters short. In the other two, the submenu needs an M, which may be held by a
+// command or by a menu of two.
+test "a split names just the languages in which accepting it takes keys away, and how many" {
+  set_time_limit(120s)
+
+  (japanese, chinese) = (each("MY", "XM", "XY"), each("MY", "XM", "XY"))
+  tab = open_with(read_outline("""
+    {languages.join(" | ")}
+    File
+      A | {japanese[..1]} | {chinese[..1]}
+        Up
+        Down
+      B | {japanese[1..]} | {chinese[1..]}
+      C
+      ---
+      AA | P | P
+      BB | Q | Q
+      CC | R | R
+    """))
+  before = commands_with_keys(tab)
+  for number in 1..=tab.count(css(".suggestion")) {
+    suggestion = ".suggestion:nth-of-type({number})"
+    warnings = tab.texts(css("{suggestion} small"))[1..].list()
+    tab.click(css(suggestion))
+    var losses = List<Text>()
+    for at, after in commands_with_keys(tab) {
+      if after >= before[at] { continue }
+      count = (before[at] - after).with_noun("more command", "more commands")
+      losses.push("Leaves {count} without keys in {languages[at]}")
+    }
+
+    expect warnings == losses
+    tab.click("Undo edit")
+  }
 }

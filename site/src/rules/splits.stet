@@ -22,9 +22,10 @@ const max_ends = 16
 // `menu` is none for the menu bar. `languages` has those in which it's short of letters.
 pub data Crowding { menu: Id?, languages: List<Id> }
 
-// The counts are over all languages. `relieved` is how many fewer rows would lack a letter, and
-// `disturbed` how many more familiar sequences would be lost, which may be negative.
-pub data Split { items: List<Id>, outcome: Outcome, relieved: Int, disturbed: Int }
+// Over all languages, `relieved` is how many fewer rows would lack a letter, and `disturbed` how many
+// more familiar sequences would be lost. `stranded` has, for each language, how many more commands
+// would be without keys. Those last two may be negative.
+pub data Split { items: List<Id>, outcome: Outcome, relieved: Int, disturbed: Int, stranded: List<Int> }
 
 // A quick guess at what folding a run would do. `is_hopeful` is whether it seems to help.
 data Estimate { items: List<Id>, is_hopeful: Bool, cost: Cost }
@@ -119,6 +120,14 @@ spec fn Split.is_honest(self, design: Design, now: [Keymap]) -> Bool {
     and @relieved == count_unlettered(now) - count_unlettered(@outcome.keymaps)
     and @disturbed == count_disturbed(@outcome.keymaps) - count_disturbed(now)
     and helps(design, now, @outcome.keymaps)
+    and @stranded.size == now.size
+    and every at, more in @stranded {
+      more == without_keys(@outcome.keymaps[at]) - without_keys(now[at])
+    }
+}
+
+spec fn without_keys(keymap: Keymap) -> Int {
+  keymap.lettering.rows.count(row => not row.is_menu and not keymap.sequences.has(row.id))
 }
 
 // Fewer rows lack a letter afterward. Nor is that because they've been hidden in a submenu that has
@@ -142,7 +151,7 @@ fn try_split(design: Design, now: [Keymap], items: List<Id>) -> Split? {
   if outcome.keymaps.any(keymap => keymap.letter(submenu) is none) { return none }
 
   lost = count_disturbed(outcome.keymaps) - count_disturbed(now)
-  Split { items, outcome, relieved, disturbed: lost }
+  Split { items, outcome, relieved, disturbed: lost, stranded: [] }
 }
 
 // A submenu of one item is only worth offering if there's no other way.
