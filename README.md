@@ -17,7 +17,6 @@ The spec is silent on these. Each says what the page does today.
 5. **Should sharing count the menu's condition?** It doesn't, so two items that could only meet
    while their menu is hidden don't share. Nor is an item refused if it's only shown while its menu
    isn't.
-6. **May a split cost one language keys if others gain more?** It may, as the counts are summed.
 
 ## Using it
 
@@ -85,6 +84,9 @@ Where the brief was silent:
   folds a group or the end of the menu into a "More" submenu, and up to three are offered.
 - A split helps if fewer items lack a letter afterward, the submenu has a letter in every language,
   and no more commands are without keys than before, over all languages. Only those are offered.
+- So a split may cost one language keys if others gain as many, since rewording the submenu often
+  cures that. Its suggestion names each language in which more commands would be without keys than
+  now, and says how many more.
 - The menu bar holds only menus, and they nest at most 12 deep.
 
 ## What's proved, and what's only tested
@@ -111,8 +113,9 @@ pins that you wrote to the letters, lists and figures that the page looks up.
   just those whose sequences differ, each once and with its old and new keys. The figures for
   commands with keys and for familiar sequences kept are right.
 - The menus listed as overcrowded are just those that are, with their languages.
-- A split that's offered previews what folding its items will do, with the right counts. If none is
-  offered, then none of the runs that were considered both passed a quick estimate and helped.
+- A split that's offered previews what folding its items will do, with the right counts, including
+  how many more commands each language would have without keys. If none is offered, then none of the
+  runs that were considered both passed a quick estimate and helped.
 
 The compiler also checks that the page only saves a design through an edit, Undo, Redo or loading
 another. Those last three replace the pins along with everything else, as does a save in another

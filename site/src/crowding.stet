@@ -58,6 +58,10 @@ view Suggestion(split: Split) {
     <span>
       <strong>{describe_run(split.items)}</strong>
       <small>{describe_effect(split)}</small>
+      for at, language in split.outcome.design.draft.languages if split.stranded[at] > 0 {
+        count = split.stranded[at].with_noun("more command", "more commands")
+        <small class="loss">"Leaves {count} without keys in {language.name}"</small>
+      }
     </span>
   </button>
 }

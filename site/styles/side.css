@@ -96,3 +96,4 @@
 .suggestion svg { flex: none; color: var(--primary-text) }
 .suggestion span { min-width: 0; overflow-wrap: anywhere }
 .suggestion small { display: block; color: var(--muted-foreground); font-size: 0.75rem }
+.suggestion .loss { color: var(--lost) }

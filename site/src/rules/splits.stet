@@ -2,7 +2,7 @@
 //
 // A split folds a run of neighboring items into a new submenu, where they have the whole alphabet
 // to themselves. The runs that are tried are the groups between dividers, and the ends of the menu.
-import ./changes { disturbed }
+import ./changes { disturbed, summarize }
 import ./cost { Cost }
 import ./design { Design }
 import ./draft { Draft, Item }
@@ -151,7 +151,8 @@ fn try_split(design: Design, now: [Keymap], items: List<Id>) -> Split? {
   if outcome.keymaps.any(keymap => keymap.letter(submenu) is none) { return none }
 
   lost = count_disturbed(outcome.keymaps) - count_disturbed(now)
-  Split { items, outcome, relieved, disturbed: lost, stranded: [] }
+  stranded = List.filled_by(now.size, at => count_stranded(outcome.keymaps[at]) - count_stranded(now[at]))
+  Split { items, outcome, relieved, disturbed: lost, stranded }
 }
 
 // A submenu of one item is only worth offering if there's no other way.
@@ -230,6 +231,13 @@ fn counting_menus_as_commands(cost: Cost) -> Cost {
 fn count_unlettered(keymaps: [Keymap]) -> Int { keymaps.sum(keymap => keymap.unlettered().size) }
 
 fn count_disturbed(keymaps: [Keymap]) -> Int { keymaps.sum(keymap => disturbed(keymap).size) }
+
+fn count_stranded(keymap: Keymap) -> Int {
+  claim result == without_keys(keymap)
+
+  reachable = summarize(keymap).reachable
+  reachable.out_of - reachable.count
+}
 
 fn count_reachable(keymaps: [Keymap]) -> Int {
   keymaps.sum(
