@@ -1,5 +1,6 @@
 import test_tabs { css, open_tab }
-import ./steps { enter, inspect, label, menu }
+import ./steps { choose, enter, inspect, label, menu, open_with }
+import ./rules/outline { read_outline }
 
 with test_tabs
 
@@ -119,4 +120,44 @@ test "someone at the keyboard is taken to the inspector, and back to the item" {
   expect tab.is_focused(css(".inspector"))
   tab.press_in("Close", "enter")
   expect tab.is_focused(row)
+}
+
+test "a full-width letter isn't given out, so its label needs a plain one" {
+  tab = open_with(read_outline("Japanese\nファイル(F)\n  印刷(P)\n  ＰＤＦ出力"))
+  expect menu(tab, "ファイル(F)") == "印刷(P)=FP ＰＤＦ出力=—"
+  expect tab.texts(css(".shut-out h3")) == ["ファイル(F) › ＰＤＦ出力"]
+  expect tab.has_text(css(".shut-out"), "Its label has no letter that one key can type.")
+  expect tab.texts(css(".figures dd"))[0] == "1 of 2" and tab.count(css(".crowded")) == 0
+
+  tab.click(label("ＰＤＦ出力"))
+  enter(tab, "Label in Japanese", "ＰＤＦ出力(E)")
+  expect menu(tab, "ファイル(F)") == "印刷(P)=FP ＰＤＦ出力(E)=FE"
+  expect tab.texts(css(".picker strong")) == ["E"]
+}
+
+// The page saved this when it still offered full-width letters.
+const pinned_to_full_width = `{"draft":{"languages":[{"id":0,"name":"Japanese"}],"switches":[],"items":[{"id":1,"kind":"menu","uses":0},{"id":2,"parent":1,"kind":"command","uses":0},{"id":3,"parent":1,"kind":"command","uses":0}],"labels":[[{"item":1,"language":0},"ファイル(F)"],[{"item":2,"language":0},"印刷(P)"],[{"item":3,"language":0},"ＰＤＦ出力"]],"pins":[[{"item":3,"language":0},"Ｐ"]],"shipped":[],"release":0,"next_id":4}}`
+
+test "a saved pin on a full-width letter stays, with a warning, until it's unpinned for good" {
+  tab = open_tab("/")
+  if each("storage", "file") == "storage" {
+    tab.store(:local, "design", pinned_to_full_width)
+  } else {
+    tab.add_file("menus.json", "application/json", pinned_to_full_width.bytes)
+    choose(tab, "Open a saved design…")
+    tab.type(css("[type=file]"), "menus.json")
+  }
+
+  enter(tab, "Add to ファイル(F)", "終了(X)")
+  tab.reload()
+  expect menu(tab, "ファイル(F)") == "印刷(P)=FP ＰＤＦ出力=FＰ 終了(X)=FX"
+  tab.click(label("ＰＤＦ出力"))
+  expect tab.has_text(css(".inspector"), "no one key types Ｐ")
+  expect tab.texts(css(".picker strong")) == ["Ｐ"]
+    and tab.texts(css(".picker small")) == ["pinned"]
+
+  tab.click("Pin Ｐ")
+  expect menu(tab, "ファイル(F)") == "印刷(P)=FP ＰＤＦ出力=— 終了(X)=FX"
+  expect tab.count(css(".picker button")) == 0 and tab.count(css(".board .pin")) == 0
+  expect tab.is_visible("Its label has no letter that one key can type.")
 }
