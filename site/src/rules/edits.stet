@@ -4,7 +4,7 @@ import ./design { Design }
 import ./draft { Cell, Draft, Item, Kind, Language, State, Switch }
 import ./flaws { Flaw }
 import ./keymap { Keymap, keymaps_of }
-import ./letters { Letter }
+import ./letters { Letter, is_one_key }
 import ./rows { Condition, Id, Sequence, Uses }
 
 // The item goes into `parent`, or onto the menu bar. It comes just before `before`, or else last.
@@ -34,6 +34,9 @@ pub fn apply(design: Design, change: Edit) -> Design fails Flaw {
   claim if succeeds and change is :pin(cell, letter) {
     result.draft.pins.get(cell) == letter and design.draft.has_cell(cell)
   }
+
+  // One key types the letter of any new pin.
+  claim if succeeds and change is :pin(_, some(letter)) { is_one_key(letter) }
 
   // No other pin comes, goes or changes, unless it's deleted with its item or its language.
   claim if succeeds {

@@ -38,6 +38,10 @@ fn needs_input_method(character: Char) -> Bool {
     and not character.is_digit()
 }
 
+// A full-width Latin letter takes an input method too, so no label offers it. It still counts as a
+// letter, since a design that was saved earlier may have a pin on one.
+pub fn is_one_key(letter: Letter) -> Bool { letter is not 'Ａ'..='Ｚ' }
+
 pub fn occurs_in(letter: Letter, label: Str) -> Bool {
   label.char_list().any(character => letter_of(character) == letter)
 }

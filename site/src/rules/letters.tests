@@ -67,6 +67,15 @@ test "a Japanese or Korean label offers only the Latin letter that was added to 
   for label in ["保存", "ひらく", "저장"] { expect spelled(label) == "" }
 }
 
+// This is Unicode's block of them, which has digits, Latin letters, katakana and hangul.
+test "no full-width or half-width form is offered, or keeps a plain letter from being the first" {
+  for code in 0xFF00..=0xFFEF {
+    form = Char.of(code) else panic("the block has no surrogates")
+    expect letters_in("{form} Go") == ['G', 'O']
+    expect choices("{form} Go") == choices("保 Go")
+  }
+}
+
 test "characters that share a key are one letter" {
   expect letters_in("İıiI") == ['I']
   expect letters_in("Σσς") == ['Σ']

@@ -4,7 +4,7 @@ import ./design { Design }
 import ./draft { Cell, Item }
 import ./keymap { Keymap }
 import ./lettering { is_spelled }
-import ./letters { Letter, occurs_in }
+import ./letters { Letter, is_one_key, occurs_in }
 import ./rows { Id, Row, are_rivals, can_appear_together, is_shown }
 
 // `item` is one of the design's commands or menus, and `keymap` is for one of its languages.
@@ -27,6 +27,13 @@ pub proof fn a_pin_is_honored(keymap: Keymap, design: Design, item: Item) {
   require is_lettered_by(keymap, design, item)
   claim if design.draft.pins.get(Cell { item: item.id, language: keymap.language }) is some(pin) {
     keymap.letter(item.id) == pin
+  }
+}
+
+pub proof fn only_a_pin_gives_a_letter_that_no_key_types(keymap: Keymap, design: Design, item: Item) {
+  require is_lettered_by(keymap, design, item)
+  claim if keymap.letter(item.id) is some(letter) and not is_one_key(letter) {
+    design.draft.pins.get(Cell { item: item.id, language: keymap.language }) == letter
   }
 }
 
