@@ -8,16 +8,6 @@ only in Chromium.
     stet run --watch    # serves it at http://127.0.0.1:8080, with Node 22.15 or later
     stet release        # writes the site to site/dist
 
-## Questions for the owner
-
-The spec is silent on these. Each says what the page does today.
-
-4. **Is a full-width Ｐ the same key as P?** It's a letter of its own, used as a last resort, so
-   siblings can have one each. Merging or dropping it would make saved pins on it invalid.
-5. **Should sharing count the menu's condition?** It doesn't, so two items that could only meet
-   while their menu is hidden don't share. Nor is an item refused if it's only shown while its menu
-   isn't.
-
 ## Using it
 
 It opens on a sample drawing app whose Tools menu is one letter short.
@@ -70,16 +60,22 @@ sharing, the search can be too long to finish. It then stops at the best answer 
 keeps every rule, and the page says so. Even then, shipping a release changes no sequence, and the
 released letters are kept unless others are better by the list above.
 
-Where the brief was silent:
+The other rules:
 
 - An edit that a pin couldn't survive is refused, with the reason. That's a label without the pinned
   letter, or anything that would show two siblings together with the same pin.
 - Digits count as letters. `é` and `e` are different letters. Chinese, Japanese and Korean characters
   can't be typed with one key, so such a label needs a Latin letter, as in `保存(S)`.
+- Nor can full-width letters and digits, so `ＰＤＦ` offers nothing. A design that was saved with a pin
+  on such a letter still opens and takes edits. The item has that letter, and counts as having keys,
+  until it's unpinned, and its letter picker says that no one key types it. It can't be pinned again.
+  A released sequence with such a letter in it, even from an outline's `&Ｐ`, is listed as changed
+  unless a pin keeps it.
 - After an apostrophe, three letters or more are a word, as in `l'image`, and fewer are an ending,
   as in `What's`.
 - A label that isn't translated falls back on the first language, which can't be removed.
-- An item depends on one switch at most, and sharing goes by the two items' own conditions.
+- An item depends on one switch at most, and sharing goes by the two items' own conditions, and not
+  their menu's.
 - A menu is overcrowded when rivals leave one of its items with no letter, in any language. A split
   folds a group or the end of the menu into a "More" submenu, and up to three are offered.
 - A split helps if fewer items lack a letter afterward, the submenu has a letter in every language,
@@ -96,6 +92,7 @@ pins that you wrote to the letters, lists and figures that the page looks up.
 
 - Every assigned letter occurs in its label. That's the character that's underlined, and underlining
   leaves the label as it was.
+- No item has a full-width Latin letter unless it's pinned to it, and no edit makes such a pin.
 - No two siblings that can be shown together have the same letter, whatever state the app is in.
 - An item's sequence is its menu's sequence and then its own letter, and it has none if either is
   missing. No two items that can be got to at the same time have the same sequence.
@@ -104,8 +101,9 @@ pins that you wrote to the letters, lists and figures that the page looks up.
   no other with it, unless that one's menu goes too.
 - No edit loses an item except Delete, or changes a label other than the one that you edited, except
   to drop it with its item or its language.
-- An item goes without a letter only if rivals hold every letter of its label. The list of items
-  with no letter has just those, and the rivals for each letter are just its holders, each once.
+- An item goes without a letter only if rivals hold every letter that its label offers. The list of
+  items with no letter has just those, and the rivals for each letter are just its holders, each
+  once.
 - The usage count and released sequence that are looked up for an item are its own. In each
   language, a release records just the sequences that were showing. No other edit changes them,
   except to drop a deleted item's or language's.

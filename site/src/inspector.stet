@@ -5,6 +5,7 @@ import ./parts { Keys }
 import ./rules/draft { Cell, Item }
 import ./rules/edits { Edit, Move }
 import ./rules/keymap { Rivalry }
+import ./rules/letters { is_one_key }
 import ./rules/rows { Id }
 import ./showing { ConditionFields }
 import ./workspace
@@ -44,11 +45,14 @@ pub view Inspector(item: Item) {
 view LetterPicker(cell: Cell) {
   live rivalries = workspace.keymap.rivalries(cell.item)
   live pin = workspace.draft.pins.get(cell)
+  live untypable_pin = if @pin is some(letter) and not is_one_key(letter) { @pin } else { none }
 
   <section>
     <h3>"Its letter in {workspace.language_name}"</h3>
     <p class="muted">
-      if @rivalries.is_empty() {
+      if @untypable_pin is some(letter) {
+        "It's pinned to {letter}, but no one key types {letter}. Press it to unpin it, and it won't be offered again."
+      } else if @rivalries.is_empty() {
         "Its label has no letter that one key can type."
       } else if @pin is some(letter) {
         "{letter} is pinned, so it won't change. Press it again to unpin it."
@@ -57,6 +61,9 @@ view LetterPicker(cell: Cell) {
       }
     </p>
     <div class="picker">
+      if @untypable_pin is some(letter) {
+        <LetterButton cell={cell} rivalry={Rivalry { letter, rivals: [] }} is_pinned={true}/>
+      }
       for rivalry in @rivalries key rivalry.letter {
         <LetterButton cell={cell} rivalry={rivalry} is_pinned={@pin == rivalry.letter}/>
       }

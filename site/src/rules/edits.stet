@@ -217,7 +217,8 @@ fn relabel(edit labels: Map<Cell, Text>, cell: Cell, typed: Str) {
 fn pin(edit draft: Draft, cell: Cell, letter: Letter?) {
   if not draft.has_cell(cell) { fail Flaw.damaged }
   match letter {
-    some(key) => draft.pins[cell] = key
+    some(key) if is_one_key(key) => draft.pins[cell] = key
+    some(_) => fail Flaw.damaged
     none => draft.pins.retain((pinned, _) => pinned != cell)
   }
 }

@@ -90,7 +90,7 @@ pub fn Keymap.unlettered(self) -> List<Row> {
   found
 }
 
-// Lists each letter of an item's label, with the rivals that hold it.
+// Lists each letter that an item's label offers, with the rivals that hold it.
 pub fn Keymap.rivalries(self, item: Id) -> List<Rivalry> {
   claim if @row(item) is none { result.is_empty() }
   claim if @row(item) is some(row) {

@@ -1,6 +1,6 @@
 // The letters of one language. The page shows no letter that doesn't come from a Lettering, so the
 // claims here hold whatever the search proposes.
-import ./letters { Letter, is_one_key, letters_in, occurs_in }
+import ./letters { Letter, is_offered_by, is_one_key, letters_in, occurs_in }
 import ./rows { Id, Row, Sequence, are_rivals, is_shown, pins_fit }
 
 // `letters[i]` belongs to `rows[i]`.
@@ -31,12 +31,12 @@ spec fn keeps_the_rules(rows: [Row], letters: [Letter?]) -> Bool {
     and (every i in 0..rows.size { rows[i].pin is none or letters[i] == rows[i].pin })
 }
 
-// Rivals hold every letter of this row's label.
+// Rivals hold every letter that this row's label offers.
 spec fn is_shut_out(rows: [Row], letters: [Letter?], at: Int) -> Bool {
   require letters.size == rows.size, 0 <= at < rows.size
 
   every letter: Letter {
-    if occurs_in(letter, rows[at].label) {
+    if is_offered_by(letter, rows[at].label) {
       any j in 0..rows.size { letters[j] == letter and are_rivals(rows[at], rows[j]) }
     }
   }
@@ -52,7 +52,7 @@ pub fn Lettering.new(rows: List<Row>, proposed: [Letter?]) -> Lettering {
   for at in 0..rows.size {
     invariant keeps_the_rules(rows, letters)
 
-    if proposed.get(at) is some(some(letter)) and occurs_in(letter, rows[at].label) {
+    if proposed.get(at) is some(some(letter)) and is_offered_by(letter, rows[at].label) {
       if letters[at] is none and is_free(rows, letters, at, letter) { letters[at] = letter }
     }
   }
@@ -129,7 +129,7 @@ pub spec fn is_spelled(row: Row, letter: Letter?, sequences: Map<Id, Sequence>) 
   sequences.get(row.id) is some(whole) and whole == "{start}{key}"
 }
 
-// Lists each letter of a row's label, with the rivals that hold it.
+// Lists each letter that a row's label offers, with the rivals that hold it.
 pub fn Lettering.contests(self, at: Size) -> List<Contest> {
   require at < @rows.size
   claim result.map(contest => contest.letter) == letters_in(@rows[at].label)

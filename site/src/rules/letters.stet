@@ -21,7 +21,7 @@ pub data Choice { letter: Letter, place: Place, at: Size }
 // A label cut in three, so that its middle can be underlined.
 pub data Underlined { before: Text, marked: Text = "", after: Text = "" }
 
-// Returns the key that types this character, or none if it can't be an access letter.
+// Returns the letter that this character stands for, or none if it can't be an access letter.
 pub fn letter_of(character: Char) -> Letter? {
   if not unicode.is_letter(character) and not unicode.is_digit(character) { return none }
   if needs_input_method(character) { return none }
@@ -46,32 +46,44 @@ pub fn occurs_in(letter: Letter, label: Str) -> Bool {
   label.char_list().any(character => letter_of(character) == letter)
 }
 
-// Returns the label's letters in reading order, each one once.
+pub fn is_offered_by(letter: Letter, label: Str) -> Bool {
+  is_one_key(letter) and occurs_in(letter, label)
+}
+
+// Returns the letters that the label offers in reading order, each one once.
 pub fn letters_in(label: Str) -> List<Letter> {
-  claim every letter: Letter { result.has(letter) == occurs_in(letter, label) }
+  claim every letter: Letter { result.has(letter) == is_offered_by(letter, label) }
 
   var found = List<Letter>()
   for character in label.char_list() {
-    if letter_of(character) is some(letter) and not found.has(letter) { found.push(letter) }
+    letter = letter_of(character) else continue
+    if is_one_key(letter) and not found.has(letter) { found.push(letter) }
   }
 
   found
 }
 
-// Returns each of the label's letters at the best place that it has, with the best letters first.
-pub fn choices(label: Str) -> List<Choice> {
+// Returns each letter that the label offers at the best place that it has, with the best letters
+// first. `pin` is among them if it's in the label, even if no one key types it.
+pub fn choices(label: Str, pin: Letter? = none) -> List<Choice> {
   claim every choice in result { stands_at(choice, label.char_list()) }
-  claim every letter: Letter { offers(result, letter) == occurs_in(letter, label) }
+  claim every letter: Letter {
+    offers(result, letter) == (occurs_in(letter, label) and (is_one_key(letter) or letter == pin))
+  }
 
   characters = label.char_list()
   var all = List<Choice>()
   for at, character in characters {
     invariant every choice in all { stands_at(choice, characters) }
+    invariant every choice in all { is_one_key(choice.letter) or choice.letter == pin }
     invariant every i in 0..at {
-      if letter_of(characters[i]) is some(letter) { offers(all, letter) }
+      if letter_of(characters[i]) is some(letter) and (is_one_key(letter) or letter == pin) {
+        offers(all, letter)
+      }
     }
 
     letter = letter_of(character) else continue
+    if not is_one_key(letter) and letter != pin { continue }
     place = place_of(characters[..at], characters[at..], is_first: all.is_empty())
     all.push(Choice { letter, place, at })
   }
@@ -130,7 +142,7 @@ pub fn underline(label: Str, letter: Letter?) -> Underlined {
   claim result.reads_as(label)
   claim result.marks(if letter is some(key) and occurs_in(key, label) { letter } else { none })
 
-  choice = choices(label).first_where(choice => choice.letter == letter)
+  choice = choices(label, pin: letter).first_where(choice => choice.letter == letter)
     else return Underlined { before: label }
 
   // A vowel sign or an accent that follows the letter is drawn as one shape with it.

@@ -41,6 +41,12 @@ test "an ampersand that's doubled, or isn't before a letter, is part of the labe
   expect read_marked("Find & Replace&") == Marked { label: "Find & Replace&", letter: none }
 }
 
+test "a mark on a full-width letter stays out of the label, but doesn't win it that letter" {
+  design = read_outline("Japanese\nファイル(&F)\n  &ＰＤＦ出力")
+  expect design.draft.shipped.values() == ["F", "FＰ"]
+  expect listing(design) == "ファイル(F)=F ＰＤＦ出力=?"
+}
+
 test "only a label's first mark counts, and only if the menus above it are marked too" {
   expect read_marked("&Save &As").letter == 'S'
   design = read_outline("English\nFile\n  &Save\n&Edit\n  Cu&t")

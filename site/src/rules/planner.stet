@@ -151,7 +151,7 @@ fn Tree.positions_below(self, menu: Id) -> List<Size> {
 
 // A pinned row bids only for its pin, and none of its rivals does.
 fn Bidder.bids(self, siblings: [Row], prefix: Sequence?) -> List<Bid> {
-  offered = choices(@row.label)
+  offered = choices(@row.label, pin: @row.pin)
   if @row.pin is some(pin) {
     return offered.filter(choice => choice.letter == pin).map(choice => @bid(choice, prefix))
   }

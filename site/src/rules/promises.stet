@@ -4,7 +4,7 @@ import ./design { Design }
 import ./draft { Cell, Item }
 import ./keymap { Keymap }
 import ./lettering { is_spelled }
-import ./letters { Letter, is_one_key, occurs_in }
+import ./letters { Letter, is_offered_by, is_one_key, occurs_in }
 import ./rows { Id, Row, are_rivals, can_appear_together, is_shown }
 
 // `item` is one of the design's commands or menus, and `keymap` is for one of its languages.
@@ -58,7 +58,7 @@ pub proof fn only_rivals_leave_an_item_without(
 ) {
   require is_lettered_by(keymap, design, item)
   require keymap.letter(item.id) is none
-  require occurs_in(letter, design.draft.label(item.id, keymap.language))
+  require is_offered_by(letter, design.draft.label(item.id, keymap.language))
   claim any row in keymap.unlettered() { row.id == item.id }
   claim any rival in design.draft.items {
     keymap.letter(rival.id) == letter
