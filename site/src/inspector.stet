@@ -61,11 +61,12 @@ view LetterPicker(cell: Cell) {
       }
     </p>
     <div class="picker">
-      if @untypable_pin is some(letter) {
-        <LetterButton cell={cell} rivalry={Rivalry { letter, rivals: [] }} is_pinned={true}/>
-      }
       for rivalry in @rivalries key rivalry.letter {
         <LetterButton cell={cell} rivalry={rivalry} is_pinned={@pin == rivalry.letter}/>
+      }
+      // It's last, so that no other letter slides under a double click when it goes.
+      if @untypable_pin is some(letter) {
+        <LetterButton cell={cell} rivalry={Rivalry { letter, rivals: [] }} is_pinned={true}/>
       }
     </div>
   </section>

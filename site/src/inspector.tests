@@ -161,3 +161,12 @@ test "a saved pin on a full-width letter stays, with a warning, until it's unpin
   expect tab.count(css(".picker button")) == 0 and tab.count(css(".board .pin")) == 0
   expect tab.is_visible("Its label has no letter that one key can type.")
 }
+
+test "a double click that unpins a full-width letter doesn't pin another" {
+  tab = open_tab("/")
+  tab.store(:local, "design", pinned_to_full_width.replace("出力", "出力(E)"))
+  tab.click(label("ＰＤＦ出力(E)"))
+  expect tab.texts(css(".picker strong")) == ["E", "Ｐ"]
+  tab.double_click("Pin Ｐ")
+  expect tab.texts(css(".picker small")) == ["in use"]
+}
