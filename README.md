@@ -28,12 +28,12 @@ It opens on a sample drawing app whose Tools menu is one letter short.
 - **Try it** is a pretend window in which the letters work.
 - **Ship release** makes today's sequences the familiar ones. The last 200 edits can be undone, until
   the page is reloaded or another tab saves.
-- **Replacing a design** that has your work in it takes your yes. Start from nothing, Load the sample,
-  an outline and a file each ask first, and say how many commands and pins the present design has,
-  over all languages. Save a copy leaves the question open, and Cancel or Escape changes nothing,
-  not even an outline's text. A bad outline or file is refused before any question. Nothing is asked
-  if the present design is exactly the sample, the blank one or the one coming in. Undo brings back
-  what was replaced.
+- **Replacing a design** that has your work in it takes your yes. Start from nothing, Load the
+  sample, an outline and a file each ask first, and say how many commands and pins the present
+  design has, over all languages. Save a copy leaves the question open, and Cancel or Escape changes
+  nothing, not even an outline's text. A bad outline or file is refused before any question. Nothing
+  is asked if the present design is exactly the sample, the blank one or the one coming in. Undo
+  brings back what was replaced.
 
 Each edit is saved at once, though a browser that's killed can lose the last minute's. The browser
 asks before a reload takes a label, a name or a count that you're changing, or an outline that isn't
@@ -51,9 +51,9 @@ Pins come first. After that, each of these outranks all those below it:
 5. Items keep their old letters, or else get ones that begin words, the busiest first. Thin letters,
    ones with tails and accented ones come last.
 
-So a submenu only disturbs a familiar command if more commands then have keys. But one more command
-within reach is worth any number of changed sequences, since the page lists them and pins prevent
-them.
+So a submenu of new commands only disturbs a familiar one if more commands then have keys. But one
+more command within reach is worth any number of changed sequences, since the page lists them and
+pins prevent them.
 
 The whole tree is weighed at once, so a menu's letter counts for every command below it. With
 sharing, the search can be too long to finish. It then stops at the best answer so far, which still
@@ -68,9 +68,9 @@ The other rules:
   can't be typed with one key, so such a label needs a Latin letter, as in `保存(S)`.
 - Nor can full-width letters and digits, so `ＰＤＦ` offers nothing. A design that was saved with a pin
   on such a letter still opens and takes edits. The item has that letter, and counts as having keys,
-  until it's unpinned, and its letter picker says that no one key types it. It can't be pinned again.
-  A released sequence with such a letter in it, even from an outline's `&Ｐ`, is listed as changed
-  unless a pin keeps it.
+  until it's unpinned, and its letter picker says that no one key types it. It can't be pinned
+  again. A released sequence with such a letter in it, even from an outline's `&Ｐ`, is listed as
+  changed unless a pin keeps it.
 - After an apostrophe, three letters or more are a word, as in `l'image`, and fewer are an ending,
   as in `What's`.
 - A label that isn't translated falls back on the first language, which can't be removed.
@@ -121,7 +121,7 @@ tab. Another design is only loaded from the dialog that asks, or after the page 
 work would be lost. What counts as work, and which of the dialog's buttons loads it, is only tested.
 
 The proofs stop there. They don't say that a call ends or never panics, or what a view draws. They
-take for granted which characters count as the same key.
+take for granted which characters count as the same key, and which are full-width.
 
 That the items make a tree with distinct ids, and that the pins fit, is checked on every edit, and
 whenever a design is read from a file or from storage. That a split helps is checked each time,
@@ -137,14 +137,15 @@ The rest is only tested:
 - Menus of 30 to 50 items with sharing, where the search is cut short. On generated ones, a release
   changes no sequence, and nor does a new order or work in another menu. The preview of a drag
   relies on the order not mattering. A newcomer only disturbs others if more commands then have
-  keys. On 96 menus of 32 and 36 items, it does no more harm than a far longer search finds it must. That
-  isn't always so: of 400 with 32 to 44 items, 10 had an item unlettered that needn't be, and one
-  had more commands disturbed.
+  keys. On 96 menus of 32 and 36 items, it does no more harm than a far longer search finds it must.
+  That isn't always so: of 400 with 32 to 44 items, 10 had an item unlettered that needn't be, and
+  one had more commands disturbed.
 - That the runs considered for a split are the menu's groups and ends, and that the estimate misses
   none that helps. That's compared with folding each in turn, on generated menus of up to eight
   items.
-- Which characters count as letters and as the same key, where words begin, and which of a letter's
-  places in a label gets the underline.
+- Which characters count as letters, as full-width and as the same key, where words begin, and which
+  of a letter's places in a label gets the underline.
+- That a design which was saved with a pin on a full-width letter opens, for each of those letters.
 - The order of the lists, the figure for word beginnings, and where an old sequence now leads.
 - That fair edits are accepted, what they do to the rest of the design, and the outline and the CSV.
 - All that the page draws and does. Its tests read back the figures, lists and previews, and drag

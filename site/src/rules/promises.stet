@@ -30,7 +30,11 @@ pub proof fn a_pin_is_honored(keymap: Keymap, design: Design, item: Item) {
   }
 }
 
-pub proof fn only_a_pin_gives_a_letter_that_no_key_types(keymap: Keymap, design: Design, item: Item) {
+pub proof fn only_a_pin_gives_a_letter_that_no_key_types(
+  keymap: Keymap,
+  design: Design,
+  item: Item,
+) {
   require is_lettered_by(keymap, design, item)
   claim if keymap.letter(item.id) is some(letter) and not is_one_key(letter) {
     design.draft.pins.get(Cell { item: item.id, language: keymap.language }) == letter

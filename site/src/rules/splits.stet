@@ -22,10 +22,16 @@ const max_ends = 16
 // `menu` is none for the menu bar. `languages` has those in which it's short of letters.
 pub data Crowding { menu: Id?, languages: List<Id> }
 
-// Over all languages, `relieved` is how many fewer rows would lack a letter, and `disturbed` how many
-// more familiar sequences would be lost. `stranded` has, for each language, how many more commands
-// would be without keys. Those last two may be negative.
-pub data Split { items: List<Id>, outcome: Outcome, relieved: Int, disturbed: Int, stranded: List<Int> }
+// Over all languages, `relieved` is how many fewer rows would lack a letter, and `disturbed` how
+// many more familiar sequences would be lost. `stranded` has, for each language, how many more
+// commands would be without keys. Those last two may be negative.
+pub data Split {
+  items: List<Id>,
+  outcome: Outcome,
+  relieved: Int,
+  disturbed: Int,
+  stranded: List<Int>,
+}
 
 // A quick guess at what folding a run would do. `is_hopeful` is whether it seems to help.
 data Estimate { items: List<Id>, is_hopeful: Bool, cost: Cost }
@@ -151,7 +157,8 @@ fn try_split(design: Design, now: [Keymap], items: List<Id>) -> Split? {
   if outcome.keymaps.any(keymap => keymap.letter(submenu) is none) { return none }
 
   lost = count_disturbed(outcome.keymaps) - count_disturbed(now)
-  stranded = List.filled_by(now.size, at => count_stranded(outcome.keymaps[at]) - count_stranded(now[at]))
+  stranded =
+    List.filled_by(now.size, at => count_stranded(outcome.keymaps[at]) - count_stranded(now[at]))
   Split { items, outcome, relieved, disturbed: lost, stranded }
 }
 
