@@ -186,3 +186,11 @@ test "a crowded menu is offered a split exactly when some group or end would hel
   expect splits.is_empty() == helpful.is_empty()
   for split in splits { expect helpful.has(split.items) }
 }
+
+// In Japanese, the first way of sharing gives A to the submenu, and not to the two that can share
+// it.
+test "a split that only helps if letters are shared in the best way is still offered" {
+  entry = Entry { english: :am, japanese: :am, shape: :pinned }
+  others = [Shape.when_off, :when_on, :submenu].map(shape => Entry { ..entry, shape })
+  expect suggested(menu_of([entry, Entry { ..entry, english: :divider }] + others)) == ["am"]
+}
