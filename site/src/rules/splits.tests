@@ -171,9 +171,7 @@ fn places_to_split(items: [Item]) -> List<List<Item>> {
   found
 }
 
-test "a crowded menu is offered a split exactly when some group or end would help" (
-  entries: Entries,
-) {
+fn expect_a_split_if_any_helps(entries: [Entry]) {
   design = menu_of(entries)
   file = design.draft.items[0].id
   keymaps = keymaps_of(design)
@@ -185,6 +183,22 @@ test "a crowded menu is offered a split exactly when some group or end would hel
   splits = suggest(design, keymaps, file)
   expect splits.is_empty() == helpful.is_empty()
   for split in splits { expect helpful.has(split.items) }
+}
+
+test "a crowded menu is offered a split exactly when some group or end would help" (
+  entries: Entries,
+) {
+  expect_a_split_if_any_helps(entries)
+}
+
+test "so is one whose items all want the same two letters, however they're pinned and shared" {
+  var entries = List<Entry>()
+  for _ in 0..4 {
+    entries.push(Entry { english: :am, japanese: :am, shape: Shape.all[each(0..Shape.all.size)] })
+  }
+
+  entries.insert(each(1, 2, 3), Entry { english: :divider, japanese: :divider, shape: :plain })
+  expect_a_split_if_any_helps(entries)
 }
 
 // In Japanese, the first way of sharing gives A to the submenu, and not to the two that can share
