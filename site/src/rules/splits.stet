@@ -19,6 +19,10 @@ const max_suggestions = 3
 // at first.
 const max_ends = 16
 
+// Before giving up, an estimate may try this many ways of sharing letters. That's enough to settle
+// a short menu, and adds little to a long one.
+const last_patience = 16
+
 // `menu` is none for the menu bar. `languages` has those in which it's short of letters.
 pub data Crowding { menu: Id?, languages: List<Id> }
 
@@ -93,19 +97,19 @@ pub fn suggest(design: Design, keymaps: [Keymap], menu: Id?) -> List<Split> {
   // There's a suggestion whenever any run both seems to help and does.
   claim if result.is_empty() {
     every run in all_runs(design.draft.children(menu)) {
-      not estimate(design.draft, keymaps, menu, run).is_hopeful
+      not estimate(design.draft, keymaps, menu, run, last_patience).is_hopeful
         or try_split(design, keymaps, run) is none
     }
   }
 
   siblings = design.draft.children(menu)
-  usual = ranked(design.draft, keymaps, menu, usual_runs(siblings))
+  usual = ranked(design.draft, keymaps, menu, usual_runs(siblings), 0)
   splits = usual[..min(usual.size, max_suggestions)].filter_map(
     guess => try_split(design, keymaps, guess.items)
   )
   if not splits.is_empty() { return splits }
 
-  for guess in ranked(design.draft, keymaps, menu, all_runs(siblings)) {
+  for guess in ranked(design.draft, keymaps, menu, all_runs(siblings), last_patience) {
     if guess.is_hopeful and try_split(design, keymaps, guess.items) is some(split) {
       return [split]
     }
@@ -114,9 +118,15 @@ pub fn suggest(design: Design, keymaps: [Keymap], menu: Id?) -> List<Split> {
   []
 }
 
-fn ranked(draft: Draft, keymaps: [Keymap], menu: Id?, runs: [List<Id>]) -> List<Estimate> {
+fn ranked(
+  draft: Draft,
+  keymaps: [Keymap],
+  menu: Id?,
+  runs: [List<Id>],
+  patience: Int,
+) -> List<Estimate> {
   runs
-    .map(run => estimate(draft, keymaps, menu, run))
+    .map(run => estimate(draft, keymaps, menu, run, patience))
     .sorted_by(guess => (not guess.is_hopeful, guess.cost))
 }
 
@@ -203,9 +213,9 @@ fn ends(siblings: [Item], step: Int) -> List<List<Item>> {
 
 fn row_count(items: [Item]) -> Int { items.count(item => item.kind != :divider) }
 
-// Plans just this menu as it would be after the split, and takes the first way of sharing that
-// works. That's much quicker than trying the split out.
-fn estimate(draft: Draft, keymaps: [Keymap], menu: Id?, run: List<Id>) -> Estimate {
+// Plans just this menu as it would be after the split, and with no patience takes the first way of
+// sharing that works. That's much quicker than trying the split out.
+fn estimate(draft: Draft, keymaps: [Keymap], menu: Id?, run: List<Id>, patience: Int) -> Estimate {
   claim result.items == run
 
   var folded = copy draft
@@ -214,7 +224,7 @@ fn estimate(draft: Draft, keymaps: [Keymap], menu: Id?, run: List<Id>) -> Estima
   for keymap in keymaps {
     rows = folded.rows(keymap.language)
     prefix = if menu is some(id) { keymap.sequences.get(id) } else { some("") }
-    planned = plan(rows, menu, prefix, patience: 0)
+    planned = plan(rows, menu, prefix, patience: patience)
     cost = cost.plus(counting_menus_as_commands(planned.cost))
     for (at, letter) in planned.picks {
       if rows[at].id == draft.next_id {
