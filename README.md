@@ -15,6 +15,8 @@ It opens on a sample drawing app whose Tools menu is one letter short.
 - **Type** under a menu to add to it, or use Design › Paste an outline to bring in a whole app. An
   `&` in the outline marks a letter of your previous release. It only counts if the menus above it
   have one too, and the page warns of any that don't. A Uses column goes last.
+- **Merge** the next release's outline, or its translations, from the same dialog, and your pins,
+  switches and familiar sequences stay. Design › Download the outline makes one for translators.
 - **Click** an item to translate it, pin its letter, give it a usage count, or say when it's shown.
   Items that are shown in different states of one *switch*, such as Show Grid and Hide Grid, may
   share a letter.
@@ -39,6 +41,56 @@ Each edit is saved at once, though a browser that's killed can lose the last min
 asks before a reload takes a label, a name or a count that you're changing, or an outline that isn't
 loaded. If the saved design can't be read, the page says so, opens the sample, and offers what was
 saved as a download.
+
+## Merging an outline
+
+Paste an outline has two merges beside Replace the menus.
+
+- **Update the menus** makes your menus those of the outline, with its order and dividers. It adds,
+  moves and removes items. An item ends up a menu if it's on the bar, has lines under it, or matches
+  an empty menu, which is one without even a divider.
+- **Take its translations** adds, moves and removes no item, and skips lines that match nothing.
+
+In both, columns match languages by exact name, with repeats paired in order, and a column that's
+left over adds a language, last. The first column has to be your first language. A filled cell sets
+that translation or count, and a blank cell or a missing column leaves yours alone. An `&` mark is
+dropped, and pins or releases nothing. A bad line is refused as it is by Replace, and so is an
+outline with no menus, unless you have none either.
+
+A menu has no count of its own, so one on its line is ignored. A command that becomes a menu keeps
+its count, unused, in case it becomes a command again.
+
+**Lines match items** by the exact label in the first language, without its mark.
+
+1. A label that's on just one line and on just one of your items matches wherever each is.
+2. Any other line matches the item with its label in the menu that its own menu matched. The bar
+   matches the bar. Repeats pair in order.
+
+The page guesses no further. So a reworded item looks removed and added, and so does a repeated label
+that changes menus. In an update's preview you can pair an added line with a removed item, and unpair
+them. That item then takes the line's label, and rule 2 applies inside it. Pairs last while the
+preview is open, and one lapses if another tab deletes its item or gives either half a match.
+
+**The preview** lists what would change, or says that nothing would, and follows another tab's saves.
+Apply is one edit, for one Undo. Cancel or Escape changes nothing, and keeps the outline's text.
+
+- A menu's order changes if the items that stay in it come in a new order. Its dividers change if
+  there are more or fewer, or they fall elsewhere among those items.
+- The blank translations that get filled and the sequences that change are those of items that you
+  keep. A count of 0 is listed like any other.
+- A merge that a kept item's pin couldn't survive can't be applied, even in part. The preview names
+  every such pin, with its item, language and line, and has no sequences until they're mended.
+
+These always hold:
+
+- An item that a merge keeps has the same pins, condition and released sequences afterward.
+- Apply does just what its preview showed.
+- Merging a design's own downloaded outline, either way, changes nothing.
+
+**The downloaded outline** has every language, item, divider and count, with untranslated cells blank
+and no letters marked. A plain `&` is written `&&`. Any other character that would be misread is
+written by its number, as in HTML, so `A | B` is `A &#124; B` and the label `--` is `&#45;-`. Both
+merges and Replace read such numbers back.
 
 ## How letters are chosen
 
