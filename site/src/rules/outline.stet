@@ -9,7 +9,7 @@
 // Tabs may stand for the bars, so that the columns can be pasted from a spreadsheet.
 import unicode
 import ./design { Design }
-import ./draft { Cell, Draft, Item, Language }
+import ./draft { Cell, Draft, Item, Kind, Language }
 import ./edits { tidy }
 import ./flaws { max_depth }
 import ./letters { Letter, letter_of }
@@ -21,17 +21,25 @@ pub data Mistake { line: Int, message: Text }
 // each such letter, in each language.
 pub data Reading { design: Design, unused_marks: List<Int> }
 
-data Marked { label: Text, letter: Letter? }
-data OpenItem { position: Size, indent: Text }
+// The label is empty if its cell was blank.
+pub data Marked { label: Text, letter: Letter? }
 
-// `above` has the items that the next line could go inside, outermost first.
+// `parent` is the number of the line that it's under. There's a cell for each language, except that
+// a divider has none.
+pub data Line { key number: Int, parent: Int?, kind: Kind, cells: List<Marked>, uses: Uses? }
+
+// What an outline says, before it's made into a design or merged into one.
+pub data Outline { languages: List<Text>, lines: List<Line> = [] }
+
+data OpenLine { position: Size, indent: Text }
+
+// `above` has the lines that the next one could go inside, outermost first.
 type Reader {
   separator: Ascii,
-  draft: Draft,
+  outline: Outline,
   column_count: Size,
   uses_column: Size?,
-  above: List<OpenItem> = [],
-  unused_marks: List<Int> = [],
+  above: List<OpenLine> = [],
   line: Int,
 }
 
@@ -39,59 +47,67 @@ pub fn read_outline(text: Str) -> Design fails Mistake { reading_of(text).design
 
 pub fn reading_of(text: Str) -> Reading fails Mistake {
   lines = text.lines()
+  var reader = Reader(lines)
+  reader.read_items(lines)
+  reader.require_menus()
+
+  (draft, unused_marks) = draft_of(reader.outline)
+  design = Design(draft) catch flaw { fail reader.mistake(flaw.explain(draft)) }
+  Reading { design, unused_marks }
+}
+
+// Reads as far as the line that names the languages.
+fn Reader.new(lines: [Str]) -> Reader {
   first = lines.find_where(line => not tidy(line).is_empty())
     else fail Mistake { line: 1, message: "Begin with a line that names the languages." }
 
-  var reader = Reader(lines[first], first + 1)
-  for at in first + 1..lines.size {
-    reader.line = at + 1
-    if not tidy(lines[at]).is_empty() { reader.read_item(lines[at]) }
-  }
-
-  if reader.draft.items.is_empty() { fail reader.mistake("Put the menus below the languages.") }
-  if not reader.draft.shipped.is_empty() { reader.draft.release = 1 }
-  design = Design(reader.draft) catch flaw { fail reader.mistake(flaw.explain(reader.draft)) }
-  Reading { design, unused_marks: reader.unused_marks }
-}
-
-fn Reader.new(header: Str, line: Int) -> Reader {
+  (header, line) = (lines[first], first + 1)
   separator: Ascii = if header.trim().has('\t') and not header.has('|') { '\t' } else { '|' }
   names = header.trim().split(separator).map(tidy)
   uses_column = if names.last()?.lower_ascii() == "uses" { some(names.size - 1) } else { none }
-  languages =
-    List.filled_by(uses_column else names.size, at => Language { id: at, name: names[at] })
+  languages = names[..uses_column else names.size].list()
   if languages.is_empty() or names.has("") or header.has('&') {
     fail Mistake { line, message: "Name the languages first, as in “English | Deutsch | Uses”." }
   }
 
-  draft = Draft { languages, next_id: languages.size }
-  Reader { separator, draft, column_count: names.size, uses_column, line }
+  Reader { separator, outline: Outline { languages }, column_count: names.size, uses_column, line }
 }
 
 fn Reader.mistake(self, message: Str) -> Mistake { Mistake { line: @line, message } }
 
-fn Reader.read_item(edit self, line: Str) {
-  var cells = line.split(@separator).map(tidy)
+fn Reader.require_menus(self) {
+  if @outline.lines.is_empty() { fail @mistake("Put the menus below the languages.") }
+}
+
+fn Reader.read_items(edit self, lines: [Str]) {
+  for line in lines[@line..] {
+    @line += 1
+    if not tidy(line).is_empty() { @read_item(line) }
+  }
+}
+
+fn Reader.read_item(edit self, text: Str) {
+  var cells = text.split(@separator).map(tidy)
   while cells.size > 1 and cells.last() == "" { _ = cells.pop() }
   if cells.size > @column_count { fail @mistake("It has more columns than the first line.") }
   if cells[0].is_empty() {
-    fail @mistake("It needs a label in {@draft.languages[0].name}.")
+    fail @mistake("It needs a label in {@outline.languages[0]}.")
   }
 
-  indent = indent_of(line)
+  indent = indent_of(text)
   parent = @open_parent(indent)
-  var item = Item { id: @draft.new_id(), parent }
+  var line = Line { number: @line, parent, kind: :command, cells: [], uses: none }
   if cells[0].bytes.all(byte => byte == '-') {
     if parent is none { fail @mistake("A divider has to be indented under a menu.") }
-    item.kind = :divider
+    line.kind = :divider
   } else {
-    if parent is none { item.kind = :menu }
-    if parent is not none { item.uses = @read_uses(cells) }
-    @read_labels(item, cells)
+    if parent is none { line.kind = :menu }
+    line.uses = @read_uses(cells, is_on_bar: parent is none)
+    line.cells = List.filled_by(@outline.languages.size, at => read_marked(cells.get(at) else ""))
   }
 
-  @above.push(OpenItem { position: @draft.items.size, indent })
-  @draft.items.push(item)
+  @above.push(OpenLine { position: @outline.lines.size, indent })
+  @outline.lines.push(line)
 }
 
 // A web page indents with no-break spaces, which are as wide as plain ones.
@@ -100,9 +116,8 @@ fn indent_of(line: Str) -> Text {
   indent.replace("\u{a0}", " ")
 }
 
-// Finds the nearest line above that's indented less, which is thereby a menu. A menu's use is that
-// of its commands, so any count of its own is dropped.
-fn Reader.open_parent(edit self, indent: Str) -> Id? {
+// Finds the nearest line above that's indented less, which is thereby a menu.
+fn Reader.open_parent(edit self, indent: Str) -> Int? {
   // There's no telling how many spaces a tab stands for.
   if @above.any(
     open => not indent.starts_with(open.indent) and not open.indent.starts_with(indent)
@@ -113,38 +128,21 @@ fn Reader.open_parent(edit self, indent: Str) -> Id? {
   @above.retain(open => open.indent.size < indent.size)
   position = try @above.last()?.position
   if @above.size == max_depth { fail @mistake("Menus can be nested only {max_depth} deep.") }
-  if @draft.items[position].kind == :divider { fail @mistake("It's indented under a divider.") }
+  if @outline.lines[position].kind == :divider { fail @mistake("It's indented under a divider.") }
 
-  edit menu = @draft.items[position]
-  menu = Item { ..menu, kind: :menu, uses: 0 }
-  menu.id
+  @outline.lines[position].kind = :menu
+  @outline.lines[position].number
 }
 
-fn Reader.read_uses(self, cells: [Text]) -> Uses {
-  typed = cells.get(@uses_column else return 0) else return 0
-  count = typed.replace(",", "").to_int() else -1
-  Uses.of(count) else fail @mistake("“{typed}” isn't a count from 0 to 1,000,000,000.")
-}
-
-fn Reader.read_labels(edit self, item: Item, cells: [Text]) {
-  for at in 0..@draft.languages.size {
-    cell = Cell { item: item.id, language: @draft.languages[at].id }
-    typed = cells.get(at) else ""
-    marked = read_marked(if typed.is_empty() { cells[0] } else { typed })
-    if not typed.is_empty() { @draft.labels[cell] = marked.label }
-
-    letter = marked.letter else continue
-    start = if item.parent is some(menu) {
-      @draft.shipped.get(Cell { ..cell, item: menu }) else {
-        @unused_marks.push(@line)
-        continue
-      }
-    } else {
-      ""
-    }
-
-    @draft.shipped[cell] = "{start}{letter}"
+// A menu on the bar needs no count, so a bad one there is no mistake.
+fn Reader.read_uses(self, cells: [Text], is_on_bar: Bool = false) -> Uses? {
+  typed = try cells.get(try @uses_column)
+  uses = Uses.of(typed.replace(",", "").to_int() else -1)
+  if uses is none and not is_on_bar {
+    fail @mistake("“{typed}” isn't a count from 0 to 1,000,000,000.")
   }
+
+  uses
 }
 
 fn read_marked(typed: Str) -> Marked {
@@ -166,3 +164,48 @@ fn read_marked(typed: Str) -> Marked {
 }
 
 fn first_letter(text: Str) -> Letter? { letter_of(try text.char_list().first()) }
+
+// Also returns the lines of the unused marks.
+fn draft_of(outline: Outline) -> (Draft, List<Int>) {
+  languages =
+    List.filled_by(outline.languages.size, at => Language { id: at, name: outline.languages[at] })
+  var draft = Draft { languages, next_id: languages.size }
+  var ids = Map<Int, Id>(), unused_marks = List<Int>()
+  for line in outline.lines {
+    // A menu's use is that of its commands, so any count of its own is dropped.
+    uses: Uses = if line.kind == :command { line.uses else 0 } else { 0 }
+    item = Item {
+      id: draft.new_id(),
+      parent: line.parent.map(it => ids[it]),
+      kind: line.kind,
+      uses,
+    }
+
+    ids[line.number] = item.id
+    draft.items.push(item)
+    add_labels(edit draft, item, line, edit unused_marks)
+  }
+
+  if not draft.shipped.is_empty() { draft.release = 1 }
+  (draft, unused_marks)
+}
+
+fn add_labels(edit draft: Draft, item: Item, line: Line, edit unused_marks: List<Int>) {
+  for at, marked in line.cells {
+    cell = Cell { item: item.id, language: draft.languages[at].id }
+    is_blank = marked.label.is_empty()
+    if not is_blank { draft.labels[cell] = marked.label }
+
+    letter = (if is_blank { line.cells[0].letter } else { marked.letter }) else continue
+    start = if item.parent is some(menu) {
+      draft.shipped.get(Cell { ..cell, item: menu }) else {
+        unused_marks.push(line.number)
+        continue
+      }
+    } else {
+      ""
+    }
+
+    draft.shipped[cell] = "{start}{letter}"
+  }
+}

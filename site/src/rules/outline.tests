@@ -102,10 +102,10 @@ table Indent | text: Str {
 }
 
 type Depth = Int where 0 <= it <= 3
-data Line { depth: Depth, indent: Indent }
+data Indented { depth: Depth, indent: Indent }
 
 // Returns the outline, and the path that someone would read for each of its items.
-fn drawn(lines: [Line]) -> (Text, List<Text>) {
+fn drawn(lines: [Indented]) -> (Text, List<Text>) {
   var outline = "English\nFile", paths: List<Text> = ["File"], above: List<Text> = ["File"]
   for at, line in lines {
     above.truncate(min(line.depth, above.size))
@@ -125,12 +125,12 @@ test "an outline is read as the tree that it shows, whatever it's indented with"
   depths: List<Depth>,
   indent: Indent,
 ) {
-  (outline, paths) = drawn(depths.map(depth => Line { depth, indent }))
+  (outline, paths) = drawn(depths.map(depth => Indented { depth, indent }))
   expect paths_in(read_outline(outline)) == paths
 }
 
 test "an outline that mixes its indents is read as the tree that it shows, or refused" (
-  lines: List<Line>,
+  lines: List<Indented>,
 ) {
   (outline, paths) = drawn(lines)
   design = read_outline(outline) catch _ {
