@@ -9,7 +9,7 @@ import widgets/menus
 import widgets/toasts
 import ./fields { UnsavedTyping }
 import ./rules/design { Design }
-import ./rules/outline { reading_of }
+import ./rules/outline { outline_of, reading_of }
 import ./rules/sample { inkwell }
 import ./workspace
 
@@ -68,6 +68,7 @@ pub view DesignMenu() {
   <menus.Menu class="ghost" aria-label="Design">
     view label() { "Design" <Icon name={icons.chevron_down}/> }
     <menus.MenuItem on.click={ask_for_outline()}>"Paste an outline…"</menus.MenuItem>
+    <menus.MenuItem on.click={download_outline()}>"Download the outline"</menus.MenuItem>
     <menus.MenuItem on.click={@prompt = :file}>"Open a saved design…"</menus.MenuItem>
     <menus.MenuItem on.click={download()}>"Save a copy"</menus.MenuItem>
     <hr/>
@@ -78,6 +79,10 @@ pub view DesignMenu() {
 
 fn download() {
   Files.download(File([json.encode(workspace.design)], "menus.json"))
+}
+
+fn download_outline() {
+  Files.download(File([outline_of(workspace.draft)], "menus.txt"))
 }
 
 pub view UnreadableNotice() {

@@ -68,6 +68,19 @@ test "the browser asks before a reload takes an outline that hasn't been loaded"
   expect tab.browser_messages().size == 1
 }
 
+test "the downloaded outline has the menus as they are now" {
+  tab = open_tab("/")
+  paste(tab, "English | Deutsch | Uses\n&Game | &Spiel\n  &New | | 5")
+  enter(tab, "Add to Game", "A | B")
+  choose(tab, "Download the outline")
+  expect tab.downloads()[0].text().lines() == [
+    "English      | Deutsch | Uses",
+    "Game         | Spiel",
+    "  New        |         | 5",
+    "  A &#124; B |         | 0",
+  ]
+}
+
 test "the example in the outline's field is one that can be read" {
   expect read_outline(example_outline).draft.items.size == 5
 }

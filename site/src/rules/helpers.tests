@@ -48,6 +48,25 @@ pub fn listing(design: Design, language: Size = 0) -> Text {
     .join(" ")
 }
 
+// Pieces of text that mean something in an outline, or that reading one would tidy away.
+pub table Awkward | text: Str {
+  letter | "e"
+  bar | "|"
+  dash | "-"
+  mark | "&"
+  number | "#124;"
+  uses | "Uses"
+  space | " "
+  no_break | "\u{a0}"
+  tab | "\t"
+  line_feed | "\n"
+  carriage_return | "\r"
+  accent | "\u{301}"
+  byte_order_mark | "\u{feff}"
+}
+
+pub fn spelled(pieces: [Awkward]) -> Text { pieces.map(piece => "{piece.text}").join("") }
+
 // An app of 330 commands in six languages, with made-up labels. Its first menu has 40 commands,
 // which is more than the alphabet, and in every menu six commands depend on a switch.
 pub fn large_design() -> Design {

@@ -1,4 +1,4 @@
-// Reads menus from an indented outline, with a column for each language:
+// Reads and writes menus as an indented outline, with a column for each language:
 //
 //     English | Deutsch | Uses
 //     &File   | &Datei
@@ -6,6 +6,7 @@
 //       ---
 //
 // An & marks the letter of the previous release, as it does in Windows and Qt, and && is a plain &.
+// Any character can be given by its number, as in HTML, so &#124; is a bar that ends no column.
 // Tabs may stand for the bars, so that the columns can be pasted from a spreadsheet.
 import unicode
 import ./design { Design }
@@ -65,12 +66,30 @@ fn Reader.new(lines: [Str]) -> Reader {
   separator: Ascii = if header.trim().has('\t') and not header.has('|') { '\t' } else { '|' }
   names = header.trim().split(separator).map(tidy)
   uses_column = if names.last()?.lower_ascii() == "uses" { some(names.size - 1) } else { none }
-  languages = names[..uses_column else names.size].list()
-  if languages.is_empty() or names.has("") or header.has('&') {
+  languages = names[..uses_column else names.size].map(name => read_name(name) else "")
+  if languages.is_empty() or languages.any(name => name.is_blank()) {
     fail Mistake { line, message: "Name the languages first, as in “English | Deutsch | Uses”." }
   }
 
   Reader { separator, outline: Outline { languages }, column_count: names.size, uses_column, line }
+}
+
+// A mark suggests that the line is a menu's, so the only & in a name is one that begins a number.
+fn read_name(typed: Str) -> Text? {
+  var name = "", rest = typed
+  while rest.next_char() is some(character) {
+    name.push_char(if character == '&' { try read_numbered(edit rest) } else { character })
+  }
+
+  name
+}
+
+// Takes the rest of a character such as &#124; from just after its &, if it's there.
+fn read_numbered(edit rest: Str) -> Char? {
+  (digits, some(after)) = (try rest.strip_prefix("#")).cut(';') else return none
+  character = try Char.of(try u32.of(try digits.parse_digits(10)))
+  rest = after
+  character
 }
 
 fn Reader.mistake(self, message: Str) -> Mistake { Mistake { line: @line, message } }
@@ -151,6 +170,9 @@ fn read_marked(typed: Str) -> Marked {
     if character == '&' {
       if rest.strip_prefix("&") is some(after) {
         rest = after
+      } else if read_numbered(edit rest) is some(numbered) {
+        marked.label.push_char(numbered)
+        continue
       } else if marked.letter is none and first_letter(rest) is some(letter) {
         marked.letter = letter
         continue
@@ -208,4 +230,58 @@ fn add_labels(edit draft: Draft, item: Item, line: Line, edit unused_marks: List
 
     draft.shipped[cell] = "{start}{letter}"
   }
+}
+
+// Every language, item, divider and count, in columns that line up. No letters are marked.
+pub fn outline_of(draft: Draft) -> Text {
+  header = draft.languages.map(language => written(language.name, "&#38;")) + ["Uses"]
+  rows = [header] + rows_below(draft, none, "")
+  widths = List.filled_by(header.size, at => width_of_column(rows, at))
+  var text = ""
+  for row in rows {
+    cells = List.filled_by(row.size, at => row[at] + " ".repeat(widths[at] - row[at].char_count()))
+    text.add("{cells.join(" | ").trim_end()}\n")
+  }
+
+  text
+}
+
+fn width_of_column(rows: [List<Text>], at: Int) -> Int {
+  rows.filter_map(row => row.get(at)?.char_count()).max() else panic("the header has every column")
+}
+
+fn rows_below(draft: Draft, menu: Id?, indent: Str) -> List<List<Text>> {
+  draft.children(menu).flat_map(item => {
+    if item.kind == :divider { return [["{indent}---"]] }
+    var row = draft.languages.map(language => {
+      written(draft.labels.get(Cell { item: item.id, language: language.id }) else "", "&&")
+    })
+
+    row[0] = "{indent}{row[0]}"
+    if item.kind == :command { return [row + ["{item.uses}"]] }
+    [row] + rows_below(draft, item.id, "{indent}  ")
+  })
+}
+
+// Writes a label or a name so that it reads back just as it is. Only a file that was edited by hand
+// can have one that isn't tidy.
+fn written(text: Str, ampersand: Str) -> Text {
+  is_tidy = tidy(text) == text
+  is_dashes = text.bytes.all(byte => byte == '-')
+  var cell = ""
+  for character in text.chars {
+    is_misread = character == '|'
+      or character < ' '
+      or (is_dashes and cell.is_empty())
+      or (not is_tidy and character is not '!'..='~')
+    if is_misread {
+      cell.add("&#{u32(character)};")
+    } else if character == '&' {
+      cell.add(ampersand)
+    } else {
+      cell.push_char(character)
+    }
+  }
+
+  cell
 }

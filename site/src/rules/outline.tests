@@ -1,4 +1,4 @@
-import ./helpers { listing }
+import ./helpers { Awkward, listing, spelled }
 
 test "indents make submenus, and an & marks the previous release's letter" {
   design = read_outline("""
@@ -139,4 +139,61 @@ test "an outline that mixes its indents is read as the tree that it shows, or re
   }
 
   expect paths_in(design) == paths
+}
+
+test "an outline is written with every language, item, divider and count, and no marks" {
+  design = read_outline("""
+    English | Français | Polski | Uses
+    &File | É&dition
+      &Save | | Zapisz | 1,200
+      ---
+      R&&D
+        A &#124; B
+        &#45;- | | | 7
+    """)
+  expect outline_of(design.draft).lines() == [
+    "English        | Français | Polski | Uses",
+    "File           | Édition  |",
+    "  Save         |          | Zapisz | 1200",
+    "  ---",
+    "  R&&D         |          |",
+    "    A &#124; B |          |        | 0",
+    "    &#45;-     |          |        | 7",
+  ]
+
+  expect paths_in(design)[4..] == ["File › R&D › A | B", "File › R&D › --"]
+}
+
+test "only a whole number of a real character is read as one" {
+  for typed in ["&#", "&#;", "&#12", "&#x7c;", "&#+9;", "&#55296;", "&#99999999999999999999;"] {
+    expect read_marked(typed).label == typed
+    expect read_outline("English{typed}\nFile") fails Mistake { line: 1, .. }
+  }
+
+  expect read_marked("&&#124;").label == "&#124;"
+  expect read_outline("English\nFile\n  &#32;") fails Mistake { line: 3, .. }
+  expect read_outline("&#32;\nFile") fails Mistake { line: 1, .. }
+}
+
+fn expect_to_read_back(text: Str) {
+  var draft = copy read_outline("A | B | Uses\nFile | Datei\n  Save | Sichern | 5").draft
+  for edit language in draft.languages { language.name = text }
+  for _, edit label in draft.labels { label = text }
+  expect read_outline(outline_of(draft)).draft == draft
+}
+
+test "a label or a language's name survives the trip, however awkward" (pieces: List<Awkward>) {
+  if not spelled(pieces).is_blank() { expect_to_read_back(spelled(pieces)) }
+}
+
+test "so does any other text" (text: Text) {
+  if not text.is_blank() { expect_to_read_back(text) }
+}
+
+test "so does every pair of awkward pieces" {
+  for first in Awkward.all {
+    for text in [spelled([first])] + Awkward.all.map(second => spelled([first, second])) {
+      if not text.is_blank() { expect_to_read_back(text) }
+    }
+  }
 }
