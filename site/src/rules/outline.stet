@@ -29,6 +29,9 @@ pub data Marked { label: Text, letter: Letter? }
 // a divider has none.
 pub data Line { key number: Int, parent: Int?, kind: Kind, cells: List<Marked>, uses: Uses? }
 
+// The label in the first language, which is only empty for a divider.
+pub fn Line.label(self) -> Text { @cells.first()?.label else "" }
+
 // What an outline says, before it's made into a design or merged into one.
 pub data Outline { languages: List<Text>, lines: List<Line> = [] }
 
@@ -55,6 +58,20 @@ pub fn reading_of(text: Str) -> Reading fails Mistake {
   (draft, unused_marks) = draft_of(reader.outline)
   design = Design(draft) catch flaw { fail reader.mistake(flaw.explain(draft)) }
   Reading { design, unused_marks }
+}
+
+// Reads an outline that's to be merged into this draft.
+pub fn outline_for(draft: Draft, text: Str) -> Outline fails Mistake {
+  lines = text.lines()
+  var reader = Reader(lines)
+  first = draft.languages[0].name
+  if reader.outline.languages[0] != first {
+    fail reader.mistake("The first column has to be {first}, which is your first language.")
+  }
+
+  reader.read_items(lines)
+  if not draft.items.is_empty() { reader.require_menus() }
+  reader.outline
 }
 
 // Reads as far as the line that names the languages.

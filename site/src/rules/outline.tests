@@ -71,6 +71,21 @@ test "a mistake is reported with its line" {
   expect read_outline("English\n{steps.join("\n")}") fails Mistake { line: 14, .. }
 }
 
+test "for a merge, the first column is checked first, and then each line as usual" {
+  draft = read_outline("English | Deutsch\nFile").draft
+  for rest in ["", "\nDatei | File", "\n | File"] {
+    expect outline_for(draft, "\nDeutsch | English{rest}") fails Mistake {
+      line: 2,
+      message: "The first column has to be English, which is your first language.",
+    }
+  }
+
+  expect outline_for(draft, "english\nFile") fails Mistake { line: 1, .. }
+  expect outline_for(draft, "English | Uses\nFile\n  Save | lots") fails Mistake { line: 3, .. }
+  expect outline_for(draft, "English") fails Mistake { line: 1, .. }
+  expect outline_for(Design.blank().draft, "English").lines.is_empty()
+}
+
 table Piece | text: Str {
   word      | "ab"
   mark      | "&"
