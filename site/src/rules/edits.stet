@@ -5,6 +5,7 @@ import ./draft { Cell, Draft, Item, Kind, Language, State, Switch }
 import ./flaws { Flaw }
 import ./keymap { Keymap, keymaps_of }
 import ./letters { Letter, is_one_key }
+import ./merge { Merge, merge_into }
 import ./rows { Condition, Id, Sequence, Uses }
 
 // The item goes into `parent`, or onto the menu bar. It comes just before `before`, or else last.
@@ -26,6 +27,7 @@ pub type Edit =
   // These two take the id of a switch or a state, and `rename` that of a language too.
   | remove_switch_or_state(id: Id)
   | rename(id: Id, name: Text)
+  | merge(Merge)
   | ship
 
 // Returns the design with the edit made, or fails with the flaw that it would have.
@@ -91,6 +93,7 @@ pub fn apply(design: Design, change: Edit) -> Design fails Flaw {
     :add_state(switch, name) => add_state(edit draft, switch, name)
     :remove_switch_or_state(id) => remove_switch_or_state(edit draft, id)
     :rename(id, name) => rename(edit draft, id, tidy(name))
+    :merge(merge) => _ = merge_into(edit draft, merge)
     :ship => {
       draft.shipped = all_sequences(keymaps_of(design))
       draft.release += 1
@@ -151,7 +154,7 @@ fn remove(edit draft: Draft, id: Id) {
   forget(edit draft, cell => gone.has(cell.item))
 }
 
-fn forget(edit draft: Draft, is_gone: fn(Cell) -> Bool) {
+pub fn forget(edit draft: Draft, is_gone: fn(Cell) -> Bool) {
   draft.labels.retain((cell, _) => not is_gone(cell))
   draft.pins.retain((cell, _) => not is_gone(cell))
   draft.shipped.retain((cell, _) => not is_gone(cell))

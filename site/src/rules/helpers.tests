@@ -1,12 +1,15 @@
 // Lets tests speak of items by their labels in the first language.
 import random
+import ./counterparts { Pair }
 import ./design { Design }
 import ./draft { Cell, Item, Kind }
 import ./edits { Edit, apply }
-import ./outline { read_outline }
+import ./merge { Merge, Way }
+import ./outline { outline_for, read_outline }
 import ./rows { Condition, Id }
 
 pub const english = 0
+pub const german = 1
 
 pub fn id_of(design: Design, label: Str) -> Id {
   design.draft.items.first_where(item => design.draft.label(item.id, english) == label)?.id
@@ -46,6 +49,45 @@ pub fn listing(design: Design, language: Size = 0) -> Text {
       item => "{draft.label(item.id, draft.languages[language].id)}={sequences.get(item.id) else "?"}"
     )
     .join(" ")
+}
+
+pub const starting_outline = """
+  English     | Deutsch     | Uses
+  &File       | &Datei
+    &New      | &Neu        | 900
+    &Print    | &Drucken    | 120
+    &Options  | &Optionen   | 30
+  &View       | &Ansicht
+    Show &Grid | &Raster ein | 200
+    Hide &Grid | &Raster aus | 200
+    &Zoom     | &Zoom       | 40
+  """
+
+// The grid commands are never seen together. New is pinned to N in English, and in Deutsch, Print
+// is pinned to D and Zoom to Z.
+pub fn starting_design() -> Design {
+  var design = read_outline(starting_outline)
+  change(edit design, :add_switch("Grid", ["Hidden", "Showing"]))
+  switch = copy design.draft.switches[0]
+  for at, label in ["Show Grid", "Hide Grid"] {
+    condition = Condition { switch: switch.id, states: [switch.states[at].id] }
+    change(edit design, :set_condition(id_of(design, label), condition))
+  }
+
+  change(edit design, :pin(cell_of(design, "New"), 'N'))
+  change(edit design, :pin(Cell { item: id_of(design, "Print"), language: german }, 'D'))
+  change(edit design, :pin(Cell { item: id_of(design, "Zoom"), language: german }, 'Z'))
+  design
+}
+
+// Each pair has a line's number and an item's label.
+pub fn update(design: Design, text: Str, pairs: [(Int, Str)] = []) -> Merge {
+  made = pairs.map(((line, label)) => Pair { line, item: id_of(design, label) })
+  Merge { way: :update(made), outline: outline_for(design.draft, text) }
+}
+
+pub fn translations(design: Design, text: Str) -> Merge {
+  Merge { way: Way.translations, outline: outline_for(design.draft, text) }
 }
 
 // Pieces of text that mean something in an outline, or that reading one would tidy away.

@@ -58,7 +58,7 @@ pub fn assign(rows: List<Row>) -> Assignment {
 fn reach(rows: [Row], sequences: Map<Id, Sequence>) -> (Int, Int, Int) {
   reached = rows.filter(row => sequences.has(row.id))
   menus = reached.count(row => row.is_menu)
-  (reached.size - menus, reached.sum(row => row.uses), menus)
+  (reached.size - menus, reached.sum(row => row.own_uses()), menus)
 }
 
 fn Plan.letters(self, row_count: Size) -> List<Letter?> {
@@ -190,7 +190,7 @@ fn cost_of_losing(row: Row) -> Cost {
   Cost {
     out_of_reach: if row.is_menu { 0 } else { 1 },
     disturbed: if row.is_familiar() { 1 } else { 0 },
-    uses_affected: row.uses,
+    uses_affected: row.own_uses(),
     menus_out_of_reach: if row.is_menu { 1 } else { 0 },
   }
 }
