@@ -11,7 +11,8 @@ pub type Trial = allowed(Outcome) | refused(Flaw)
 // `keymaps` and `changes` each have an entry for every language.
 pub data Outcome { design: Design, keymaps: List<Keymap>, changes: List<List<Change>> }
 
-// `now` has the keymaps of the design as it stands. The edit mustn't add or remove a language.
+// `now` has the keymaps of the design as it stands. The edit mustn't remove a language, and one that
+// it adds has no sequences to change.
 pub fn try_out(design: Design, now: [Keymap], change: Edit) -> Trial {
   require now.size == design.draft.languages.size
 
@@ -22,13 +23,17 @@ pub fn try_out(design: Design, now: [Keymap], change: Edit) -> Trial {
       and outcome.keymaps == keymaps_of(outcome.design)
       and outcome.changes.size == outcome.keymaps.size
       and every at, changes in outcome.changes {
-        are_the_changes(changes, now[at], outcome.keymaps[at])
+        if at < now.size {
+          are_the_changes(changes, now[at], outcome.keymaps[at])
+        } else {
+          changes.is_empty()
+        }
       }
   }
 
   edited = apply(design, change) catch flaw { return :refused(flaw) }
   keymaps = keymaps_of(edited)
-  changes = List.filled_by(keymaps.size, at => differences(now[at], keymaps[at]))
+  changes = List.filled_by(keymaps.size, at => if at < now.size { differences(now[at], keymaps[at]) } else { [] })
   :allowed(Outcome { design: edited, keymaps, changes })
 }
 
