@@ -4,6 +4,7 @@
 @import "./styles/side.css";
 @import "./styles/inspector.css";
 @import "./styles/dialogs.css";
+@import "./styles/merge.css";
 @import "./styles/rehearsal.css";
 @import "./styles/narrow.css";
 

@@ -8,8 +8,10 @@ import widgets/dialog
 import widgets/menus
 import widgets/toasts
 import ./fields { UnsavedTyping }
+import ./merging { MergeDialog }
 import ./rules/design { Design }
-import ./rules/outline { outline_of, reading_of }
+import ./rules/merge { Merge, Way }
+import ./rules/outline { outline_for, outline_of, reading_of }
 import ./rules/sample { inkwell }
 import ./workspace
 
@@ -25,7 +27,7 @@ const example_outline = """
 // A design that's on its way in. `outline` is the text that it was read from, if any.
 data Incoming { design: Design, news: Text, outline: Text? = none, unused_marks: List<Int> = [] }
 
-type Prompt = outline | file | replace(Incoming)
+type Prompt = outline | file | replace(Incoming) | merge(Way)
 
 var prompt: Prompt? = none
 
@@ -62,6 +64,13 @@ fn load(incoming: Incoming) {
   if incoming.outline is some(text) { @loaded_outline = text }
   toasts.show(if is_new { "{news} Undo brings back what was here." } else { news })
   warn_of_unused_marks(incoming.unused_marks)
+}
+
+fn apply_merge(merge: Merge) {
+  if not workspace.make(:merge(merge)) { return }
+  @prompt = none
+  @loaded_outline = @outline_text
+  toasts.show("The outline is merged. Undo takes it all back.")
 }
 
 pub view DesignMenu() {
@@ -101,6 +110,13 @@ pub view FileDialogs() {
     some(:outline) => <OutlineDialog/>
     some(:file) => <OpenDialog/>
     some(:replace(incoming)) => <ReplaceDialog incoming={incoming}/>
+    some(:merge(way)) => <MergeDialog
+      text={@outline_text}
+      way={way}
+      on.apply={apply_merge(value)}
+      on.back={@prompt = :outline}
+      on.close={@prompt = none}
+    />
     none => {}
   }
   if not @outline_text.is_blank() and @outline_text != @loaded_outline { <UnsavedTyping/> }
@@ -121,7 +137,7 @@ view OutlineDialog() {
 
   fn read() {
     reading = reading_of(@outline_text) catch mistake {
-      @problem = "Line {mistake.line}: {mistake.message}"
+      @problem = mistake.explain()
       return
     }
 
@@ -131,6 +147,15 @@ view OutlineDialog() {
       outline: @outline_text,
       unused_marks: reading.unused_marks,
     })
+  }
+
+  fn preview(way: Way) {
+    _ = outline_for(workspace.draft, @outline_text) catch mistake {
+      @problem = mistake.explain()
+      return
+    }
+
+    @prompt = :merge(way)
   }
 
   <dialog.Dialog class="outline" aria-label="Paste an outline" on.close={@prompt = none}>
@@ -145,9 +170,18 @@ view OutlineDialog() {
       wrap="off"
       value={edit @outline_text}
     ></textarea>
+    <p class="muted">
+      "Updating the menus or taking the translations keeps your pins, switches and familiar sequences, and shows a preview first. Replacing starts over from the outline."
+    </p>
     if @problem is some(message) { <p class="alert danger" role="alert">{message}</p> }
     <footer>
       <button on.click={@prompt = none}>"Cancel"</button>
+      <button disabled={@outline_text.is_blank()} on.click={preview(:update([]))}>
+        "Update the menus"
+      </button>
+      <button disabled={@outline_text.is_blank()} on.click={preview(:translations)}>
+        "Take its translations"
+      </button>
       <button class="primary" disabled={@outline_text.is_blank()} on.click={read()}>
         "Replace the menus"
       </button>

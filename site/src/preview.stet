@@ -4,6 +4,7 @@ import ./crowding
 import ./moving
 import ./parts { Shift }
 import ./rules/changes { Change }
+import ./rules/rows { Row }
 import ./rules/trial { Outcome, Trial, try_out }
 import ./workspace
 
@@ -48,14 +49,16 @@ view Consequences(outcome: Outcome) {
   for at in @positions {
     <h3>{workspace.draft.languages[at].name}</h3>
     <ul class="changes">
-      for change in outcome.changes[at] { <Consequence change={change} position={at}/> }
+      for change in outcome.changes[at] {
+        if workspace.keymaps[at].row(change.item) is some(row) {
+          <Consequence change={change} row={row}/>
+        }
+      }
     </ul>
   }
 }
 
-view Consequence(change: Change, position: Size) {
-  row = workspace.keymaps[position].row(change.item) else return
-
+pub view Consequence(change: Change, row: Row) {
   <li>
     <span class="what"><bdi>{row.label}</bdi></span>
     if change.after is none {

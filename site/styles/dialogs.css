@@ -25,6 +25,7 @@ dialog > footer { display: flex; justify-content: end; gap: 0.5rem; margin-top: 
 .switch-states { margin-inline-start: 1.5rem }
 
 dialog.outline { width: min(44rem, 94vw); max-width: none }
+dialog.outline > footer { flex-wrap: wrap }
 
 dialog.outline textarea {
   width: 100%;

@@ -6,7 +6,8 @@ import ./rows { Condition, Id, Row, Sequence, Uses }
 
 pub type Kind = command | menu | divider
 
-// A menu that was once a command still has its `uses`, which count for nothing until it's one again.
+// A menu that was once a command still has its `uses`, which count for nothing until it's one
+// again.
 pub data Item {
   key id: Id,
   parent: Id? = none,

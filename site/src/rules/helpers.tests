@@ -92,18 +92,18 @@ pub fn translations(design: Design, text: Str) -> Merge {
 
 // Pieces of text that mean something in an outline, or that reading one would tidy away.
 pub table Awkward | text: Str {
-  letter | "e"
-  bar | "|"
-  dash | "-"
-  mark | "&"
-  number | "#124;"
-  uses | "Uses"
-  space | " "
-  no_break | "\u{a0}"
-  tab | "\t"
-  line_feed | "\n"
+  letter          | "e"
+  bar             | "|"
+  dash            | "-"
+  mark            | "&"
+  number          | "#124;"
+  uses            | "Uses"
+  space           | " "
+  no_break        | "\u{a0}"
+  tab             | "\t"
+  line_feed       | "\n"
   carriage_return | "\r"
-  accent | "\u{301}"
+  accent          | "\u{301}"
   byte_order_mark | "\u{feff}"
 }
 

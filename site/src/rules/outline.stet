@@ -18,6 +18,8 @@ import ./rows { Id, Uses }
 
 pub data Mistake { line: Int, message: Text }
 
+pub fn Mistake.explain(self) -> Text { "Line {@line}: {@message}" }
+
 // A marked letter makes no sequence if a menu above it has no mark. `unused_marks` has the line of
 // each such letter, in each language.
 pub data Reading { design: Design, unused_marks: List<Int> }

@@ -69,7 +69,9 @@ pub fn pins_fit(rows: [Row]) -> Bool {
 }
 
 // A menu's use is that of its commands, whatever count it had as a command itself.
-pub fn Row.own_uses(self) -> Int { if @is_menu { 0 } else { @uses } }
+pub fn Row.own_uses(self) -> Int {
+  if @is_menu { 0 } else { @uses }
+}
 
 // Whether this is a command that people have learned a sequence for.
 pub fn Row.is_familiar(self) -> Bool { not @is_menu and @shipped is not none }

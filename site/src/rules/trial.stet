@@ -11,8 +11,8 @@ pub type Trial = allowed(Outcome) | refused(Flaw)
 // `keymaps` and `changes` each have an entry for every language.
 pub data Outcome { design: Design, keymaps: List<Keymap>, changes: List<List<Change>> }
 
-// `now` has the keymaps of the design as it stands. The edit mustn't remove a language, and one that
-// it adds has no sequences to change.
+// `now` has the keymaps of the design as it stands. The edit mustn't remove a language, and one
+// that it adds has no sequences to change.
 pub fn try_out(design: Design, now: [Keymap], change: Edit) -> Trial {
   require now.size == design.draft.languages.size
 
@@ -33,7 +33,12 @@ pub fn try_out(design: Design, now: [Keymap], change: Edit) -> Trial {
 
   edited = apply(design, change) catch flaw { return :refused(flaw) }
   keymaps = keymaps_of(edited)
-  changes = List.filled_by(keymaps.size, at => if at < now.size { differences(now[at], keymaps[at]) } else { [] })
+  changes = List.filled_by(keymaps.size, at => if at < now.size {
+    differences(now[at], keymaps[at])
+  } else {
+    []
+  })
+
   :allowed(Outcome { design: edited, keymaps, changes })
 }
 

@@ -1,0 +1,91 @@
+// The dialog that shows what merging an outline would do, and applies it. It's worked out from the
+// design as it stands, so it follows another tab's saves.
+import widgets/dialog
+import ./differences { Differences }
+import ./rules/forecast { BrokenPin, Forecast, forecast }
+import ./rules/merge { Merge, Way }
+import ./rules/outline { outline_for }
+import ./workspace
+
+// Another tab can rename the first language, so an outline may be refused after it was first read.
+type Outlook = ready(Forecast) | refused(reason: Text)
+
+fn outlook_for(text: Str, way: Way) -> Outlook {
+  outline = outline_for(workspace.draft, text) catch mistake { return :refused(mistake.explain()) }
+  seen = forecast(workspace.design, workspace.keymaps, Merge { way, outline }) catch flaw {
+    return :refused(flaw.explain(workspace.draft))
+  }
+
+  :ready(seen)
+}
+
+// The focus starts on the lists, so that a second press of Enter isn't taken for Apply.
+pub view MergeDialog(text: Str, way: Way, on.apply: Merge, on.back, on.close) {
+  live outlook = outlook_for(text, way)
+  live can_apply =
+    @outlook is :ready(seen) and seen.verdict is :allowed(_) and not seen.changes_nothing
+  title = if way is :translations {
+    "If you take its translations"
+  } else {
+    "If you update the menus"
+  }
+
+  <dialog.AlertDialog class="merge" aria-label={title} on.close={on.close()}>
+    <h2>{title}</h2>
+    <div class="forecast" role="region" aria-label="What would change" tabindex="0" autofocus>
+      match @outlook {
+        :refused(reason) => <p class="alert danger" role="alert">{reason}</p>
+        :ready(seen) => {
+          <Verdict seen={seen}/>
+          <Differences seen={seen}/>
+        }
+      }
+    </div>
+    <footer>
+      <button class="ghost back" on.click={on.back()}>"Edit the outline"</button>
+      <button on.click={on.close()}>"Cancel"</button>
+      <button
+        class="primary"
+        disabled={not @can_apply}
+        on.click={if @outlook is :ready(seen) { on.apply(seen.merge) }}
+      >
+        "Apply"
+      </button>
+    </footer>
+  </dialog.AlertDialog>
+}
+
+view Verdict(seen: Forecast) {
+  match seen.verdict {
+    :allowed(_) => if seen.changes_nothing {
+      <p class="alert" role="status">"Nothing would change."</p>
+    }
+    :refused(flaw) => <p class="alert danger" role="alert">{flaw.explain(workspace.draft)}</p>
+    :barred(pins) => <div class="barred" role="alert">
+      <h3>
+        "This can't be applied, since {pins.size.with_noun("pin", "pins")} couldn't survive it"
+      </h3>
+      <ul>
+        for pin in pins { <li>{explain(pin, seen)}</li> }
+      </ul>
+      <p>"Mend the outline or unpin them, and you'll see which key sequences would change."</p>
+    </div>
+  }
+}
+
+// Items go by the labels that they have now. Only a line can reword or move one, so it has a line.
+fn explain(pin: BrokenPin, seen: Forecast) -> Text {
+  (draft, first) = (workspace.draft, workspace.draft.first_language())
+  (item, language) = (pin.cell.item, pin.cell.language)
+  var reasons = List<Text>()
+  if not pin.is_in_label {
+    reasons.push("“{seen.after.label(item, language)}” has no {pin.letter}")
+  }
+
+  if not pin.rivals.is_empty() {
+    rivals = pin.rivals.map(rival => "“{draft.label(rival, first)}”").join(" and ")
+    reasons.push("it would be seen with {rivals}, also pinned to {pin.letter}")
+  }
+
+  "Line {seen.lines[item]}: “{draft.label(item, first)}” is pinned to {pin.letter} in {draft.language_name(language)}, but {reasons.join(", and ")}."
+}

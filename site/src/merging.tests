@@ -1,0 +1,247 @@
+import json
+import test_tabs { BrowserTab, css, open_tab, wait }
+import ./rules/design { Design }
+import ./rules/helpers {
+  cell_of, change, german, id_of, listing, starting_design, starting_outline,
+}
+import ./rules/draft { Cell }
+import ./steps { choose, enter, menu, open_with }
+
+with test_tabs
+
+fn preview(tab: BrowserTab, outline: Str, way: Str = "Update the menus") {
+  choose(tab, "Paste an outline…")
+  tab.type("Outline", outline)
+  tab.click(way)
+}
+
+const translations = "Take its translations"
+
+// The heading of each list, and each fact that has no list.
+fn headings(tab: BrowserTab) -> List<Text> { tab.texts(css(".forecast summary, .forecast .fact")) }
+
+// The parts of a list's rows, run together.
+fn rows(tab: BrowserTab, list: Str) -> Text {
+  parts = [".what bdi", ".what small", ".tag", ".old-and-new", ".shift", ".remark"]
+  tab.texts(css(parts.map(part => ".forecast .{list} {part}").join(", "))).join("; ")
+}
+
+fn saved(tab: BrowserTab) -> Design { json.decode<Design>(tab.stored(:local, "design") else "") }
+
+const next_release = """
+  English | Uses
+  File
+    New | 950
+    Close
+    ---
+    Pr&int
+  View
+    Show Grid
+    Hide Grid
+  Tools
+    Options
+  """
+
+test "an update is previewed, applied as one edit, and undone as one" {
+  tab = open_with(starting_design())
+  preview(tab, next_release)
+  expect headings(tab) == [
+    "2 items added",
+    "1 item removed, 1 with a pin",
+    "1 item moved to another menu",
+    "1 menu rearranged",
+    "1 count changes",
+    "English: 1 sequence changes, 0 commands without keys",
+    "Deutsch: 1 sequence changes, 0 commands without keys",
+  ]
+
+  expect rows(tab, "added") == "Close; In File, line 4; Tools; A menu on the bar, line 10"
+  expect rows(tab, "removed") == "Zoom; In View; has a pin"
+  expect rows(tab, "moved") == "Options; File → Tools"
+  expect rows(tab, "rearranged") == "File; its dividers change"
+  expect rows(tab, "recounted") == "File › New; 900 → 950"
+  expect rows(tab, "sequences").replace(" ", "")
+    == "Options;wasfamiliar;FO→TO;Optionen;wasfamiliar;DO→TO"
+  expect saved(tab) == starting_design()
+
+  tab.click("Apply")
+  expect tab.count(css("dialog")) == 0 and tab.is_visible("Ship release 2")
+  expect menu(tab, "File") == "New=FN Close=FC Print=FP"
+  expect menu(tab, "View") == "Show Grid=VG Hide Grid=VG"
+  (draft, print) = (saved(tab).draft, id_of(starting_design(), "Print"))
+  expect draft.item(print)?.uses == 120 and draft.label(print, german) == "Drucken"
+  expect draft.pins.get(Cell { item: print, language: german }) == 'D'
+  for language in ["English", "Deutsch"] {
+    tab.click(language)
+    expect tab.texts(css(".figures dd"))[1] == "4 of 5"
+  }
+
+  tab.click("Undo edit")
+  expect saved(tab) == starting_design() and tab.is_disabled("Undo edit")
+  tab.reload()
+  expect tab.browser_messages().is_empty()
+}
+
+test "translations add a language and skip a line, but move nothing" {
+  tab = open_with(starting_design())
+  preview(
+    tab,
+    outline: """
+      English | Français | Deutsch
+      View | Affichage
+        Options | Réglages | Einstellungen
+        Scan | Numériser
+      File | Fichier
+        Print | Im&primer
+      """,
+    way: translations,
+  )
+  expect headings(tab) == [
+    "1 new language",
+    "1 line skipped, as it matches nothing",
+    "1 translation changes",
+    "4 blank translations get filled",
+    "English: 0 sequences change, 0 commands without keys",
+    "Deutsch: 1 sequence changes, 0 commands without keys",
+    "Français: 0 sequences change, 0 commands without keys",
+  ]
+
+  expect rows(tab, "new-languages") == "Français" and rows(tab, "skipped") == "Scan; line 4"
+  expect rows(tab, "retranslated") == "File › Options; Deutsch; Optionen → Einstellungen"
+  expect rows(tab, "sequences").replace(" ", "") == "Einstellungen;wasfamiliar;DO→DE"
+
+  tab.click("Apply")
+  (before, after) = (starting_design(), saved(tab))
+  expect tab.texts(css(".languages button")) == ["English", "Deutsch", "Français"]
+  expect listing(after) == listing(before) and after.draft.items == before.draft.items
+  expect listing(after, language: 1).starts_with("Datei=D Neu=DN Drucken=DD Einstellungen=DE")
+  expect listing(after, language: 2).starts_with("Fichier=F New=FN Imprimer=FI Réglages=FR")
+  expect after.draft.pins == before.draft.pins and after.draft.shipped == before.draft.shipped
+}
+
+test "every pin that a merge would break is named, and nothing is applied" {
+  tab = open_with(starting_design())
+  preview(
+    tab,
+    "English | Deutsch\nFile | Ablage\n  Print | Ausgabe\nView\n  Zoom | Lupe",
+    way: translations,
+  )
+  expect tab.is_disabled("Apply") and saved(tab) == starting_design()
+  expect tab.texts(css(".barred li")) == [
+    "Line 3: “Print” is pinned to D in Deutsch, but “Ausgabe” has no D.",
+    "Line 5: “Zoom” is pinned to Z in Deutsch, but “Lupe” has no Z.",
+  ]
+
+  tab.click("Edit the outline")
+  tab.type("Outline", tab.value("Outline").replace("Ausgabe", "Druck").replace("Lupe", ""))
+  tab.click(translations)
+  expect not tab.is_disabled("Apply") and tab.count(css(".barred")) == 0
+}
+
+test "two pins that would meet are both named" {
+  var design = starting_design()
+  for label in ["Options", "Zoom"] { change(edit design, :pin(cell_of(design, label), 'O')) }
+  tab = open_with(design)
+  options = "\n  &Options  | &Optionen   | 30"
+  preview(tab, starting_outline.replace(options, "") + options)
+  expect tab.is_disabled("Apply")
+  expect tab.texts(css(".barred li")) == [
+    "Line 8: “Zoom” is pinned to O in English, but it would be seen with “Options”, also pinned to O.",
+    "Line 9: “Options” is pinned to O in English, but it would be seen with “Zoom”, also pinned to O.",
+  ]
+}
+
+test "a command becomes a menu, and then a command again" {
+  tab = open_with(starting_design())
+  preview(tab, starting_outline.replace("120", "120\n    All\n    Page"))
+  expect rows(tab, "converted") == "File › Print; command → menu"
+  tab.click("Apply")
+  expect menu(tab, "File › Print") == "All=FPA Page=FPP" and saved(tab).draft.pins.size == 3
+  tab.click("Deutsch")
+  expect menu(tab, "Datei › Drucken") == "All=DDA Page=DDP"
+
+  preview(tab, starting_outline)
+  expect rows(tab, "removed") == "All; In File › Print; Page; In File › Print"
+  expect rows(tab, "converted") == "File › Print; menu → command"
+  tab.click("Apply")
+  expect saved(tab).draft.items == starting_design().draft.items
+  expect listing(saved(tab)) == listing(starting_design())
+}
+
+test "the preview counts the commands that would have no keys" {
+  tab = open_with(starting_design())
+  preview(tab, "English | 中文\nFile | 文件\n  New\n  N\nView\n  Zoom")
+  expect tab.texts(css(".forecast .sequences summary, .forecast .fact.sequences")) == [
+    "English: 0 sequences change, 1 command without keys",
+    "Deutsch: 1 sequence changes, 0 commands without keys",
+    "中文: 0 sequences change, 2 commands without keys",
+  ]
+}
+
+test "a downloaded outline changes nothing, either way" {
+  set_time_limit(120s)
+
+  tab = open_tab("/")
+  for label in ["A | B", "R&D", "--", "Rulers"] { enter(tab, "Add to View", label) }
+  tab.type("Add to View", "Panels")
+  tab.click("Add submenu")
+  tab.click("Edit languages")
+  enter(tab, "New language", "Polski")
+  tab.click("Done")
+  choose(tab, "Download the outline")
+  for way in ["Update the menus", translations] {
+    preview(tab, tab.downloads()[0].text(), way: way)
+    expect tab.texts(css(".forecast")) == ["Nothing would change."] and tab.is_disabled("Apply")
+    tab.click("Cancel")
+  }
+}
+
+test "a wrong first column or a bad line is refused by both merges" {
+  tab = open_with(starting_design())
+  way = each("Update the menus", "Take its translations")
+  preview(tab, "Deutsch | English\nDatei | File", way: way)
+  expect tab.texts(css("dialog .alert"))
+    == ["Line 1: The first column has to be English, which is your first language."]
+  tab.type("Outline", "English | Uses\nFile\n  New | lots")
+  tab.click(way)
+  expect tab.texts(css("dialog .alert"))
+    == ["Line 3: “lots” isn't a count from 0 to 1,000,000,000."]
+}
+
+test "the preview follows another tab, and Escape keeps that tab's work and the outline" {
+  tab = open_with(starting_design())
+  preview(tab, next_release)
+  other = open_tab("/")
+  enter(other, "Add to File", "Save")
+  wait(1s)
+  expect rows(tab, "removed") == "Zoom; In View; has a pin; Save; In File"
+
+  tab.press("escape")
+  expect menu(tab, "File") == "New=FN Print=FP Options=FO Save=FS" and tab.is_disabled("Undo edit")
+  choose(tab, "Paste an outline…")
+  expect tab.value("Outline") == next_release
+}
+
+test "what another tab saves during the preview is kept by Apply, or bars it" {
+  tab = open_with(starting_design())
+  preview(tab, next_release)
+  var design = starting_design()
+  change(edit design, :pin(cell_of(design, "Print"), 'T'))
+  var renamed = copy design
+  change(edit renamed, :rename(0, "US"))
+  tab.store(:local, "design", json.encode(renamed))
+  expect tab.is_disabled("Apply") and tab.has_text(css(".forecast"), "has to be US")
+
+  tab.store(:local, "design", json.encode(design))
+  tab.click("Apply")
+  expect menu(tab, "File") == "New=FN Close=FC Print=FT"
+}
+
+test "a second press of Enter doesn't apply a merge" {
+  tab = open_with(starting_design())
+  choose(tab, "Paste an outline…")
+  tab.type("Outline", next_release)
+  tab.press_in("Update the menus", "enter")
+  tab.press("enter")
+  expect tab.is_visible("Apply") and saved(tab) == starting_design()
+}
