@@ -1,8 +1,10 @@
 // The lists in a merge's preview. Each has a heading that sums it up, and a long one starts out
 // folded under that, so that a large merge can still be taken in at a glance.
 import icons { Icon }
+import ./pairing { Added, Paired }
 import ./preview { Consequence }
 import ./rules/comparison { Rearranged }
+import ./rules/counterparts { Pair }
 import ./rules/draft { Cell, Draft, Item }
 import ./rules/forecast { Forecast, NewKeys }
 import ./rules/rows { Id }
@@ -10,10 +12,11 @@ import ./workspace
 
 const most_rows_unfolded = 10
 
-pub view Differences(seen: Forecast) {
+pub view Differences(seen: Forecast, on.pairs: List<Pair>) {
   <NewAndSkipped seen={seen}/>
-  <Added seen={seen}/>
+  <Added seen={seen} on.pair={on.pairs(seen.pairs + [value])}/>
   <Removed items={seen.comparison.removed}/>
+  <Paired seen={seen} on.unpair={on.pairs(seen.pairs.filter(pair => pair != value))}/>
   <Moved seen={seen}/>
   <Layout seen={seen}/>
   <Translations seen={seen}/>
@@ -27,7 +30,7 @@ pub view Differences(seen: Forecast) {
 }
 
 // It isn't drawn if it has no rows.
-view Topic(title: Str, size: Int, children: view(), ...details) {
+pub view Topic(title: Str, size: Int, children: view(), ...details) {
   if size == 0 { return }
 
   <Fold title={title} size={size} ...>children()</Fold>
@@ -42,14 +45,14 @@ view Fold(title: Str, size: Int, children: view(), ...details) {
   </details>
 }
 
-view What(name: Str, note: Str = "") {
+pub view What(name: Str, note: Str = "") {
   <span class="what">
     <bdi>{name}</bdi>
     if not note.is_empty() { <small>{note}</small> }
   </span>
 }
 
-view OldAndNew(before: Str, after: Str) {
+pub view OldAndNew(before: Str, after: Str) {
   <span class="old-and-new">
     <bdi class="muted">{before}</bdi>
     <span class="muted" role="img" aria-label="becomes">" → "</span>
@@ -57,13 +60,13 @@ view OldAndNew(before: Str, after: Str) {
   </span>
 }
 
-fn name_in(draft: Draft, item: Id) -> Text { draft.label(item, draft.first_language()) }
+pub fn name_in(draft: Draft, item: Id) -> Text { draft.label(item, draft.first_language()) }
 
-fn place_in(draft: Draft, menu: Id?) -> Text {
+pub fn place_in(draft: Draft, menu: Id?) -> Text {
   menu.map(id => draft.path(id, draft.first_language())) else "The menu bar"
 }
 
-fn whereabouts(draft: Draft, item: Item) -> Text {
+pub fn whereabouts(draft: Draft, item: Item) -> Text {
   menu = item.parent else return "A menu on the bar"
   "{if item.kind == :menu { "A menu in" } else { "In" }} {place_in(draft, menu)}"
 }
@@ -88,21 +91,6 @@ view NewAndSkipped(seen: Forecast) {
   >
     for line in seen.skipped {
       <li><What name={line.label()}/><span class="remark">"line {line.number}"</span></li>
-    }
-  </Topic>
-}
-
-view Added(seen: Forecast) {
-  live items = seen.comparison.added
-
-  <Topic class="added" title="{@items.size.with_noun("item", "items")} added" size={@items.size}>
-    for item in @items key seen.lines[item.id] {
-      <li>
-        <What
-          name={name_in(seen.after, item.id)}
-          note="{whereabouts(seen.after, item)}, line {seen.lines[item.id]}"
-        />
-      </li>
     }
   </Topic>
 }

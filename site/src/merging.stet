@@ -21,7 +21,8 @@ fn outlook_for(text: Str, way: Way) -> Outlook {
 
 // The focus starts on the lists, so that a second press of Enter isn't taken for Apply.
 pub view MergeDialog(text: Str, way: Way, on.apply: Merge, on.back, on.close) {
-  live outlook = outlook_for(text, way)
+  var chosen = way
+  live outlook = outlook_for(text, @chosen)
   live can_apply =
     @outlook is :ready(seen) and seen.verdict is :allowed(_) and not seen.changes_nothing
   title = if way is :translations {
@@ -37,7 +38,7 @@ pub view MergeDialog(text: Str, way: Way, on.apply: Merge, on.back, on.close) {
         :refused(reason) => <p class="alert danger" role="alert">{reason}</p>
         :ready(seen) => {
           <Verdict seen={seen}/>
-          <Differences seen={seen}/>
+          <Differences seen={seen} on.pairs={@chosen = :update(value)}/>
         }
       }
     </div>
@@ -68,7 +69,7 @@ view Verdict(seen: Forecast) {
       <ul>
         for pin in pins { <li>{explain(pin, seen)}</li> }
       </ul>
-      <p>"Mend the outline or unpin them, and you'll see which key sequences would change."</p>
+      <p>"Mend the outline, unpair or unpin, and you'll see which key sequences would change."</p>
     </div>
   }
 }

@@ -2,9 +2,10 @@ import json
 import test_tabs { BrowserTab, css, open_tab, wait }
 import ./rules/design { Design }
 import ./rules/helpers {
-  cell_of, change, german, id_of, listing, starting_design, starting_outline,
+  awkward_sample, cell_of, change, german, id_of, listing, starting_design, starting_outline,
 }
 import ./rules/draft { Cell }
+import ./rules/outline { read_outline }
 import ./steps { choose, enter, menu, open_with }
 
 with test_tabs
@@ -22,7 +23,7 @@ fn headings(tab: BrowserTab) -> List<Text> { tab.texts(css(".forecast summary, .
 
 // The parts of a list's rows, run together.
 fn rows(tab: BrowserTab, list: Str) -> Text {
-  parts = [".what bdi", ".what small", ".tag", ".old-and-new", ".shift", ".remark"]
+  parts = [".what > bdi", ".what small", ".tag", ".old-and-new", ".shift", ".remark"]
   tab.texts(css(parts.map(part => ".forecast .{list} {part}").join(", "))).join("; ")
 }
 
@@ -181,13 +182,7 @@ test "the preview counts the commands that would have no keys" {
 test "a downloaded outline changes nothing, either way" {
   set_time_limit(120s)
 
-  tab = open_tab("/")
-  for label in ["A | B", "R&D", "--", "Rulers"] { enter(tab, "Add to View", label) }
-  tab.type("Add to View", "Panels")
-  tab.click("Add submenu")
-  tab.click("Edit languages")
-  enter(tab, "New language", "Polski")
-  tab.click("Done")
+  tab = open_with(awkward_sample())
   choose(tab, "Download the outline")
   for way in ["Update the menus", translations] {
     preview(tab, tab.downloads()[0].text(), way: way)
@@ -244,4 +239,123 @@ test "a second press of Enter doesn't apply a merge" {
   tab.press_in("Update the menus", "enter")
   tab.press("enter")
   expect tab.is_visible("Apply") and saved(tab) == starting_design()
+}
+
+fn pair(tab: BrowserTab, added: Str, removed: Str) {
+  tab.click("Pair {added}")
+  tab.click(css("[role=option]", text: removed))
+}
+
+const reworded_release = """
+  English
+  File
+    New
+    Print
+    Settings
+  Display
+    Show Grid
+    Hide Grid
+    Zoom
+  """
+
+test "paired items are reworded, and keep their translations, counts and familiar sequences" {
+  tab = open_with(starting_design())
+  preview(tab, reworded_release)
+  expect rows(tab, "added") == "Settings; In File, line 5; Display; A menu on the bar, line 6"
+  expect rows(tab, "removed") == "Options; In File; View; A menu on the bar"
+  expect headings(tab)[2] == "3 items moved to another menu"
+
+  pair(tab, "File › Settings", "File › Options")
+  pair(tab, "Display", "View")
+  expect headings(tab) == [
+    "2 items reworded",
+    "English: 5 sequences change, 0 commands without keys",
+    "Deutsch: 0 sequences change, 0 commands without keys",
+  ]
+
+  expect rows(tab, "reworded")
+    == "Options → Settings; In File, line 5; View → Display; A menu on the bar, line 6"
+
+  tab.click("Apply")
+  expect menu(tab, "Display").ends_with("Zoom=DZ")
+  expect tab.texts(css(".side .changes li")).has("File › Settings 30 uses F O → F S")
+  expect listing(saved(tab), language: 1) == listing(starting_design(), language: 1)
+}
+
+test "a pair that would break a pin bars Apply until it's unpaired" {
+  tab = open_with(starting_design())
+  preview(tab, reworded_release.replace("New", "Create"))
+  pair(tab, "Display", "View")
+  pair(tab, "File › Create", "File › New")
+  expect tab.texts(css(".barred li"))
+    == ["Line 3: “New” is pinned to N in English, but “Create” has no N."]
+  expect tab.is_disabled("Apply")
+
+  tab.click("Unpair File › Create")
+  expect not tab.is_disabled("Apply")
+    and rows(tab, "removed").starts_with("New; In File; has a pin")
+  expect rows(tab, "reworded") == "View → Display; A menu on the bar, line 6"
+}
+
+fn fonts() -> Design {
+  read_outline(
+    "English | Deutsch\nFont | Schrift\n  Other | Andere\nColor | Farbe\n  Other | Weitere"
+  )
+}
+
+test "a repeated label stays with its menu, even one that's paired" {
+  tab = open_with(fonts())
+  preview(tab, "English\nColor\n  Other\nFont\n  Other")
+  expect headings(tab)[0] == "1 menu rearranged" and headings(tab).size == 3
+  expect rows(tab, "rearranged") == "The menu bar; its order changes"
+  tab.click("Apply")
+  expect listing(saved(tab), language: 1) == "Farbe=F Weitere=FW Schrift=S Andere=SA"
+
+  tab.click("Undo edit")
+  preview(tab, "English\nType\n  Other\nColor\n  Other")
+  expect rows(tab, "added") == "Type; A menu on the bar, line 2; Other; In Type, line 3"
+  expect rows(tab, "removed") == "Font; A menu on the bar; Other; In Font"
+  pair(tab, "Type", "Font")
+  expect rows(tab, "added") == "" and rows(tab, "removed") == ""
+  tab.click("Apply")
+  expect menu(tab, "Type") == "Other=TO"
+  expect listing(saved(tab), language: 1) == "Schrift=S Andere=SA Farbe=F Weitere=FW"
+}
+
+test "a pair of the same label is a move, and can be unpaired too" {
+  tab = open_with(fonts())
+  preview(tab, "English\nFont\nColor\n  Other\nSize\n  Other")
+  pair(tab, "Size › Other", "Font › Other")
+  expect rows(tab, "moved") == "Other; Font → Size" and rows(tab, "reworded") == ""
+  tab.click("Unpair Size › Other")
+  expect rows(tab, "moved") == "" and rows(tab, "removed") == "Other; In Font"
+}
+
+test "the keys find a removed item, and Escape first closes just the list of those" {
+  tab = open_with(starting_design())
+  preview(tab, reworded_release)
+  tab.press_in("Pair Display", "enter")
+  expect tab.texts(css("[role=option]")) == ["View", "File › Options"]
+  tab.press("escape")
+  expect tab.count(css("[role=option]")) == 0 and tab.is_focused("Pair Display")
+
+  tab.press("enter")
+  enter(tab, "Which removed item is it?", "opt")
+  expect rows(tab, "reworded") == "Options → Display; A menu on the bar, line 6"
+  tab.press("escape")
+  expect tab.count(css("dialog")) == 0 and saved(tab) == starting_design()
+}
+
+test "a pair lapses if another tab deletes its item" {
+  var design = starting_design()
+  tab = open_with(design)
+  preview(tab, reworded_release)
+  pair(tab, "File › Settings", "File › Options")
+  pair(tab, "Display", "View")
+  change(edit design, :remove(id_of(design, "Options")))
+  tab.store(:local, "design", json.encode(design))
+  expect headings(tab)[..2] == ["1 item added", "1 item reworded"]
+  tab.click("Apply")
+  expect listing(saved(tab), language: 1)
+    .starts_with("Datei=D Neu=DN Drucken=DD Settings=DS Ansicht=A")
 }

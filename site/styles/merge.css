@@ -31,6 +31,11 @@ dialog.merge[open] {
 .forecast .changes .what { flex: 1 1 auto }
 .forecast .tag svg { margin-inline-end: 0.2rem }
 
+.forecast .changes > li:has(button) > .what { flex-basis: 0 }
+.choosing { flex-basis: 100%; margin: 0.3rem 0 }
+.choosing input { width: 100% }
+.choosing [role="listbox"] { max-height: 12rem; overflow-y: auto }
+
 .barred {
   margin-bottom: 0.75rem;
   padding: 0.7rem 0.8rem;

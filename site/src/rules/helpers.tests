@@ -7,6 +7,7 @@ import ./edits { Edit, apply }
 import ./merge { Merge, Way }
 import ./outline { outline_for, read_outline }
 import ./rows { Condition, Id }
+import ./sample { inkwell }
 
 pub const english = 0
 pub const german = 1
@@ -77,6 +78,19 @@ pub fn starting_design() -> Design {
   change(edit design, :pin(cell_of(design, "New"), 'N'))
   change(edit design, :pin(Cell { item: id_of(design, "Print"), language: german }, 'D'))
   change(edit design, :pin(Cell { item: id_of(design, "Zoom"), language: german }, 'Z'))
+  design
+}
+
+// The sample, with what's hardest to write in an outline and to match again.
+pub fn awkward_sample() -> Design {
+  var design = inkwell()
+  menu = id_of(design, "View")
+  for label in ["A | B", "R&D", "--", "Rulers"] {
+    change(edit design, :add(menu, :command, label, english))
+  }
+
+  change(edit design, :add(menu, :menu, "Panels", english))
+  change(edit design, :add_language("Polski"))
   design
 }
 

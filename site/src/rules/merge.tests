@@ -2,11 +2,10 @@ import json
 import ./design { Design }
 import ./edits { apply }
 import ./helpers {
-  change, english, german, id_of, large_design, listing, starting_design, starting_outline,
-  translations, update,
+  awkward_sample, change, english, german, id_of, large_design, listing, starting_design,
+  starting_outline, translations, update,
 }
 import ./outline { outline_of, read_outline }
-import ./sample { inkwell }
 
 fn updated(design: Design, text: Str, pairs: [(Int, Str)] = []) -> Design {
   apply(design, :merge(update(design, text, pairs: pairs)))
@@ -105,15 +104,7 @@ test "a merge that a pin couldn't survive is refused" {
 }
 
 test "merging a design's own outline changes nothing" {
-  var awkward = inkwell()
-  view = id_of(awkward, "View")
-  for label in ["A | B", "R&D", "--", "Rulers"] {
-    change(edit awkward, :add(view, :command, label, english))
-  }
-
-  change(edit awkward, :add(view, :menu, "Panels", english))
-  change(edit awkward, :add_language("Polski"))
-  for design in [awkward, Design.blank(), starting_design(), large_design()] {
+  for design in [awkward_sample(), Design.blank(), starting_design(), large_design()] {
     text = outline_of(design.draft)
     for after in [updated(design, text), translated(design, text)] {
       expect json.encode(after) == json.encode(design)
