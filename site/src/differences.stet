@@ -164,7 +164,10 @@ view Layout(seen: Forecast) {
     size={@menus.size}
   >
     for at, menu in @menus key at {
-      <li><What name={place_in(seen.after, menu.menu)}/><span class="remark">{what_changes(menu)}</span></li>
+      <li>
+        <What name={place_in(seen.after, menu.menu)}/>
+        <span class="remark">{what_changes(menu)}</span>
+      </li>
     }
   </Topic>
 }

@@ -19,7 +19,8 @@ fn outlook_for(text: Str, way: Way) -> Outlook {
   :ready(seen)
 }
 
-// The focus starts on the lists, so that a second press of Enter isn't taken for Apply.
+// Neither a second press of Enter nor the rest of a double click is taken for Apply, so the focus
+// starts on the lists.
 pub view MergeDialog(text: Str, way: Way, on.apply: Merge, on.back, on.close) {
   var chosen = way
   live outlook = outlook_for(text, @chosen)
@@ -33,13 +34,14 @@ pub view MergeDialog(text: Str, way: Way, on.apply: Merge, on.back, on.close) {
 
   <dialog.AlertDialog class="merge" aria-label={title} on.close={on.close()}>
     <h2>{title}</h2>
+    match @outlook {
+      :refused(reason) => <p class="alert danger" role="alert">{reason}</p>
+      :ready(seen) => <Verdict seen={seen}/>
+    }
     <div class="forecast" role="region" aria-label="What would change" tabindex="0" autofocus>
-      match @outlook {
-        :refused(reason) => <p class="alert danger" role="alert">{reason}</p>
-        :ready(seen) => {
-          <Verdict seen={seen}/>
-          <Differences seen={seen} on.pairs={@chosen = :update(value)}/>
-        }
+      if @outlook is :ready(seen) {
+        <BrokenPins seen={seen}/>
+        <Differences seen={seen} on.pairs={@chosen = :update(value)}/>
       }
     </div>
     <footer>
@@ -48,7 +50,7 @@ pub view MergeDialog(text: Str, way: Way, on.apply: Merge, on.back, on.close) {
       <button
         class="primary"
         disabled={not @can_apply}
-        on.click={if @outlook is :ready(seen) { on.apply(seen.merge) }}
+        on.click={if event.click_count <= 1 and @outlook is :ready(seen) { on.apply(seen.merge) }}
       >
         "Apply"
       </button>
@@ -56,22 +58,30 @@ pub view MergeDialog(text: Str, way: Way, on.apply: Merge, on.back, on.close) {
   </dialog.AlertDialog>
 }
 
+// It stays in view, however far the lists are scrolled.
 view Verdict(seen: Forecast) {
   match seen.verdict {
     :allowed(_) => if seen.changes_nothing {
       <p class="alert" role="status">"Nothing would change."</p>
     }
     :refused(flaw) => <p class="alert danger" role="alert">{flaw.explain(workspace.draft)}</p>
-    :barred(pins) => <div class="barred" role="alert">
-      <h3>
-        "This can't be applied, since {pins.size.with_noun("pin", "pins")} couldn't survive it"
-      </h3>
-      <ul>
-        for pin in pins { <li>{explain(pin, seen)}</li> }
-      </ul>
-      <p>"Mend the outline, unpair or unpin, and you'll see which key sequences would change."</p>
-    </div>
+    :barred(pins) => <p class="alert danger" role="alert">
+      "This can't be applied, since {pins.size.with_noun("pin", "pins")} couldn't survive it."
+    </p>
   }
+}
+
+view BrokenPins(seen: Forecast) {
+  :barred(pins) = seen.verdict else return
+
+  <div class="barred">
+    <ul>
+      for pin in pins { <li>{explain(pin, seen)}</li> }
+    </ul>
+    <p class="muted">
+      "Mend the outline, unpair or unpin, and you'll see which key sequences would change."
+    </p>
+  </div>
 }
 
 // Items go by the labels that they have now. Only a line can reword or move one, so it has a line.

@@ -128,6 +128,7 @@ test "every pin that a merge would break is named, and nothing is applied" {
     way: translations,
   )
   expect tab.is_disabled("Apply") and saved(tab) == starting_design()
+  expect tab.is_visible("This can't be applied, since 2 pins couldn't survive it.")
   expect tab.texts(css(".barred li")) == [
     "Line 3: “Print” is pinned to D in Deutsch, but “Ausgabe” has no D.",
     "Line 5: “Zoom” is pinned to Z in Deutsch, but “Lupe” has no Z.",
@@ -186,7 +187,8 @@ test "a downloaded outline changes nothing, either way" {
   choose(tab, "Download the outline")
   for way in ["Update the menus", translations] {
     preview(tab, tab.downloads()[0].text(), way: way)
-    expect tab.texts(css(".forecast")) == ["Nothing would change."] and tab.is_disabled("Apply")
+    expect tab.texts(css("dialog .alert")) == ["Nothing would change."]
+    expect headings(tab).is_empty() and tab.is_disabled("Apply")
     tab.click("Cancel")
   }
 }
@@ -225,7 +227,7 @@ test "what another tab saves during the preview is kept by Apply, or bars it" {
   var renamed = copy design
   change(edit renamed, :rename(0, "US"))
   tab.store(:local, "design", json.encode(renamed))
-  expect tab.is_disabled("Apply") and tab.has_text(css(".forecast"), "has to be US")
+  expect tab.is_disabled("Apply") and tab.has_text(css("dialog .alert"), "has to be US")
 
   tab.store(:local, "design", json.encode(design))
   tab.click("Apply")
@@ -358,4 +360,25 @@ test "a pair lapses if another tab deletes its item" {
   tab.click("Apply")
   expect listing(saved(tab), language: 1)
     .starts_with("Datei=D Neu=DN Drucken=DD Settings=DS Ansicht=A")
+}
+
+test "a long list starts out folded, and the preview fits a phone with Apply in view" {
+  set_time_limit(120s)
+
+  var design = starting_design()
+  change(edit design, :relabel(cell_of(design, "Zoom"), "Zoom".repeat(20)))
+  tab = open_with(design)
+  tab.resize(390, 700)
+  extras = List.filled_by(30, at => "\n  {"Wide".repeat(20)} {at}").join("")
+  preview(tab, next_release + extras)
+  expect tab.is_visible("32 items added") and tab.is_visible("has a pin")
+  expect not tab.is_visible("Pair Tools")
+
+  tab.click(css(".added summary"))
+  tab.click("Pair Tools")
+  for part in [".forecast", "[role=listbox]"] { expect not tab.overflows_horizontally(css(part)) }
+  for part in [css("dialog"), "Apply"] {
+    box = tab.bounding_box(part)
+    expect box.x >= 0.0 and box.x + box.width <= 390.0 and box.y + box.height <= 700.0
+  }
 }

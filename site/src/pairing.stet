@@ -1,16 +1,19 @@
-// The lists in an update's preview in which an added line is paired with a removed item, and unpaired.
+// The lists in an update's preview in which an added line is paired with a removed item, and
+// unpaired.
 import unicode
 import widgets/combobox
 import ./differences { OldAndNew, Topic, What, name_in, place_in, whereabouts }
 import ./rules/counterparts { Pair }
 import ./rules/draft { Draft, Item }
 import ./rules/forecast { Forecast }
-import ./rules/rows { Id }
 import ./workspace
+
+// An added item's id changes as others are paired, so it goes by its line.
+data Addition { key line: Int, item: Item }
 
 pub view Added(seen: Forecast, on.pair: Pair) {
   var choosing_for: Int? = none
-  live items = seen.comparison.added
+  live items = seen.comparison.added.map(item => Addition { line: seen.lines[item.id], item })
   live can_pair = not seen.comparison.removed.is_empty()
 
   fn stop_choosing(line: Int) {
@@ -18,16 +21,24 @@ pub view Added(seen: Forecast, on.pair: Pair) {
     Window.focus("pair-{line}")
   }
 
-  fn pair(line: Int, item: Id) {
+  fn choose(pair: Pair) {
     @choosing_for = none
-    on.pair(Pair { line, item })
+    on.pair(pair)
   }
 
   <Topic class="added" title="{@items.size.with_noun("item", "items")} added" size={@items.size}>
-    for item in @items key seen.lines[item.id] {
-      line = seen.lines[item.id]
+    if @can_pair {
+      <li class="muted">
+        "If one is a removed item in new words, pair the two, to keep its translations and pins."
+      </li>
+    }
+    for addition in @items {
+      (line, item) = (addition.line, addition.item)
       <li>
-        <What name={name_in(seen.after, item.id)} note="{whereabouts(seen.after, item)}, line {line}"/>
+        <What
+          name={name_in(seen.after, item.id)}
+          note="{whereabouts(seen.after, item)}, line {line}"
+        />
         if @can_pair {
           <button
             id="pair-{line}"
@@ -40,7 +51,11 @@ pub view Added(seen: Forecast, on.pair: Pair) {
           </button>
           if @choosing_for == line {
             <div class="choosing" on.keydown.escape.prevent={stop_choosing(line)}>
-              <RemovedPicker removed={seen.comparison.removed} menu={item.parent} on.pick={pair(line, value)}/>
+              <RemovedPicker
+                removed={seen.comparison.removed}
+                addition={addition}
+                on.pick={choose(value)}
+              />
             </div>
           }
         }
@@ -50,11 +65,13 @@ pub view Added(seen: Forecast, on.pair: Pair) {
 }
 
 // Those that were in the added line's own menu come first.
-view RemovedPicker(removed: [Item], menu: Id?, on.pick: Id) {
+view RemovedPicker(removed: [Item], addition: Addition, on.pick: Pair) {
   var search = ""
   live found = removed
-    .filter(item => unicode.lower(place_in(workspace.draft, item.id)).contains(unicode.lower(@search)))
-    .sorted_by(item => item.parent != menu)
+    .filter(
+      item => unicode.lower(place_in(workspace.draft, item.id)).contains(unicode.lower(@search))
+    )
+    .sorted_by(item => item.parent != addition.item.parent)
     .map(item => item.id)
 
   <combobox.Combobox
@@ -66,7 +83,7 @@ view RemovedPicker(removed: [Item], menu: Id?, on.pick: Id) {
     text={@search}
     options={@found}
     on.input={@search = value}
-    on.pick={on.pick(value)}
+    on.pick={on.pick(Pair { line: addition.line, item: value })}
   >
     view row(item) { <bdi>{place_in(workspace.draft, item)}</bdi> }
   </combobox.Combobox>
@@ -77,10 +94,18 @@ pub view Paired(seen: Forecast, on.unpair: Pair) {
   live reworded = seen.pairs.filter(pair => seen.comparison.reworded.any(it => it.id == pair.item))
   live others = seen.pairs.filter(pair => not @reworded.has(pair))
 
-  <Topic class="reworded" title="{@reworded.size.with_noun("item", "items")} reworded" size={@reworded.size}>
+  <Topic
+    class="reworded"
+    title="{@reworded.size.with_noun("item", "items")} reworded"
+    size={@reworded.size}
+  >
     <Pairs pairs={@reworded} after={seen.after} on.unpair={on.unpair(value)}/>
   </Topic>
-  <Topic class="paired" title="{@others.size.with_noun("item", "items")} paired with the same label" size={@others.size}>
+  <Topic
+    class="paired"
+    title="{@others.size.with_noun("item", "items")} paired with the same label"
+    size={@others.size}
+  >
     <Pairs pairs={@others} after={seen.after} on.unpair={on.unpair(value)}/>
   </Topic>
 }
@@ -93,7 +118,13 @@ view Pairs(pairs: [Pair], after: Draft, on.unpair: Pair) {
         <OldAndNew before={name_in(workspace.draft, item.id)} after={name_in(after, item.id)}/>
         <small>"{whereabouts(after, item)}, line {pair.line}"</small>
       </span>
-      <button class="small" aria-label="Unpair {place_in(after, item.id)}" on.click={on.unpair(pair)}>"Unpair"</button>
+      <button
+        class="small"
+        aria-label="Unpair {place_in(after, item.id)}"
+        on.click={on.unpair(pair)}
+      >
+        "Unpair"
+      </button>
     </li>
   }
 }

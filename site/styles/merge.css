@@ -32,17 +32,11 @@ dialog.merge[open] {
 .forecast .tag svg { margin-inline-end: 0.2rem }
 
 .forecast .changes > li:has(button) > .what { flex-basis: 0 }
-.choosing { flex-basis: 100%; margin: 0.3rem 0 }
+.choosing { flex-basis: 100%; min-width: 0; margin: 0.3rem 0 }
 .choosing input { width: 100% }
 .choosing [role="listbox"] { max-height: 12rem; overflow-y: auto }
+.choosing [role="option"] { white-space: normal }
 
-.barred {
-  margin-bottom: 0.75rem;
-  padding: 0.7rem 0.8rem;
-  border-radius: var(--radius);
-  background: var(--lost-wash);
-}
-
-.forecast .barred h3 { margin-top: 0; color: var(--lost) }
-.barred ul { margin: 0; padding-inline-start: 1.1rem }
+.barred { margin-bottom: 0.75rem }
+.barred ul { margin: 0; padding-inline-start: 1.1rem; color: var(--lost) }
 .barred p { margin: 0.5rem 0 0 }
