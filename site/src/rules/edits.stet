@@ -5,7 +5,7 @@ import ./draft { Cell, Draft, Item, Kind, Language, State, Switch }
 import ./flaws { Flaw }
 import ./keymap { Keymap, keymaps_of }
 import ./letters { Letter, is_one_key }
-import ./merge { Merge, merge_into }
+import ./merge { Merge, keeps_conditions, keeps_places, merged }
 import ./rows { Condition, Id, Sequence, Uses }
 
 // The item goes into `parent`, or onto the menu bar. It comes just before `before`, or else last.
@@ -60,20 +60,37 @@ pub fn apply(design: Design, change: Edit) -> Design fails Flaw {
 
   claim if succeeds and change is :remove(id) { is_removal_of(id, design.draft, result.draft) }
 
-  // No label is lost or reworded, unless it's the one that was edited, or goes with its item or its
-  // language. An id that hasn't been given out yet is no item's.
+  // No label is lost or reworded, unless it's the one that was edited, gives way to a filled cell
+  // of a merged outline, or goes with its item or its language. An id that hasn't been given out
+  // yet is no item's.
   claim if succeeds {
     every cell: Cell {
       result.draft.labels.get(cell) == design.draft.labels.get(cell)
         or (change is :relabel(edited, _) and edited == cell)
+        or (change is :merge(merge) and merge.has_label(result.draft.labels.get(cell)))
         or deletes(change, cell, result.draft)
         or cell.item == design.draft.next_id
     }
   }
 
-  // No other edit loses an item.
-  claim if succeeds and change is not :remove(_) {
+  // No edit loses an item, except Delete and an update of the menus.
+  claim if succeeds and not removes_items(change) {
     keeps_all(design.draft.items, result.draft.items)
+  }
+
+  // A merge leaves the switches, the release's number and each kept item's condition alone, and
+  // only adds to the languages. Taking translations adds, moves and removes no item.
+  claim if succeeds and change is :merge(merge) {
+    result.draft.switches == design.draft.switches
+      and result.draft.release == design.draft.release
+      and result.draft.languages.starts_with(design.draft.languages)
+      and keeps_conditions(design.draft.items, result.draft.items)
+      and (if merge.way is :translations { keeps_places(design.draft.items, result.draft.items) })
+  }
+
+  claim if succeeds and change is :merge(merge) {
+    merged(design.draft, merge) succeeds
+      and identical(result.draft, merged(design.draft, merge).draft)
   }
 
   var draft = copy design.draft
@@ -93,7 +110,7 @@ pub fn apply(design: Design, change: Edit) -> Design fails Flaw {
     :add_state(switch, name) => add_state(edit draft, switch, name)
     :remove_switch_or_state(id) => remove_switch_or_state(edit draft, id)
     :rename(id, name) => rename(edit draft, id, tidy(name))
-    :merge(merge) => _ = merge_into(edit draft, merge)
+    :merge(merge) => draft = merged(design.draft, merge).draft
     :ship => {
       draft.shipped = all_sequences(keymaps_of(design))
       draft.release += 1
@@ -103,8 +120,12 @@ pub fn apply(design: Design, change: Edit) -> Design fails Flaw {
   Design(draft)
 }
 
+spec fn removes_items(change: Edit) -> Bool {
+  change is :remove(_) or (change is :merge(merge) and merge.way is :update(_))
+}
+
 spec fn deletes(change: Edit, cell: Cell, after: Draft) -> Bool {
-  (change is :remove(_) and after.item(cell.item) is none)
+  (removes_items(change) and after.item(cell.item) is none)
     or change == :remove_language(cell.language)
 }
 

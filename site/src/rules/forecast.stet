@@ -4,13 +4,14 @@ import ./comparison { Comparison, compare }
 import ./counterparts { Pair }
 import ./design { Design }
 import ./draft { Cell, Draft }
+import ./edits { apply }
 import ./flaws { Flaw }
-import ./keymap { Keymap }
+import ./keymap { Keymap, keymaps_of }
 import ./letters { Letter }
-import ./merge { Merge, merge_into }
+import ./merge { Merge, Merged, merged }
 import ./outline { Line }
-import ./rows { Id, Row, pins_clash }
-import ./trial { try_out }
+import ./rows { Id, Row, pins_clash, pins_fit }
+import ./trial { are_the_changes, try_out }
 
 // `rivals` are the siblings that would be seen with it, and are pinned to the same letter.
 pub data BrokenPin { key cell: Cell, letter: Letter, is_in_label: Bool, rivals: List<Id> }
@@ -35,9 +36,22 @@ pub data Forecast {
 // `now` has the keymaps of the design as it stands.
 pub fn forecast(design: Design, now: [Keymap], merge: Merge) -> Forecast fails Flaw {
   require now.size == design.draft.languages.size
+  claim if succeeds {
+    result.merge == merge
+      and result.comparison == compare(design.draft, result.after)
+      and result.changes_nothing == (result.after == design.draft)
+      and is_true_of(result.verdict, now, result.after)
+  }
 
-  var after = copy design.draft
-  matches = merge_into(edit after, merge)
+  // What's previewed is what Apply will do, and it's allowed just if Apply would go through.
+  claim if apply(design, :merge(merge)) returns _ { succeeds and result.verdict is :allowed(_) }
+  claim if succeeds and result.verdict is :allowed(languages) {
+    apply(design, :merge(merge)) succeeds
+      and identical(result.after, apply(design, :merge(merge)).draft)
+      and languages.map(keys => keys.keymap) == keymaps_of(apply(design, :merge(merge)))
+  }
+
+  Merged { draft: after, matches } = merged(design.draft, merge)
   Forecast {
     merge,
     after,
@@ -52,8 +66,75 @@ pub fn forecast(design: Design, now: [Keymap], merge: Merge) -> Forecast fails F
   }
 }
 
+spec fn is_true_of(verdict: Verdict, now: [Keymap], after: Draft) -> Bool {
+  match verdict {
+    :allowed(languages) => every at, keys in languages {
+      keys.counts_the_keyless()
+        and if at < now.size {
+          keys.has_the_changes_since(now[at])
+        } else {
+          keys.changes.is_empty()
+        }
+    }
+    :barred(pins) => not pins.is_empty() and are_the_broken_pins(pins, after)
+    :refused(_) => are_the_broken_pins([], after)
+  }
+}
+
+spec fn NewKeys.counts_the_keyless(self) -> Bool {
+  @keyless
+    == @keymap.lettering.rows.count(row => not row.is_menu and not @keymap.sequences.has(row.id))
+}
+
+// It has each kept item whose sequence differs, with its old and new keys, and nothing else.
+spec fn NewKeys.has_the_changes_since(self, before: Keymap) -> Bool {
+  every change: Change {
+    @changes.has(change)
+      == (before.row(change.item) is not none
+        and @keymap.row(change.item) is not none
+        and change.before == before.sequences.get(change.item)
+        and change.after == @keymap.sequences.get(change.item)
+        and change.before != change.after)
+  }
+}
+
+// They're just the pins that aren't in their labels, or that a rival has too.
+spec fn are_the_broken_pins(pins: [BrokenPin], after: Draft) -> Bool {
+  (every language in after.languages {
+    every row in after.rows(language.id) {
+      if is_broken(row, after.rows(language.id)) {
+        any pin in pins { pin.is_of(row, language.id) }
+      }
+    }
+  })
+    and every pin in pins {
+      any row in after.rows(pin.cell.language) {
+        pin.is_of(row, pin.cell.language) and is_broken(row, after.rows(pin.cell.language))
+      }
+    }
+}
+
+spec fn BrokenPin.is_of(self, row: Row, language: Id) -> Bool {
+  @cell == Cell { item: row.id, language } and row.pin == @letter
+}
+
+spec fn is_broken(row: Row, rows: [Row]) -> Bool {
+  not row.is_pin_in_label() or any other in rows { pins_clash(row, other) }
+}
+
 fn verdict_on(design: Design, now: [Keymap], merge: Merge, after: Draft) -> Verdict {
   require now.size == design.draft.languages.size
+  claim is_true_of(result, now, after)
+  claim if result is :allowed(languages) {
+    apply(design, :merge(merge)) succeeds
+      and languages.map(keys => keys.keymap) == keymaps_of(apply(design, :merge(merge)))
+  }
+
+  claim if result is :barred(_) {
+    any language in after.languages { not pins_fit(after.rows(language.id)) }
+  }
+
+  claim if result is :refused(_) { apply(design, :merge(merge)) fails }
 
   broken = after.languages.flat_map(language => broken_pins(after.rows(language.id), language.id))
   if not broken.is_empty() { return :barred(broken) }
@@ -66,10 +147,23 @@ fn verdict_on(design: Design, now: [Keymap], merge: Merge, after: Draft) -> Verd
 }
 
 fn broken_pins(rows: [Row], language: Id) -> List<BrokenPin> {
+  claim every row in rows {
+    if is_broken(row, rows) {
+      any pin in result { pin.is_of(row, language) }
+    }
+  }
+
+  claim every pin in result {
+    any row in rows { pin.is_of(row, language) and is_broken(row, rows) }
+  }
+
   rows.filter_map(row => broken_pin(row, rows, language))
 }
 
 fn broken_pin(row: Row, rows: [Row], language: Id) -> BrokenPin? {
+  claim (result is not none) == is_broken(row, rows)
+  claim if result is some(pin) { pin.is_of(row, language) }
+
   pin = BrokenPin {
     cell: Cell { item: row.id, language },
     letter: try row.pin,
@@ -82,6 +176,22 @@ fn broken_pin(row: Row, rows: [Row], language: Id) -> BrokenPin? {
 
 // An item that's removed is listed as that, and not as losing its keys.
 fn new_keys(keymap: Keymap, changes: [Change]) -> NewKeys {
+  claim identical(result.keymap, keymap) and result.counts_the_keyless()
+  claim if changes.is_empty() { result.changes.is_empty() }
+  claim every before: Keymap {
+    if are_the_changes(changes, before, keymap) { result.has_the_changes_since(before) }
+  }
+
+  prove every before: Keymap {
+    if are_the_changes(changes, before, keymap) {
+      every change in changes {
+        any row in before.lettering.rows {
+          row.id == change.item and before.sequences.get(row.id) != keymap.sequences.get(row.id)
+        }
+      }
+    }
+  }
+
   reachable = summarize(keymap).reachable
   NewKeys {
     keymap,

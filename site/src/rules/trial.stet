@@ -43,7 +43,7 @@ pub fn try_out(design: Design, now: [Keymap], change: Edit) -> Trial {
 }
 
 // There's one for each row whose sequence differs, and for no other.
-spec fn are_the_changes(changes: [Change], before: Keymap, after: Keymap) -> Bool {
+pub spec fn are_the_changes(changes: [Change], before: Keymap, after: Keymap) -> Bool {
   changed =
     before.lettering.rows.filter(row => before.sequences.get(row.id) != after.sequences.get(row.id))
   is_permutation(changes.map(change => change.item), changed.map(row => row.id))
