@@ -28,8 +28,8 @@ It opens on a sample drawing app whose Tools menu is one letter short.
   The one for your app has them exactly. The one for a spreadsheet puts an apostrophe before
   anything that would run as a formula.
 - **Try it** is a pretend window in which the letters work.
-- **Ship release** makes today's sequences the familiar ones. The last 200 edits can be undone, until
-  the page is reloaded or another tab saves.
+- **Ship release** makes today's sequences the familiar ones. The last 200 edits can be undone,
+  until the page is reloaded or another tab saves.
 - **Replacing a design** that has your work in it takes your yes. Start from nothing, Load the
   sample, an outline and a file each ask first, and say how many commands and pins the present
   design has, over all languages. Save a copy leaves the question open, and Cancel or Escape changes
@@ -66,13 +66,15 @@ its count, unused, in case it becomes a command again.
 2. Any other line matches the item with its label in the menu that its own menu matched. The bar
    matches the bar. Repeats pair in order.
 
-The page guesses no further. So a reworded item looks removed and added, and so does a repeated label
-that changes menus. In an update's preview you can pair an added line with a removed item, and unpair
-them. That item then takes the line's label, and rule 2 applies inside it. Pairs last while the
-preview is open, and one lapses if another tab deletes its item or gives either half a match.
+The page guesses no further. So a reworded item looks removed and added, and so does a repeated
+label that changes menus. In an update's preview you can pair an added line with a removed item, and
+unpair them. That item then takes the line's label, and rule 2 applies inside it. Pairs last while
+the preview is open, and one lapses if another tab deletes its item or gives either half a match.
 
-**The preview** lists what would change, or says that nothing would, and follows another tab's saves.
-Apply is one edit, for one Undo. Cancel or Escape changes nothing, and keeps the outline's text.
+**The preview** lists what would change, or says that nothing would, and follows another tab's
+saves. A list of more than ten starts out folded under its heading, which has its count. Apply is
+one edit, for one Undo. Cancel or Escape changes nothing, and keeps the outline's text. While you're
+choosing an item to pair, Escape closes just that list.
 
 - A menu's order changes if the items that stay in it come in a new order. Its dividers change if
   there are more or fewer, or they fall elsewhere among those items.
@@ -87,10 +89,10 @@ These always hold:
 - Apply does just what its preview showed.
 - Merging a design's own downloaded outline, either way, changes nothing.
 
-**The downloaded outline** has every language, item, divider and count, with untranslated cells blank
-and no letters marked. A plain `&` is written `&&`. Any other character that would be misread is
-written by its number, as in HTML, so `A | B` is `A &#124; B` and the label `--` is `&#45;-`. Both
-merges and Replace read such numbers back.
+**The downloaded outline** has every language, item, divider and count, with untranslated cells
+blank and no letters marked. A plain `&` is written `&&`. Any other character that would be misread
+is written by its number, as in HTML, so `A | B` is `A &#124; B` and the label `--` is `&#45;-`.
+Both merges and Replace read such numbers back.
 
 ## How letters are chosen
 
@@ -116,8 +118,8 @@ The other rules:
 
 - An edit that a pin couldn't survive is refused, with the reason. That's a label without the pinned
   letter, or anything that would show two siblings together with the same pin.
-- Digits count as letters. `é` and `e` are different letters. Chinese, Japanese and Korean characters
-  can't be typed with one key, so such a label needs a Latin letter, as in `保存(S)`.
+- Digits count as letters. `é` and `e` are different letters. Chinese, Japanese and Korean
+  characters can't be typed with one key, so such a label needs a Latin letter, as in `保存(S)`.
 - Nor can full-width letters and digits, so `ＰＤＦ` offers nothing. A design that was saved with a pin
   on such a letter still opens and takes edits. The item has that letter, and counts as having keys,
   until it's unpinned, and its letter picker says that no one key types it. It can't be pinned
@@ -151,8 +153,17 @@ pins that you wrote to the letters, lists and figures that the page looks up.
 - A pinned item has its pinned letter. Pinning or unpinning sets just that pin. No other edit adds,
   changes or drops a pin, except to drop it with its item or its language. Removing an item takes
   no other with it, unless that one's menu goes too.
-- No edit loses an item except Delete, or changes a label other than the one that you edited, except
-  to drop it with its item or its language.
+- No edit loses an item except Delete and Update the menus. None changes a label other than the one
+  that you edited, except to drop it with its item or its language, or in a merge, to put in a
+  filled cell from the line that its item matched.
+- An item that a merge keeps has the same pins, condition and released sequences afterward. A merge
+  leaves the switches and the release's number alone, and only adds to the end of the languages.
+  Taking translations adds, moves and removes no item.
+- A merge's preview allows it just if it would go through, and Apply then makes the very design that
+  was previewed. The lists of new languages, of items added, removed, moved, reworded and changed in
+  kind, and of translations and counts, have just what differs. So do the changed sequences of kept
+  items, and the figure for commands without keys is right. The pins that are named are just those
+  that wouldn't fit.
 - An item goes without a letter only if rivals hold every letter that its label offers. The list of
   items with no letter has just those, and the rivals for each letter are just its holders, each
   once.
@@ -199,6 +210,13 @@ The rest is only tested:
   of a letter's places in a label gets the underline.
 - That a design which was saved with a pin on a full-width letter opens, for each of those letters.
 - The order of the lists, the figure for word beginnings, and where an old sequence now leads.
+- Which item a line matches, which language a column does, and that a merge then does all that its
+  outline says. Those are compared with a slow model, on generated designs, outlines and pairs, with
+  examples for repeated and new languages.
+- A preview's skipped lines, line numbers and rearranged menus. On those generated merges, it lists
+  something just if something changes.
+- That any label survives the downloaded outline, and that merging a design's own outline changes
+  nothing, on generated labels and designs.
 - That fair edits are accepted, what they do to the rest of the design, and the outline and the CSV.
 - All that the page draws and does. Its tests read back the figures, lists and previews, and drag
   with a mouse, a finger and the keys.
@@ -206,18 +224,23 @@ The rest is only tested:
 Every edit letters the whole design again. On a hard test design, with 330 commands, six languages
 and a menu of 41 items, that took about 0.2 s in Chromium, and finding splits took about 0.1 s more.
 When no split helps, every one is estimated. In six languages that took about 1 s for a menu of 100
-items, and 5 s for one of 200.
+items, and 5 s for one of 200. With 330 commands in six languages, a merge's preview took about
+0.3 s and each pairing 0.1 s. With 3,100 they took about 2 s and 1 s.
 
 ## The code
 
 site/src/rules has no page in it. `lettering` holds the rules, `design` and `edits` guard the pins,
 and `planner`, `sharing` and `matching` search a tree, a menu and a group of rivals. The page looks
-letters up in a `keymap`, and `promises` proves the rules of those in a designer's terms. In
-site/src, `workspace` has the state, and each other file is one part of the page.
+letters up in a `keymap`, and `promises` proves the rules of those in a designer's terms. For a
+merge, `counterparts` matches lines with items, `merge` makes the new draft, and `comparison` and
+`forecast` work out its preview. In site/src, `workspace` has the state, and each other file is one
+part of the page.
 
 The page uses Stet's look, sortable, data_table, undo, dialog, menus, tabs, toasts, tooltips,
-shortcuts, uploads and icons. It leaves these:
+shortcuts, combobox, uploads and icons. It leaves these:
 
+- **extra/diff_view** compares lines of text, but a merge's preview goes by item, with its pins,
+  sequences and pairs.
 - **extra/tree_view** reports a move only at the drop, and the preview needs it during the drag,
   which sortable's board gives.
 - **extra/panes** keeps its panes side by side, but on a phone the side panel has to go below the
