@@ -185,11 +185,13 @@ test "a downloaded outline changes nothing, either way" {
 
   tab = open_with(awkward_sample())
   choose(tab, "Download the outline")
+  choose(tab, "Paste an outline…")
+  tab.paste("Outline", tab.downloads()[0].text())
   for way in ["Update the menus", translations] {
-    preview(tab, tab.downloads()[0].text(), way: way)
+    tab.click(way)
     expect tab.texts(css("dialog .alert")) == ["Nothing would change."]
     expect headings(tab).is_empty() and tab.is_disabled("Apply")
-    tab.click("Cancel")
+    tab.click("Edit the outline")
   }
 }
 
