@@ -372,7 +372,9 @@ test "a long list starts out folded, and the preview fits a phone with Apply in 
   tab = open_with(design)
   tab.resize(390, 700)
   extras = List.filled_by(30, at => "\n  {"Wide".repeat(20)} {at}").join("")
-  preview(tab, next_release + extras)
+  choose(tab, "Paste an outline…")
+  tab.paste("Outline", next_release + extras)
+  tab.click("Update the menus")
   expect tab.is_visible("32 items added") and tab.is_visible("has a pin")
   expect not tab.is_visible("Pair Tools")
 
