@@ -24,6 +24,8 @@ It opens on a sample drawing app whose Tools menu is one letter short.
   language. With a keyboard, press Space on its handle and use the arrows.
 - **The side panel** lists what has no letter and who holds its choices, where to split an
   overcrowded menu, and which familiar sequences have changed.
+- **Add the letters from English**, at the top of Without a letter, turns `保存` into `保存(S)`
+  throughout a Japanese, Chinese or Korean column.
 - **All languages** is a table of every command, with a CSV of `&File`-style labels to download.
   The one for your app has them exactly. The one for a spreadsheet puts an apostrophe before
   anything that would run as a formula.
@@ -93,6 +95,33 @@ These always hold:
 blank and no letters marked. A plain `&` is written `&&`. Any other character that would be misread
 is written by its number, as in HTML, so `A | B` is `A &#124; B` and the label `--` is `&#45;-`.
 Both merges and Replace read such numbers back.
+
+## Adding the letters from the first language
+
+The button is named for your first language, and works on the language that you're looking at. Each
+command or menu that has no letter there, because its label offers none, gains the letter that it
+has just then in the first language. The advice under the item shows the label that it would get.
+
+- The letter is written as on its key, in round brackets, at the end of the label or just before a
+  closing `…` or `...`, as in `開く(O)…`. A doubled `……` stays whole, and a space that would come
+  before the brackets is dropped.
+- A label that already offers a letter is left as it is. So is an item that has no letter in the
+  first language, or only a full-width one.
+- Nothing gets pinned, and the label doesn't follow later changes in the first language.
+- The button is there only when it would change a label, so never in the first language. It asks
+  nothing. The page then says how many labels changed, and how many items still have no letter.
+
+**If a rival holds the letter,** it moves to another of its own, as `Webサイト` can from W to E. If it
+can't, as when it's pinned or is `終了(O)`, it keeps the letter. The item is then left as it is, and
+its advice says why. So is a menu with no commands to reach, if its letter would cost a familiar
+sequence. Letters are then chosen as always, so a submenu whose commands gained theirs may now win a
+letter that it had lost to a rival.
+
+These always hold:
+
+- An item whose label gains a letter has that letter afterward.
+- No other label changes, and nothing changes in another language.
+- One Undo takes it all back.
 
 ## How letters are chosen
 
