@@ -1,5 +1,6 @@
 // Every way to change a design. An edit is made on a copy, which then has to pass as a Design.
 import unicode
+import ./borrowing { borrow_letters }
 import ./design { Design }
 import ./draft { Cell, Draft, Item, Kind, Language, State, Switch }
 import ./flaws { Flaw }
@@ -28,6 +29,7 @@ pub type Edit =
   | remove_switch_or_state(id: Id)
   | rename(id: Id, name: Text)
   | merge(Merge)
+  | borrow_letters(language: Id)
   | ship
 
 // Returns the design with the edit made, or fails with the flaw that it would have.
@@ -111,6 +113,7 @@ pub fn apply(design: Design, change: Edit) -> Design fails Flaw {
     :remove_switch_or_state(id) => remove_switch_or_state(edit draft, id)
     :rename(id, name) => rename(edit draft, id, tidy(name))
     :merge(merge) => draft = merged(design.draft, merge).draft
+    :borrow_letters(language) => draft = with_borrowed_letters(design, language).draft
     :ship => {
       draft.shipped = all_sequences(keymaps_of(design))
       draft.release += 1
@@ -236,6 +239,11 @@ fn relabel(edit labels: Map<Cell, Text>, cell: Cell, typed: Str) {
 
   label = tidy(typed)
   if label.is_empty() { _ = labels.swap_remove(cell) } else { labels[cell] = label }
+}
+
+fn with_borrowed_letters(design: Design, language: Id) -> Design {
+  at = design.draft.languages.find_where(it => it.id == language) else fail Flaw.damaged
+  borrow_letters(design, at, Keymap(design, 0), Keymap(design, at)).design
 }
 
 fn pin(edit draft: Draft, cell: Cell, letter: Letter?) {

@@ -1,0 +1,66 @@
+// Gives a label that offers no letter the one that its item has in the first language.
+import unicode
+import ./design { Design }
+import ./draft { Cell }
+import ./keymap { Keymap }
+import ./letters { Letter, is_one_key, letters_in }
+import ./rows { Id, Row }
+
+// `letters` has the letter that each changed label gained, and `design` has those labels.
+pub data Borrowing { letters: Map<Id, Letter>, design: Design }
+
+// Works on the language at this position. `first` and `now` are the design's keymaps for the first
+// language and for that one.
+pub fn borrow_letters(design: Design, at: Size, first: Keymap, now: Keymap) -> Borrowing {
+  require at < design.draft.languages.size
+
+  var wanted = wanted_letters(first, now)
+
+  // Only the planner can say who gets a letter, so the labels are tried out, and then tried again
+  // without any whose items didn't get theirs.
+  while not wanted.is_empty() {
+    letters = copy wanted
+    tried = with_letters(design, now.language, letters)
+    after = Keymap(tried, at)
+    missed = letters.filter((item, letter) => after.letter(item) != letter)
+    if missed.is_empty() { return Borrowing { letters, design: tried } }
+    wanted.retain((item, _) => not missed.has(item))
+  }
+
+  Borrowing { letters: Map(), design: copy design }
+}
+
+fn wanted_letters(first: Keymap, now: Keymap) -> Map<Id, Letter> {
+  var wanted = Map<Id, Letter>()
+  for row in now.unlettered() {
+    if wanted_by(row, first) is some(letter) { wanted[row.id] = letter }
+  }
+
+  wanted
+}
+
+// The letter that a row with none would borrow, if its rivals allowed.
+pub fn wanted_by(row: Row, first: Keymap) -> Letter? {
+  letter = try first.letter(row.id)
+  if is_one_key(letter) and letters_in(row.label).is_empty() { letter } else { none }
+}
+
+fn with_letters(design: Design, language: Id, letters: Map<Id, Letter>) -> Design {
+  var draft = copy design.draft
+  for item, letter in letters {
+    draft.labels[Cell { item, language }] = with_letter(design.draft.label(item, language), letter)
+  }
+
+  Design(draft) catch _ {
+    panic("an item with no letter has no pin for its label to break")
+  }
+}
+
+// Chinese writes an ellipsis as ……, which is kept whole.
+pub fn with_letter(label: Str, letter: Letter) -> Text {
+  var words = label
+  while (words.strip_suffix("…") else words.strip_suffix("...")) is some(rest) { words = rest }
+
+  (start, _) = unicode.split_suffix_where(words, character => character.is_space())
+  "{start}({letter}){label[words.size..]}"
+}
