@@ -1,10 +1,13 @@
 // Gives a label that offers no letter the one that its item has in the first language.
 import unicode
+import ./cost { Cost }
 import ./design { Design }
 import ./draft { Cell }
 import ./keymap { Keymap }
 import ./letters { Letter, is_one_key, letters_in }
+import ./matching { Bid }
 import ./rows { Id, Row }
+import ./sharing { best_answer }
 
 // `letters` has the letter that each changed label gained, and `design` has those labels.
 pub data Borrowing { letters: Map<Id, Letter>, design: Design }
@@ -19,7 +22,7 @@ pub fn borrow_letters(design: Design, at: Size, first: Keymap, now: Keymap) -> B
   // Only the planner can say who gets a letter, so the labels are tried out, and then tried again
   // without any whose items didn't get theirs.
   while not wanted.is_empty() {
-    letters = copy wanted
+    letters = with_room(wanted, now)
     tried = with_letters(design, now.language, letters)
     after = Keymap(tried, at)
     missed = letters.filter((item, letter) => after.letter(item) != letter)
@@ -43,6 +46,35 @@ fn wanted_letters(first: Keymap, now: Keymap) -> Map<Id, Letter> {
 pub fn wanted_by(row: Row, first: Keymap) -> Letter? {
   letter = try first.letter(row.id)
   if is_one_key(letter) and letters_in(row.label).is_empty() { letter } else { none }
+}
+
+// As many of the wanted letters as fit while each row that has a letter keeps one. Left to itself,
+// the planner might take the only letter of 終了(O) for 開く(O).
+fn with_room(wanted: Map<Id, Letter>, now: Keymap) -> Map<Id, Letter> {
+  bidders = now.lettering.rows.filter(row => wanted.has(row.id) or now.letter(row.id) is not none)
+  var left_out = Set<Id>()
+  for _, siblings in bidders.group_by(row => row.parent) {
+    if not siblings.any(row => wanted.has(row.id)) { continue }
+    bids = siblings.map(row => bids_for_room(row, wanted.get(row.id)))
+    held = siblings.map(row => now.letter(row.id))
+    for at, bid in best_answer(siblings, bids).or_known(held, siblings, bids).won {
+      if bid.letter is none { left_out.add(siblings[at].id) }
+    }
+  }
+
+  wanted.filter((item, _) => not left_out.has(item))
+}
+
+// Taking a row's letter away outweighs leaving out any number of newcomers, of which menus go last.
+fn bids_for_room(row: Row, wanted: Letter?) -> List<Bid> {
+  letters = if (wanted else row.pin) is some(only) { [only] } else { letters_in(row.label) }
+  going_without = if wanted is none {
+    Cost { out_of_reach: 1 }
+  } else {
+    Cost { uses_affected: 1, menus_out_of_reach: if row.is_menu { 1 } else { 0 } }
+  }
+
+  letters.map(letter => Bid { letter, cost: Cost {} }) + [Bid { letter: none, cost: going_without }]
 }
 
 fn with_letters(design: Design, language: Id, letters: Map<Id, Letter>) -> Design {

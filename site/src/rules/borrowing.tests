@@ -1,8 +1,9 @@
 import json
 import ./edits { apply }
 import ./flaws { Flaw }
-import ./helpers { cell_of, change, id_of, listing }
+import ./helpers { cell_of, change, english, id_of, listing }
 import ./outline { read_outline }
+import ./rows { Condition, are_rivals }
 
 const japanese = 1
 
@@ -57,6 +58,33 @@ test "a label doesn't gain a letter that a rival is pinned to" {
   expect after_borrowing(design) == "ファイル(F)=F ウィンドウ=? Webサイト=FW 開く(O)=FO"
 }
 
+test "a rival keeps its only letter, whichever comes first or is used more" {
+  open = "Open | 開く | {each(0, 900)}"
+  exit = "Exit | 終了(O) | 5"
+  for lines in ["{open}\n  {exit}", "{exit}\n  {open}"] {
+    design = read_outline("English | 日本語 | Uses\nFile | ファイル(F)\n  {lines}")
+    expect apply(design, :borrow_letters(japanese)) == design
+  }
+}
+
+test "rivals move to other letters to make room, but only if the last of them has one to go to" {
+  lines: List<Str> = ["Window | ウィンドウ", "Site | WEサイト", "Open | 開く"]
+  expect after_borrowing(file_menu(lines + ["Book | ED本"]))
+    == "ファイル(F)=F ウィンドウ(W)=FW WEサイト=FE 開く(O)=FO ED本=FD"
+  expect after_borrowing(file_menu(lines + ["Book | E本"]))
+    == "ファイル(F)=F ウィンドウ=? WEサイト=FW 開く(O)=FO E本=FE"
+}
+
+test "where there's room for a command or a menu, the menu has it" {
+  design = file_menu(["Window | 窓", "Site | WEサイト", "Export | 出力\n    Text | 文"])
+  expect after_borrowing(design) == "ファイル(F)=F 窓=? WEサイト=FW 出力(E)=FE 文(T)=FET"
+}
+
+test "a submenu whose commands gain letters can win a letter that it had lost" {
+  design = file_menu(["Zoom | ズーム(Z)", "Size | サイズ(Z)\n    Large | 大\n    Small | 小"])
+  expect after_borrowing(design) == "ファイル(F)=F ズーム(Z)=? サイズ(Z)=FZ 大(L)=FZL 小(S)=FZS"
+}
+
 test "an empty menu doesn't gain a letter that a familiar command would keep" {
   var design = file_menu(["Window | ウィンドウ\n    ---", "Site | Webサイト"])
   expect after_borrowing(design) == "ファイル(F)=F ウィンドウ(W)=FW Webサイト=FE"
@@ -74,4 +102,108 @@ test "a full-width pin isn't borrowed, and its own item needs no other letter" {
   draft.pins[in_japanese(design, "Zip")] = 'Ｚ'
   saved = json.decode<Design>("\{\"draft\":{json.encode(draft)}}")
   expect after_borrowing(saved) == "ファイル(F)=F 書類=? ＺＩＰ=FＺ ＣＳＶ=?"
+}
+
+// With four letters and up to six commands, there's nearly always a clash.
+table Word | text: Str {
+  a        | "A"
+  b        | "B"
+  c        | "C"
+  ab       | "AB"
+  bc       | "BC"
+  cd       | "CD"
+  dab      | "DAB"
+  star     | "★"
+}
+
+type Translation = blank | kanji | mixed(Word) | pinned(Word)
+type Showing = always | by_day | by_night
+data Command { word: Word, translation: Translation?, showing: Showing, uses: u8, is_new: Bool }
+type Commands = List<Command> where it.size <= 6
+
+// A command with no `translation` is in kanji too, so that many are. All but the new are released.
+fn design_with(commands: [Command]) -> Design {
+  var design = read_outline("English | 日本語 | 中文\nFile | ファイル(F) | 文件")
+  change(edit design, :add_switch("Sky", ["Day", "Night"]))
+  for command in commands.filter(it => not it.is_new) { add(edit design, command) }
+  change(edit design, :ship)
+  for command in commands.filter(it => it.is_new) { add(edit design, command) }
+  design
+}
+
+fn add(edit design: Design, command: Command) {
+  cell = Cell { item: design.draft.next_id, language: japanese }
+  change(edit design, :add(id_of(design, "File"), :command, command.word.text, english))
+  change(edit design, :set_uses(cell.item, command.uses))
+  change(edit design, :relabel(Cell { ..cell, language: 2 }, "中"))
+  if command.showing != :always {
+    switch = copy design.draft.switches[0]
+    state = switch.states[if command.showing == :by_day { 0 } else { 1 }].id
+    change(edit design, :set_condition(cell.item, Condition { switch: switch.id, states: [state] }))
+  }
+
+  match command.translation else :kanji {
+    :blank => {}
+    :kanji => change(edit design, :relabel(cell, "語…"))
+    :mixed(word) => change(edit design, :relabel(cell, "語{word.text}"))
+    :pinned(word) => {
+      change(edit design, :relabel(cell, "語{word.text}"))
+      design = apply(design, :pin(cell, word.text.char_list()[0])) catch _ { return }
+    }
+  }
+}
+
+// Tries every way of lettering the rest of the rows, given the letters of those before them.
+// Returns the most of `wanted` that can be had while every row that has a letter now still has one.
+fn most_that_fit(now: Keymap, wanted: Map<Id, Letter>, given: List<Letter?>) -> Int? {
+  rows = now.lettering.rows
+  row = rows.get(given.size) else return 0
+  var options: List<Letter?> = [none]
+  if wanted.get(row.id) is some(letter) {
+    options.push(letter)
+  } else if now.letter(row.id) is not none {
+    options = row.label.char_list()
+      .filter(letter => letter is 'A'..='Z' and (row.pin is none or row.pin == letter))
+      .map(letter => some(letter))
+  }
+
+  options
+    .filter_map(option => {
+      for at, other in given {
+        if option is not none and other == option and are_rivals(rows[at], row) { return none }
+      }
+
+      gain = if wanted.has(row.id) and option is not none { 1 } else { 0 }
+      most_that_fit(now, wanted, given + [option]).map(rest => rest + gain)
+    })
+    .max()
+}
+
+test "as many labels gain their letters as can, nobody loses one, and nothing else changes" (
+  commands: Commands,
+) {
+  design = design_with(commands)
+  edited = apply(design, :borrow_letters(japanese))
+  (first, before, after) = (Keymap(design, 0), Keymap(design, 1), Keymap(edited, 1))
+  var wanted = Map<Id, Letter>(), expected = copy design.draft, gained = 0
+  for row in before.lettering.rows {
+    if before.letter(row.id) is not none { expect after.letter(row.id) is not none }
+    if row.label is not "語…" | "語★" { continue }
+    letter = first.letter(row.id) else continue
+    wanted[row.id] = letter
+    if after.letter(row.id) is none { continue }
+    expect after.letter(row.id) == letter
+    expected.labels[Cell { item: row.id, language: japanese }] = if row.label == "語…" {
+      "語({letter})…"
+    } else {
+      "語★({letter})"
+    }
+
+    gained += 1
+  }
+
+  expect edited.draft == expected
+  expect most_that_fit(before, wanted, []) == gained
+  expect borrow_letters(design, 1, first, before).letters.size == gained
+  expect apply(edited, :borrow_letters(japanese)) == edited
 }
