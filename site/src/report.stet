@@ -1,8 +1,11 @@
 // How the chosen language stands: who has no letter and why, and what has changed since the
 // release.
+import widgets/toasts
 import ./crowding { CrowdedMenus }
 import ./parts { Keys, Label, Shift }
+import ./rules/borrowing { borrow_letters, wanted_by, with_letter }
 import ./rules/changes { Change, Tally, disturbed, hijackers, summarize }
+import ./rules/letters { Letter }
 import ./rules/rows { Row }
 import ./workspace
 
@@ -33,19 +36,51 @@ view Figure(name: Str, tally: Tally) {
   </div>
 }
 
+live first_language_name = workspace.draft.languages[0].name
+
+// The button goes when it's pressed, and leaves the focus on the section.
 view Unlettered() {
   live rows = workspace.keymap.unlettered()
+  live gains = borrow_letters(
+    workspace.design,
+    workspace.language_position,
+    workspace.keymaps[0],
+    workspace.keymap,
+  ).letters
 
-  <section>
+  <section class="unlettered" tabindex="-1">
     <h2>"Without a letter"</h2>
+    if not @gains.is_empty() {
+      <button class="borrow" on.click={add_letters(@gains.size)}>
+        "Add the letters from {@first_language_name}"
+      </button>
+    }
     if @rows.is_empty() {
       <p class="muted">"Nothing is missing a letter in {workspace.language_name}."</p>
     }
-    for row in @rows key row.id { <ShutOut row={row}/> }
+    for row in @rows key row.id { <ShutOut row={row} gain={@gains.get(row.id)}/> }
   </section>
 }
 
-view ShutOut(row: Row) {
+fn add_letters(count: Size) {
+  if not workspace.make(:borrow_letters(workspace.language)) { return }
+
+  left = workspace.keymap.unlettered().size
+  rest = if left == 0 {
+    "No item is still without a letter"
+  } else {
+    "{left.with_noun("item still has", "items still have")} no letter"
+  }
+
+  toasts.show(
+    "{count.with_noun("label", "labels")} changed. {rest} in {workspace.language_name}.",
+    kind: :success,
+    duration: 8s,
+  )
+}
+
+// `gain` is the letter that the button would add to its label.
+view ShutOut(row: Row, gain: Letter?) {
   live rivalries = workspace.keymap.rivalries(row.id)
   live inside = workspace.draft.items_below(row.id).count(item => item.kind == :command)
 
@@ -57,7 +92,11 @@ view ShutOut(row: Row) {
     </h3>
     <p>
       if @rivalries.is_empty() {
-        "Its label has no letter that one key can type. Add one, as in “{row.label} (A)”."
+        example = gain.map(letter => with_letter(row.label, letter)) else "{row.label} (A)"
+        "Its label has no letter that one key can type. Add one, as in “{example}”."
+        if gain is none and wanted_by(row, workspace.keymaps[0]) is some(letter) {
+          " A rival needs {letter}, its letter in {@first_language_name}, so choose another."
+        }
       } else {
         "Rivals hold every letter of its label."
       }

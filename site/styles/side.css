@@ -29,6 +29,14 @@
 .figures dd { margin: 0; color: var(--muted-foreground); font-size: 0.8rem; white-space: nowrap }
 .figures strong { color: var(--foreground); font: 600 1.9rem/1.2 var(--font-heading) }
 
+.borrow {
+  width: 100%;
+  height: auto;
+  margin-bottom: 0.5rem;
+  overflow-wrap: anywhere;
+  white-space: normal;
+}
+
 .shut-out {
   margin-bottom: 0.5rem;
   padding: 0.7rem 0.8rem;
