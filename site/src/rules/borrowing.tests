@@ -1,7 +1,7 @@
 import json
 import ./edits { apply }
 import ./flaws { Flaw }
-import ./helpers { cell_of, change, english, id_of, listing }
+import ./helpers { cell_of, change, english, id_of, large_design, listing, long_menu }
 import ./outline { read_outline }
 import ./rows { Condition, are_rivals }
 
@@ -206,4 +206,36 @@ test "as many labels gain their letters as can, nobody loses one, and nothing el
   expect most_that_fit(before, wanted, []) == gained
   expect borrow_letters(design, 1, first, before).letters.size == gained
   expect apply(edited, :borrow_letters(japanese)) == edited
+}
+
+// Adds a language in which every item is in kanji, except that every `nth` is untranslated.
+fn with_kanji(design: Design, nth: Int? = none) -> Design {
+  var draft = copy apply(design, :add_language("日本語")).draft
+  for at, item in design.draft.items {
+    if nth is some(step) and at % step == 0 { continue }
+    draft.labels[Cell { item: item.id, language: design.draft.next_id }] = "語"
+  }
+
+  Design(draft)
+}
+
+test "a whole column of 330 commands gets the first language's sequences" {
+  set_time_limit(120s)
+
+  design = with_kanji(large_design())
+  edited = apply(design, :borrow_letters(design.draft.languages[6].id))
+  expect Keymap(edited, 6).sequences == Keymap(design, 0).sequences
+}
+
+test "in a long, partly translated menu with sharing, labels gain letters and nobody loses one" {
+  set_time_limit(120s)
+
+  design = with_kanji(long_menu(u64(each(0..40)), each(30, 40)), nth: each(2, 5))
+  before = Keymap(design, 1)
+  borrowed = borrow_letters(design, 1, Keymap(design, 0), before)
+  after = Keymap(borrowed.design, 1)
+  expect not borrowed.letters.is_empty()
+  for item, letter in borrowed.letters { expect after.letter(item) == letter }
+  for row in after.unlettered() { expect before.letter(row.id) is none }
+  expect borrow_letters(borrowed.design, 1, Keymap(design, 0), after).letters.is_empty()
 }
