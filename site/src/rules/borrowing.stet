@@ -2,7 +2,7 @@
 import unicode
 import ./cost { Cost }
 import ./design { Design }
-import ./draft { Cell }
+import ./draft { Cell, Draft }
 import ./keymap { Keymap }
 import ./letters { Letter, is_one_key, letters_in }
 import ./matching { Bid }
@@ -16,6 +16,10 @@ pub data Borrowing { letters: Map<Id, Letter>, design: Design }
 // language and for that one.
 pub fn borrow_letters(design: Design, at: Size, first: Keymap, now: Keymap) -> Borrowing {
   require at < design.draft.languages.size
+  claim has_gained(design.draft, result.design.draft, now.language, result.letters)
+  claim every item, letter in result.letters {
+    is_owed(item, letter, first, now) and Keymap(result.design, at).letter(item) == letter
+  }
 
   var wanted = wanted_letters(first, now)
 
@@ -33,7 +37,28 @@ pub fn borrow_letters(design: Design, at: Size, first: Keymap, now: Keymap) -> B
   Borrowing { letters: Map(), design: copy design }
 }
 
+// The labels of these items have gained these letters in this language, and all else is as it was.
+spec fn has_gained(before: Draft, after: Draft, language: Id, letters: Map<Id, Letter>) -> Bool {
+  identical(after, Draft { ..before, labels: after.labels }) and every cell: Cell {
+    if cell.language == language and letters.get(cell.item) is some(letter) {
+      after.labels.get(cell) == with_letter(before.label(cell.item, language), letter)
+    } else {
+      after.labels.get(cell) == before.labels.get(cell)
+    }
+  }
+}
+
+// The item has this letter in the first language, and has none here because its label offers none.
+pub spec fn is_owed(item: Id, letter: Letter, first: Keymap, now: Keymap) -> Bool {
+  first.letter(item) == letter
+    and now.letter(item) is none
+    and now.row(item) is some(row)
+    and letters_in(row.label).is_empty()
+}
+
 fn wanted_letters(first: Keymap, now: Keymap) -> Map<Id, Letter> {
+  claim every item, letter in result { is_owed(item, letter, first, now) }
+
   var wanted = Map<Id, Letter>()
   for row in now.unlettered() {
     if wanted_by(row, first) is some(letter) { wanted[row.id] = letter }
@@ -51,6 +76,8 @@ pub fn wanted_by(row: Row, first: Keymap) -> Letter? {
 // As many of the wanted letters as fit while each row that has a letter keeps one. Left to itself,
 // the planner might take the only letter of 終了(O) for 開く(O).
 fn with_room(wanted: Map<Id, Letter>, now: Keymap) -> Map<Id, Letter> {
+  claim every item, letter in result { wanted.get(item) == letter }
+
   bidders = now.lettering.rows.filter(row => wanted.has(row.id) or now.letter(row.id) is not none)
   var left_out = Set<Id>()
   for _, siblings in bidders.group_by(row => row.parent) {
@@ -78,8 +105,20 @@ fn bids_for_room(row: Row, wanted: Letter?) -> List<Bid> {
 }
 
 fn with_letters(design: Design, language: Id, letters: Map<Id, Letter>) -> Design {
+  claim has_gained(design.draft, result.draft, language, letters)
+
   var draft = copy design.draft
   for item, letter in letters {
+    invariant every cell: Cell {
+      if cell.language == language
+          and not _rest.has(cell.item)
+          and letters.get(cell.item) is some(gain) {
+        draft.labels.get(cell) == with_letter(design.draft.label(cell.item, language), gain)
+      } else {
+        draft.labels.get(cell) == design.draft.labels.get(cell)
+      }
+    }
+
     draft.labels[Cell { item, language }] = with_letter(design.draft.label(item, language), letter)
   }
 

@@ -1,6 +1,6 @@
 // Every way to change a design. An edit is made on a copy, which then has to pass as a Design.
 import unicode
-import ./borrowing { borrow_letters }
+import ./borrowing { borrow_letters, is_owed, with_letter }
 import ./design { Design }
 import ./draft { Cell, Draft, Item, Kind, Language, State, Switch }
 import ./flaws { Flaw }
@@ -63,13 +63,14 @@ pub fn apply(design: Design, change: Edit) -> Design fails Flaw {
   claim if succeeds and change is :remove(id) { is_removal_of(id, design.draft, result.draft) }
 
   // No label is lost or reworded, unless it's the one that was edited, gives way to a filled cell
-  // of a merged outline, or goes with its item or its language. An id that hasn't been given out
-  // yet is no item's.
+  // of a merged outline, borrows a letter, or goes with its item or its language. An id that hasn't
+  // been given out yet is no item's.
   claim if succeeds {
     every cell: Cell {
       result.draft.labels.get(cell) == design.draft.labels.get(cell)
         or (change is :relabel(edited, _) and edited == cell)
         or (change is :merge(merge) and merge.has_label(result.draft.labels.get(cell)))
+        or change == :borrow_letters(cell.language)
         or deletes(change, cell, result.draft)
         or cell.item == design.draft.next_id
     }
@@ -93,6 +94,10 @@ pub fn apply(design: Design, change: Edit) -> Design fails Flaw {
   claim if succeeds and change is :merge(merge) {
     merged(design.draft, merge) succeeds
       and identical(result.draft, merged(design.draft, merge).draft)
+  }
+
+  claim if succeeds and change is :borrow_letters(language) {
+    only_borrows(design, result, language)
   }
 
   var draft = copy design.draft
@@ -145,6 +150,23 @@ spec fn is_removal_of(id: Id, before: Draft, after: Draft) -> Bool {
       or item.id == id
       or (item.parent is some(menu) and after.item(menu) is none)
   }
+}
+
+// Nothing changes but labels in this language. Each of those offered no letter, and gains the one
+// that its item has in the first language, which the item then has here too.
+spec fn only_borrows(before: Design, after: Design, language: Id) -> Bool {
+  at = before.draft.languages.find_where(it => it.id == language) else return false
+  identical(after.draft, Draft { ..before.draft, labels: after.draft.labels })
+    and every cell: Cell {
+      after.draft.labels.get(cell) == before.draft.labels.get(cell)
+        or (cell.language == language
+          and at > 0
+          and Keymap(before, 0).letter(cell.item) is some(letter)
+          and is_owed(cell.item, letter, Keymap(before, 0), Keymap(before, at))
+          and after.draft.labels.get(cell)
+            == with_letter(before.draft.label(cell.item, language), letter)
+          and Keymap(after, at).letter(cell.item) == letter)
+    }
 }
 
 // An accent that was typed as a separate mark is joined to its letter, so that é is never taken for
@@ -242,6 +264,8 @@ fn relabel(edit labels: Map<Cell, Text>, cell: Cell, typed: Str) {
 }
 
 fn with_borrowed_letters(design: Design, language: Id) -> Design {
+  claim if succeeds { only_borrows(design, result, language) }
+
   at = design.draft.languages.find_where(it => it.id == language) else fail Flaw.damaged
   borrow_letters(design, at, Keymap(design, 0), Keymap(design, at)).design
 }

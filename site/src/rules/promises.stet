@@ -2,6 +2,7 @@
 // and sequences that the page looks up for them. Nothing here runs.
 import ./design { Design }
 import ./draft { Cell, Item }
+import ./edits { apply }
 import ./keymap { Keymap }
 import ./lettering { is_spelled }
 import ./letters { Letter, is_offered_by, is_one_key, occurs_in }
@@ -78,6 +79,22 @@ pub proof fn only_rivals_leave_an_item_without(
       keymap.lettering.letters[j] == letter and are_rivals(rows[at], rows[j])
     }
   }
+}
+
+// A language's rows are all that its letters are chosen from. They include untranslated items,
+// which read as they do in the first language.
+pub proof fn borrowing_changes_no_other_language(design: Design, language: Id, other: Id) {
+  require other != language, apply(design, :borrow_letters(language)) succeeds
+
+  spec after = apply(design, :borrow_letters(language))
+  claim after.draft.rows(other) == design.draft.rows(other)
+
+  prove every item: Id {
+    after.draft.label(item, other) == design.draft.label(item, other)
+  }
+
+  spec (now, was) = (after.draft.rows(other), design.draft.rows(other))
+  prove now.size == was.size and every at in 0..now.size { now[at] == was[at] }
 }
 
 // `open` has rows that can all be got to in this situation: each is shown, and so is its menu.
