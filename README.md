@@ -114,8 +114,8 @@ has just then in the first language. The advice under the item shows the label t
 **If a rival holds the letter,** it moves to another of its own, as `Webサイト` can from W to E. If it
 can't, as when it's pinned or is `終了(O)`, it keeps the letter. The item is then left as it is, and
 its advice says why. So is a menu with no commands to reach, if its letter would cost a familiar
-sequence. Letters are then chosen as always, so a submenu whose commands gained theirs may now win a
-letter that it had lost to a rival.
+sequence. Letters are then chosen as always. So a submenu whose commands gained theirs may now win a
+letter that it had lost to a rival, and an empty menu may give its own up to spare a familiar one.
 
 These always hold:
 
@@ -183,8 +183,12 @@ pins that you wrote to the letters, lists and figures that the page looks up.
   changes or drops a pin, except to drop it with its item or its language. Removing an item takes
   no other with it, unless that one's menu goes too.
 - No edit loses an item except Delete and Update the menus. None changes a label other than the one
-  that you edited, except to drop it with its item or its language, or in a merge, to put in a
-  filled cell from the line that its item matched.
+  that you edited, except to drop it with its item or its language, to add the first language's
+  letter, or in a merge, to put in a filled cell from the line that its item matched.
+- Adding the first language's letters changes nothing but labels in the language that it's used in,
+  and never the first. A label only changes if it offered no letter and its item had none, and the
+  item then has the letter that it has in the first language. Every other language reads as before,
+  with the same pins and released sequences.
 - An item that a merge keeps has the same pins, condition and released sequences afterward. A merge
   leaves the switches and the release's number alone, and only adds to the end of the languages.
   Taking translations adds, moves and removes no item.
@@ -217,7 +221,8 @@ take for granted which characters count as the same key, and which are full-widt
 
 That the items make a tree with distinct ids, and that the pins fit, is checked on every edit, and
 whenever a design is read from a file or from storage. That a split helps is checked each time,
-by trying it out before it's offered.
+by trying it out before it's offered. The letters that the button adds are tried out too, and any
+that an item wouldn't get is left out.
 
 The rest is only tested:
 
@@ -246,6 +251,10 @@ The rest is only tested:
   something just if something changes.
 - That any label survives the downloaded outline, and that merging a design's own outline changes
   nothing, on generated labels and designs.
+- That the button changes every label that it can, that no rival is left without a letter, and that
+  a second press would change nothing. That's compared with trying every lettering, on generated
+  menus of up to six commands with pins, sharing and a release. Submenus and menus of 30 and 40 have
+  examples, as does where the brackets go.
 - That fair edits are accepted, what they do to the rest of the design, and the outline and the CSV.
 - All that the page draws and does. Its tests read back the figures, lists and previews, and drag
   with a mouse, a finger and the keys.
@@ -254,7 +263,8 @@ Every edit letters the whole design again. On a hard test design, with 330 comma
 and a menu of 41 items, that took about 0.2 s in Chromium, and finding splits took about 0.1 s more.
 When no split helps, every one is estimated. In six languages that took about 1 s for a menu of 100
 items, and 5 s for one of 200. With 330 commands in six languages, a merge's preview took about
-0.3 s and each pairing 0.1 s. With 3,100 they took about 2 s and 1 s.
+0.3 s and each pairing 0.1 s. With 3,100 they took about 2 s and 1 s. Adding the letters to a
+seventh language took about as long as the Undo of it: 0.8 s with 330 commands, and 5 s with 3,100.
 
 ## The code
 
@@ -262,8 +272,8 @@ site/src/rules has no page in it. `lettering` holds the rules, `design` and `edi
 and `planner`, `sharing` and `matching` search a tree, a menu and a group of rivals. The page looks
 letters up in a `keymap`, and `promises` proves the rules of those in a designer's terms. For a
 merge, `counterparts` matches lines with items, `merge` makes the new draft, and `comparison` and
-`forecast` work out its preview. In site/src, `workspace` has the state, and each other file is one
-part of the page.
+`forecast` work out its preview. `borrowing` adds the first language's letters. In site/src,
+`workspace` has the state, and each other file is one part of the page.
 
 The page uses Stet's look, sortable, data_table, undo, dialog, menus, tabs, toasts, tooltips,
 shortcuts, combobox, uploads and icons. It leaves these:
