@@ -88,13 +88,6 @@ pub proof fn borrowing_changes_no_other_language(design: Design, language: Id, o
 
   spec after = apply(design, :borrow_letters(language))
   claim after.draft.rows(other) == design.draft.rows(other)
-
-  prove every item: Id {
-    after.draft.label(item, other) == design.draft.label(item, other)
-  }
-
-  spec (now, was) = (after.draft.rows(other), design.draft.rows(other))
-  prove now.size == was.size and every at in 0..now.size { now[at] == was[at] }
 }
 
 // `open` has rows that can all be got to in this situation: each is shown, and so is its menu.
