@@ -56,7 +56,7 @@ test "one press gives each label that offers no letter its English one, as its a
   expect menu(tab, "ファイル(F)") == with_letters and commands_with_keys(tab) == "5 of 5"
   expect tab.texts(css(".untranslated .label")) == ["Print"]
   expect saved(tab).draft.pins.is_empty()
-  expect not tab.is_visible(button) and tab.is_focused(css(".unlettered"))
+  expect not tab.is_visible(button) and tab.is_focused(css(".side section[tabindex]"))
 
   tab.click("All languages")
   tab.click("Download the labels")

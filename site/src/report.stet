@@ -48,7 +48,7 @@ view Unlettered() {
     workspace.keymap,
   ).letters
 
-  <section class="unlettered" tabindex="-1">
+  <section tabindex="-1">
     <h2>"Without a letter"</h2>
     if not @gains.is_empty() {
       <button class="borrow" on.click={add_letters(@gains.size)}>
