@@ -173,56 +173,78 @@ The other rules:
 These are proved for every design, whatever the search proposes. They run from the items, labels and
 pins that you wrote to the letters, lists and figures that the page looks up.
 
+**Letters**
+
 - Every assigned letter occurs in its label. That's the character that's underlined, and underlining
   leaves the label as it was.
-- No item has a full-width Latin letter unless it's pinned to it, and no edit makes such a pin.
 - No two siblings that can be shown together have the same letter, whatever state the app is in.
+- A pinned item has its pinned letter.
+- No item has a full-width Latin letter unless it's pinned to it, and no edit makes such a pin.
 - An item's sequence is its menu's sequence and then its own letter, and it has none if either is
-  missing. No two items that can be got to at the same time have the same sequence.
-- A pinned item has its pinned letter. Pinning or unpinning sets just that pin. No other edit adds,
-  changes or drops a pin, except to drop it with its item or its language. Removing an item takes
-  no other with it, unless that one's menu goes too.
-- No edit loses an item except Delete and Update the menus. None changes a label other than the one
-  that you edited, except to drop it with its item or its language, to add the first language's
-  letter, or in a merge, to put in a filled cell from the line that its item matched.
-- Adding the first language's letters changes nothing but labels in the language that it's used in,
-  and never the first. A label only changes if it offered no letter and its item had none, and the
-  item then has the letter that it has in the first language. Every other language reads as before,
-  with the same pins and released sequences.
-- An item that a merge keeps has the same pins, condition and released sequences afterward. A merge
-  leaves the switches and the release's number alone, and only adds to the end of the languages.
-  Taking translations adds, moves and removes no item.
-- A merge's preview allows it just if it would go through, and Apply then makes the very design that
-  was previewed. The lists of new languages, of items added, removed, moved, reworded and changed in
-  kind, and of translations and counts, have just what differs. So do the changed sequences of kept
-  items, and the figure for commands without keys is right. The pins that are named are just those
-  that wouldn't fit.
-- An item goes without a letter only if rivals hold every letter that its label offers. The list of
-  items with no letter has just those, and the rivals for each letter are just its holders, each
-  once.
-- The usage count and released sequence that are looked up for an item are its own. In each
-  language, a release records just the sequences that were showing. No other edit changes them,
-  except to drop a deleted item's or language's.
-- The items listed as changed by a drag, and the commands listed as changed since the release, are
-  just those whose sequences differ, each once and with its old and new keys. The figures for
-  commands with keys and for familiar sequences kept are right.
+  missing. No two items that can be reached at the same time have the same sequence.
+- An item goes without a letter only if rivals hold every letter that its label offers. Whether they
+  could have made room is only tested.
+- The page lists just the items that have no letter, and just the rivals that hold each choice.
+
+**Edits**
+
+- Pinning or unpinning sets just that pin. No other edit adds, changes or drops a pin, except to
+  drop it with its item or its language.
+- No edit loses an item except Delete and Update the menus. Delete takes only the item and what's
+  inside it.
+- A label only changes if you edit it, delete its item or its language, add the first language's
+  letters, or merge an outline that has a filled cell on that item's line.
+- Each item is lettered with its own usage count and released sequence.
+- A release records just the sequences that were showing, in each language. No other edit changes
+  that record, except to drop a deleted item's or language's part.
+
+**Adding the first language's letters**
+
+- It changes only labels, in the language that it's used in, which is never the first. Every other
+  language reads as before, with the same pins and released sequences.
+- A label only changes if it offered no letter and its item had none. The item then has the letter
+  that it has in the first language. That's checked on every press, by trying the new labels out and
+  leaving out any whose item wouldn't get its letter.
+- That the new label is the old words with the letter in brackets is only tested.
+
+**Merges**
+
+- An item that a merge keeps has the same pins, condition and released sequences afterward. Which
+  items it keeps is only tested.
+- A merge leaves the switches and the release's number alone, and can only add languages, at the
+  end. Taking translations adds, moves and removes no item.
+- The preview allows a merge just if it would go through, and Apply makes the design that was
+  previewed. The pins that it names are just those that wouldn't fit.
+- The preview lists just the new languages, and the items that are added, removed, moved, reworded
+  or changed in kind. For kept items, it has just the translations, counts and sequences that
+  change. Its figure for commands without keys is right.
+
+**Lists and figures**
+
+- A drag's preview lists just the sequences that would change if the item went last in that menu,
+  each once and with its old and new keys. That it's the same wherever in the menu you drop it is
+  only tested.
+- The commands listed as changed since the release are just those that had a sequence then and no
+  longer have it. The figures for commands with keys and for familiar sequences kept are right.
+  These cover only the commands that you still have. One that's been deleted or made into a menu
+  isn't listed or counted, even if its old keys now run something else.
 - The menus listed as overcrowded are just those that are, with their languages.
-- A split that's offered previews what folding its items will do, with the right counts, including
-  how many more commands each language would have without keys. If none is offered, then none of the
-  runs that were considered both passed a quick estimate and helped.
+- A split that's offered previews what it will do, with the right counts, including how many more
+  commands each language would have without keys. That it helps is checked each time, by trying it
+  out first. Only a menu's groups and ends are considered, and that a helpful one of those gets
+  found is only tested.
 
 The compiler also checks that the page only saves a design through an edit, Undo, Redo or loading
 another. Those last three replace the pins along with everything else, as does a save in another
 tab. Another design is only loaded from the dialog that asks, or after the page has found that no
 work would be lost. What counts as work, and which of the dialog's buttons loads it, is only tested.
 
-The proofs stop there. They don't say that a call ends or never panics, or what a view draws. They
-take for granted which characters count as the same key, and which are full-width.
+The proofs stop there. They don't say that the page answers in good time or never panics, or what it
+draws. They take for granted which characters are letters, which count as the same key, and which
+are full-width. Nor do they say that a letter in brackets, as in `PDFで送信(S)`, is the one assigned.
 
 That the items make a tree with distinct ids, and that the pins fit, is checked on every edit, and
-whenever a design is read from a file or from storage. That a split helps is checked each time,
-by trying it out before it's offered. The letters that the button adds are tried out too, and any
-that an item wouldn't get is left out.
+whenever a design is read from a file or from storage.
 
 The rest is only tested:
 
