@@ -79,3 +79,72 @@ README.md allows each of these or is silent on it, and I saw each in the page.
   names those lines.
 - **A new command that nobody uses can move a busy one.** Beside `&Save` (9,000 uses) and `Save &As`
   (8,000), a new AS with 0 uses takes F A. The change is listed.
+
+## 2027-01-09, at 55f30f3
+
+I looked where the review above didn't. In Chromium I tried touch at a phone's size, with drags that
+were dropped, cancelled and refused. I also tried a tab that was frozen or came back by Back while
+another saved, the table's search and columns, what a split's suggestion says, placeholders in
+labels, and Turkish, Greek, Arabic, Hebrew, Hindi and Thai. In a test, I shipped 260 generated
+designs three times each, with real labels, nested menus and sharing. The search was cut short in
+455 of those 780. No release changed a sequence, and no deletion, count or pin that I then tried
+moved a familiar one unless more commands had keys. I found no lost work and no panic.
+
+### Bugs
+
+**1. A split says that it "costs no familiar sequence", and then changes one.** Load this, which is
+the sample's Tools menu, and press the first suggestion, "Clone, Pan, Lens".
+
+    English | Uses
+    &Tools
+      &Pen | 4400
+      Pen&cil | 2100
+      &Line | 1300
+      Spli&ne | 240
+      &Ellipse | 880
+      Lass&o | 1150
+      &Slice | 280
+      Clone | 520
+      P&an | 1700
+      Lens | 160
+
+- Right: it says that it costs one familiar sequence, and perhaps that it wins back another. Pan was
+  released as T A and still has it, and the split takes it away. README.md promises "the right
+  counts", and this is the figure that a designer chooses a split by.
+- Seen: "Fills 1 missing letter, costs no familiar sequence". After the press, Pan, with 1,700 uses,
+  is T M A and is listed under Changed since release 1. Spline, with 240, has its T N back. Hovering
+  shows Pan's new keys, but nothing there says that its old ones were familiar.
+- The untouched sample does it too. Its first suggestion says "costs 2 familiar sequences" and takes
+  four: Pan's, in every language. Two others come back. Neither the page nor README.md says that the
+  figure is losses less gains.
+
+### For the owner to decide
+
+README.md allows each of these or is silent on it, and I saw each in the page.
+
+- **Pinning the letter that an item already has can change half of a long menu.** Take
+  `long_menu(1, 44)` from the tests' helpers, ship it, and pin `ltoaaemccrom` to the R that it's
+  using. Familiar sequences kept falls from 40 of 40 to 19 of 40, for one more command with keys.
+  Changing a count can do the same. Such a pin or count moved familiar sequences in 12 of 1,560
+  tries on my designs, and once moved 45.
+- **A placeholder or a shortcut in a label can get the letter, which breaks it in the app's CSV.**
+  Beside `&Undo`, `&Redo` and `&Paste`, `Undo %s` comes out as `Undo %&s`, and `Redo {name}` as
+  `Redo {&name}`. Beside `&Save` and `Save &As…`, `Share\tCtrl+K` comes out as `Share\&tCtrl+K`.
+  There's no warning.
+- **Turkish ı and i count as one key, though a Turkish keyboard has both.** `Yazd&ırma Önizlemesi`
+  comes back as `Yazdırma Ön&izlemesi`, under "No familiar sequence has changed". `&Izgara` and
+  `&İleri` are taken to clash, so İleri moves to E. Greek `Αποθήκευση ω&ς…` moves from ς to σ in the
+  same way.
+- **A command that's typed in another language gets those words as its English label.** Look at
+  Deutsch, and add Drucken. English has Drucken too, not shown as untranslated, and the CSV has
+  `&Drucken` in every language.
+- **On a phone, most of a drag's preview is out of sight.** At 390 by 800, dragging the sample's Save
+  into Export shows two of the eight changes, and the panel doesn't take a finger to scroll it.
+
+### More on the two bugs of the review above
+
+- The bracketed letter is passed over in other scripts too, with no Latin word. Under `फ़ाइल (&F)`,
+  the Hindi `बाहर (Q)` comes out as `&बाहर (Q)`.
+- One long menu with sharing is enough to make edits slow. With GTK's labels, and three in five
+  commands on a switch, adding a command took 4 s with 50 commands in six languages, 15 s with 60 in
+  20, and 28 s with 100 in six. A test was running on the same machine.
