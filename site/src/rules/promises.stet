@@ -5,8 +5,9 @@ import ./draft { Cell, Item }
 import ./edits { apply }
 import ./keymap { Keymap }
 import ./lettering { is_spelled }
-import ./letters { Letter, is_offered_by, is_one_key, occurs_in }
+import ./letters { Letter, is_offered_by, is_one_key, letter_of, occurs_in }
 import ./rows { Id, Row, are_rivals, can_appear_together, is_shown }
+import ./zones { is_bracketed_letter }
 
 // `item` is one of the design's commands or menus, and `keymap` is for one of its languages.
 spec fn is_lettered_by(keymap: Keymap, design: Design, item: Item) -> Bool {
@@ -39,6 +40,21 @@ pub proof fn only_a_pin_gives_a_letter_that_no_key_types(
   require is_lettered_by(keymap, design, item)
   claim if keymap.letter(item.id) is some(letter) and not is_one_key(letter) {
     design.draft.pins.get(Cell { item: item.id, language: keymap.language }) == letter
+  }
+}
+
+pub proof fn only_a_pin_underlines_outside_the_brackets(
+  keymap: Keymap,
+  design: Design,
+  item: Item,
+  at: Size,
+) {
+  spec label = design.draft.label(item.id, keymap.language)
+  require is_lettered_by(keymap, design, item), is_bracketed_letter(label.char_list(), at)
+  claim if keymap.letter(item.id) is some(letter) {
+    keymap.underlined(item.id).before.char_list().size == at
+      or (design.draft.pins.get(Cell { item: item.id, language: keymap.language }) == letter
+        and letter_of(label.char_list()[at]) != letter)
   }
 }
 
