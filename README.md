@@ -145,15 +145,19 @@ released letters are kept unless others are better by the list above.
 
 The other rules:
 
-- An edit that a pin couldn't survive is refused, with the reason. That's a label without the pinned
-  letter, or anything that would show two siblings together with the same pin.
+- An edit that a pin couldn't survive is refused, with the reason. That's a label that loses the
+  pinned letter or stops offering it, or anything that would show two siblings together with the
+  same pin.
 - Digits count as letters. `é` and `e` are different letters. Chinese, Japanese and Korean
   characters can't be typed with one key, so such a label needs a Latin letter, as in `保存(S)`.
-- Nor can full-width letters and digits, so `ＰＤＦ` offers nothing. A design that was saved with a pin
-  on such a letter still opens and takes edits. The item has that letter, and counts as having keys,
-  until it's unpinned, and its letter picker says that no one key types it. It can't be pinned
-  again. A released sequence with such a letter in it, even from an outline's `&Ｐ`, is listed as
-  changed unless a pin keeps it.
+- Nor can full-width letters and digits, so `ＰＤＦ` offers nothing.
+- In any language, a label with a capital or a digit alone in round brackets, plain or full-width,
+  offers only that letter, underlined there. So `PDFで送信(S)` offers only S, and `PDF(Ｓ)` nothing.
+  If there are several, the last counts.
+- A design that was saved with a pin on a letter that's no longer offered still opens and takes
+  edits. The item has that letter, and counts as having keys, until it's unpinned, and its letter
+  picker says what's wrong with it. It can't be pinned again. A released sequence with such a letter
+  in it, even from an outline's `&Ｐ`, is listed as changed unless a pin keeps it.
 - After an apostrophe, three letters or more are a word, as in `l'image`, and fewer are an ending,
   as in `What's`.
 - A label that isn't translated falls back on the first language, which can't be removed.
@@ -179,7 +183,9 @@ pins that you wrote to the letters, lists and figures that the page looks up.
   leaves the label as it was.
 - No two siblings that can be shown together have the same letter, whatever state the app is in.
 - A pinned item has its pinned letter.
-- No item has a full-width Latin letter unless it's pinned to it, and no edit makes such a pin.
+- No item has a full-width Latin letter unless it's pinned to it.
+- No underline is outside a label's bracketed letter, unless the item is pinned to another letter.
+- No edit leaves a pin on a letter that isn't offered, unless that item had such a pin already.
 - An item's sequence is its menu's sequence and then its own letter, and it has none if either is
   missing. No two items that can be reached at the same time have the same sequence.
 - An item goes without a letter only if rivals hold every letter that its label offers. Whether they
@@ -240,8 +246,8 @@ tab. Another design is only loaded from the dialog that asks, or after the page 
 work would be lost. What counts as work, and which of the dialog's buttons loads it, is only tested.
 
 The proofs stop there. They don't say that the page answers in good time or never panics, or what it
-draws. They take for granted which characters are letters, which count as the same key, and which
-are full-width. Nor do they say that a letter in brackets, as in `PDFで送信(S)`, is the one assigned.
+draws. They take for granted which characters are letters, capitals or digits, which count as the
+same key, and which are full-width.
 
 That the items make a tree with distinct ids, and that the pins fit, is checked on every edit, and
 whenever a design is read from a file or from storage.

@@ -45,13 +45,14 @@ pub view Inspector(item: Item) {
 view LetterPicker(cell: Cell) {
   live rivalries = workspace.keymap.rivalries(cell.item)
   live pin = workspace.draft.pins.get(cell)
-  live untypable_pin = if @pin is some(letter) and not is_one_key(letter) { @pin } else { none }
+  live unoffered_pin = if @rivalries.any(rivalry => rivalry.letter == @pin) { none } else { @pin }
 
   <section>
     <h3>"Its letter in {workspace.language_name}"</h3>
     <p class="muted">
-      if @untypable_pin is some(letter) {
-        "It's pinned to {letter}, but no one key types {letter}. Press it to unpin it, and it won't be offered again."
+      if @unoffered_pin is some(letter) {
+        fault = if is_one_key(letter) { "its label doesn't offer" } else { "no one key types" }
+        "It's pinned to {letter}, but {fault} {letter}. Press it to unpin it, and it won't be offered again."
       } else if @rivalries.is_empty() {
         "Its label has no letter that one key can type."
       } else if @pin is some(letter) {
@@ -65,7 +66,7 @@ view LetterPicker(cell: Cell) {
         <LetterButton cell={cell} rivalry={rivalry} is_pinned={@pin == rivalry.letter}/>
       }
       // It's last, so that no other letter slides under a double click when it goes.
-      if @untypable_pin is some(letter) {
+      if @unoffered_pin is some(letter) {
         <LetterButton cell={cell} rivalry={Rivalry { letter, rivals: [] }} is_pinned={true}/>
       }
     </div>

@@ -1,8 +1,8 @@
 // Which parts of a label can have its underline, as the page and the app's CSV show it.
 import csv
-import test_tabs { BrowserTab, css }
+import test_tabs { BrowserTab, css, open_tab }
 import ./rules/outline { read_outline }
-import ./steps { menu, open_with }
+import ./steps { choose, enter, label, menu, open_with }
 
 with test_tabs
 
@@ -51,4 +51,49 @@ test "a released sequence that passed over the bracketed letter is listed as cha
   tab = open_with(read_outline("日本語\nファイル(&F)\n  &PDFで送信(S)"))
   expect tab.texts(css(".changes bdi")) == ["ファイル(F) › PDFで送信(S)"]
   expect tab.texts(css(".changes .keys")) == ["F P", "F S"]
+}
+
+// The page saved this when it still offered every letter of a label.
+const pinned_earlier = `{"draft":{"languages":[{"id":0,"name":"English"}],"switches":[],"items":[{"id":1,"kind":"menu","uses":0},{"id":2,"parent":1,"kind":"command","uses":0},{"id":3,"parent":1,"kind":"command","uses":0}],"labels":[[{"item":1,"language":0},"File"],[{"item":2,"language":0},"PDFで送信(S)"],[{"item":3,"language":0},"Undo %d {name}"]],"pins":[[{"item":2,"language":0},"P"],[{"item":3,"language":0},"A"]],"shipped":[[{"item":1,"language":0},"F"],[{"item":2,"language":0},"FP"],[{"item":3,"language":0},"FA"]],"release":1,"next_id":4}}`
+
+fn open_pinned_earlier() -> BrowserTab {
+  tab = open_tab("/")
+  tab.store(:local, "design", pinned_earlier)
+  enter(tab, "Add to File", "Quit")
+  tab.reload()
+  tab
+}
+
+test "a saved pin outside the brackets stays, with a warning, until it's unpinned for good" {
+  tab = open_pinned_earlier()
+  expect menu(tab, "File") == "PDFで送信(S)=FP Undo %d \{name}=FA Quit=FQ"
+  expect tab.texts(css(".figures dd"))[..2] == ["3 of 3", "2 of 2"]
+  tab.click(label("PDFで送信(S)"))
+  enter(tab, "Label in English", "PDFを送信(S)")
+  expect tab.has_text(css(".inspector"), "It's pinned to P, but its label doesn't offer P.")
+  expect tab.texts(css(".picker strong")) == ["S", "P"]
+
+  tab.click("Pin P")
+  expect menu(tab, "File").starts_with("PDFを送信(S)=FS")
+  expect tab.texts(css(".picker strong")) == ["S"]
+  tab.click("Close")
+  expect tab.texts(css(".changes .keys")) == ["F P", "F S"]
+}
+
+test "a label or a merge that would stop offering a pinned letter is refused" {
+  tab = open_with(read_outline("English | 日本語\nFile\n  Send"))
+  tab.click("日本語")
+  tab.click(label("Send"))
+  tab.click("Pin D")
+  enter(tab, "Label in 日本語", "PDFで送信(S)")
+  expect tab.texts(css(".refusal"))
+    == ["“Send” is pinned to D in 日本語, and that label wouldn't offer it. Unpin it first."]
+  tab.press("escape")
+
+  choose(tab, "Paste an outline…")
+  tab.type("Outline", "English | 日本語\nFile\n  Send | PDFで送信(S)")
+  tab.click("Take its translations")
+  expect tab.texts(css(".barred li"))
+    == ["Line 3: “Send” is pinned to D in 日本語, but “PDFで送信(S)” doesn't offer D."]
+  expect tab.is_disabled("Apply")
 }

@@ -91,6 +91,8 @@ fn explain(pin: BrokenPin, seen: Forecast) -> Text {
   var reasons = List<Text>()
   if not pin.is_in_label {
     reasons.push("“{seen.after.label(item, language)}” has no {pin.letter}")
+  } else if pin.is_spoiled {
+    reasons.push("“{seen.after.label(item, language)}” doesn't offer {pin.letter}")
   }
 
   if not pin.rivals.is_empty() {

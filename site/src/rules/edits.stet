@@ -3,9 +3,9 @@ import unicode
 import ./borrowing { borrow_letters, is_owed, with_letter }
 import ./design { Design }
 import ./draft { Cell, Draft, Item, Kind, Language, State, Switch }
-import ./flaws { Flaw }
+import ./flaws { Flaw, flaw_in_edit }
 import ./keymap { Keymap, keymaps_of }
-import ./letters { Letter, is_one_key }
+import ./letters { Letter, is_offered_by }
 import ./merge { Merge, keeps_conditions, keeps_places, merged }
 import ./rows { Condition, Id, Sequence, Uses }
 
@@ -39,8 +39,14 @@ pub fn apply(design: Design, change: Edit) -> Design fails Flaw {
     result.draft.pins.get(cell) == letter and design.draft.has_cell(cell)
   }
 
-  // One key types the letter of any new pin.
-  claim if succeeds and change is :pin(_, some(letter)) { is_one_key(letter) }
+  // Only a letter that's offered can be pinned. And a pin is only on another afterward if it was
+  // already, as in a design that was saved earlier.
+  claim if succeeds and change is :pin(cell, some(_)) { not has_unoffered_pin(result.draft, cell) }
+  claim if succeeds {
+    every cell: Cell {
+      if has_unoffered_pin(result.draft, cell) { has_unoffered_pin(design.draft, cell) }
+    }
+  }
 
   // No other pin comes, goes or changes, unless it's deleted with its item or its language.
   claim if succeeds {
@@ -125,7 +131,14 @@ pub fn apply(design: Design, change: Edit) -> Design fails Flaw {
     }
   }
 
-  Design(draft)
+  edited = Design(draft)
+  if flaw_in_edit(design.draft, edited.draft) is some(flaw) { fail flaw }
+  edited
+}
+
+spec fn has_unoffered_pin(draft: Draft, cell: Cell) -> Bool {
+  draft.pins.get(cell) is some(letter)
+    and not is_offered_by(letter, draft.label(cell.item, cell.language))
 }
 
 spec fn removes_items(change: Edit) -> Bool {
@@ -273,7 +286,7 @@ fn with_borrowed_letters(design: Design, language: Id) -> Design {
 fn pin(edit draft: Draft, cell: Cell, letter: Letter?) {
   if not draft.has_cell(cell) { fail Flaw.damaged }
   match letter {
-    some(key) if is_one_key(key) => draft.pins[cell] = key
+    some(key) if is_offered_by(key, draft.label(cell.item, cell.language)) => draft.pins[cell] = key
     some(_) => fail Flaw.damaged
     none => draft.pins.retain((pinned, _) => pinned != cell)
   }

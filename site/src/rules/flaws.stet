@@ -1,6 +1,6 @@
 // The reasons why a draft can't be used, and how to tell someone about each.
 import ./draft { Cell, Draft, Item }
-import ./letters { Letter }
+import ./letters { Letter, is_offered_by }
 import ./rows { Id, Row, pins_clash, pins_fit }
 
 // The planner and the page recurse once for each level, so a file can't be allowed any depth.
@@ -11,6 +11,7 @@ const max_id = 1 << 53
 
 pub type Flaw =
   | pin_not_in_label(cell: Cell, letter: Letter)
+  | pin_not_offered(cell: Cell, letter: Letter)
   | pins_clash(cell: Cell, rival: Id, letter: Letter)
   | inside_itself
   | too_deep
@@ -98,10 +99,34 @@ pub fn flaw_in_pins(rows: [Row], language: Id) -> Flaw? {
   none
 }
 
+// Finds a pin that an edit would leave on a letter that isn't offered. A Design allows those, so
+// that one which was saved earlier still opens, but no edit may make another.
+pub fn flaw_in_edit(before: Draft, after: Draft) -> Flaw? {
+  claim (result is none) == every cell, _ in after.pins {
+    not spoils_pin(before, cell, after.label(cell.item, cell.language))
+  }
+
+  for cell, letter in after.pins {
+    if spoils_pin(before, cell, after.label(cell.item, cell.language)) {
+      return :pin_not_offered(cell, letter)
+    }
+  }
+
+  none
+}
+
+// Whether this cell's label offers its pinned letter now, and a new one wouldn't.
+pub fn spoils_pin(draft: Draft, cell: Cell, new_label: Str) -> Bool {
+  letter = draft.pins.get(cell) else return false
+  is_offered_by(letter, draft.label(cell.item, cell.language))
+    and not is_offered_by(letter, new_label)
+}
+
 // `draft` is the one from before the refused edit, so items go by the labels that people can see.
 pub fn Flaw.explain(self, draft: Draft) -> Text {
   match self {
     :pin_not_in_label(cell, letter) => "{quoted(draft, cell)} is pinned to {letter} in {draft.language_name(cell.language)}, so its label has to keep that letter. Unpin it first."
+    :pin_not_offered(cell, letter) => "{quoted(draft, cell)} is pinned to {letter} in {draft.language_name(cell.language)}, and that label wouldn't offer it. Unpin it first."
     :pins_clash(cell, rival, letter) => {
       both = "{quoted(draft, cell)} and {quoted(draft, Cell { ..cell, item: rival })}"
       "{both} would be seen together, both pinned to {letter} in {draft.language_name(cell.language)}. Unpin one first."

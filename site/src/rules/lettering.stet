@@ -1,6 +1,6 @@
 // The letters of one language. The page shows no letter that doesn't come from a Lettering, so the
 // claims here hold whatever the search proposes.
-import ./letters { Letter, is_offered_by, is_one_key, letters_in, occurs_in }
+import ./letters { Letter, is_offered_by, letters_in, occurs_in }
 import ./rows { Id, Row, Sequence, are_rivals, is_shown, pins_fit }
 
 // `letters[i]` belongs to `rows[i]`.
@@ -17,9 +17,11 @@ spec fn keeps_the_rules(rows: [Row], letters: [Letter?]) -> Bool {
     and (every i in 0..rows.size {
       if letters[i] is some(letter) { occurs_in(letter, rows[i].label) }
     })
-    // One key types it, unless it's pinned.
+    // Its label offers it, unless it's pinned.
     and (every i in 0..rows.size {
-      if letters[i] is some(letter) { is_one_key(letter) or rows[i].pin == letter }
+      if letters[i] is some(letter) {
+        is_offered_by(letter, rows[i].label) or rows[i].pin == letter
+      }
     })
     // No two siblings that are visible together share one.
     and (every i in 0..rows.size {

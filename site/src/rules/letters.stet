@@ -1,5 +1,6 @@
 // Which letters a label offers, how good each one is, and where its underline goes.
 import unicode
+import ./zones { Zone, zones_of }
 
 // A key on the keyboard, written as it is on the key's cap. So both "s" and "S" offer 'S'.
 pub type Letter = Char
@@ -47,56 +48,86 @@ pub fn occurs_in(letter: Letter, label: Str) -> Bool {
 }
 
 pub fn is_offered_by(letter: Letter, label: Str) -> Bool {
-  is_one_key(letter) and occurs_in(letter, label)
+  characters = label.char_list()
+  zones = zones_of(characters)
+  is_one_key(letter)
+    and any at in 0..characters.size { zones[at] == :open and letter_of(characters[at]) == letter }
 }
 
 // Returns the letters that the label offers in reading order, each one once.
 pub fn letters_in(label: Str) -> List<Letter> {
   claim every letter: Letter { result.has(letter) == is_offered_by(letter, label) }
 
+  characters = label.char_list()
+  zones = zones_of(characters)
   var found = List<Letter>()
-  for character in label.char_list() {
+  for at, character in characters {
+    invariant every i in 0..at {
+      if zones[i] == :open and letter_of(characters[i]) is some(letter) and is_one_key(letter) {
+        found.has(letter)
+      }
+    }
+
     letter = letter_of(character) else continue
-    if is_one_key(letter) and not found.has(letter) { found.push(letter) }
+    if zones[at] == :open and is_one_key(letter) and not found.has(letter) { found.push(letter) }
   }
 
   found
 }
 
 // Returns each letter that the label offers at the best place that it has, with the best letters
-// first. `pin` is among them if it's in the label, even if no one key types it.
+// first. `pin` is among them if it's in the label, even if it isn't offered.
 pub fn choices(label: Str, pin: Letter? = none) -> List<Choice> {
   claim every choice in result { stands_at(choice, label.char_list()) }
   claim every letter: Letter {
-    offers(result, letter) == (occurs_in(letter, label) and (is_one_key(letter) or letter == pin))
+    offers(result, letter)
+      == (is_offered_by(letter, label) or (letter == pin and occurs_in(letter, label)))
+  }
+
+  claim every choice in result {
+    is_in_its_best_zone(choice.letter, choice.at, label.char_list())
   }
 
   characters = label.char_list()
+  zones = zones_of(characters)
   var all = List<Choice>()
   for at, character in characters {
     invariant every choice in all { stands_at(choice, characters) }
-    invariant every choice in all { is_one_key(choice.letter) or choice.letter == pin }
+    invariant every choice in all { is_eligible(choice.letter, zones[choice.at], pin) }
     invariant every i in 0..at {
-      if letter_of(characters[i]) is some(letter) and (is_one_key(letter) or letter == pin) {
-        offers(all, letter)
+      if letter_of(characters[i]) is some(letter) and is_eligible(letter, zones[i], pin) {
+        any choice in all { choice.at == i }
       }
     }
 
     letter = letter_of(character) else continue
-    if not is_one_key(letter) and letter != pin { continue }
+    if not is_eligible(letter, zones[at], pin) { continue }
     place = place_of(characters[..at], characters[at..], is_first: all.is_empty())
     all.push(Choice { letter, place, at })
   }
 
   var best = List<Choice>()
-  ranked = all.sorted_by(choice => choice.place.penalty)
+  ranked = all.sorted_by(choice => (Int(zones[choice.at]), choice.place.penalty))
   for at, choice in ranked {
     invariant every other in ranked[..at] { offers(best, other.letter) }
+    invariant every other in best { is_in_its_best_zone(other.letter, other.at, characters) }
 
     if not best.any(other => other.letter == choice.letter) { best.push(choice) }
   }
 
   best
+}
+
+fn is_eligible(letter: Letter, zone: Zone, pin: Letter?) -> Bool {
+  (zone == :open and is_one_key(letter)) or letter == pin
+}
+
+// The letter is at this position, and at none that's in a better zone.
+pub spec fn is_in_its_best_zone(letter: Letter, at: Int, characters: [Char]) -> Bool {
+  zones = zones_of(characters)
+  0 <= at < characters.size and letter_of(characters[at]) == letter and every other, zone in zones {
+    if letter_of(characters[other]) == letter { Int(zones[at]) <= Int(zone) }
+  }
 }
 
 spec fn offers(choices: [Choice], letter: Letter) -> Bool {
@@ -141,6 +172,9 @@ fn begins_word(earlier: [Char], rest: [Char]) -> Bool {
 pub fn underline(label: Str, letter: Letter?) -> Underlined {
   claim result.reads_as(label)
   claim result.marks(if letter is some(key) and occurs_in(key, label) { letter } else { none })
+  claim if letter is some(key) and occurs_in(key, label) {
+    is_in_its_best_zone(key, result.before.char_list().size, label.char_list())
+  }
 
   choice = choices(label, pin: letter).first_where(choice => choice.letter == letter)
     else return Underlined { before: label }

@@ -50,7 +50,9 @@ pub proof fn only_a_pin_underlines_outside_the_brackets(
   at: Size,
 ) {
   spec label = design.draft.label(item.id, keymap.language)
+
   require is_lettered_by(keymap, design, item), is_bracketed_letter(label.char_list(), at)
+
   claim if keymap.letter(item.id) is some(letter) {
     keymap.underlined(item.id).before.char_list().size == at
       or (design.draft.pins.get(Cell { item: item.id, language: keymap.language }) == letter
