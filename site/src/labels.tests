@@ -97,3 +97,51 @@ test "a label or a merge that would stop offering a pinned letter is refused" {
     == ["Line 3: “Send” is pinned to D in 日本語, but “PDFで送信(S)” doesn't offer D."]
   expect tab.is_disabled("Apply")
 }
+
+test "a placeholder or a shortcut offers no letter, and reaches the app whole" {
+  tab = open_with(read_outline("""
+    English
+    &Edit
+      &Undo
+      &Redo
+      Clo&se %s
+      S&hare\\tCtrl+H
+      Undo %1$s
+      Redo \{name}
+      %d
+    """))
+  expect labels_for_app(tab, "English")[3..]
+    == ["Clo&se %s", `S&hare\tCtrl+H`, "U&ndo %1$s", `R&edo {name}`, "%d"]
+  expect tab.texts(css(".figures dd"))[1] == "4 of 4"
+  expect tab.texts(css(".shut-out h3")) == ["Edit › %d"] and tab.count(css(".crowded")) == 0
+  expect tab.has_text(css(".shut-out"), "Its label has no letter that one key can type.")
+}
+
+test "a label with only a placeholder or a shortcut gains its English letter, before the shortcut" {
+  tab = open_with(read_outline("""
+    English | 日本語
+    &Edit | 編集(&E)
+      &Undo %s | 元に戻す: %s
+      &Save…\\tCtrl+S | 保存…\\tCtrl+S
+    """))
+  tab.click("日本語")
+  tab.click("Add the letters from English")
+  expect tab.has_text(css(".toast"), "2 labels changed.")
+  expect tab.texts(css(".board .menu .keys")) == ["E U", "E S"]
+  expect labels_for_app(tab, "日本語")[1..] == ["元に戻す: %s(&U)", `保存(&S)…\tCtrl+S`]
+}
+
+test "the advice for a label with a shortcut puts the letter where it would count" {
+  tab = open_with(read_outline("日本語\nファイル(F)\n  保存\\tCtrl+S"))
+  expect tab.has_text(css(".shut-out"), `Add one, as in “保存 (A)\tCtrl+S”.`)
+}
+
+test "a saved pin in a placeholder stays until it's unpinned for good" {
+  tab = open_pinned_earlier()
+  expect labels_for_app(tab, "English")[2] == `Undo %d {n&ame}`
+  tab.click(label(`Undo %d {name}`))
+  expect tab.texts(css(".picker strong")) == ["U", "N", "D", "O", "A"]
+  tab.click("Pin A")
+  expect menu(tab, "File").contains(`Undo %d {name}=FU`)
+  expect tab.texts(css(".picker strong")) == ["U", "N", "D", "O"]
+}
