@@ -7,7 +7,7 @@ import ./keymap { Keymap }
 import ./lettering { is_spelled }
 import ./letters { Letter, is_offered_by, is_one_key, letter_of, occurs_in }
 import ./rows { Id, Row, are_rivals, can_appear_together, is_shown }
-import ./zones { is_bracketed_letter }
+import ./zones { is_bracketed_letter, is_code }
 
 // `item` is one of the design's commands or menus, and `keymap` is for one of its languages.
 spec fn is_lettered_by(keymap: Keymap, design: Design, item: Item) -> Bool {
@@ -57,6 +57,18 @@ pub proof fn only_a_pin_underlines_outside_the_brackets(
     keymap.underlined(item.id).before.char_list().size == at
       or (design.draft.pins.get(Cell { item: item.id, language: keymap.language }) == letter
         and letter_of(label.char_list()[at]) != letter)
+  }
+}
+
+// Even then, it's only if the pinned letter is nowhere else in the label.
+pub proof fn only_a_pin_underlines_a_placeholder_or_a_shortcut(keymap: Keymap, design: Design, item: Item) {
+  require is_lettered_by(keymap, design, item)
+
+  spec characters = design.draft.label(item.id, keymap.language).char_list()
+  spec at = keymap.underlined(item.id).before.char_list().size
+  claim if keymap.letter(item.id) is some(letter) and is_code(characters, at) {
+    design.draft.pins.get(Cell { item: item.id, language: keymap.language }) == letter
+      and every other, character in characters { letter_of(character) != letter or is_code(characters, other) }
   }
 }
 

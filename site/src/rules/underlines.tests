@@ -1,31 +1,40 @@
 // Builds labels from pieces, for each of which it's known where an underline may go.
 import ./design { Design }
 import ./draft { Cell }
-import ./edits { Edit, apply }
+import ./edits { Edit, apply, tidy }
 import ./helpers { english, translations }
 import ./keymap { keymaps_of }
 import ./letters { Letter, letter_of, letters_in, underline }
 import ./outline { read_outline }
 
 // `marks` has a character for each of the text's: w for a letter of its words, b for one that's
-// bracketed, and a dash for anything else.
-table Piece     | text: Str | marks: Str {
-  word          | "Save"    | "wwww"
-  initials      | "PDF"     | "www"
-  kanji         | "保存"    | "--"
-  hindi         | "कल"      | "ww"
-  ellipsis      | "…"       | "-"
-  capital       | "(S)"     | "-b-"
-  wide_brackets | "（E）"   | "-b-"
-  odd_brackets  | "（P)"    | "-b-"
-  digit         | "(1)"     | "-b-"
-  cyrillic      | "(Ф)"     | "-b-"
-  wide_capital  | "(Ｓ)"    | "-b-"
-  small         | "(s)"     | "-w-"
-  pair          | "(AD)"    | "-ww-"
-  spaced        | "( D)"    | "--w-"
-  square        | "[E]"     | "-w-"
-  unclosed      | "(A."     | "-w-"
+// bracketed, t for the start of a shortcut, and a dash for anything else.
+table Piece     | text: Str  | marks: Str {
+  word          | "Save"     | "wwww"
+  initials      | "PDF"      | "www"
+  kanji         | "保存"     | "--"
+  hindi         | "कल"       | "ww"
+  ellipsis      | "…"        | "-"
+  capital       | "(S)"      | "-b-"
+  wide_brackets | "（E）"    | "-b-"
+  odd_brackets  | "（P)"     | "-b-"
+  digit         | "(1)"      | "-b-"
+  cyrillic      | "(Ф)"      | "-b-"
+  wide_capital  | "(Ｓ)"     | "-b-"
+  small         | "(s)"      | "-w-"
+  pair          | "(AD)"     | "-ww-"
+  spaced        | "( D)"     | "--w-"
+  square        | "[E]"      | "-w-"
+  unclosed      | "(A."      | "-w-"
+  format        | "%s "      | "---"
+  numbered      | "%1$.2fs:" | "--------"
+  percent       | "%é"       | "-w"
+  named         | `{a pad}`  | "-------"
+  nested        | `{{s}e}`   | "----w-"
+  keyed         | `{(D)}`    | "-----"
+  tab           | "…\tS"     | "-tw"
+  escaped_tab   | `\tAlt`    | "twwww"
+  backslash     | `\d`       | "-w"
 }
 
 type Pieces = List<Piece> where 1 <= it.size <= 5
@@ -34,7 +43,8 @@ fn label_of(pieces: [Piece]) -> Text { pieces.map(piece => "{piece.text}").join(
 
 // The positions at which the label may be underlined.
 fn open_positions(pieces: [Piece]) -> List<Int> {
-  marks = pieces.flat_map(piece => piece.marks.char_list())
+  all = pieces.flat_map(piece => piece.marks.char_list())
+  marks = all[..all.find('t') else all.size]
   if marks.find_last_where(mark => mark == 'b') is some(last) { return [last] }
   List.filled_by(marks.size, at => at).filter(at => marks[at] == 'w')
 }
@@ -87,7 +97,7 @@ test "whatever is reworded, merged, pinned or shipped, no underline goes where i
   var written = Map<Text, Pieces>()
   for piece in [Piece.word, Piece.initials] { written[piece.text] = [piece] }
   for step in steps {
-    if step is :relabel(_, _, pieces) | :merge(pieces) { written[label_of(pieces)] = pieces }
+    if step is :relabel(_, _, pieces) | :merge(pieces) { written[tidy(label_of(pieces))] = pieces }
     design = apply(design, edit_for(step, design)) catch _ { continue }
     for keymap in keymaps_of(design) {
       for row in keymap.lettering.rows[1..] {

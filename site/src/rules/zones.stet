@@ -1,6 +1,45 @@
 // Which parts of a label may have its underline.
 import unicode
 
+// A placeholder or a shortcut is read by the app, and an underline's mark would break it.
+pub spec fn is_code(characters: [Char], at: Int) -> Bool {
+  require 0 <= at < characters.size
+
+  is_in_format(characters, at) or is_in_braces(characters, at) or is_in_shortcut(characters, at)
+}
+
+// A % and the run that's straight after it, as in %1$s.
+spec fn is_in_format(characters: [Char], at: Int) -> Bool {
+  require at < characters.size
+
+  any start in 0..=at {
+    characters[start] == '%' and every i in start + 1..=at { continues_format(characters[i]) }
+  }
+}
+
+fn continues_format(character: Char) -> Bool {
+  character is 'a'..='z' | 'A'..='Z' | '0'..='9' | '.' | '$'
+}
+
+// A { up to the next }, if there is one.
+spec fn is_in_braces(characters: [Char], at: Int) -> Bool {
+  require 0 <= at < characters.size
+
+  (any start in 0..=at { characters[start] == '{' and every i in start..=at { characters[i] != '}' } })
+    and any end in at..characters.size { characters[end] == '}' }
+}
+
+// Everything from a tab or \t on.
+spec fn is_in_shortcut(characters: [Char], at: Int) -> Bool {
+  require at < characters.size
+
+  any start in 0..=at { begins_shortcut(characters, start) }
+}
+
+fn begins_shortcut(characters: [Char], at: Size) -> Bool {
+  characters[at] == '\t' or (characters[at] == '\\' and characters.get(at + 1) == 't')
+}
+
 // A capital or a digit that's alone in round brackets, as in 保存(S), tells the reader which key to
 // press. If there are several, the last counts.
 pub spec fn is_bracketed_letter(characters: [Char], at: Int) -> Bool {
