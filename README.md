@@ -105,8 +105,11 @@ has just then in the first language. The advice under the item shows the label t
 - The letter is written as on its key, in round brackets, at the end of the label or just before a
   closing `…` or `...`, as in `開く(O)…`. A doubled `……` stays whole, and a space that would come
   before the brackets is dropped.
+- The brackets go where they would without a shortcut, which then follows them, as in
+  `保存(S)…\tCtrl+S`. Any space before the shortcut is dropped.
 - A label that already offers a letter is left as it is. So is an item that has no letter in the
-  first language, or only a full-width one.
+  first language, or one that its new label wouldn't offer, such as a full-width one. Any other that
+  a saved pin gives it there is added as usual.
 - Nothing gets pinned, and the label doesn't follow later changes in the first language.
 - The button is there only when it would change a label, so never in the first language. It asks
   nothing. The page then says how many labels changed, and how many items still have no letter.
@@ -151,9 +154,14 @@ The other rules:
 - Digits count as letters. `é` and `e` are different letters. Chinese, Japanese and Korean
   characters can't be typed with one key, so such a label needs a Latin letter, as in `保存(S)`.
 - Nor can full-width letters and digits, so `ＰＤＦ` offers nothing.
+- A placeholder or a shortcut offers no letter. That's a `%` with the run of English letters, digits,
+  dots and `$` straight after it, a `{` up to the next `}` if there is one, and everything from a tab
+  or `\t` on.
 - In any language, a label with a capital or a digit alone in round brackets, plain or full-width,
   offers only that letter, underlined there. So `PDFで送信(S)` offers only S, and `PDF(Ｓ)` nothing.
-  If there are several, the last counts.
+  If there are several, the last counts, leaving out any in a placeholder or a shortcut.
+- Those two rules misjudge some labels, and the page guesses no further. `Copyright (C)` offers only
+  C, and `%(name)s` can be underlined in `name` or at its `s`, so pin a safe letter there.
 - A design that was saved with a pin on a letter that's no longer offered still opens and takes
   edits. The item has that letter, and counts as having keys, until it's unpinned, and its letter
   picker says what's wrong with it. It can't be pinned again. A released sequence with such a letter
@@ -185,6 +193,7 @@ pins that you wrote to the letters, lists and figures that the page looks up.
 - A pinned item has its pinned letter.
 - No item has a full-width Latin letter unless it's pinned to it.
 - No underline is outside a label's bracketed letter, unless the item is pinned to another letter.
+- None is in a placeholder or a shortcut, unless the item is pinned to a letter that's nowhere else.
 - No edit leaves a pin on a letter that isn't offered, unless that item had such a pin already.
 - An item's sequence is its menu's sequence and then its own letter, and it has none if either is
   missing. No two items that can be reached at the same time have the same sequence.
@@ -296,7 +305,7 @@ seventh language took about as long as the Undo of it: 0.8 s with 330 commands, 
 
 ## The code
 
-site/src/rules has no page in it. `lettering` holds the rules, `design` and `edits` guard the pins,
+site/src/rules has no page in it. `letters` and `zones` say what a label offers, `lettering` holds the rules, `design` and `edits` guard the pins,
 and `planner`, `sharing` and `matching` search a tree, a menu and a group of rivals. The page looks
 letters up in a `keymap`, and `promises` proves the rules of those in a designer's terms. For a
 merge, `counterparts` matches lines with items, `merge` makes the new draft, and `comparison` and

@@ -7,6 +7,7 @@ import ./rules/borrowing { borrow_letters, wanted_by, with_letter }
 import ./rules/changes { Change, Tally, disturbed, hijackers, summarize }
 import ./rules/letters { Letter }
 import ./rules/rows { Row }
+import ./rules/zones { cut_shortcut }
 import ./workspace
 
 pub view Report() {
@@ -92,7 +93,8 @@ view ShutOut(row: Row, gain: Letter?) {
     </h3>
     <p>
       if @rivalries.is_empty() {
-        example = gain.map(letter => with_letter(row.label, letter)) else "{row.label} (A)"
+        (words, shortcut) = cut_shortcut(row.label)
+        example = gain.map(letter => with_letter(row.label, letter)) else "{words} (A){shortcut}"
         "Its label has no letter that one key can type. Add one, as in “{example}”."
         if gain is none and wanted_by(row, workspace.keymaps[0]) is some(letter) {
           " A rival needs {letter}, its letter in {@first_language_name}, so choose another."

@@ -4,10 +4,11 @@ import ./cost { Cost }
 import ./design { Design }
 import ./draft { Cell, Draft }
 import ./keymap { Keymap }
-import ./letters { Letter, is_one_key, letters_in }
+import ./letters { Letter, is_offered_by, letters_in }
 import ./matching { Bid }
 import ./rows { Id, Row }
 import ./sharing { best_answer }
+import ./zones { cut_shortcut }
 
 // `letters` has the letter that each changed label gained, and `design` has those labels.
 pub data Borrowing { letters: Map<Id, Letter>, design: Design }
@@ -70,7 +71,8 @@ fn wanted_letters(first: Keymap, now: Keymap) -> Map<Id, Letter> {
 // The letter that a row with none would borrow, if its rivals allowed.
 pub fn wanted_by(row: Row, first: Keymap) -> Letter? {
   letter = try first.letter(row.id)
-  if is_one_key(letter) and letters_in(row.label).is_empty() { letter } else { none }
+  if not letters_in(row.label).is_empty() { return none }
+  if is_offered_by(letter, with_letter(row.label, letter)) { letter } else { none }
 }
 
 // As many of the wanted letters as fit while each row that has a letter keeps one. Left to itself,
@@ -129,9 +131,14 @@ fn with_letters(design: Design, language: Id, letters: Map<Id, Letter>) -> Desig
 
 // Chinese writes an ellipsis as ……, which is kept whole.
 pub fn with_letter(label: Str, letter: Letter) -> Text {
-  var words = label
+  (text, shortcut) = cut_shortcut(label)
+  sentence = without_last_spaces(text)
+  var words = sentence
   while (words.strip_suffix("…") else words.strip_suffix("...")) is some(rest) { words = rest }
 
-  (start, _) = unicode.split_suffix_where(words, character => character.is_space())
-  "{start}({letter}){label[words.size..]}"
+  "{without_last_spaces(words)}({letter}){sentence[words.size..]}{shortcut}"
+}
+
+fn without_last_spaces(text: Str) -> Str {
+  unicode.split_suffix_where(text, character => character.is_space()).0
 }

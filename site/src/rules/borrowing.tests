@@ -31,6 +31,20 @@ test "the letter goes at the end or before a closing ellipsis, with no space bef
   expect with_letter("…", 'M') == "(M)…"
 }
 
+test "the letter goes where it would without a shortcut, which follows it" {
+  tab = each("\t", `\t`)
+  expect with_letter("保存{tab}Ctrl+S", 'S') == "保存(S){tab}Ctrl+S"
+  expect with_letter("保存 … {tab}Ctrl+S", 'S') == "保存(S)…{tab}Ctrl+S"
+  expect with_letter("保存{tab}Ctrl+…\t...", 'S') == "保存(S){tab}Ctrl+…\t..."
+  expect with_letter("開く %s...{tab}F3", 'O') == "開く %s(O)...{tab}F3"
+}
+
+// The braces reach into the shortcut, so the brackets would be inside them.
+test "a label doesn't want a letter that it still wouldn't offer" {
+  design = file_menu([`Save | {保存\t}`])
+  expect wanted_letters(Keymap(design, 0), Keymap(design, 1)).values() == ['F']
+}
+
 test "the letter is written as on its key, whatever its case or alphabet" {
   design = read_outline("Русский | 日本語\nфайл | ファイル\n  zoom | 拡大\n  3 | 三\n  é | 絵")
   expect after_borrowing(design) == "ファイル(Ф)=Ф 拡大(Z)=ФZ 三(3)=Ф3 絵(É)=ФÉ"

@@ -76,6 +76,17 @@ test "no full-width or half-width form is offered, or keeps a plain letter from 
   }
 }
 
+test "a brace that's never closed begins no placeholder, and a % only takes what's straight after" {
+  expect letters_in(`}a{b}c{d`) == ['A', 'C', 'D']
+  expect letters_in("5% a %-b %%c") == ['5', 'A', 'B']
+  expect letters_in("%(name)s") == ['N', 'A', 'M', 'E', 'S']
+}
+
+test "a pinned letter that isn't offered is underlined in the words if it can be" {
+  expect bracketed("%s Pass(X)\tS", 'S') == "%s Pa[s]s(X)\tS"
+  expect bracketed("%s Pan(X)", 'S') == "%[s] Pan(X)"
+}
+
 test "characters that share a key are one letter" {
   expect letters_in("İıiI") == ['I']
   expect letters_in("Σσς") == ['Σ']

@@ -61,14 +61,20 @@ pub proof fn only_a_pin_underlines_outside_the_brackets(
 }
 
 // Even then, it's only if the pinned letter is nowhere else in the label.
-pub proof fn only_a_pin_underlines_a_placeholder_or_a_shortcut(keymap: Keymap, design: Design, item: Item) {
+pub proof fn only_a_pin_underlines_a_placeholder_or_a_shortcut(
+  keymap: Keymap,
+  design: Design,
+  item: Item,
+) {
   require is_lettered_by(keymap, design, item)
 
   spec characters = design.draft.label(item.id, keymap.language).char_list()
   spec at = keymap.underlined(item.id).before.char_list().size
   claim if keymap.letter(item.id) is some(letter) and is_code(characters, at) {
     design.draft.pins.get(Cell { item: item.id, language: keymap.language }) == letter
-      and every other, character in characters { letter_of(character) != letter or is_code(characters, other) }
+      and every other, character in characters {
+        letter_of(character) != letter or is_code(characters, other)
+      }
   }
 }
 
