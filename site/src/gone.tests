@@ -1,6 +1,12 @@
 // What the page says of a released command that's gone, when its keys lead somewhere new.
 import test_tabs { BrowserTab, css }
-import ./rules/outline { read_outline }
+import ./rules/design { Design }
+import ./rules/draft { Cell, Item }
+import ./rules/edits { Edit, Move, apply }
+import ./rules/helpers { change, english, id_of, update }
+import ./rules/keymap { Keymap }
+import ./rules/outline { outline_of, read_outline }
+import ./rules/rows { Condition, Id }
 import ./steps { choose, enter, label, menu, open_with }
 
 with test_tabs
@@ -79,4 +85,94 @@ test "it's listed and counted in just the languages where that happens, by its l
   expect listed(tab).is_empty()
   tab.click("Ship release 2")
   expect tab.has_text(css("dialog"), "this release changes 2 familiar sequences and")
+}
+
+// The rest compares the list with a model, which keeps the whole design as it was released.
+type Spot = Int where 0 <= it <= 7
+type Word = on | no | one | eon
+
+type Step =
+  | add(Spot, Word)
+  | remove(Spot)
+  | move(Spot, Spot)
+  | pin(Spot, Word)
+  | change_kind(Spot, Word)
+  | ship
+
+// The command Eon shares its keys with the submenu Echo, so it runs on the way to Echo's commands.
+fn shared_menus() -> Design {
+  var design = read_outline("English\nFile\n  On\n  No\n  Eon\n  Echo\n    One\n    Neo")
+  change(edit design, :add_switch("Sky", ["Day", "Night"]))
+  switch = copy design.draft.switches[0]
+  for at, name in ["Eon", "Echo"] {
+    condition = Condition { switch: switch.id, states: [switch.states[at].id] }
+    change(edit design, :set_condition(id_of(design, name), condition))
+  }
+
+  apply(design, :ship)
+}
+
+fn edit_for(step: Step, design: Design) -> Edit? {
+  items = design.draft.items
+  match step {
+    :add(at, word) => :add(try items.get(at)?.parent, :command, word.name, english)
+    :remove(at) => :remove(try items.get(at + 1)?.id)
+    :move(at, to) => :move(Move { item: try items.get(at)?.id, parent: try items.get(to)?.id })
+    :pin(at, word) => {
+      cell = Cell { item: try items.get(at)?.id, language: english }
+      :pin(cell, word.name.upper_ascii().char_list()[0])
+    }
+    :change_kind(at, word) => {
+      var draft = copy design.draft
+      item = try items.get(at + 1)
+      draft.items[at + 1].kind = if item.kind == :menu { :command } else { :menu }
+      inner = draft.new_id()
+      draft.items.push(Item { id: inner, parent: item.id })
+      draft.labels[Cell { item: inner, language: english }] = word.name
+      :merge(update(design, outline_of(draft)))
+    }
+    :ship => Edit.ship
+  }
+}
+
+// Types the keys one at a time. A command runs at once, and a menu counts if the keys end in it.
+fn reached(design: Design, keymap: Keymap, menu: Id?, keys: [Char]) -> List<Id> {
+  design.draft.children(menu).filter(item => keymap.letter(item.id) == keys[0]).flat_map(item => {
+    if item.kind == :command or keys.size == 1 { return [item.id] }
+    reached(design, keymap, item.id, keys[1..])
+  })
+}
+
+// The old keys of all that should be listed.
+fn model_changes(then: Design, now: Design) -> List<Text> {
+  (before, after) = (Keymap(then, 0), Keymap(now, 0))
+  then.draft.items.filter_map(item => {
+    keys = try before.sequences.get(item.id)
+    is_listed = if now.draft.item(item.id)?.kind == :command {
+      after.sequences.get(item.id) != keys
+    } else {
+      as_released = reached(then, before, none, keys.char_list())
+      item.kind == :command
+        and reached(now, after, none, keys.char_list()).any(id => not as_released.has(id))
+    }
+
+    if is_listed { keys } else { none }
+  })
+}
+
+test "after any edits, the list has just the lost sequences and those that lead somewhere new" (
+  steps: List<Step>,
+) {
+  set_time_limit(120s)
+
+  var design = shared_menus(), as_released = shared_menus()
+  for step in steps {
+    edited = apply(design, edit_for(step, design) else continue) catch _ { continue }
+    if step == :ship { as_released = design }
+    design = edited
+  }
+
+  shown = open_with(design).texts(css(".changes .keys:first-child"))
+  expect shown.map(keys => keys.replace(" ", "")).sorted()
+    == model_changes(as_released, design).sorted()
 }
