@@ -44,6 +44,20 @@ asks before a reload takes a label, a name or a count that you're changing, or a
 loaded. If the saved design can't be read, the page says so, opens the sample, and offers what was
 saved as a download.
 
+## Commands that are gone
+
+Until the next release, a released command that's been deleted, removed by a merge or made into a
+menu is listed whenever its old keys reach an item that they didn't reach in that release. It comes
+first under Changed since release, in each language where that happens, with its old keys and all
+that they now reach. Ship's question counts it. It has no say in how letters are chosen, and isn't
+in the figure for familiar sequences kept.
+
+- Keys reach a menu if they end on it, and a command even if some are left over. It makes no
+  difference in which states of a switch either is shown.
+- So a command that becomes a menu and keeps its keys isn't listed, and nor is one whose keys only
+  reach an item that it shared them with. One that's deleted and typed in again is a new item.
+- Earlier versions of the page kept no record of these, so one that went then isn't listed.
+
 ## Merging an outline
 
 Paste an outline has two merges beside Replace the menus.
@@ -211,7 +225,7 @@ pins that you wrote to the letters, lists and figures that the page looks up.
   letters, or merge an outline that has a filled cell on that item's line.
 - Each item is lettered with its own usage count and released sequence.
 - A release records just the sequences that were showing, in each language. No other edit changes
-  that record, except to drop a deleted item's or language's part.
+  that record or forgets which were commands', except to drop a deleted language's part.
 
 **Adding the first language's letters**
 
@@ -239,10 +253,12 @@ pins that you wrote to the letters, lists and figures that the page looks up.
 - A drag's preview lists just the sequences that would change if the item went last in that menu,
   each once and with its old and new keys. That it's the same wherever in the menu you drop it is
   only tested.
-- The commands listed as changed since the release are just those that had a sequence then and no
-  longer have it. The figures for commands with keys and for familiar sequences kept are right.
-  These cover only the commands that you still have. One that's been deleted or made into a menu
-  isn't listed or counted, even if its old keys now run something else.
+- Of the commands that you still have, those listed as changed since the release are just the ones
+  that had a sequence then and no longer have it. The figures for commands with keys and for
+  familiar sequences kept are right, and cover only those commands.
+- If a released command's keys reach something new instead, it's listed, even once it's gone. One
+  that's gone is only listed then, and just once. Which items keys reach, the label that it's listed
+  by, and that it stops being gone if a merge makes it a command again, are only tested.
 - The menus listed as overcrowded are just those that are, with their languages.
 - A split that's offered previews what it will do, with the right counts, including how many more
   commands each language would have without keys. That it helps is checked each time, by trying it
@@ -280,7 +296,9 @@ The rest is only tested:
 - Which characters count as letters, as full-width and as the same key, where words begin, and which
   of a letter's places in a label gets the underline.
 - That a design which was saved with a pin on a full-width letter opens, for each of those letters.
-- The order of the lists, the figure for word beginnings, and where an old sequence now leads.
+- The order of the lists, the figure for word beginnings, and where an old sequence now leads. After
+  generated edits, the changes since a release are compared with typing the old keys into the
+  released design and the present one.
 - Which item a line matches, which language a column does, and that a merge then does all that its
   outline says. Those are compared with a slow model, on generated designs, outlines and pairs, with
   examples for repeated and new languages.
@@ -309,7 +327,7 @@ site/src/rules has no page in it. `letters` and `zones` say what a label offers,
 and `planner`, `sharing` and `matching` search a tree, a menu and a group of rivals. The page looks
 letters up in a `keymap`, and `promises` proves the rules of those in a designer's terms. For a
 merge, `counterparts` matches lines with items, `merge` makes the new draft, and `comparison` and
-`forecast` work out its preview. `borrowing` adds the first language's letters. In site/src,
+`forecast` work out its preview. `borrowing` adds the first language's letters, and `departures` follows the commands that are gone. In site/src,
 `workspace` has the state, and each other file is one part of the page.
 
 The page uses Stet's look, sortable, data_table, undo, dialog, menus, tabs, toasts, tooltips,

@@ -1,5 +1,6 @@
 // What the page says of a released command that's gone, when its keys lead somewhere new.
-import test_tabs { BrowserTab, css }
+import json
+import test_tabs { BrowserTab, css, open_blank_tab, open_tab }
 import ./rules/design { Design }
 import ./rules/draft { Cell, Item }
 import ./rules/edits { Edit, Move, apply }
@@ -87,6 +88,24 @@ test "it's listed and counted in just the languages where that happens, by its l
   expect tab.has_text(css("dialog"), "this release changes 2 familiar sequences and")
 }
 
+test "keys that end a submenu's sequence early are listed once it has become a command" {
+  tab = open_with(read_outline("English\n&File\n  &Export\n    &Picture"))
+  update_menus(tab, "English\nFile\n  Export")
+  expect listed(tab) == ["File › Export › Picture", "Gone · the old keys now reach Export", "F E P"]
+}
+
+// In the sample, Show Grid and Hide Grid were released with the same keys, and so were Smooth and
+// Spelling. Sharpen has joined those two since.
+test "keys that were shared are only listed if they reach an item that's new to them" {
+  tab = open_tab("/")
+  before = listed(tab)
+  delete(tab, "Hide Grid")
+  expect listed(tab) == before
+  delete(tab, "Smooth")
+  expect listed(tab)
+    == ["Edit › Smooth", "Gone · the old keys now reach Spelling… or Sharpen", "E S"] + before
+}
+
 // The rest compares the list with a model, which keeps the whole design as it was released.
 type Spot = Int where 0 <= it <= 7
 type Word = on | no | one | eon
@@ -172,7 +191,10 @@ test "after any edits, the list has just the lost sequences and those that lead 
     design = edited
   }
 
-  shown = open_with(design).texts(css(".changes .keys:first-child"))
+  tab = open_blank_tab()
+  tab.store(:local, "design", json.encode(design))
+  tab.visit("/")
+  shown = tab.texts(css(".changes .keys:first-child"))
   expect shown.map(keys => keys.replace(" ", "")).sorted()
     == model_changes(as_released, design).sorted()
 }

@@ -5,6 +5,7 @@ import ./crowding { CrowdedMenus }
 import ./parts { Keys, Label, Shift }
 import ./rules/borrowing { borrow_letters, wanted_by, with_letter }
 import ./rules/changes { Change, Tally, disturbed, hijackers, summarize }
+import ./rules/departures { Gone, gone_commands }
 import ./rules/letters { Letter }
 import ./rules/rows { Row }
 import ./rules/zones { cut_shortcut }
@@ -128,6 +129,7 @@ view Rival(rival: Row) {
 
 view SinceRelease() {
   live changes = disturbed(workspace.keymap)
+  live gone = gone_commands(workspace.draft, workspace.keymap)
   live release = workspace.draft.release
 
   <section>
@@ -136,13 +138,26 @@ view SinceRelease() {
     </h2>
     if @release == 0 {
       <p class="muted">"There are none until your first release. After that, they're defended."</p>
-    } else if @changes.is_empty() {
+    } else if @changes.is_empty() and @gone.is_empty() {
       <p class="muted">"No familiar sequence has changed in {workspace.language_name}."</p>
     }
     <ul class="changes">
+      for command in @gone { <GoneCommand command={command}/> }
       for change in @changes { <Disturbance change={change}/> }
     </ul>
   </section>
+}
+
+view GoneCommand(command: Gone) {
+  <li>
+    <span class="what">
+      <bdi>{command.path}</bdi>
+      <small>
+        "Gone · the old keys now reach {command.reached.map(row => row.label).join(" or ")}"
+      </small>
+    </span>
+    <Shift before={command.keys} after={none}/>
+  </li>
 }
 
 view Disturbance(change: Change) {

@@ -39,15 +39,22 @@ pub fn is_disturbed(row: Row, keymap: Keymap) -> Bool {
   row.is_familiar() and row.shipped != keymap.sequences.get(row.id)
 }
 
-// Finds what someone will get by mistake if they type this item's old sequence out of habit. That
-// includes a command that runs before they've finished typing.
+// Whether typing `keys` gets the item that has this sequence. A command runs even if there are keys
+// left over.
+pub fn leads_to(keys: Str, sequence: Str, is_menu: Bool = false) -> Bool {
+  if is_menu { keys == sequence } else { keys.starts_with(sequence) }
+}
+
+pub fn is_reached(row: Row, keys: Str, keymap: Keymap) -> Bool {
+  keymap.sequences.get(row.id) is some(sequence) and leads_to(keys, sequence, is_menu: row.is_menu)
+}
+
+// Finds what someone will get by mistake if they type this item's old sequence out of habit.
 pub fn hijackers(keymap: Keymap, item: Id) -> List<Row> {
   row = keymap.row(item) else return []
   habit = row.shipped else return []
   keymap.lettering.rows.filter(other => {
-    sequence = keymap.sequences.get(other.id) else return false
-    is_reached = if other.is_menu { habit == sequence } else { habit.starts_with(sequence) }
-    is_reached
+    is_reached(other, habit, keymap)
       and other.id != item
       and can_all_hold(conditions_on(keymap, item) + conditions_on(keymap, other.id))
   })

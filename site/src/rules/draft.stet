@@ -24,8 +24,12 @@ pub data Switch { key id: Id, name: Text, states: List<State> }
 // One item in one language.
 pub data Cell { item: Id, language: Id }
 
+// What a released item was, until it was removed or changed in kind.
+pub data Departure { kind: Kind, path: Text }
+
 // Siblings are in the order of `items`. Items, languages, switches and states all take their ids
-// from `next_id`. `release` counts the releases so far, and `shipped` has the last one's sequences.
+// from `next_id`. `release` counts the releases so far, and `shipped` has the last one's sequences,
+// even of items that have been removed since. `departed` says what those were.
 pub data Draft {
   languages: Languages,
   switches: List<Switch> = [],
@@ -33,6 +37,7 @@ pub data Draft {
   labels: Map<Cell, Text> = Map(),
   pins: Map<Cell, Letter> = Map(),
   shipped: Map<Cell, Sequence> = Map(),
+  departed: Map<Cell, Departure> = Map(),
   release: u32 = 0,
   next_id: Id,
 }
@@ -43,6 +48,11 @@ pub Draft is Json
 pub fn Draft.first_language(self) -> Id { @languages[0].id }
 
 pub fn Draft.item(self, id: Id) -> read Item? { @items.first_where(item => item.id == id) }
+
+// What an item that has a released sequence was in that release.
+pub fn Draft.released_kind(self, cell: Cell) -> Kind? {
+  if @departed.get(cell) is some(departure) { departure.kind } else { @item(cell.item)?.kind }
+}
 
 // Whether this is a command or a menu, in one of the languages.
 pub fn Draft.has_cell(self, cell: Cell) -> Bool {

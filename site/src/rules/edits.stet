@@ -1,6 +1,7 @@
 // Every way to change a design. An edit is made on a copy, which then has to pass as a Design.
 import unicode
 import ./borrowing { borrow_letters, is_owed, with_letter }
+import ./departures { departures, keeps_released_kind }
 import ./design { Design }
 import ./draft { Cell, Draft, Item, Kind, Language, State, Switch }
 import ./flaws { Flaw, flaw_in_edit }
@@ -57,12 +58,20 @@ pub fn apply(design: Design, change: Edit) -> Design fails Flaw {
     }
   }
 
-  // A release records just the sequences that were showing. No other edit rewrites that record.
-  claim if succeeds and change == :ship { records(result.draft.shipped, keymaps_of(design)) }
+  // A release records just the sequences that were showing. No other edit rewrites that record, or
+  // forgets which of them were commands', even if it removes their items.
+  claim if succeeds and change == :ship {
+    records(result.draft.shipped, keymaps_of(design)) and result.draft.departed.is_empty()
+  }
+
   claim if succeeds and change != :ship {
     every cell: Cell {
-      result.draft.shipped.get(cell) == design.draft.shipped.get(cell)
-        or (deletes(change, cell, result.draft) and not result.draft.shipped.has(cell))
+      if change == :remove_language(cell.language) {
+        not result.draft.shipped.has(cell)
+      } else {
+        result.draft.shipped.get(cell) == design.draft.shipped.get(cell)
+          and keeps_released_kind(design.draft, result.draft, cell)
+      }
     }
   }
 
@@ -127,6 +136,7 @@ pub fn apply(design: Design, change: Edit) -> Design fails Flaw {
     :borrow_letters(language) => draft = with_borrowed_letters(design, language).draft
     :ship => {
       draft.shipped = all_sequences(keymaps_of(design))
+      draft.departed.clear()
       draft.release += 1
     }
   }
@@ -209,14 +219,15 @@ fn remove(edit draft: Draft, id: Id) {
     if gone.has(item.id) { item.id == id or below.has(item) }
   }
 
-  draft.items.retain(item => not gone.has(item.id))
+  items = draft.items.filter(item => not gone.has(item.id))
+  draft.departed = departures(draft, items)
+  draft.items = items
   forget(edit draft, cell => gone.has(cell.item))
 }
 
 pub fn forget(edit draft: Draft, is_gone: fn(Cell) -> Bool) {
   draft.labels.retain((cell, _) => not is_gone(cell))
   draft.pins.retain((cell, _) => not is_gone(cell))
-  draft.shipped.retain((cell, _) => not is_gone(cell))
 }
 
 fn move_item(edit items: List<Item>, move: Move) {
@@ -297,6 +308,8 @@ fn remove_language(edit draft: Draft, id: Id) {
   if id == draft.first_language() { fail Flaw.no_label }
   draft.languages = draft.languages.filter(language => language.id != id)
   forget(edit draft, cell => cell.language == id)
+  draft.shipped.retain((cell, _) => cell.language != id)
+  draft.departed.retain((cell, _) => cell.language != id)
 }
 
 fn add_switch(edit draft: Draft, name: Str, states: [Text]) {

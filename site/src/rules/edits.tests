@@ -61,8 +61,9 @@ test "a menu can't go inside itself, and takes its contents when it's removed" {
   change(edit design, move_into(design, "Edit", "File"))
   expect apply(design, move_into(design, "File", "Edit")) fails Flaw.inside_itself
   change(edit design, :ship)
+  shipped = copy design.draft.shipped
   change(edit design, :remove(id_of(design, "File")))
-  expect design.draft.shipped.is_empty()
+  expect design.draft.shipped == shipped
   expect design.draft.items.is_empty()
     and design.draft.labels.is_empty()
     and design.draft.pins.is_empty()
@@ -93,6 +94,16 @@ test "a language takes its labels, pins and release with it, but the first can't
   expect apply(design, :rename(cell.language, " ")) fails Flaw.no_name
   change(edit design, :remove_language(cell.language))
   expect design.draft == Draft { ..before, release: 2, next_id: before.next_id + 1 }
+}
+
+test "what's recorded of a removed command goes with its language" {
+  var design = apply(design_of([["File", "Save"]]), :add_language("Deutsch"))
+  save = cell_of(design, "Save")
+  for made in [Edit.ship, :remove(save.item), :remove_language(design.draft.languages[1].id)] {
+    change(edit design, made)
+  }
+
+  expect design.draft.departed.keys() == [save]
 }
 
 test "items share a letter for as long as a switch keeps them apart" {

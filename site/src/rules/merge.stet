@@ -1,5 +1,6 @@
 // Takes an outline into a draft, without disturbing what an outline can't say.
 import ./counterparts { Matches, Pair, match_lines }
+import ./departures { departures, keeps_released_kind }
 import ./draft { Cell, Draft, Item, Language }
 import ./edits { forget }
 import ./flaws { Flaw }
@@ -25,12 +26,16 @@ pub fn merged(before: Draft, merge: Merge) -> Merged fails Flaw {
       and (if merge.way is :translations { keeps_places(before.items, result.draft.items) })
   }
 
-  // Pins and released sequences only change by going with an item that an update removes.
+  claim if succeeds {
+    result.draft.shipped == before.shipped
+      and every cell: Cell { keeps_released_kind(before, result.draft, cell) }
+  }
+
+  // Pins only change by going with an item that an update removes.
   claim if succeeds {
     every cell: Cell {
-      (result.draft.pins.get(cell) == before.pins.get(cell)
-          and result.draft.shipped.get(cell) == before.shipped.get(cell))
-        or (merge.removes(cell.item, result.draft) and is_forgotten(cell, result.draft))
+      result.draft.pins.get(cell) == before.pins.get(cell)
+        or (merge.removes(cell.item, result.draft) and not result.draft.pins.has(cell))
     }
   }
 
@@ -53,11 +58,8 @@ pub fn merged(before: Draft, merge: Merge) -> Merged fails Flaw {
   columns = match_columns(edit draft, merge.outline.languages)
   set_labels(edit draft.labels, lines, matches.items, columns)
   set_counts(edit draft.items, lines, matches.items)
+  draft.departed = departures(before, draft.items)
   Merged { draft, matches }
-}
-
-spec fn is_forgotten(cell: Cell, draft: Draft) -> Bool {
-  not draft.pins.has(cell) and not draft.shipped.has(cell)
 }
 
 spec fn is_from_its_line(
@@ -101,12 +103,11 @@ fn update_items(edit draft: Draft, lines: [Line], edit ids: Map<Int, Id>) {
   proved require draft.items.all_distinct(item => item.id)
   claim keeps_conditions(old draft.items, draft.items)
   claim draft.switches == old draft.switches and draft.release == old draft.release
-  claim draft.languages == old draft.languages
+  claim draft.languages == old draft.languages and draft.shipped == old draft.shipped
   claim every cell: Cell {
     (draft.pins.get(cell) == (old draft.pins).get(cell)
-        and draft.shipped.get(cell) == (old draft.shipped).get(cell)
         and draft.labels.get(cell) == (old draft.labels).get(cell))
-      or (draft.item(cell.item) is none and is_forgotten(cell, draft))
+      or (draft.item(cell.item) is none and not draft.pins.has(cell))
   }
 
   had = draft.items.map(item => item.id)

@@ -33,7 +33,7 @@ test "an update adds, moves and removes, and leaves what the outline doesn't say
 
   zoom = id_of(before, "Zoom")
   expect after.draft.pins == before.draft.pins.filter((cell, _) => cell.item != zoom)
-  expect after.draft.shipped == before.draft.shipped.filter((cell, _) => cell.item != zoom)
+  expect after.draft.shipped == before.draft.shipped
   expect not after.draft.labels.any((cell, _) => cell.item == zoom)
 }
 

@@ -1,5 +1,7 @@
 // The rules as a designer would state them: about the items that they wrote down, and the letters
 // and sequences that the page looks up for them. Nothing here runs.
+import ./changes { disturbed, is_reached }
+import ./departures { gone_commands, is_gone_and_misleading, was_reached }
 import ./design { Design }
 import ./draft { Cell, Item }
 import ./edits { apply }
@@ -124,6 +126,36 @@ pub proof fn borrowing_changes_no_other_language(design: Design, language: Id, o
 
   spec after = apply(design, :borrow_letters(language))
   claim after.draft.rows(other) == design.draft.rows(other)
+}
+
+// No edit but a release, or removing the language, changes `shipped` or `released_kind`. So this
+// holds however the command was moved, removed or made into a menu since.
+pub proof fn keys_that_reach_something_new_instead_are_listed(
+  keymap: Keymap,
+  design: Design,
+  item: Id,
+  keys: Text,
+  other: Row,
+) {
+  spec (draft, cell) = (design.draft, Cell { item, language: keymap.language })
+
+  require keymap.lettering.rows == draft.rows(keymap.language)
+  require draft.shipped.get(cell) == keys, draft.released_kind(cell) == :command
+  require keymap.lettering.rows.has(other), is_reached(other, keys, keymap)
+  require not was_reached(other, keys, draft, keymap.language)
+
+  claim keymap.sequences.get(item) == keys
+    or (any change in disturbed(keymap) { change.item == item })
+    or any gone in gone_commands(draft, keymap) { gone.item == item }
+
+  spec rows = keymap.lettering.rows
+  if keymap.sequences.get(item) == keys { return }
+  if draft.departed.has(cell) {
+    prove is_gone_and_misleading(item, draft, keymap)
+  } else {
+    prove any row in rows { row.id == item and not row.is_menu and row.shipped == keys }
+    prove any change in disturbed(keymap) { change.item == item }
+  }
 }
 
 // `open` has rows that can all be got to in this situation: each is shown, and so is its menu.
