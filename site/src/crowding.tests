@@ -1,6 +1,7 @@
 import json
 import test_tabs { BrowserTab, css, open_tab }
 import ./steps { menu, open_with }
+import ./rules/design { Design }
 import ./rules/outline { read_outline }
 
 with test_tabs
@@ -127,4 +128,36 @@ test "a split names just the languages in which accepting it takes keys away, an
     expect warnings == losses
     tab.click("Undo edit")
   }
+}
+
+const tools: List<Text> = [
+  "Pen", "Pencil", "Line", "Spline", "Ellipse", "Lasso", "Slice", "Clone", "Pan",
+]
+
+// Twelve menus of twelve submenus, in six languages. The first `crowded` submenus are a letter
+// short.
+fn many_groups(crowded: Int) -> Design {
+  var lines: List<Text> = ["English | Deutsch | Français | Español | Italiano | Polski"]
+  for i, menu in "ABCDEFGHIJKL".char_list() {
+    lines.push("Menu {menu}")
+    for j, group in "ABCDEFGHIJKL".char_list() {
+      lines.push("  Group {group}")
+      lines.extend(tools.map(tool => "    {tool}"))
+      lines.push(if 12 * i + j < crowded { "    Lens" } else { "    Zoom" })
+    }
+  }
+
+  read_outline(lines.join("\n"))
+}
+
+test "with 144 overcrowded menus, all are listed, and any one's splits come when asked for" {
+  set_time_limit(120s)
+
+  tab = open_with(many_groups(144))
+  expect tab.count(css(".crowded")) == 144 and tab.count(css(".suggestion")) == 0
+  tab.click("Suggest splits for Menu L › Group K")
+  expect tab.count(css(".suggestion")) == 3
+  tab.click(css(best_split))
+  expect tab.count(css(".crowded")) == 143 and tab.count(css(".suggestion")) == 0
+  expect menu(tab, "Menu L › Group K").contains("More=")
 }
