@@ -24,6 +24,9 @@ It opens on a sample drawing app whose Tools menu is one letter short.
   language. With a keyboard, press Space on its handle and use the arrows.
 - **The side panel** lists what has no letter and who holds its choices, where to split an
   overcrowded menu, and which familiar sequences have changed.
+- **Suggest splits** appears under each overcrowded menu if there are more than three of them, or
+  more than one in a design of over 1,000 labels, counting every item in every language. The
+  suggestions are the same ones, and stay until you make an edit or select an item.
 - **Add the letters from English**, at the top of Without a letter, turns `保存` into `保存(S)`
   throughout a Japanese, Chinese or Korean column.
 - **All languages** is a table of every command, with a CSV of `&File`-style labels to download.
@@ -320,6 +323,22 @@ When no split helps, every one is estimated. In six languages that took about 1 
 items, and 5 s for one of 200. With 330 commands in six languages, a merge's preview took about
 0.3 s and each pairing 0.1 s. With 3,100 they took about 2 s and 1 s. Adding the letters to a
 seventh language took about as long as the Undo of it: 0.8 s with 330 commands, and 5 s with 3,100.
+
+With 1,440 commands in six languages, in 144 submenus, these were the times in Chromium.
+`slow/overcrowding.mjs` measures them, and they doubled when the machine was busy.
+
+| Overcrowded menus | Loading | Adding a command | Closing the inspector | Reloading |
+|-|-|-|-|-|
+| None | 0.6 s | 0.13 s | 0.03 s | 0.6 s |
+| All 144 | 0.7 s | 0.16 s | 0.1 s | 0.7 s |
+
+Asking for one menu's splits there takes about 0.2 s. If just one is overcrowded, its splits aren't
+asked for, so they add that much to each step.
+
+One long menu with sharing is slower, mostly in the search for its letters. With 50 commands in six
+languages, three in five of them on a switch, adding a command took 1 to 4 s, and up to 5 s after a
+release, on made-up labels and on GTK's. Another such menu has taken about 7 s. The page doesn't
+answer meanwhile.
 
 ## The code
 

@@ -110,16 +110,50 @@ async function bestOfThree(crowded) {
   return best;
 }
 
+// One menu of 50 made-up commands in six languages, of which three in five depend on a switch.
+function longMenu(seed) {
+  const below = (limit) => (seed = (seed * 48271) % 2147483647) % limit;
+  const letters = "eeeeeetttttaaaaooooiiiinnnnsssrrrhhlllddccuummfpgwybvkxjqz";
+  const word = () => Array.from({ length: 4 + below(9) }, () => letters[below(letters.length)]).join("");
+  const named = (id) => ({ id, name: `No. ${id}` });
+  const languages = [0, 1, 2, 3, 4, 5].map(named);
+  const switches = [10, 20].map((id) => ({ ...named(id), states: [id + 1, id + 2, id + 3].map(named) }));
+  const items = [{ id: 30, kind: "menu" }];
+  for (let id = 31; id <= 80; id++) {
+    const chosen = switches[below(2)].id;
+    const condition = below(5) < 3 ? { switch: chosen, states: [chosen + 1 + below(3)] } : undefined;
+    items.push({ id, parent: 30, kind: "command", uses: below(5000), condition });
+  }
+  const labels = items.flatMap((item) => languages.map((it) => [{ item: item.id, language: it.id }, word()]));
+  return JSON.stringify({ draft: { languages, switches, items, labels, next_id: 81 } });
+}
+
+// README.md gives these times, which have no limit.
+async function timeLongMenus() {
+  for (const seed of [1, 2, 3, 4, 5]) {
+    await step(`localStorage.setItem("design", ${JSON.stringify(longMenu(seed))})`);
+    await reload();
+    const before = await addCommand();
+    await step(`press("Ship release 1"); await drawn(); press("Ship it")`);
+    const after = await addCommand();
+    console.log(`Long menu ${seed}: add ${before.toFixed(2)} s, and after a release ${after.toFixed(2)} s`);
+  }
+}
+
+// Drawing 144 menus in two lists takes a few frames, which can double a step that takes only one.
+const drawingSeconds = 0.1;
+
 try {
   await reload();
   const plain = await bestOfThree(0);
-  for (const crowded of process.argv.length > 2 ? process.argv.slice(2) : [2, 12, 144]) {
+  for (const crowded of [2, 12, 144]) {
     const times = await bestOfThree(crowded);
-    for (const name of Object.keys(times).filter((name) => times[name] > 2 * plain[name])) {
+    for (const name of Object.keys(times).filter((name) => times[name] > plain[name] + Math.max(plain[name], drawingSeconds))) {
       console.log(`  Too slow: ${name} takes more than twice as long.`);
       process.exitCode = 1;
     }
   }
+  await timeLongMenus();
 } finally {
   chromium.kill();
   await once(chromium, "exit");

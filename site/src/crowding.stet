@@ -6,15 +6,30 @@ import ./workspace
 
 pub live crowded = crowded_menus(workspace.keymaps)
 
+// Finding one menu's splits letters the whole design several times over. So if several menus are
+// overcrowded, they wait until they're asked for, unless they're few and the design is small.
+const most_menus_unasked = 3
+const most_labels_unasked = 1000
+
+live label_count = workspace.draft.items.size * workspace.draft.languages.size
+
+live waits_to_be_asked = @crowded.size
+  > if @label_count > most_labels_unasked { 1 } else { most_menus_unasked }
+
+var asked_for = Map<Id?, List<Split>>()
+
 // The split that's under the pointer or has the focus. The board shows what it would do.
 pub var considered: Split? = none
 
 // A suggestion that's no longer drawn never hears that the pointer has left it.
-task forget_stale_split {
+task forget_stale_splits {
   restart on workspace.design, workspace.selected
 
   @considered = none
+  @asked_for.clear()
 }
+
+fn splits_of(menu: Id?) -> List<Split> { suggest(workspace.design, workspace.keymaps, menu) }
 
 pub view CrowdedMenus() {
   if @crowded.is_empty() { return }
@@ -25,23 +40,39 @@ pub view CrowdedMenus() {
   </section>
 }
 
+// The button goes when it's pressed, and leaves the focus on the article.
 view CrowdedMenu(crowding: Crowding) {
-  live splits = suggest(workspace.design, workspace.keymaps, crowding.menu)
+  live splits: List<Split>? = if @waits_to_be_asked {
+    @asked_for.get(crowding.menu)
+  } else {
+    splits_of(crowding.menu)
+  }
+
   live name =
     crowding.menu.map(menu => workspace.draft.path(menu, workspace.language)) else "The menu bar"
   live languages = crowding.languages.map(id => workspace.draft.language_name(id)).join(", ")
 
-  <article class="crowded">
+  <article class="crowded" tabindex="-1">
     <p>
       <strong><bdi>{@name}</bdi></strong>
       " is short of letters in {@languages}. "
-      if @splits.is_empty() {
-        "No split was found that helps, so try rewording a label or moving an item."
-      } else {
-        "Fold one of these runs into a submenu. The counts are over all languages."
+      match @splits {
+        none => {}
+        some([]) => "No split was found that helps, so try rewording a label or moving an item."
+        some(_) => "Fold one of these runs into a submenu. The counts are over all languages."
       }
     </p>
-    for split in @splits key split.items { <Suggestion split={split}/> }
+    if @splits is some(splits) {
+      for split in splits key split.items { <Suggestion split={split}/> }
+    } else {
+      <button
+        class="small"
+        aria-label="Suggest splits for {@name}"
+        on.click={@asked_for[crowding.menu] = splits_of(crowding.menu)}
+      >
+        "Suggest splits"
+      </button>
+    }
   </article>
 }
 

@@ -1,6 +1,6 @@
 import json
 import test_tabs { BrowserTab, css, open_tab }
-import ./steps { menu, open_with }
+import ./steps { enter, menu, open_with }
 import ./rules/design { Design }
 import ./rules/outline { read_outline }
 
@@ -160,4 +160,39 @@ test "with 144 overcrowded menus, all are listed, and any one's splits come when
   tab.click(css(best_split))
   expect tab.count(css(".crowded")) == 143 and tab.count(css(".suggestion")) == 0
   expect menu(tab, "Menu L › Group K").contains("More=")
+}
+
+// It has `count` menus of eight items that are a letter short, and then one of `filler` dividers.
+fn crowded_bar(count: Int, filler: Int = 0) -> Design {
+  var outline = "English\n"
+  for name in ["A", "B", "C", "D"][..count] {
+    outline.add("&{name}\n  &Open\n  &New\n  ---\n  On\n  No\n  Pen\n  Pew\n")
+  }
+
+  read_outline("{outline}Z\n{"  ---\n".repeat(filler)}")
+}
+
+test "splits come unasked for one overcrowded menu, or for three in a small design" {
+  set_time_limit(120s)
+
+  for (count, filler, buttons) in [(3, 0, 0), (4, 0, 4), (1, 992, 0), (2, 983, 0), (2, 984, 2)] {
+    tab = open_with(crowded_bar(count, filler: filler))
+    expect tab.count(css(".crowded .small")) == buttons
+    expect tab.count(css(".suggestion")) == 3 * (count - buttons)
+    tab.close()
+  }
+}
+
+test "splits that are asked for are the same ones, and stay until the next edit" {
+  tab = open_with(crowded_bar(1))
+  unasked = tab.texts(css(".suggestion"))
+  tab.store(:local, "design", json.encode(crowded_bar(4)))
+  tab.press_in("Suggest splits for B", "enter")
+  expect tab.is_focused(css(".crowded:nth-of-type(2)"))
+  tab.click("Suggest splits for D")
+  expect tab.texts(css(".suggestion")) == unasked + unasked
+  expect tab.texts(css(".crowded:has(.suggestion) p strong")) == ["B", "D"]
+
+  enter(tab, "Add to Z", "Zoom")
+  expect tab.count(css(".suggestion")) == 0 and tab.count(css(".crowded .small")) == 4
 }

@@ -53,6 +53,12 @@
   margin-top: 0.4rem;
 }
 
+/* A long list is much quicker to draw if those far down wait until they're scrolled to. */
+.shut-out:nth-of-type(n + 21) .rivals:has(li) {
+  content-visibility: auto;
+  contain-intrinsic-block-size: auto 3rem;
+}
+
 .rivals li { display: flex; align-items: start; gap: 0.4rem; overflow-wrap: anywhere }
 
 .changes li {
