@@ -16,8 +16,35 @@ test "an overcrowded menu comes with splits, the gentlest first" {
   expect tab.has_text(css(".crowded"), "Tools is short of letters in English.")
   expect tab.texts(css(".suggestion strong"))
     == ["Clone, Pan, Lens", "Pan, Lens", "Lasso, Slice, Clone"]
-  expect tab.texts(css(".suggestion small"))
-    == [2, 3, 6].map(cost => "Fills 1 missing letter, costs {cost} familiar sequences")
+  expect tab.texts(css(".suggestion small")) == [(4, 2), (4, 1), (7, 1)].map(((cost, gain)) => {
+    "Fills 1 missing letter, costs {cost} familiar sequences and wins back {gain}"
+  })
+}
+
+test "a split's cost isn't offset by the sequences that it wins back" {
+  tab = open_with(read_outline("""
+    English | Uses
+    &Tools
+      &Pen | 4400
+      Pen&cil | 2100
+      &Line | 1300
+      Spli&ne | 240
+      &Ellipse | 880
+      Lass&o | 1150
+      &Slice | 280
+      Clone | 520
+      P&an | 1700
+      Lens | 160
+    """))
+  expect tab.texts(css(".suggestion strong"))[..2] == ["Clone, Pan, Lens", "Pan, Lens"]
+  expect tab.texts(css(".suggestion small"))[..2] == [
+    "Fills 1 missing letter, costs 1 familiar sequence and wins back 1",
+    "Fills 1 missing letter, costs 1 familiar sequence",
+  ]
+
+  expect tab.texts(css(".changes bdi")) == ["Tools › Spline"]
+  tab.click(css(best_split))
+  expect tab.texts(css(".changes bdi")) == ["Tools › More › Pan"]
 }
 
 test "pointing at a split shows it on the board, and changes nothing" {
