@@ -134,12 +134,22 @@ fn ranked(
 spec fn Split.is_honest(self, design: Design, now: [Keymap]) -> Bool {
   try_out(design, now, :fold(@items)) == :allowed(@outcome)
     and @relieved == count_unlettered(now) - count_unlettered(@outcome.keymaps)
-    and @disturbed == count_disturbed(@outcome.keymaps) - count_disturbed(now)
+    and @disturbed == range_list(0, now.size).sum(at => taken_away(now[at], @outcome.keymaps[at]))
     and helps(design, now, @outcome.keymaps)
     and @stranded.size == now.size
     and every at, more in @stranded {
       more == without_keys(@outcome.keymaps[at]) - without_keys(now[at])
     }
+}
+
+// The commands that have their released sequence in one keymap, and not in the other.
+spec fn taken_away(one: Keymap, other: Keymap) -> Int {
+  one.lettering.rows.count(row => {
+    not row.is_menu
+      and row.shipped is some(keys)
+      and one.sequences.get(row.id) == keys
+      and other.sequences.get(row.id) != keys
+  })
 }
 
 spec fn without_keys(keymap: Keymap) -> Int {

@@ -208,3 +208,31 @@ test "a split that only helps if letters are shared in the best way is still off
   others = [Shape.when_off, :when_on, :submenu].map(shape => Entry { ..entry, shape })
   expect suggested(menu_of([entry, Entry { ..entry, english: :divider }] + others)) == ["am"]
 }
+
+// The commands that have the sequence they were released with, in each language.
+fn still_familiar(design: Design) -> List<Cell> {
+  keymaps_of(design).flat_map(keymap => design.draft.items.filter_map(item => {
+    cell = Cell { item: item.id, language: keymap.language }
+    is_kept = keymap.sequences.get(item.id) == try design.draft.shipped.get(cell)
+    if item.kind == :command and is_kept { cell } else { none }
+  }))
+}
+
+type Newcomers = List<Word> where it.size <= 3
+
+test "a split's cost is just the familiar sequences that making it takes away" (
+  entries: Entries,
+  newcomers: Newcomers,
+) {
+  var design = apply(menu_of(entries), :ship)
+  file = design.draft.items[0].id
+  for word in newcomers {
+    change(edit design, :add(file, :command, word.text, english))
+  }
+
+  before = still_familiar(design)
+  for split in suggest(design, keymaps_of(design), file) {
+    after = still_familiar(apply(design, :fold(split.items)))
+    expect split.disturbed == before.count(cell => not after.has(cell))
+  }
+}
