@@ -192,7 +192,9 @@ The other rules:
   folds a group or the end of the menu into a "More" submenu, and up to three are offered.
 - A split helps if fewer items lack a letter afterward, the submenu has a letter in every language,
   and no more commands are without keys than before, over all languages. Only those are offered.
-- So a split may cost one language keys if others gain as many, since rewording the submenu often
+- A suggestion says how many commands would lose a released sequence that they have now, over all
+  languages. If any would get theirs back, it says how many, separately.
+- A split may cost one language keys if others gain as many, since rewording the submenu often
   cures that. Its suggestion names each language in which more commands would be without keys than
   now, and says how many more.
 - The menu bar holds only menus, and they nest at most 12 deep.
@@ -263,7 +265,8 @@ pins that you wrote to the letters, lists and figures that the page looks up.
   that's gone is only listed then, and just once. Which items keys reach, the label that it's listed
   by, and that it stops being gone if a merge makes it a command again, are only tested.
 - The menus listed as overcrowded are just those that are, with their languages.
-- A split that's offered previews what it will do, with the right counts, including how many more
+- A split that's offered previews what it will do, with the right counts. Its cost is just the
+  familiar sequences that it takes away. It's right too about those that it wins back, and how many more
   commands each language would have without keys. That it helps is checked each time, by trying it
   out first. Only a menu's groups and ends are considered, and that a helpful one of those gets
   found is only tested.

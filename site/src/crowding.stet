@@ -113,12 +113,12 @@ fn describe_run(items: [Id]) -> Text {
 
 fn describe_effect(split: Split) -> Text {
   gain = "Fills {split.relieved.with_noun("missing letter", "missing letters")}"
-  count = split.disturbed.abs().with_noun("familiar sequence", "familiar sequences")
-  if split.disturbed > 0 {
-    "{gain}, costs {count}"
-  } else if split.disturbed < 0 {
-    "{gain}, wins back {count}"
+  cost = if split.disturbed == 0 {
+    "no familiar sequence"
   } else {
-    "{gain}, costs no familiar sequence"
+    split.disturbed.with_noun("familiar sequence", "familiar sequences")
   }
+
+  wins = if split.restored == 0 { "" } else { " and wins back {split.restored}" }
+  "{gain}, costs {cost}{wins}"
 }

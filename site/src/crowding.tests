@@ -84,7 +84,7 @@ test "a split that folds the newcomers away wins back the sequences that they ha
   tab.store(:local, "design", json.encode(read_outline(outline)))
   expect tab.texts(css(".suggestion strong"))[0] == "On to Pew (4 items)"
   expect tab.texts(css(".suggestion small"))[0]
-    == "Fills 1 missing letter, wins back 1 familiar sequence"
+    == "Fills 1 missing letter, costs no familiar sequence and wins back 1"
 }
 
 // In Japanese the submenu is その他(M), which takes the only letter of 一(M).

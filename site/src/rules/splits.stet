@@ -2,7 +2,7 @@
 //
 // A split folds a run of neighboring items into a new submenu, where they have the whole alphabet
 // to themselves. The runs that are tried are the groups between dividers, and the ends of the menu.
-import ./changes { disturbed, summarize }
+import ./changes { is_disturbed, summarize }
 import ./cost { Cost }
 import ./design { Design }
 import ./draft { Draft, Item }
@@ -26,14 +26,16 @@ const last_patience = 16
 // `menu` is none for the menu bar. `languages` has those in which it's short of letters.
 pub data Crowding { menu: Id?, languages: List<Id> }
 
-// Over all languages, `relieved` is how many fewer rows would lack a letter, and `disturbed` how
-// many more familiar sequences would be lost. `stranded` has, for each language, how many more
-// commands would be without keys. Those last two may be negative.
+// Over all languages, `relieved` is how many fewer rows would lack a letter, `disturbed` how many
+// commands would lose a released sequence that they have now, and `restored` how many would get
+// theirs back. `stranded` has, for each language, how many more commands would be without keys,
+// which may be negative.
 pub data Split {
   items: List<Id>,
   outcome: Outcome,
   relieved: Int,
   disturbed: Int,
+  restored: Int,
   stranded: List<Int>,
 }
 
@@ -135,6 +137,7 @@ spec fn Split.is_honest(self, design: Design, now: [Keymap]) -> Bool {
   try_out(design, now, :fold(@items)) == :allowed(@outcome)
     and @relieved == count_unlettered(now) - count_unlettered(@outcome.keymaps)
     and @disturbed == range_list(0, now.size).sum(at => taken_away(now[at], @outcome.keymaps[at]))
+    and @restored == range_list(0, now.size).sum(at => taken_away(@outcome.keymaps[at], now[at]))
     and helps(design, now, @outcome.keymaps)
     and @stranded.size == now.size
     and every at, more in @stranded {
@@ -176,10 +179,11 @@ fn try_split(design: Design, now: [Keymap], items: List<Id>) -> Split? {
   submenu = design.draft.next_id
   if outcome.keymaps.any(keymap => keymap.letter(submenu) is none) { return none }
 
-  lost = count_disturbed(outcome.keymaps) - count_disturbed(now)
+  disturbed = count_taken_away(now, outcome.keymaps)
+  restored = count_taken_away(outcome.keymaps, now)
   stranded =
     List.filled_by(now.size, at => count_stranded(outcome.keymaps[at]) - count_stranded(now[at]))
-  Split { items, outcome, relieved, disturbed: lost, stranded }
+  Split { items, outcome, relieved, disturbed, restored, stranded }
 }
 
 // A submenu of one item is only worth offering if there's no other way.
@@ -257,7 +261,19 @@ fn counting_menus_as_commands(cost: Cost) -> Cost {
 
 fn count_unlettered(keymaps: [Keymap]) -> Int { keymaps.sum(keymap => keymap.unlettered().size) }
 
-fn count_disturbed(keymaps: [Keymap]) -> Int { keymaps.sum(keymap => disturbed(keymap).size) }
+fn count_taken_away(before: [Keymap], after: [Keymap]) -> Int {
+  require before.size == after.size
+  claim result == range_list(0, before.size).sum(at => taken_away(before[at], after[at]))
+
+  var count = 0
+  for at, keymap in before {
+    count += keymap.lettering.rows.count(
+      row => not is_disturbed(row, keymap) and is_disturbed(row, after[at])
+    )
+  }
+
+  count
+}
 
 fn count_stranded(keymap: Keymap) -> Int {
   claim result == without_keys(keymap)

@@ -234,5 +234,6 @@ test "a split's cost is just the familiar sequences that making it takes away" (
   for split in suggest(design, keymaps_of(design), file) {
     after = still_familiar(apply(design, :fold(split.items)))
     expect split.disturbed == before.count(cell => not after.has(cell))
+    expect split.restored == after.count(cell => not before.has(cell))
   }
 }
