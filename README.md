@@ -171,9 +171,9 @@ The other rules:
 - Digits count as letters. `é` and `e` are different letters. Chinese, Japanese and Korean
   characters can't be typed with one key, so such a label needs a Latin letter, as in `保存(S)`.
 - Nor can full-width letters and digits, so `ＰＤＦ` offers nothing.
-- A placeholder or a shortcut offers no letter. That's a `%` with the run of English letters, digits,
-  dots and `$` straight after it, a `{` up to the next `}` if there is one, and everything from a tab
-  or `\t` on.
+- A placeholder or a shortcut offers no letter. That's a `%` with the run of English letters,
+  digits, dots and `$` straight after it, a `{` up to the next `}` if there is one, and everything
+  from a tab or `\t` on.
 - In any language, a label with a capital or a digit alone in round brackets, plain or full-width,
   offers only that letter, underlined there. So `PDFで送信(S)` offers only S, and `PDF(Ｓ)` nothing.
   If there are several, the last counts, leaving out any in a placeholder or a shortcut.
@@ -192,11 +192,11 @@ The other rules:
   folds a group or the end of the menu into a "More" submenu, and up to three are offered.
 - A split helps if fewer items lack a letter afterward, the submenu has a letter in every language,
   and no more commands are without keys than before, over all languages. Only those are offered.
-- A suggestion says how many commands would lose a released sequence that they have now, over all
-  languages. If any would get theirs back, it says how many, separately.
-- A split may cost one language keys if others gain as many, since rewording the submenu often
+- So a split may cost one language keys if others gain as many, since rewording the submenu often
   cures that. Its suggestion names each language in which more commands would be without keys than
   now, and says how many more.
+- A suggestion says how many commands would lose a released sequence that they have now, over all
+  languages. If any would get theirs back, it says how many, separately.
 - The menu bar holds only menus, and they nest at most 12 deep.
 
 ## What's proved, and what's only tested
@@ -263,13 +263,13 @@ pins that you wrote to the letters, lists and figures that the page looks up.
   familiar sequences kept are right, and cover only those commands.
 - If a released command's keys reach something new instead, it's listed, even once it's gone. One
   that's gone is only listed then, and just once. Which items keys reach, the label that it's listed
-  by, and that it stops being gone if a merge makes it a command again, are only tested.
+  by, and that a command you still have is never called gone, are only tested.
 - The menus listed as overcrowded are just those that are, with their languages.
 - A split that's offered previews what it will do, with the right counts. Its cost is just the
-  familiar sequences that it takes away. It's right too about those that it wins back, and how many more
-  commands each language would have without keys. That it helps is checked each time, by trying it
-  out first. Only a menu's groups and ends are considered, and that a helpful one of those gets
-  found is only tested.
+  familiar sequences that it takes away. It's right too about those that it wins back, and about how
+  many more commands each language would have without keys. That it helps is checked each time, by
+  trying it out first. Only a menu's groups and ends are considered, and that a helpful one of those
+  gets found is only tested.
 
 The compiler also checks that the page only saves a design through an edit, Undo, Redo or loading
 another. Those last three replace the pins along with everything else, as does a save in another
@@ -302,6 +302,7 @@ The rest is only tested:
 - Which characters count as letters, as full-width and as the same key, where words begin, and which
   of a letter's places in a label gets the underline.
 - That a design which was saved with a pin on a full-width letter opens, for each of those letters.
+  Pins outside the brackets and in a placeholder have examples.
 - The order of the lists, the figure for word beginnings, and where an old sequence now leads. After
   generated edits, the changes since a release are compared with typing the old keys into the
   released design and the present one.
@@ -335,8 +336,9 @@ With 1,440 commands in six languages, in 144 submenus, these were the times in C
 | None | 0.6 s | 0.13 s | 0.03 s | 0.6 s |
 | All 144 | 0.7 s | 0.16 s | 0.1 s | 0.7 s |
 
-Asking for one menu's splits there takes about 0.2 s. If just one is overcrowded, its splits aren't
-asked for, so they add that much to each step.
+Closing the inspector is the one step that more than doubles, since it draws both lists of 144.
+Asking for one menu's splits there takes about 0.2 s. If just one is overcrowded, its splits come
+unasked, and add that much to each step.
 
 One long menu with sharing is slower, mostly in the search for its letters. With 50 commands in six
 languages, three in five of them on a switch, adding a command took 1 to 4 s, and up to 5 s after a
@@ -345,11 +347,12 @@ answer meanwhile.
 
 ## The code
 
-site/src/rules has no page in it. `letters` and `zones` say what a label offers, `lettering` holds the rules, `design` and `edits` guard the pins,
-and `planner`, `sharing` and `matching` search a tree, a menu and a group of rivals. The page looks
-letters up in a `keymap`, and `promises` proves the rules of those in a designer's terms. For a
-merge, `counterparts` matches lines with items, `merge` makes the new draft, and `comparison` and
-`forecast` work out its preview. `borrowing` adds the first language's letters, and `departures` follows the commands that are gone. In site/src,
+site/src/rules has no page in it. `letters` and `zones` say what a label offers, `lettering` holds
+the rules, `design` and `edits` guard the pins, and `planner`, `sharing` and `matching` search a
+tree, a menu and a group of rivals. The page looks letters up in a `keymap`, and `promises` proves
+the rules of those in a designer's terms. For a merge, `counterparts` matches lines with items,
+`merge` makes the new draft, and `comparison` and `forecast` work out its preview. `borrowing` adds
+the first language's letters, and `departures` follows the commands that are gone. In site/src,
 `workspace` has the state, and each other file is one part of the page.
 
 The page uses Stet's look, sortable, data_table, undo, dialog, menus, tabs, toasts, tooltips,

@@ -89,6 +89,8 @@
 .tag.changed { color: var(--changed) }
 .tag.kept { color: var(--kept) }
 
+.crowded + .crowded { margin-top: 0.9rem }
+
 .suggestion {
   display: flex;
   justify-content: start;
