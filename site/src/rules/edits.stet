@@ -58,8 +58,8 @@ pub fn apply(design: Design, change: Edit) -> Design fails Flaw {
     }
   }
 
-  // A release records just the sequences that were showing. No other edit rewrites that record, or
-  // forgets which of them were commands', even if it removes their items.
+  // A release records just the sequences that were showing. No other edit rewrites that record,
+  // even if it removes their items.
   claim if succeeds and change == :ship {
     records(result.draft.shipped, keymaps_of(design)) and result.draft.departed.is_empty()
   }
@@ -70,7 +70,11 @@ pub fn apply(design: Design, change: Edit) -> Design fails Flaw {
         not result.draft.shipped.has(cell)
       } else {
         result.draft.shipped.get(cell) == design.draft.shipped.get(cell)
-          and keeps_released_kind(design.draft, result.draft, cell)
+          and if change is :remove(_) | :merge(_) {
+            keeps_released_kind(design.draft, result.draft, cell)
+          } else {
+            result.draft.departed.get(cell) == design.draft.departed.get(cell)
+          }
       }
     }
   }
@@ -91,7 +95,7 @@ pub fn apply(design: Design, change: Edit) -> Design fails Flaw {
     }
   }
 
-  // No edit loses an item, except Delete and an update of the menus.
+  // No edit loses an item or changes its kind, except Delete and an update of the menus.
   claim if succeeds and not removes_items(change) {
     keeps_all(design.draft.items, result.draft.items)
   }
@@ -162,7 +166,7 @@ spec fn deletes(change: Edit, cell: Cell, after: Draft) -> Bool {
 
 spec fn keeps_all(before: [Item], after: [Item]) -> Bool {
   every item in before {
-    any other in after { other.id == item.id }
+    any other in after { other.id == item.id and other.kind == item.kind }
   }
 }
 

@@ -1,10 +1,10 @@
 // The rules as a designer would state them: about the items that they wrote down, and the letters
 // and sequences that the page looks up for them. Nothing here runs.
 import ./changes { disturbed, is_reached }
-import ./departures { gone_commands, is_gone_and_misleading, was_reached }
+import ./departures { gone_commands, is_gone_and_misleading, keeps_released_kind, was_reached }
 import ./design { Design }
 import ./draft { Cell, Item }
-import ./edits { apply }
+import ./edits { Edit, apply }
 import ./keymap { Keymap }
 import ./lettering { is_spelled }
 import ./letters { Letter, is_offered_by, is_one_key, letter_of, occurs_in }
@@ -128,8 +128,15 @@ pub proof fn borrowing_changes_no_other_language(design: Design, language: Id, o
   claim after.draft.rows(other) == design.draft.rows(other)
 }
 
-// No edit but a release, or removing the language, changes `shipped` or `released_kind`. So this
-// holds however the command was moved, removed or made into a menu since.
+pub proof fn no_edit_forgets_a_released_command(design: Design, change: Edit, cell: Cell) {
+  require change != :ship, change != :remove_language(cell.language), apply(design, change) succeeds
+
+  spec after = apply(design, change).draft
+  claim after.shipped.get(cell) == design.draft.shipped.get(cell)
+  claim keeps_released_kind(design.draft, after, cell)
+}
+
+// So this holds however the command has been moved, removed or made into a menu since.
 pub proof fn keys_that_reach_something_new_instead_are_listed(
   keymap: Keymap,
   design: Design,
