@@ -1,9 +1,8 @@
-import csv
-import json
 import test_tabs { BrowserTab, css, wait }
-import ./rules/design { Design }
 import ./rules/outline { read_outline }
-import ./steps { choose, enter, label, menu, open_with }
+import ./steps {
+  download_for_app, enter, label, menu, open_with, preview, saved, take_translations,
+}
 
 with test_tabs
 
@@ -28,9 +27,7 @@ fn open_in(language: Str, outline: Str = file_menu) -> BrowserTab {
   tab
 }
 
-fn saved(tab: BrowserTab) -> Design { json.decode<Design>(tab.stored(:local, "design") else "") }
-
-fn commands_with_keys(tab: BrowserTab) -> Text { tab.texts(css(".figures dd"))[0] }
+fn keys_figure(tab: BrowserTab) -> Text { tab.texts(css(".figures dd"))[0] }
 
 // What's said under each item, after the reason why it has no letter.
 fn advice(tab: BrowserTab) -> List<Text> {
@@ -43,7 +40,7 @@ fn says(tab: BrowserTab, message: Str) -> Bool { tab.texts(css(".toast")) == ["{
 
 test "one press gives each label that offers no letter its English one, as its advice showed" {
   tab = open_in("日本語")
-  expect commands_with_keys(tab) == "0 of 5"
+  expect keys_figure(tab) == "0 of 5"
   expect advice(tab) == [
     "Add one, as in “ファイル(F)”. That leaves 5 commands inside it without keys.",
     "Add one, as in “新規作成(N)”.",
@@ -53,16 +50,12 @@ test "one press gives each label that offers no letter its English one, as its a
 
   tab.click(button)
   expect says(tab, "4 labels changed. No item is still without a letter in 日本語.")
-  expect menu(tab, "ファイル(F)") == with_letters and commands_with_keys(tab) == "5 of 5"
+  expect menu(tab, "ファイル(F)") == with_letters and keys_figure(tab) == "5 of 5"
   expect tab.texts(css(".untranslated .label")) == ["Print"]
   expect saved(tab).draft.pins.is_empty()
   expect not tab.is_visible(button) and tab.is_focused(css(".side section[tabindex]"))
 
-  tab.click("All languages")
-  tab.click("Download the labels")
-  tab.click("For your app")
-  expect csv.rows(tab.downloads()[0].text(), ',')[3].join(",")
-    == "File › Open…,&Open…,FO,開く(&O)…,FO,Ö&ffnen…,DF"
+  expect download_for_app(tab)[3].join(",") == "File › Open…,&Open…,FO,開く(&O)…,FO,Ö&ffnen…,DF"
 }
 
 fn expect_others_as_they_were(tab: BrowserTab) {
@@ -123,9 +116,7 @@ const in_chinese = """
 
 test "a column that's merged in gets the English sequences, and another is left without" {
   tab = open_in("English")
-  choose(tab, "Paste an outline…")
-  tab.type("Outline", in_chinese)
-  tab.click("Take its translations")
+  preview(tab, in_chinese, way: take_translations)
   tab.click("Apply")
   wait(10s)
   tab.click("中文")
@@ -133,7 +124,7 @@ test "a column that's merged in gets the English sequences, and another is left 
   expect says(tab, "6 labels changed. No item is still without a letter in 中文.")
   expect menu(tab, "文件(F)") == "新建(N)=FN 打开(O)…=FO 另存为(A)...=FA 打印(P)=FP 退出(X)=FX"
   tab.click("日本語")
-  expect commands_with_keys(tab) == "0 of 5" and menu(tab, "ファイル") == without_letters
+  expect keys_figure(tab) == "0 of 5" and menu(tab, "ファイル") == without_letters
 }
 
 test "an item with no English letter, and a label that offers its own, are left as they are" {

@@ -1,6 +1,5 @@
-import json
 import test_tabs { BrowserTab, css, open_tab }
-import ./steps { enter, menu, open_with }
+import ./steps { enter, menu, open_with, store }
 import ./rules/design { Design }
 import ./rules/outline { read_outline }
 
@@ -79,9 +78,7 @@ test "a split that's being pointed at is forgotten when Undo takes it away" {
 }
 
 test "a split that folds the newcomers away wins back the sequences that they had taken" {
-  tab = open_tab("/")
-  outline = "English\n&File\n  &Open\n  &New\n  ---\n  On\n  No\n  Pen\n  Pew"
-  tab.store(:local, "design", json.encode(read_outline(outline)))
+  tab = open_with(read_outline("English\n&File\n  &Open\n  &New\n  ---\n  On\n  No\n  Pen\n  Pew"))
   expect tab.texts(css(".suggestion strong"))[0] == "On to Pew (4 items)"
   expect tab.texts(css(".suggestion small"))[0]
     == "Fills 1 missing letter, costs no familiar sequence and wins back 1"
@@ -114,7 +111,7 @@ test "a split says in which language it would leave more commands without keys" 
 
 const languages: List<Text> = ["English", "Japanese", "Chinese"]
 
-fn commands_with_keys(tab: BrowserTab) -> List<Int> {
+fn with_keys_by_language(tab: BrowserTab) -> List<Int> {
   languages.map(language => {
     tab.click(language)
     tab.texts(css(".figures strong"))[0].to_int() else panic("the figure is a number")
@@ -140,13 +137,13 @@ test "a split names just the languages in which accepting it takes keys away, an
       BB | Q | Q
       CC | R | R
     """))
-  before = commands_with_keys(tab)
+  before = with_keys_by_language(tab)
   for number in 1..=tab.count(css(".suggestion")) {
     suggestion = ".suggestion:nth-of-type({number})"
     warnings = tab.texts(css("{suggestion} small"))[1..].list()
     tab.click(css(suggestion))
     var losses = List<Text>()
-    for at, after in commands_with_keys(tab) {
+    for at, after in with_keys_by_language(tab) {
       if after >= before[at] { continue }
       count = (before[at] - after).with_noun("more command", "more commands")
       losses.push("Leaves {count} without keys in {languages[at]}")
@@ -213,7 +210,7 @@ test "splits come unasked for one overcrowded menu, or for three in a small desi
 test "splits that are asked for are the same ones, and stay until the next edit" {
   tab = open_with(crowded_bar(1))
   unasked = tab.texts(css(".suggestion"))
-  tab.store(:local, "design", json.encode(crowded_bar(4)))
+  store(tab, crowded_bar(4))
   tab.press_in("Suggest splits for B", "enter")
   expect tab.is_focused(css(".crowded:nth-of-type(2)"))
   tab.click("Suggest splits for D")

@@ -1,5 +1,5 @@
 import test_tabs { css, open_tab }
-import ./steps { choose, enter, menu, paste }
+import ./steps { choose, enter, menu, paste, saved, type_outline }
 import ./rules/outline { read_outline }
 
 with test_tabs
@@ -22,9 +22,7 @@ test "shipping says what the release changes, and makes its sequences the famili
 
 test "a pasted outline replaces the menus, once its mistake is mended, and Undo brings them back" {
   tab = open_tab("/")
-  choose(tab, "Paste an outline…")
-  tab.type("Outline", "English | Uses\n&Game\n  Ne&w | lots")
-  tab.click("Replace the menus")
+  paste(tab, "English | Uses\n&Game\n  Ne&w | lots")
   expect tab.texts(css("dialog .alert"))
     == ["Line 3: “lots” isn't a count from 0 to 1,000,000,000."]
   tab.press("escape")
@@ -49,8 +47,7 @@ test "each mark in an outline is either a familiar sequence or in the warning" {
 
   // The two lower lines have their marks in both languages.
   marks = file.size + datei.size + 2 * (export.size + pdf.size)
-  saved = json.decode<Design>(tab.stored(:local, "design") else "")
-  lost = marks - saved.draft.shipped.size
+  lost = marks - saved(tab).draft.shipped.size
   warnings = tab.texts(css(".toast[data-kind=warning]"))
   expect warnings.size == min(lost, 1)
   expect warnings.all(text => text.contains(lost.with_noun("marked letter", "marked letters")))
@@ -58,8 +55,7 @@ test "each mark in an outline is either a familiar sequence or in the warning" {
 
 test "the browser asks before a reload takes an outline that hasn't been loaded" {
   tab = open_tab("/")
-  choose(tab, "Paste an outline…")
-  tab.type("Outline", "English\nGame")
+  type_outline(tab, "English\nGame")
   tab.reload()
   expect tab.browser_messages() == ["Leave site?"]
 
@@ -99,9 +95,9 @@ test "a saved copy opens again, and one with a pin that can't be honored is turn
   tab = open_tab("/")
   enter(tab, "Add to View", "Mirror")
   choose(tab, "Save a copy")
-  saved = tab.downloads()[0].text()
-  tab.add_file("good.json", "application/json", saved.bytes)
-  tab.add_file("bad.json", "application/json", saved.replace(`"Undo"`, `"Revert"`).bytes)
+  stored = tab.downloads()[0].text()
+  tab.add_file("good.json", "application/json", stored.bytes)
+  tab.add_file("bad.json", "application/json", stored.replace(`"Undo"`, `"Revert"`).bytes)
   choose(tab, "Start from nothing")
   tab.click("Replace")
 
@@ -128,7 +124,7 @@ test "the sample doesn't take a saved design's place without a word" {
 
 test "whatever is in storage is either shown or can be downloaded as it is, even after an edit" {
   sound = json.encode(read_outline("English\nFile\n  Mine"))
-  saved = each(
+  stored = each(
     sound,
     sound.first_bytes(sound.size / 2),
     sound.replace(`"menu"`, `"ribbon"`),
@@ -136,7 +132,7 @@ test "whatever is in storage is either shown or can be downloaded as it is, even
     "null",
   )
   tab = open_tab("/")
-  tab.store(:local, "design", saved)
+  tab.store(:local, "design", stored)
   if each(true, false) { tab.reload() }
   enter(tab, "Add to File", "Zip")
 
@@ -144,23 +140,23 @@ test "whatever is in storage is either shown or can be downloaded as it is, even
   expect tab.is_visible("Download what was saved") == not is_shown
   if is_shown { return }
   tab.click("Download what was saved")
-  expect tab.downloads()[0].text() == saved
+  expect tab.downloads()[0].text() == stored
 }
 
 test "a file with the highest release number leaves the page its buttons" {
   tab = open_tab("/")
-  saved = json.encode(inkwell()).replace(`"release":1`, `"release":4294967295`)
-  tab.store(:local, "design", saved)
+  stored = json.encode(inkwell()).replace(`"release":1`, `"release":4294967295`)
+  tab.store(:local, "design", stored)
   expect tab.is_visible("Ship release 4294967296") and tab.is_visible("Design")
 }
 
 test "whichever number in a saved design is made extreme, the page still draws" {
-  saved = json.encode(read_outline("English | Uses\n&File\n  &Save | 5\n  S\n  S"))
+  stored = json.encode(read_outline("English | Uses\n&File\n  &Save | 5\n  S\n  S"))
   tab = open_tab("/")
-  for at in 1..saved.size {
-    if saved[at - 1] != ':' or not saved[at].is_digit() { continue }
+  for at in 1..stored.size {
+    if stored[at - 1] != ':' or not stored[at].is_digit() { continue }
     for number in ["-1", "1000000000", "4294967295", "{Int.max_value()}"] {
-      tab.store(:local, "design", "{saved[..at]}{number}{saved[at + 1..]}")
+      tab.store(:local, "design", "{stored[..at]}{number}{stored[at + 1..]}")
       expect tab.is_visible("Design") and tab.count(css(".figures")) == 1
     }
   }

@@ -1,6 +1,5 @@
 // What the page says of a released command that's gone, when its keys lead somewhere new.
-import json
-import test_tabs { BrowserTab, css, open_blank_tab, open_tab }
+import test_tabs { BrowserTab, css, open_tab }
 import ./rules/design { Design }
 import ./rules/draft { Cell, Item }
 import ./rules/edits { Edit, Move, apply }
@@ -8,7 +7,7 @@ import ./rules/helpers { change, english, id_of, update }
 import ./rules/keymap { Keymap }
 import ./rules/outline { outline_of, read_outline }
 import ./rules/rows { Condition, Id }
-import ./steps { choose, enter, label, menu, open_with }
+import ./steps { enter, label, menu, open_with, start_with, update_menus }
 
 with test_tabs
 
@@ -22,13 +21,6 @@ fn listed(tab: BrowserTab) -> List<Text> {
 fn delete(tab: BrowserTab, name: Str) {
   tab.click(label(name))
   tab.click("Delete")
-}
-
-fn update_menus(tab: BrowserTab, outline: Str) {
-  choose(tab, "Paste an outline…")
-  tab.type("Outline", outline)
-  tab.click("Update the menus")
-  tab.click("Apply")
 }
 
 test "a deleted command is listed while its keys run another, until the next release" {
@@ -191,10 +183,7 @@ test "after any edits, the list has just the lost sequences and those that lead 
     design = edited
   }
 
-  tab = open_blank_tab()
-  tab.store(:local, "design", json.encode(design))
-  tab.visit("/")
-  shown = tab.texts(css(".changes .keys:first-child"))
+  shown = start_with(design).texts(css(".changes .keys:first-child"))
   expect shown.map(keys => keys.replace(" ", "")).sorted()
     == model_changes(as_released, design).sorted()
 }

@@ -1,18 +1,9 @@
 // Which parts of a label can have its underline, as the page and the app's CSV show it.
-import csv
 import test_tabs { BrowserTab, css, open_tab }
 import ./rules/outline { read_outline }
-import ./steps { choose, enter, label, menu, open_with }
+import ./steps { column_for_app, enter, label, menu, open_with, preview, take_translations }
 
 with test_tabs
-
-// One language's column of the CSV for the app.
-fn labels_for_app(tab: BrowserTab, language: Str) -> List<Text> {
-  for step in ["All languages", "Download the labels", "For your app", "Menus"] { tab.click(step) }
-  rows = csv.rows(tab.downloads().last()?.text() else "", ',')
-  column = rows[0].find_where(heading => heading == language) else panic("no {language} column")
-  rows[1..].map(row => row[column])
-}
 
 test "the letter in a label's brackets is its key, and isn't lent to a rival" {
   tab = open_with(read_outline("""
@@ -24,7 +15,7 @@ test "the letter in a label's brackets is its key, and isn't lent to a rival" {
   tab.click("日本語")
   expect menu(tab, "ファイル(F)") == "保存=— PDFで送信(S)=FS"
   expect tab.count(css(".borrow")) == 0 and tab.has_text(css(".shut-out"), "A rival needs S")
-  expect labels_for_app(tab, "日本語") == ["ファイル(&F)", "保存", "PDFで送信(&S)"]
+  expect column_for_app(tab, "日本語") == ["ファイル(&F)", "保存", "PDFで送信(&S)"]
 }
 
 test "a bracketed capital is a label's one choice in any language, and a small letter isn't" {
@@ -42,9 +33,9 @@ test "a bracketed capital is a label's one choice in any language, and a small l
   expect tab.texts(css(".shut-out h3")) == ["ファイル(F) › PDFを削除(E)"]
   expect tab.texts(css(".rivals kbd")) == ["E"] and tab.texts(css(".rival")) == ["PDFを出力（E）"]
 
-  expect labels_for_app(tab, "English")[3] == "&Delete File(s)"
-  expect labels_for_app(tab, "日本語")[1..] == ["PDFに印刷(&P)", "PDFを出力（&E）", "PDFを削除(E)"]
-  expect labels_for_app(tab, "हिन्दी")[1..] == ["छापें (&P)", "निर्यात (&E)", "हटाएं (&D)"]
+  expect column_for_app(tab, "English")[3] == "&Delete File(s)"
+  expect column_for_app(tab, "日本語")[1..] == ["PDFに印刷(&P)", "PDFを出力（&E）", "PDFを削除(E)"]
+  expect column_for_app(tab, "हिन्दी")[1..] == ["छापें (&P)", "निर्यात (&E)", "हटाएं (&D)"]
 }
 
 test "a released sequence that passed over the bracketed letter is listed as changed" {
@@ -90,9 +81,7 @@ test "a label or a merge that would stop offering a pinned letter is refused" {
     == ["“Send” is pinned to D in 日本語, and that label wouldn't offer it. Unpin it first."]
   tab.press("escape")
 
-  choose(tab, "Paste an outline…")
-  tab.type("Outline", "English | 日本語\nFile\n  Send | PDFで送信(S)")
-  tab.click("Take its translations")
+  preview(tab, "English | 日本語\nFile\n  Send | PDFで送信(S)", way: take_translations)
   expect tab.texts(css(".barred li"))
     == ["Line 3: “Send” is pinned to D in 日本語, but “PDFで送信(S)” doesn't offer D."]
   expect tab.is_disabled("Apply")
@@ -110,7 +99,7 @@ test "a placeholder or a shortcut offers no letter, and reaches the app whole" {
       Redo \{name}
       %d
     """))
-  expect labels_for_app(tab, "English")[3..]
+  expect column_for_app(tab, "English")[3..]
     == ["Clo&se %s", `S&hare\tCtrl+H`, "U&ndo %1$s", `R&edo {name}`, "%d"]
   expect tab.texts(css(".figures dd"))[1] == "4 of 4"
   expect tab.texts(css(".shut-out h3")) == ["Edit › %d"] and tab.count(css(".crowded")) == 0
@@ -128,7 +117,7 @@ test "a label with only a placeholder or a shortcut gains its English letter, be
   tab.click("Add the letters from English")
   expect tab.has_text(css(".toast"), "2 labels changed.")
   expect tab.texts(css(".board .menu .keys")) == ["E U", "E S"]
-  expect labels_for_app(tab, "日本語")[1..] == ["元に戻す: %s(&U)", `保存(&S)…\tCtrl+S`]
+  expect column_for_app(tab, "日本語")[1..] == ["元に戻す: %s(&U)", `保存(&S)…\tCtrl+S`]
 }
 
 test "the advice for a label with a shortcut puts the letter where it would count" {
@@ -138,7 +127,7 @@ test "the advice for a label with a shortcut puts the letter where it would coun
 
 test "a saved pin in a placeholder stays until it's unpinned for good" {
   tab = open_pinned_earlier()
-  expect labels_for_app(tab, "English")[2] == `Undo %d {n&ame}`
+  expect column_for_app(tab, "English")[2] == `Undo %d {n&ame}`
   tab.click(label(`Undo %d {name}`))
   expect tab.texts(css(".picker strong")) == ["U", "N", "D", "O", "A"]
   tab.click("Pin A")

@@ -1,4 +1,3 @@
-import json
 import test_tabs { BrowserTab, css, open_tab, wait }
 import ./rules/design { Design }
 import ./rules/helpers {
@@ -6,17 +5,11 @@ import ./rules/helpers {
 }
 import ./rules/draft { Cell }
 import ./rules/outline { read_outline }
-import ./steps { choose, enter, menu, open_with }
-
-with test_tabs
-
-fn preview(tab: BrowserTab, outline: Str, way: Str = "Update the menus") {
-  choose(tab, "Paste an outline…")
-  tab.type("Outline", outline)
-  tab.click(way)
+import ./steps {
+  choose, enter, menu, open_with, preview, saved, store, take_translations, type_outline,
 }
 
-const translations = "Take its translations"
+with test_tabs
 
 // The heading of each list, and each fact that has no list.
 fn headings(tab: BrowserTab) -> List<Text> { tab.texts(css(".forecast summary, .forecast .fact")) }
@@ -26,8 +19,6 @@ fn rows(tab: BrowserTab, list: Str) -> Text {
   parts = [".what > bdi", ".what small", ".tag", ".old-and-new", ".shift", ".remark"]
   tab.texts(css(parts.map(part => ".forecast .{list} {part}").join(", "))).join("; ")
 }
-
-fn saved(tab: BrowserTab) -> Design { json.decode<Design>(tab.stored(:local, "design") else "") }
 
 const next_release = """
   English | Uses
@@ -95,7 +86,7 @@ test "translations add a language and skip a line, but move nothing" {
       File | Fichier
         Print | Im&primer
       """,
-    way: translations,
+    way: take_translations,
   )
   expect headings(tab) == [
     "1 new language",
@@ -125,7 +116,7 @@ test "every pin that a merge would break is named, and nothing is applied" {
   preview(
     tab,
     "English | Deutsch\nFile | Ablage\n  Print | Ausgabe\nView\n  Zoom | Lupe",
-    way: translations,
+    way: take_translations,
   )
   expect tab.is_disabled("Apply") and saved(tab) == starting_design()
   expect tab.is_visible("This can't be applied, since 2 pins couldn't survive it.")
@@ -136,7 +127,7 @@ test "every pin that a merge would break is named, and nothing is applied" {
 
   tab.click("Edit the outline")
   tab.type("Outline", tab.value("Outline").replace("Ausgabe", "Druck").replace("Lupe", ""))
-  tab.click(translations)
+  tab.click(take_translations)
   expect not tab.is_disabled("Apply") and tab.count(css(".barred")) == 0
 }
 
@@ -187,7 +178,7 @@ test "a downloaded outline changes nothing, either way" {
   choose(tab, "Download the outline")
   choose(tab, "Paste an outline…")
   tab.paste("Outline", tab.downloads()[0].text())
-  for way in ["Update the menus", translations] {
+  for way in ["Update the menus", take_translations] {
     tab.click(way)
     expect tab.texts(css("dialog .alert")) == ["Nothing would change."]
     expect headings(tab).is_empty() and tab.is_disabled("Apply")
@@ -197,7 +188,7 @@ test "a downloaded outline changes nothing, either way" {
 
 test "a wrong first column or a bad line is refused by both merges" {
   tab = open_with(starting_design())
-  way = each("Update the menus", "Take its translations")
+  way = each("Update the menus", take_translations)
   preview(tab, "Deutsch | English\nDatei | File", way: way)
   expect tab.texts(css("dialog .alert"))
     == ["Line 1: The first column has to be English, which is your first language."]
@@ -228,18 +219,17 @@ test "what another tab saves during the preview is kept by Apply, or bars it" {
   change(edit design, :pin(cell_of(design, "Print"), 'T'))
   var renamed = copy design
   change(edit renamed, :rename(0, "US"))
-  tab.store(:local, "design", json.encode(renamed))
+  store(tab, renamed)
   expect tab.is_disabled("Apply") and tab.has_text(css("dialog .alert"), "has to be US")
 
-  tab.store(:local, "design", json.encode(design))
+  store(tab, design)
   tab.click("Apply")
   expect menu(tab, "File") == "New=FN Close=FC Print=FT"
 }
 
 test "a second press of Enter doesn't apply a merge" {
   tab = open_with(starting_design())
-  choose(tab, "Paste an outline…")
-  tab.type("Outline", next_release)
+  type_outline(tab, next_release)
   tab.press_in("Update the menus", "enter")
   tab.press("enter")
   expect tab.is_visible("Apply") and saved(tab) == starting_design()
@@ -357,7 +347,7 @@ test "a pair lapses if another tab deletes its item" {
   pair(tab, "File › Settings", "File › Options")
   pair(tab, "Display", "View")
   change(edit design, :remove(id_of(design, "Options")))
-  tab.store(:local, "design", json.encode(design))
+  store(tab, design)
   expect headings(tab)[..2] == ["1 item added", "1 item reworded"]
   tab.click("Apply")
   expect listing(saved(tab), language: 1)

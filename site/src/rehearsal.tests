@@ -1,17 +1,12 @@
-import json
-import test_tabs { BrowserTab, css, open_blank_tab, open_tab }
+import test_tabs { BrowserTab, css, open_tab }
 import ./rules/outline { read_outline }
+import ./steps { start_with }
 
 with test_tabs
 
 fn open_rehearsal() -> BrowserTab { go_to_window(open_tab("/")) }
 
-fn rehearse(outline: Str) -> BrowserTab {
-  tab = open_blank_tab()
-  tab.store(:local, "design", json.encode(read_outline(outline)))
-  tab.visit("/")
-  go_to_window(tab)
-}
+fn rehearse(outline: Str) -> BrowserTab { go_to_window(start_with(read_outline(outline))) }
 
 fn go_to_window(take tab: BrowserTab) -> BrowserTab {
   tab.click("Try it")

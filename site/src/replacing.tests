@@ -6,7 +6,7 @@ import ./rules/edits { apply }
 import ./rules/helpers { id_of }
 import ./rules/outline { read_outline }
 import ./rules/sample { inkwell }
-import ./steps { choose, enter, label, menu, open_with, paste }
+import ./steps { choose, enter, label, menu, open_with, paste, saved, type_outline }
 
 with test_tabs
 
@@ -28,12 +28,12 @@ fn is_asking(tab: BrowserTab) -> Bool { tab.is_visible("Replace this design?") }
 
 test "loading the sample asks first, and neither Save a copy nor Escape loses the design" {
   tab = open_game()
-  saved = tab.stored(:local, "design")
+  stored = tab.stored(:local, "design")
   choose(tab, "Load the sample")
   expect is_asking(tab)
   expect tab.has_text(css("dialog"), "It has 2 commands and 1 pin, over all languages.")
   tab.click("Save a copy")
-  expect is_asking(tab) and tab.downloads().map(file => file.text()) == [saved else ""]
+  expect is_asking(tab) and tab.downloads().map(file => file.text()) == [stored else ""]
   tab.press("escape")
   tab.reload()
   expect shows_game(tab)
@@ -116,10 +116,6 @@ fn bring_in(tab: BrowserTab, way: Way) {
   }
 }
 
-fn saved_design(tab: BrowserTab) -> Design {
-  json.decode<Design>(tab.stored(:local, "design") else "")
-}
-
 test "however another design comes in, work is asked about, and only Replace replaces it" {
   set_time_limit(120s)
 
@@ -136,12 +132,12 @@ test "however another design comes in, work is asked about, and only Replace rep
     tab.click("Cancel")
     bring_in(tab, way)
     tab.press("escape")
-    expect saved_design(tab) == before and tab.is_disabled("Undo edit")
+    expect saved(tab) == before and tab.is_disabled("Undo edit")
     bring_in(tab, way)
     tab.click("Replace")
   }
 
-  expect saved_design(tab) == incoming and tab.count(css("dialog")) == 0
+  expect saved(tab) == incoming and tab.count(css("dialog")) == 0
 }
 
 // The sample has 35 commands in 5 menus, and 3 pins in English.
@@ -158,7 +154,7 @@ test "the question counts every language's pins, and follows what another tab sa
   wait(1s)
   expect tab.has_text(css("dialog"), "It has 36 commands and 4 pins,")
   tab.click("Save a copy")
-  expect json.decode<Design>(tab.downloads()[0].text()) == saved_design(other)
+  expect json.decode<Design>(tab.downloads()[0].text()) == saved(other)
 }
 
 test "an outline that's been turned down isn't treated as loaded" {
@@ -178,8 +174,7 @@ test "an outline that's been turned down isn't treated as loaded" {
 
 test "a second press of Enter isn't taken for a yes" {
   tab = open_game()
-  choose(tab, "Paste an outline…")
-  tab.type("Outline", other_outline)
+  type_outline(tab, other_outline)
   tab.press_in("Replace the menus", "enter")
   tab.press("enter")
   expect shows_game(tab)

@@ -1,4 +1,5 @@
 // Steps and questions that the page's tests share.
+import csv
 import json
 import test_tabs { BrowserTab, css, open_blank_tab, open_tab, wait }
 import ./rules/design { Design }
@@ -12,9 +13,24 @@ pub fn inspect(name: Str) -> BrowserTab {
   tab
 }
 
+// Saves a design as another tab would.
+pub fn store(tab: BrowserTab, design: Design) { tab.store(:local, "design", json.encode(design)) }
+
+pub fn saved(tab: BrowserTab) -> Design {
+  json.decode<Design>(tab.stored(:local, "design") else "")
+}
+
 pub fn open_with(design: Design) -> BrowserTab {
   tab = open_tab("/")
-  tab.store(:local, "design", json.encode(design))
+  store(tab, design)
+  tab
+}
+
+// The design is there before the page starts, so the sample is never drawn.
+pub fn start_with(design: Design) -> BrowserTab {
+  tab = open_blank_tab()
+  store(tab, design)
+  tab.visit("/")
   tab
 }
 
@@ -37,10 +53,39 @@ pub fn choose(tab: BrowserTab, item: Str) {
   tab.click(item)
 }
 
-pub fn paste(tab: BrowserTab, outline: Str) {
+pub fn type_outline(tab: BrowserTab, outline: Str) {
   choose(tab, "Paste an outline…")
   tab.type("Outline", outline)
+}
+
+pub fn paste(tab: BrowserTab, outline: Str) {
+  type_outline(tab, outline)
   tab.click("Replace the menus")
+}
+
+pub const take_translations = "Take its translations"
+
+pub fn preview(tab: BrowserTab, outline: Str, way: Str = "Update the menus") {
+  type_outline(tab, outline)
+  tab.click(way)
+}
+
+pub fn update_menus(tab: BrowserTab, outline: Str) {
+  preview(tab, outline)
+  tab.click("Apply")
+}
+
+// The rows of the CSV for the app.
+pub fn download_for_app(tab: BrowserTab) -> List<List<Text>> {
+  for step in ["All languages", "Download the labels", "For your app", "Menus"] { tab.click(step) }
+  csv.rows(tab.downloads().last()?.text() else "", ',')
+}
+
+// The cells that are under one heading of that CSV.
+pub fn column_for_app(tab: BrowserTab, heading: Str) -> List<Text> {
+  rows = download_for_app(tab)
+  column = rows[0].find_where(it => it == heading) else panic("no {heading} column")
+  rows[1..].map(row => row[column])
 }
 
 // Each row of a menu as its label and its keys, such as "Save=FS".

@@ -1,9 +1,7 @@
 import ./draft { Item, State, Switch }
 import ./flaws { Flaw, max_depth }
+import ./helpers { english, german }
 import ./rows { Condition }
-
-const english = 0
-const german = 1
 
 // Edit (2) has Cut (3) and Copy (4). Only Cut has been translated.
 fn small_draft() -> Draft {

@@ -121,7 +121,7 @@ pub table Awkward | text: Str {
   byte_order_mark | "\u{feff}"
 }
 
-pub fn spelled(pieces: [Awkward]) -> Text { pieces.map(piece => "{piece.text}").join("") }
+pub fn joined(pieces: [Awkward]) -> Text { pieces.map(piece => "{piece.text}").join("") }
 
 // An app of 330 commands in six languages, with made-up labels. Its first menu has 40 commands,
 // which is more than the alphabet, and in every menu six commands depend on a switch.

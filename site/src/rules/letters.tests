@@ -1,4 +1,4 @@
-fn spelled(label: Str) -> Text { Text.from_chars(choices(label).map(choice => choice.letter)) }
+fn best_first(label: Str) -> Text { Text.from_chars(choices(label).map(choice => choice.letter)) }
 
 fn bracketed(label: Str, letter: Letter?) -> Text {
   parts = underline(label, letter)
@@ -6,20 +6,20 @@ fn bracketed(label: Str, letter: Letter?) -> Text {
 }
 
 test "word beginnings come first, and faint or accented letters last" {
-  expect spelled("Save as PDF…") == "SAPVEDF"
-  expect spelled("Align") == "ANLIG"
-  expect spelled("Öffnen") == "FNEÖ"
-  expect spelled("(none)") == "NOE"
+  expect best_first("Save as PDF…") == "SAPVEDF"
+  expect best_first("Align") == "ANLIG"
+  expect best_first("Öffnen") == "FNEÖ"
+  expect best_first("(none)") == "NOE"
 }
 
 test "what follows an apostrophe begins a word in l'image, but not in What's" {
-  expect spelled("What's New") == "WNHATSE"
-  expect spelled("Don’t Save") == "DSONTAVE"
-  expect spelled("Voir l'image") == "VLIORMAEG"
+  expect best_first("What's New") == "WNHATSE"
+  expect best_first("Don’t Save") == "DSONTAVE"
+  expect best_first("Voir l'image") == "VLIORMAEG"
 }
 
 test "a Greek letter with an accent comes last, as a Latin one does" {
-  expect spelled("Έξοδος") == "ΞΟΔΣΈ"
+  expect best_first("Έξοδος") == "ΞΟΔΣΈ"
 }
 
 // Each has its word beginnings in capitals.
@@ -57,14 +57,14 @@ test "no Latin or Greek letter with an accent is favored over a plain one" {
 }
 
 test "digits and other alphabets are letters, and punctuation isn't" {
-  expect spelled("100%") == "10"
-  expect spelled("Файл") == "ФАЙЛ"
-  expect spelled("… → !") == ""
+  expect best_first("100%") == "10"
+  expect best_first("Файл") == "ФАЙЛ"
+  expect best_first("… → !") == ""
 }
 
 test "a Japanese or Korean label offers only the Latin letter that was added to it" {
-  expect spelled("コピー(C)") == "C"
-  for label in ["保存", "ひらく", "저장"] { expect spelled(label) == "" }
+  expect best_first("コピー(C)") == "C"
+  for label in ["保存", "ひらく", "저장"] { expect best_first(label) == "" }
 }
 
 // This is Unicode's block of them, which has digits, Latin letters, katakana and hangul.

@@ -1,4 +1,4 @@
-import ./helpers { Awkward, listing, spelled }
+import ./helpers { Awkward, listing, joined }
 
 test "indents make submenus, and an & marks the previous release's letter" {
   design = read_outline("""
@@ -198,7 +198,7 @@ fn expect_to_read_back(text: Str) {
 }
 
 test "a label or a language's name survives the trip, however awkward" (pieces: List<Awkward>) {
-  if not spelled(pieces).is_blank() { expect_to_read_back(spelled(pieces)) }
+  if not joined(pieces).is_blank() { expect_to_read_back(joined(pieces)) }
 }
 
 test "so does any other text" (text: Text) {
@@ -207,7 +207,7 @@ test "so does any other text" (text: Text) {
 
 test "so does every pair of awkward pieces" {
   for first in Awkward.all {
-    for text in [spelled([first])] + Awkward.all.map(second => spelled([first, second])) {
+    for text in [joined([first])] + Awkward.all.map(second => joined([first, second])) {
       if not text.is_blank() { expect_to_read_back(text) }
     }
   }
