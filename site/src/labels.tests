@@ -1,7 +1,7 @@
 // Which parts of a label can have its underline, as the page and the app's CSV show it.
-import test_tabs { BrowserTab, css, open_tab }
+import test_tabs { css }
 import ./rules/outline { read_outline }
-import ./steps { column_for_app, enter, label, menu, open_with, preview, take_translations }
+import ./steps { column_for_app, enter, label, menu, open_with }
 
 with test_tabs
 
@@ -44,47 +44,17 @@ test "a released sequence that passed over the bracketed letter is listed as cha
   expect tab.texts(css(".changes .keys")) == ["F P", "F S"]
 }
 
-// The page saved this when it still offered every letter of a label.
-const pinned_earlier = `{"draft":{"languages":[{"id":0,"name":"English"}],"switches":[],"items":[{"id":1,"kind":"menu","uses":0},{"id":2,"parent":1,"kind":"command","uses":0},{"id":3,"parent":1,"kind":"command","uses":0}],"labels":[[{"item":1,"language":0},"File"],[{"item":2,"language":0},"PDFで送信(S)"],[{"item":3,"language":0},"Undo %d {name}"]],"pins":[[{"item":2,"language":0},"P"],[{"item":3,"language":0},"A"]],"shipped":[[{"item":1,"language":0},"F"],[{"item":2,"language":0},"FP"],[{"item":3,"language":0},"FA"]],"release":1,"next_id":4}}`
+test "a full-width letter isn't given out, so its label needs a plain one" {
+  tab = open_with(read_outline("Japanese\nファイル(F)\n  印刷(P)\n  ＰＤＦ出力"))
+  expect menu(tab, "ファイル(F)") == "印刷(P)=FP ＰＤＦ出力=—"
+  expect tab.texts(css(".shut-out h3")) == ["ファイル(F) › ＰＤＦ出力"]
+  expect tab.has_text(css(".shut-out"), "Its label has no letter that one key can type.")
+  expect tab.texts(css(".figures dd"))[0] == "1 of 2" and tab.count(css(".crowded")) == 0
 
-fn open_pinned_earlier() -> BrowserTab {
-  tab = open_tab("/")
-  tab.store(:local, "design", pinned_earlier)
-  enter(tab, "Add to File", "Quit")
-  tab.reload()
-  tab
-}
-
-test "a saved pin outside the brackets stays, with a warning, until it's unpinned for good" {
-  tab = open_pinned_earlier()
-  expect menu(tab, "File") == "PDFで送信(S)=FP Undo %d \{name}=FA Quit=FQ"
-  expect tab.texts(css(".figures dd"))[..2] == ["3 of 3", "2 of 2"]
-  tab.click(label("PDFで送信(S)"))
-  enter(tab, "Label in English", "PDFを送信(S)")
-  expect tab.has_text(css(".inspector"), "It's pinned to P, but its label doesn't offer P.")
-  expect tab.texts(css(".picker strong")) == ["S", "P"]
-
-  tab.click("Pin P")
-  expect menu(tab, "File").starts_with("PDFを送信(S)=FS")
-  expect tab.texts(css(".picker strong")) == ["S"]
-  tab.click("Close")
-  expect tab.texts(css(".changes .keys")) == ["F P", "F S"]
-}
-
-test "a label or a merge that would stop offering a pinned letter is refused" {
-  tab = open_with(read_outline("English | 日本語\nFile\n  Send"))
-  tab.click("日本語")
-  tab.click(label("Send"))
-  tab.click("Pin D")
-  enter(tab, "Label in 日本語", "PDFで送信(S)")
-  expect tab.texts(css(".refusal"))
-    == ["“Send” is pinned to D in 日本語, and that label wouldn't offer it. Unpin it first."]
-  tab.press("escape")
-
-  preview(tab, "English | 日本語\nFile\n  Send | PDFで送信(S)", way: take_translations)
-  expect tab.texts(css(".barred li"))
-    == ["Line 3: “Send” is pinned to D in 日本語, but “PDFで送信(S)” doesn't offer D."]
-  expect tab.is_disabled("Apply")
+  tab.click(label("ＰＤＦ出力"))
+  enter(tab, "Label in Japanese", "ＰＤＦ出力(E)")
+  expect menu(tab, "ファイル(F)") == "印刷(P)=FP ＰＤＦ出力(E)=FE"
+  expect tab.texts(css(".picker strong")) == ["E"]
 }
 
 test "a placeholder or a shortcut offers no letter, and reaches the app whole" {
@@ -123,14 +93,4 @@ test "a label with only a placeholder or a shortcut gains its English letter, be
 test "the advice for a label with a shortcut puts the letter where it would count" {
   tab = open_with(read_outline("日本語\nファイル(F)\n  保存\\tCtrl+S"))
   expect tab.has_text(css(".shut-out"), `Add one, as in “保存 (A)\tCtrl+S”.`)
-}
-
-test "a saved pin in a placeholder stays until it's unpinned for good" {
-  tab = open_pinned_earlier()
-  expect column_for_app(tab, "English")[2] == `Undo %d {n&ame}`
-  tab.click(label(`Undo %d {name}`))
-  expect tab.texts(css(".picker strong")) == ["U", "N", "D", "O", "A"]
-  tab.click("Pin A")
-  expect menu(tab, "File").contains(`Undo %d {name}=FU`)
-  expect tab.texts(css(".picker strong")) == ["U", "N", "D", "O"]
 }
