@@ -68,6 +68,34 @@ test "taking a split makes a submenu in every language, and the crowding goes" {
   expect tab.count(css(".crowded")) == 1 and tab.is_disabled("Undo edit")
 }
 
+test "a split's submenu is named in the languages that the page has a word in" {
+  tab = open_with(read_outline("""
+    English | Español | Polski | Svenska
+    Tools
+      Open
+      New
+      ---
+      On
+      No
+      Pen
+      Pew
+    """))
+  expect tab.texts(css(".suggestion strong"))[0] == "Open, New"
+  expect tab.texts(css(".suggestion small"))[0]
+    == "Fills 4 missing letters, costs no familiar sequence"
+  tab.click(css(best_split))
+  for (language, more, keys) in [
+    ("English", "More", "TMO"),
+    ("Español", "Más", "TMO"),
+    ("Polski", "Więcej", "TWO"),
+    ("Svenska", "More", "TMO"),
+  ] {
+    tab.click(language)
+    expect menu(tab, "Tools › {more}").starts_with("Open={keys} ")
+    expect tab.texts(css(".untranslated .label")).has(more) == (language == "Svenska")
+  }
+}
+
 test "a split that's being pointed at is forgotten when Undo takes it away" {
   tab = open_tab("/")
   tab.click(css(best_split))

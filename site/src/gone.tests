@@ -7,7 +7,7 @@ import ./rules/helpers { change, english, id_of, update }
 import ./rules/keymap { Keymap }
 import ./rules/outline { outline_of, read_outline }
 import ./rules/rows { Condition, Id }
-import ./steps { enter, label, menu, open_with, start_with, update_menus }
+import ./steps { choose, enter, label, menu, open_with, start_with, update_menus }
 
 with test_tabs
 
@@ -84,6 +84,59 @@ test "keys that end a submenu's sequence early are listed once it has become a c
   tab = open_with(read_outline("English\n&File\n  &Export\n    &Picture"))
   update_menus(tab, "English\nFile\n  Export")
   expect listed(tab) == ["File › Export › Picture", "Gone · the old keys now reach Export", "F E P"]
+}
+
+const with_export = "English\n&File\n  &Save\n  &Open\n  &Export\n    &Picture"
+
+const picture_is_listed: List<Text> = [
+  "File › Export › Picture",
+  "Gone · the old keys now reach Exit",
+  "F E P",
+]
+
+fn replace_export_with_exit() -> BrowserTab {
+  tab = open_with(read_outline(with_export))
+  tab.click(label("Export"))
+  tab.click("Delete, with the 1 item inside")
+  enter(tab, "Add to File", "Exit")
+  tab
+}
+
+test "a deleted submenu's command is listed, and the submenu itself isn't" {
+  tab = replace_export_with_exit()
+  expect tab.is_visible("Changed since release 1") and listed(tab) == picture_is_listed
+  expect tab.texts(css(".figures dd"))[1] == "2 of 2"
+  tab.click("Ship release 2")
+  expect tab.has_text(css("dialog"), "this release changes 1 familiar sequence and")
+}
+
+test "the list follows Undo and Redo, and comes back with a saved copy" {
+  tab = replace_export_with_exit()
+  for _ in 0..2 { tab.click("Undo edit") }
+  expect menu(tab, "File › Export") == "Picture=FEP" and listed(tab).is_empty()
+  for _ in 0..2 { tab.click("Redo edit") }
+  expect listed(tab) == picture_is_listed
+
+  choose(tab, "Save a copy")
+  tab.add_file("menus.json", "application/json", tab.downloads()[0].text().bytes)
+  choose(tab, "Start from nothing")
+  tab.click("Replace")
+  expect listed(tab).is_empty()
+  choose(tab, "Open a saved design…")
+  tab.type(css("[type=file]"), "menus.json")
+  expect listed(tab) == picture_is_listed
+}
+
+// The page saved this once Save had been deleted. Designs like it are in people's browsers.
+const without_save = `{"draft":{"languages":[{"id":0,"name":"English"}],"switches":[],"items":[{"id":1,"kind":"menu","uses":0},{"id":3,"parent":1,"kind":"command","uses":0}],"labels":[[{"item":1,"language":0},"File"],[{"item":3,"language":0},"Open"]],"pins":[],"shipped":[[{"item":1,"language":0},"F"],[{"item":2,"language":0},"FS"],[{"item":3,"language":0},"FO"]],"departed":[[{"item":2,"language":0},{"kind":"command","path":"File › Save"}]],"release":1,"next_id":4}}`
+
+test "the record of a deleted command is saved as it always has been, and read back" {
+  tab = open_with(read_outline(released))
+  delete(tab, "Save")
+  expect tab.stored(:local, "design") == without_save
+  tab.reload()
+  enter(tab, "Add to File", "Shred")
+  expect listed(tab) == save_is_listed
 }
 
 // In the sample, Show Grid and Hide Grid were released with the same keys, and so were Smooth and

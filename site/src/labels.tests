@@ -1,7 +1,7 @@
 // Which parts of a label can have its underline, as the page and the app's CSV show it.
-import test_tabs { css }
+import test_tabs { css, open_tab }
 import ./rules/outline { read_outline }
-import ./steps { column_for_app, enter, label, menu, open_with }
+import ./steps { choose, column_for_app, download_for_app, enter, label, menu, open_with, paste }
 
 with test_tabs
 
@@ -93,4 +93,15 @@ test "a label with only a placeholder or a shortcut gains its English letter, be
 test "the advice for a label with a shortcut puts the letter where it would count" {
   tab = open_with(read_outline("日本語\nファイル(F)\n  保存\\tCtrl+S"))
   expect tab.has_text(css(".shut-out"), `Add one, as in “保存 (A)\tCtrl+S”.`)
+}
+
+test "a real tab begins a shortcut, and comes back in both downloads" {
+  tab = open_tab("/")
+  paste(tab, "English\nFile\n  Save&#9;Ctrl+K\n  Send \{to} 100% (s)")
+  tab.click(css(`[aria-label="File"] li:first-child .line`))
+  expect tab.texts(css(".picker strong")) == ["S", "A", "V", "E"]
+  choose(tab, "Download the outline")
+  expect tab.downloads()[0].text().lines()[2].starts_with("  Save&#9;Ctrl+K ")
+  expect download_for_app(tab)[2..].map(row => row[1..].join(" at "))
+    == ["&Save\tCtrl+K at FS", `Send {to} &100% (s) at F1`]
 }

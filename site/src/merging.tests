@@ -144,6 +144,54 @@ test "two pins that would meet are both named" {
   ]
 }
 
+test "broken pins are named by language and then by line, each for what's wrong with it" {
+  var design = read_outline("""
+    English | Deutsch
+    File | Datei
+      Save | Speichern
+      Print | Drucken
+      Open | Öffnen
+    View | Ansicht
+      Zoom | Zoom
+    """)
+  for label in ["Open", "Zoom"] { change(edit design, :pin(cell_of(design, label), 'O')) }
+  change(edit design, :pin(Cell { item: id_of(design, "Save"), language: german }, 'S'))
+  change(edit design, :pin(Cell { item: id_of(design, "Print"), language: german }, 'D'))
+  tab = open_with(design)
+  preview(tab, """
+    English | Deutsch
+    File
+      Save | Ablage %s
+      Print | Ausgabe
+    View
+      Zoom
+      Open
+    """)
+  expect tab.is_disabled("Apply")
+  expect tab.is_visible("This can't be applied, since 4 pins couldn't survive it.")
+  expect tab.texts(css(".barred li")) == [
+    "Line 6: “Zoom” is pinned to O in English, but it would be seen with “Open”, also pinned to O.",
+    "Line 7: “Open” is pinned to O in English, but it would be seen with “Zoom”, also pinned to O.",
+    "Line 3: “Save” is pinned to S in Deutsch, but “Ablage %s” doesn't offer S.",
+    "Line 4: “Print” is pinned to D in Deutsch, but “Ausgabe” has no D.",
+  ]
+}
+
+test "a pin that its label and its rivals would both break is named once, with both reasons" {
+  var design = read_outline("English | Deutsch\nFile\n  Save\nEdit\n  Select\nView\n  Size")
+  for label in ["Save", "Select", "Size"] {
+    change(edit design, :pin(Cell { item: id_of(design, label), language: german }, 'S'))
+  }
+
+  tab = open_with(design)
+  preview(tab, "English | Deutsch\nFile\n  Save | Ablage\n  Select | Alle %s\n  Size")
+  expect tab.texts(css(".barred li")) == [
+    "Line 3: “Save” is pinned to S in Deutsch, but “Ablage” has no S, and it would be seen with “Select” and “Size”, also pinned to S.",
+    "Line 4: “Select” is pinned to S in Deutsch, but “Alle %s” doesn't offer S, and it would be seen with “Save” and “Size”, also pinned to S.",
+    "Line 5: “Size” is pinned to S in Deutsch, but it would be seen with “Save” and “Select”, also pinned to S.",
+  ]
+}
+
 test "a command becomes a menu, and then a command again" {
   tab = open_with(starting_design())
   preview(tab, starting_outline.replace("120", "120\n    All\n    Page"))

@@ -2,7 +2,8 @@
 import test_tabs { BrowserTab, css, open_tab }
 import ./rules/outline { read_outline }
 import ./steps {
-  choose, column_for_app, enter, inspect, label, menu, open_with, preview, take_translations,
+  choose, column_for_app, download_for_app, enter, inspect, label, menu, open_with, preview,
+  take_translations,
 }
 
 with test_tabs
@@ -42,6 +43,37 @@ test "a label that drops its pinned letter is refused, and stays in the field un
   expect tab.value("Label in English") == "Keep" and menu(tab, "File").contains("Save=FS")
   tab.press("escape")
   expect tab.value("Label in English") == "Save" and tab.count(css(".refusal")) == 0
+}
+
+test "a pinned item's new label is accepted only if it has the letter and offers it" {
+  tab = open_with(read_outline("English\n&File\n  &Save\n  &Open\n  &Export\n    &Picture"))
+  tab.click(label("Save"))
+  tab.click("Pin S")
+  enter(tab, "Label in English", "Keep")
+  expect tab.texts(css(".refusal"))
+    == ["“Save” is pinned to S in English, so its label has to keep that letter. Unpin it first."]
+  enter(tab, "Label in English", "Keep %s")
+  expect tab.texts(css(".refusal"))
+    == ["“Save” is pinned to S in English, and that label wouldn't offer it. Unpin it first."]
+  enter(tab, "Label in English", "Keep %s (S)")
+  expect tab.count(css(".refusal")) == 0
+  expect download_for_app(tab)[2] == ["File › Keep %s (S)", "Keep %s (&S)", "FS"]
+}
+
+// Both languages read the English label, and the pin in Deutsch is the older.
+test "a refusal names a pin that the label loses, or else the oldest that it wouldn't offer" {
+  tab = open_with(read_outline("English | Deutsch\nFile\n  Save"))
+  tab.click(label("Save"))
+  for step in ["Deutsch", "Pin S", "English", "Pin V"] { tab.click(step) }
+  for (typed, named) in [
+    ("Keep", "V in English, so its label"),
+    ("Keep %s", "V in English, so its label"),
+    ("Keep %v", "S in Deutsch, so its label"),
+    ("Keep %v %s", "S in Deutsch, and that label"),
+  ] {
+    enter(tab, "Label in English", typed)
+    expect tab.has_text(css(".refusal"), named)
+  }
 }
 
 test "a label or a merge that would stop offering a pinned letter is refused" {
