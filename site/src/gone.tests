@@ -1,11 +1,11 @@
 // What the page says of a released command that's gone, when its keys lead somewhere new.
 import test_tabs { BrowserTab, css, open_tab }
 import ./rules/design { Design }
-import ./rules/draft { Cell, Item }
-import ./rules/edits { Edit, Move, apply }
-import ./rules/helpers { change, english, id_of, update }
+import ./rules/drawn_edits { Step, after_step }
+import ./rules/edits { apply }
+import ./rules/helpers { change, id_of }
 import ./rules/keymap { Keymap }
-import ./rules/outline { outline_of, read_outline }
+import ./rules/outline { read_outline }
 import ./rules/rows { Condition, Id }
 import ./steps { choose, enter, label, menu, open_with, start_with, update_menus }
 
@@ -152,16 +152,6 @@ test "keys that were shared are only listed if they reach an item that's new to 
 }
 
 // The rest compares the list with a model, which keeps the whole design as it was released.
-type Spot = Int where 0 <= it <= 7
-type Word = on | no | one | eon
-
-type Step =
-  | add(Spot, Word)
-  | remove(Spot)
-  | move(Spot, Spot)
-  | pin(Spot, Word)
-  | change_kind(Spot, Word)
-  | ship
 
 // The command Eon shares its keys with the submenu Echo, so it runs on the way to Echo's commands.
 fn shared_menus() -> Design {
@@ -174,29 +164,6 @@ fn shared_menus() -> Design {
   }
 
   apply(design, :ship)
-}
-
-fn edit_for(step: Step, design: Design) -> Edit? {
-  items = design.draft.items
-  match step {
-    :add(at, word) => :add(try items.get(at)?.parent, :command, word.name, english)
-    :remove(at) => :remove(try items.get(at + 1)?.id)
-    :move(at, to) => :move(Move { item: try items.get(at)?.id, parent: try items.get(to)?.id })
-    :pin(at, word) => {
-      cell = Cell { item: try items.get(at)?.id, language: english }
-      :pin(cell, word.name.upper_ascii().char_list()[0])
-    }
-    :change_kind(at, word) => {
-      var draft = copy design.draft
-      item = try items.get(at + 1)
-      draft.items[at + 1].kind = if item.kind == :menu { :command } else { :menu }
-      inner = draft.new_id()
-      draft.items.push(Item { id: inner, parent: item.id })
-      draft.labels[Cell { item: inner, language: english }] = word.name
-      :merge(update(design, outline_of(draft)))
-    }
-    :ship => Edit.ship
-  }
 }
 
 // Types the keys one at a time. A command runs at once, and a menu counts if the keys end in it.
@@ -231,9 +198,10 @@ test "after any edits, the list has just the lost sequences and those that lead 
 
   var design = shared_menus(), as_released = shared_menus()
   for step in steps {
-    edited = apply(design, edit_for(step, design) else continue) catch _ { continue }
+    // These would empty the design, and leave the later steps nothing to list.
+    if step is :remove(0) | :change_kind(0, _) { continue }
     if step == :ship { as_released = design }
-    design = edited
+    design = after_step(design, step)
   }
 
   shown = start_with(design).texts(css(".changes .keys:first-child"))

@@ -1,4 +1,5 @@
 import json
+import ./drawn_edits { Step, after_steps }
 import ./helpers { cell_of, change, design_of, english, id_of, listing }
 
 fn two_menus() -> Design {
@@ -121,41 +122,8 @@ test "items share a letter for as long as a switch keeps them apart" {
   expect listing(design) == "Music=M Play=MP Pause=MA"
 }
 
-type Spot = Int where 0 <= it <= 7
-
-type Step =
-  | add(Spot, Kind, Spot)
-  | move(Spot, Spot)
-  | pin(Spot, Spot)
-  | relabel(Spot, Spot)
-  | remove(Spot)
-  | ship
-
-const words: List<Text> = ["On", "No", "One", "Neon", "Open", "Nope", "Pen", "…"]
-
-fn edit_for(step: Step, items: [Item]) -> Edit? {
-  match step {
-    :add(at, kind, word) => :add(items.get(at)?.id, kind, words[word], english)
-    :move(at, to) => :move(Move { item: try items.get(at)?.id, parent: items.get(to)?.id })
-    :pin(at, letter) =>
-      :pin(Cell { item: try items.get(at)?.id, language: english }, "ONEP".char_list().get(letter))
-    :relabel(at, word) =>
-      :relabel(Cell { item: try items.get(at)?.id, language: english }, words[word])
-    :remove(at) => :remove(try items.get(at)?.id)
-    :ship => Edit.ship
-  }
-}
-
 fn design_after(steps: [Step]) -> Design {
-  taking(steps, design_of([["Open", "On", "No"], ["One", "Pen"]]))
-}
-
-fn taking(steps: [Step], take design: Design) -> Design {
-  for step in steps {
-    design = apply(design, edit_for(step, design.draft.items) else continue) catch _ { continue }
-  }
-
-  design
+  after_steps(design_of([["Open", "On", "No"], ["One", "Pen"]]), steps)
 }
 
 // The claims would all hold if every edit were refused. These labels are plain ASCII, and every
@@ -246,7 +214,7 @@ test "a saved pin on any full-width letter is honored and underlined, and can't 
 test "after any edits, an item has a full-width letter just if it's still pinned to it" (
   steps: List<Step>,
 ) {
-  design = taking(steps, with_full_width_pin("ＯＮ", 'Ｎ'))
+  design = after_steps(with_full_width_pin("ＯＮ", 'Ｎ'), steps)
   expect json.try_decode<Design>(json.encode(design)) == design
   keymap = Keymap(design, 0)
   for row in keymap.lettering.rows {
