@@ -2,9 +2,10 @@
 // design as it stands, so it follows another tab's saves.
 import widgets/dialog
 import ./differences { Differences }
-import ./rules/forecast { BrokenPin, Forecast, forecast }
+import ./rules/forecast { Forecast, forecast }
 import ./rules/merge { Merge, Way }
 import ./rules/outline { outline_for }
+import ./rules/pins { BrokenPin }
 import ./workspace
 
 // Another tab can rename the first language, so an outline may be refused after it was first read.
@@ -88,17 +89,15 @@ view BrokenPins(seen: Forecast) {
 fn explain(pin: BrokenPin, seen: Forecast) -> Text {
   (draft, first) = (workspace.draft, workspace.draft.first_language())
   (item, language) = (pin.cell.item, pin.cell.language)
-  var reasons = List<Text>()
-  if not pin.is_in_label {
-    reasons.push("“{seen.after.label(item, language)}” has no {pin.letter}")
-  } else if pin.is_spoiled {
-    reasons.push("“{seen.after.label(item, language)}” doesn't offer {pin.letter}")
-  }
-
-  if not pin.rivals.is_empty() {
-    rivals = pin.rivals.map(rival => "“{draft.label(rival, first)}”").join(" and ")
-    reasons.push("it would be seen with {rivals}, also pinned to {pin.letter}")
-  }
+  label = seen.after.label(item, language)
+  reasons = pin.faults.map(fault => match fault {
+    :not_in_label => "“{label}” has no {pin.letter}"
+    :not_offered => "“{label}” doesn't offer {pin.letter}"
+    :clash(rivals) => {
+      names = rivals.map(rival => "“{draft.label(rival, first)}”").join(" and ")
+      "it would be seen with {names}, also pinned to {pin.letter}"
+    }
+  })
 
   "Line {seen.lines[item]}: “{draft.label(item, first)}” is pinned to {pin.letter} in {draft.language_name(language)}, but {reasons.join(", and ")}."
 }

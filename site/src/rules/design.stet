@@ -2,10 +2,10 @@
 // text can leave it with a broken tree, or with a pin that would have to be ignored.
 import json { Json }
 import ./draft { Cell, Draft, Language }
-import ./flaws { flaw_in_pins, flaw_in_shape }
+import ./flaws { Flaw, flaw_in_shape }
 import ./letters { occurs_in }
+import ./pins { first_misfit, pins_fit }
 import ./planner { Assignment }
-import ./rows { pins_fit }
 
 pub type Design { pub readonly draft: Draft }
   claim flaw_in_shape(@draft) is none
@@ -22,10 +22,7 @@ pub fn Design.new(take draft: Draft) -> Design {
   claim if succeeds { identical(result.draft, draft) }
 
   if flaw_in_shape(draft) is some(flaw) { fail flaw }
-  for language in draft.languages {
-    if flaw_in_pins(draft.rows(language.id), language.id) is some(flaw) { fail flaw }
-  }
-
+  if first_misfit(draft) is some(pin) { fail Flaw.broken_pin(pin) }
   Design { draft }
 }
 

@@ -1,6 +1,7 @@
 import ./draft { Item, State, Switch }
-import ./flaws { Flaw, max_depth }
+import ./flaws { max_depth }
 import ./helpers { english, german }
+import ./pins { BrokenPin }
 import ./rows { Condition }
 
 // Edit (2) has Cut (3) and Copy (4). Only Cut has been translated.
@@ -45,11 +46,12 @@ test "a label that isn't translated falls back on the first language" {
 
 test "a pin has to be in its label, and rivals can't have the same one" {
   cut = Cell { item: 3, language: german }
-  expect flaw_after(draft => draft.pins[cut] = 'T') == :pin_not_in_label(cut, 'T')
+  expect flaw_after(draft => draft.pins[cut] = 'T')
+    == :broken_pin(BrokenPin { cell: cut, letter: 'T', faults: [:not_in_label] })
 
   var draft = small_draft()
   for item in [3, 4] { draft.pins[Cell { item, language: german }] = 'C' }
-  expect Design(draft) fails Flaw.pins_clash(_, 4, 'C')
+  expect Design(draft) fails Flaw.broken_pin(BrokenPin { letter: 'C', faults: [:clash([4])], .. })
   draft.items[1].condition = Condition { switch: 5, states: [6] }
   draft.items[2].condition = Condition { switch: 5, states: [7] }
   expect Design(draft).assign(1).lettering.letters == ['E', 'C', 'C']

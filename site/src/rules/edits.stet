@@ -4,10 +4,11 @@ import ./borrowing { borrow_letters, is_owed, with_letter }
 import ./departures { departures, keeps_released_kind }
 import ./design { Design }
 import ./draft { Cell, Draft, Item, Kind, Language, State, Switch }
-import ./flaws { Flaw, flaw_in_edit }
+import ./flaws { Flaw }
 import ./keymap { Keymap, keymaps_of }
 import ./letters { Letter, is_offered_by }
 import ./merge { Merge, keeps_conditions, keeps_places, merged }
+import ./pins { can_pin, first_no_longer_offered }
 import ./rows { Condition, Id, Sequence, Uses }
 
 // The item goes into `parent`, or onto the menu bar. It comes just before `before`, or else last.
@@ -146,7 +147,10 @@ pub fn apply(design: Design, change: Edit) -> Design fails Flaw {
   }
 
   edited = Design(draft)
-  if flaw_in_edit(design.draft, edited.draft) is some(flaw) { fail flaw }
+  if first_no_longer_offered(design.draft, edited.draft) is some(broken) {
+    fail Flaw.broken_pin(broken)
+  }
+
   edited
 }
 
@@ -301,7 +305,7 @@ fn with_borrowed_letters(design: Design, language: Id) -> Design {
 fn pin(edit draft: Draft, cell: Cell, letter: Letter?) {
   if not draft.has_cell(cell) { fail Flaw.damaged }
   match letter {
-    some(key) if is_offered_by(key, draft.label(cell.item, cell.language)) => draft.pins[cell] = key
+    some(key) if can_pin(draft, cell, key) => draft.pins[cell] = key
     some(_) => fail Flaw.damaged
     none => draft.pins.retain((pinned, _) => pinned != cell)
   }

@@ -1,6 +1,7 @@
 import json
 import ./drawn_edits { Step, after_steps }
-import ./helpers { cell_of, change, design_of, english, id_of, listing }
+import ./helpers { cell_of, change, design_of, english, id_of, is_accepted, listing }
+import ./pins { BrokenPin }
 
 fn two_menus() -> Design {
   design_of([["File", "Save", "Close"], ["Edit", "Cut", "Select"]])
@@ -33,11 +34,18 @@ test "after a release, a busier newcomer leaves the old letters alone" {
 test "an edit that a pin couldn't survive is refused" {
   var design = two_menus()
   for label in ["Save", "Select"] { change(edit design, :pin(cell_of(design, label), 'E')) }
-  expect apply(design, :relabel(cell_of(design, "Save"), "Sync")) fails Flaw.pin_not_in_label(
-    _,
-    'E',
-  )
-  expect apply(design, move_into(design, "Select", "File")) fails Flaw.pins_clash(_, _, 'E')
+  expect apply(design, :relabel(cell_of(design, "Save"), "Sync")) fails Flaw.broken_pin(BrokenPin {
+    letter: 'E',
+    faults: [:not_in_label],
+    ..,
+  })
+
+  expect apply(design, move_into(design, "Select", "File")) fails Flaw.broken_pin(BrokenPin {
+    letter: 'E',
+    faults: [:clash(_)],
+    ..,
+  })
+
   change(edit design, :pin(cell_of(design, "Select"), none))
   change(edit design, move_into(design, "Select", "File"))
   expect listing(design) == "File=F Save=FE Close=FC Select=FS Edit=E Cut=EC"
@@ -166,11 +174,6 @@ test "a command can go in any menu that hasn't its pin, and nothing else about i
   }
 }
 
-fn is_accepted(design: Design, made: Edit) -> Bool {
-  _ = apply(design, made) catch _ { return false }
-  true
-}
-
 test "however a design came about, it reads back from JSON" (steps: List<Step>) {
   design = design_after(steps)
   expect json.try_decode<Design>(json.encode(design)) == design
@@ -186,39 +189,5 @@ test "however a design came about, releasing it changes none of its commands' se
     if item.kind == :command and before.has(item.id) {
       expect after.get(item.id) == before.get(item.id)
     }
-  }
-}
-
-// Only a design that was saved earlier can have such a pin, so it's put straight into the draft.
-fn with_full_width_pin(label: Str, letter: Letter) -> Design {
-  design = design_of([["Open", label, "No"], ["One", "Pen"]])
-  var draft = copy design.draft
-  draft.pins[cell_of(design, label)] = letter
-  json.decode<Design>("\{\"draft\":{json.encode(draft)}}")
-}
-
-test "a saved pin on any full-width letter is honored and underlined, and can't be made again" {
-  at = each(0..26)
-  capital = Char.of(0xFF21 + at) else panic("it's a full-width capital")
-  written = Char.of(each(0xFF21, 0xFF41) + at) else panic("it's a full-width letter")
-  label = "Go {written}"
-  var design = with_full_width_pin(label, capital)
-  cell = cell_of(design, label)
-  expect Keymap(design, 0).underlined(cell.item).marked == "{written}"
-
-  change(edit design, :pin(cell, none))
-  expect Keymap(design, 0).letter(cell.item) == 'G'
-  expect not is_accepted(design, :pin(cell, capital))
-}
-
-test "after any edits, an item has a full-width letter just if it's still pinned to it" (
-  steps: List<Step>,
-) {
-  design = after_steps(with_full_width_pin("ＯＮ", 'Ｎ'), steps)
-  expect json.try_decode<Design>(json.encode(design)) == design
-  keymap = Keymap(design, 0)
-  for row in keymap.lettering.rows {
-    is_full_width = keymap.letter(row.id) is some('Ｏ' | 'Ｎ')
-    expect is_full_width == (row.pin == 'Ｎ')
   }
 }

@@ -1,7 +1,7 @@
 // The reasons why a draft can't be used, and how to tell someone about each.
 import ./draft { Cell, Draft, Item }
-import ./letters { Letter, is_offered_by }
-import ./rows { Id, Row, pins_clash, pins_fit }
+import ./pins { BrokenPin }
+import ./rows { Id }
 
 // The planner and the page recurse once for each level, so a file can't be allowed any depth.
 pub const max_depth = 12
@@ -10,9 +10,7 @@ pub const max_depth = 12
 const max_id = 1 << 53
 
 pub type Flaw =
-  | pin_not_in_label(cell: Cell, letter: Letter)
-  | pin_not_offered(cell: Cell, letter: Letter)
-  | pins_clash(cell: Cell, rival: Id, letter: Letter)
+  | broken_pin(BrokenPin)
   | inside_itself
   | too_deep
   | outside_any_menu
@@ -83,54 +81,10 @@ fn flaw_in_condition(item: Item, draft: Draft) -> Flaw? {
   }
 }
 
-// Finds a pin that can't be honored.
-pub fn flaw_in_pins(rows: [Row], language: Id) -> Flaw? {
-  claim (result is none) == pins_fit(rows)
-
-  for row in rows {
-    letter = row.pin else continue
-    cell = Cell { item: row.id, language }
-    if not row.is_pin_in_label() { return :pin_not_in_label(cell, letter) }
-    if rows.first_where(other => pins_clash(row, other)) is some(rival) {
-      return :pins_clash(cell, rival.id, letter)
-    }
-  }
-
-  none
-}
-
-// Finds a pin that an edit would leave on a letter that isn't offered. A Design allows those, so
-// that one which was saved earlier still opens, but no edit may make another.
-pub fn flaw_in_edit(before: Draft, after: Draft) -> Flaw? {
-  claim (result is none) == every cell, _ in after.pins {
-    not spoils_pin(before, cell, after.label(cell.item, cell.language))
-  }
-
-  for cell, letter in after.pins {
-    if spoils_pin(before, cell, after.label(cell.item, cell.language)) {
-      return :pin_not_offered(cell, letter)
-    }
-  }
-
-  none
-}
-
-// Whether this cell's label offers its pinned letter now, and a new one wouldn't.
-pub fn spoils_pin(draft: Draft, cell: Cell, new_label: Str) -> Bool {
-  letter = draft.pins.get(cell) else return false
-  is_offered_by(letter, draft.label(cell.item, cell.language))
-    and not is_offered_by(letter, new_label)
-}
-
 // `draft` is the one from before the refused edit, so items go by the labels that people can see.
 pub fn Flaw.explain(self, draft: Draft) -> Text {
   match self {
-    :pin_not_in_label(cell, letter) => "{quoted(draft, cell)} is pinned to {letter} in {draft.language_name(cell.language)}, so its label has to keep that letter. Unpin it first."
-    :pin_not_offered(cell, letter) => "{quoted(draft, cell)} is pinned to {letter} in {draft.language_name(cell.language)}, and that label wouldn't offer it. Unpin it first."
-    :pins_clash(cell, rival, letter) => {
-      both = "{quoted(draft, cell)} and {quoted(draft, Cell { ..cell, item: rival })}"
-      "{both} would be seen together, both pinned to {letter} in {draft.language_name(cell.language)}. Unpin one first."
-    }
+    :broken_pin(pin) => explain_pin(pin, draft)
     :inside_itself => "A menu can't go inside itself."
     :too_deep => "Menus can be nested only {max_depth} deep."
     :outside_any_menu => "Only menus can go on the menu bar."
@@ -139,6 +93,20 @@ pub fn Flaw.explain(self, draft: Draft) -> Text {
     :no_label => "It needs a label in {draft.language_name(draft.first_language())}."
     :no_name => "It needs a name."
     :damaged => "That refers to something that's no longer there."
+  }
+}
+
+// A refusal gives one reason, and names one rival.
+fn explain_pin(pin: BrokenPin, draft: Draft) -> Text {
+  item = quoted(draft, pin.cell)
+  pinned = "pinned to {pin.letter} in {draft.language_name(pin.cell.language)}"
+  match pin.faults[0] {
+    :not_in_label => "{item} is {pinned}, so its label has to keep that letter. Unpin it first."
+    :not_offered => "{item} is {pinned}, and that label wouldn't offer it. Unpin it first."
+    :clash(rivals) => {
+      rival = quoted(draft, Cell { ..pin.cell, item: rivals[0] })
+      "{item} and {rival} would be seen together, both {pinned}. Unpin one first."
+    }
   }
 }
 

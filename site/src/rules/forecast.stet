@@ -3,25 +3,15 @@ import ./changes { Change, summarize }
 import ./comparison { Comparison, compare }
 import ./counterparts { Pair }
 import ./design { Design }
-import ./draft { Cell, Draft }
+import ./draft { Draft }
 import ./edits { apply }
-import ./flaws { Flaw, flaw_in_edit, spoils_pin }
+import ./flaws { Flaw }
 import ./keymap { Keymap, keymaps_of }
-import ./letters { Letter }
 import ./merge { Merge, Merged, merged }
 import ./outline { Line }
-import ./rows { Id, Row, pins_clash, pins_fit }
+import ./pins { BrokenPin, are_the_broken_pins, broken_pins, first_no_longer_offered, pins_fit }
+import ./rows { Id }
 import ./trial { are_the_changes, try_out }
-
-// `is_spoiled` is whether its label would stop offering its letter. `rivals` are the siblings that
-// would be seen with it, and are pinned to the same one.
-pub data BrokenPin {
-  key cell: Cell,
-  letter: Letter,
-  is_in_label: Bool,
-  is_spoiled: Bool,
-  rivals: List<Id>,
-}
 
 // One language's letters after the merge. `keyless` counts the commands that have no sequence.
 pub data NewKeys { keymap: Keymap, changes: List<Change>, keyless: Int }
@@ -105,33 +95,6 @@ spec fn NewKeys.has_the_changes_since(self, before: Keymap) -> Bool {
   }
 }
 
-// They're just the pins that their labels would lose or stop offering, or that a rival has too.
-spec fn are_the_broken_pins(pins: [BrokenPin], before: Draft, after: Draft) -> Bool {
-  (every language in after.languages {
-    every row in after.rows(language.id) {
-      if is_broken(row, after.rows(language.id), language.id, before) {
-        any pin in pins { pin.is_of(row, language.id) }
-      }
-    }
-  })
-    and every pin in pins {
-      any row in after.rows(pin.cell.language) {
-        pin.is_of(row, pin.cell.language)
-          and is_broken(row, after.rows(pin.cell.language), pin.cell.language, before)
-      }
-    }
-}
-
-spec fn BrokenPin.is_of(self, row: Row, language: Id) -> Bool {
-  @cell == Cell { item: row.id, language } and row.pin == @letter
-}
-
-spec fn is_broken(row: Row, rows: [Row], language: Id, before: Draft) -> Bool {
-  not row.is_pin_in_label()
-    or (row.pin is not none and spoils_pin(before, Cell { item: row.id, language }, row.label))
-    or any other in rows { pins_clash(row, other) }
-}
-
 fn verdict_on(design: Design, now: [Keymap], merge: Merge, after: Draft) -> Verdict {
   require now.size == design.draft.languages.size
   claim is_true_of(result, now, design.draft, after)
@@ -141,15 +104,13 @@ fn verdict_on(design: Design, now: [Keymap], merge: Merge, after: Draft) -> Verd
   }
 
   claim if result is :barred(_) {
-    flaw_in_edit(design.draft, after) is not none
+    first_no_longer_offered(design.draft, after) is not none
       or any language in after.languages { not pins_fit(after.rows(language.id)) }
   }
 
   claim if result is :refused(_) { apply(design, :merge(merge)) fails }
 
-  broken = after.languages.flat_map(
-    language => broken_pins(after.rows(language.id), language.id, design.draft)
-  )
+  broken = broken_pins(design.draft, after)
   if not broken.is_empty() { return :barred(broken) }
   match try_out(design, now, :merge(merge)) {
     :refused(flaw) => :refused(flaw)
@@ -157,38 +118,6 @@ fn verdict_on(design: Design, now: [Keymap], merge: Merge, after: Draft) -> Verd
       List.filled_by(outcome.keymaps.size, at => new_keys(outcome.keymaps[at], outcome.changes[at]))
     )
   }
-}
-
-fn broken_pins(rows: [Row], language: Id, before: Draft) -> List<BrokenPin> {
-  claim every row in rows {
-    if is_broken(row, rows, language, before) {
-      any pin in result { pin.is_of(row, language) }
-    }
-  }
-
-  claim every pin in result {
-    any row in rows {
-      pin.is_of(row, language) and is_broken(row, rows, language, before)
-    }
-  }
-
-  rows.filter_map(row => broken_pin(row, rows, language, before))
-}
-
-fn broken_pin(row: Row, rows: [Row], language: Id, before: Draft) -> BrokenPin? {
-  claim (result is not none) == is_broken(row, rows, language, before)
-  claim if result is some(pin) { pin.is_of(row, language) }
-
-  cell = Cell { item: row.id, language }
-  pin = BrokenPin {
-    cell,
-    letter: try row.pin,
-    is_in_label: row.is_pin_in_label(),
-    is_spoiled: spoils_pin(before, cell, row.label),
-    rivals: rows.filter(other => pins_clash(row, other)).map(other => other.id),
-  }
-
-  if pin.is_in_label and not pin.is_spoiled and pin.rivals.is_empty() { none } else { pin }
 }
 
 // An item that's removed is listed as that, and not as losing its keys.

@@ -1,3 +1,4 @@
+import ./draft { Cell }
 import ./helpers {
   cell_of, change, english, german, id_of, starting_design, starting_outline, translations, update,
 }
@@ -14,8 +15,12 @@ fn pins_named(design: Design, merge: Merge) -> List<Text> {
   :barred(pins) = seen.verdict else return []
   pins.map(pin => {
     item = design.draft.label(pin.cell.item, english)
-    reasons = (if pin.is_in_label { [] } else { ["label"] })
-      + pin.rivals.map(rival => design.draft.label(rival, english))
+    reasons = pin.faults.map(fault => match fault {
+      :not_in_label => "label"
+      :not_offered => "offer"
+      :clash(rivals) => rivals.map(rival => design.draft.label(rival, english)).join(", ")
+    })
+
     place = "{design.draft.language_name(pin.cell.language)} {seen.lines[pin.cell.item]}"
     "{item} {pin.letter} {place}: {reasons.join(", ")}"
   })

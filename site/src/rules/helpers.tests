@@ -23,6 +23,11 @@ pub fn cell_of(design: Design, label: Str) -> Cell {
 
 pub fn change(edit design: Design, made: Edit) { design = apply(design, made) }
 
+pub fn is_accepted(design: Design, made: Edit) -> Bool {
+  _ = apply(design, made) catch _ { return false }
+  true
+}
+
 // Each list has a menu's label and then its commands', where "-" is a divider.
 pub fn design_of(menus: [List<Text>]) -> Design {
   var design = Design.blank()

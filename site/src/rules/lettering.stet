@@ -1,7 +1,8 @@
 // The letters of one language. The page shows no letter that doesn't come from a Lettering, so the
 // claims here hold whatever the search proposes.
 import ./letters { Letter, is_offered_by, letters_in, occurs_in }
-import ./rows { Id, Row, Sequence, are_rivals, is_shown, pins_fit }
+import ./pins { pins_fit }
+import ./rows { Id, Row, Sequence, are_rivals, is_shown }
 
 // `letters[i]` belongs to `rows[i]`.
 pub type Lettering { pub readonly rows: List<Row>, pub readonly letters: List<Letter?> }

@@ -6,6 +6,7 @@ import ./helpers {
   starting_outline, translations, update,
 }
 import ./outline { outline_of, read_outline }
+import ./pins { BrokenPin }
 
 fn updated(design: Design, text: Str, pairs: [(Int, Str)] = []) -> Design {
   apply(design, :merge(update(design, text, pairs: pairs)))
@@ -97,10 +98,15 @@ test "a menu and its submenu can change places" {
 
 test "a merge that a pin couldn't survive is refused" {
   design = starting_design()
-  expect translated(design, "English | Deutsch\nZoom | Lupe") fails Flaw.pin_not_in_label(_, 'Z')
-  expect updated(design, "English\nFile\n  Create", pairs: [
-    (3, "New"),
-  ]) fails Flaw.pin_not_in_label(_, 'N')
+  expect translated(design, "English | Deutsch\nZoom | Lupe") fails Flaw.broken_pin(BrokenPin {
+    letter: 'Z',
+    faults: [:not_in_label],
+    ..,
+  })
+
+  expect updated(design, "English\nFile\n  Create", pairs: [(3, "New")]) fails Flaw.broken_pin(
+    BrokenPin { letter: 'N', faults: [:not_in_label], .. }
+  )
 }
 
 test "merging a design's own outline changes nothing" {

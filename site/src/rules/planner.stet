@@ -6,7 +6,8 @@ import ./cost { Cost, total }
 import ./lettering { Lettering }
 import ./letters { Choice, Letter, choices }
 import ./matching { Bid }
-import ./rows { Id, Row, Sequence, are_rivals, pins_fit }
+import ./pins { pins_fit }
+import ./rows { Id, Row, Sequence, are_rivals }
 import ./sharing
 
 // The letters for all that's inside one menu, by each row's position. `is_cheapest` is false if a

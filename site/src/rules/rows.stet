@@ -1,6 +1,6 @@
 // The menus as they read in one language, and which of their rows compete for letters.
 import json { Json }
-import ./letters { Letter, occurs_in }
+import ./letters { Letter }
 
 pub type Id = Int
 pub type Uses = Int where 0 <= it <= 1_000_000_000, "Give a count from 0 to 1,000,000,000."
@@ -50,22 +50,6 @@ pub fn can_appear_together(first: Condition?, second: Condition?) -> Bool {
 // Rivals are siblings that can be seen together, so they can't have the same letter.
 pub fn are_rivals(a: Row, b: Row) -> Bool {
   a.id != b.id and a.parent == b.parent and can_appear_together(a.condition, b.condition)
-}
-
-pub fn Row.is_pin_in_label(self) -> Bool {
-  letter = @pin else return true
-  occurs_in(letter, @label)
-}
-
-pub fn pins_clash(a: Row, b: Row) -> Bool {
-  a.pin is not none and a.pin == b.pin and are_rivals(a, b)
-}
-
-// Whether every pin can be honored.
-pub fn pins_fit(rows: [Row]) -> Bool {
-  rows.all(row => {
-    row.pin is none or (row.is_pin_in_label() and rows.all(other => not pins_clash(row, other)))
-  })
 }
 
 // A menu's use is that of its commands, whatever count it had as a command itself.
