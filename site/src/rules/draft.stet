@@ -1,6 +1,7 @@
 // All that a designer has written down. Anyone can build a Draft, so it may make no sense. One that
 // has been checked is a Design.
 import json { Json }
+import unicode
 import ./letters { Letter }
 import ./rows { Condition, Id, Row, Sequence, Uses }
 
@@ -147,4 +148,15 @@ fn Draft.row(self, item: Item, language: Id) -> Row {
 pub fn Draft.new_id(edit self) -> Id {
   @next_id += 1
   @next_id - 1
+}
+
+// A label or a name as a draft keeps it. An accent that was typed as a separate mark is joined to
+// its letter, so that é is never taken for e.
+pub fn tidy(text: Str) -> Text { unicode.nfc(unicode.trim(text)) }
+
+// Each item is still there, and of the same kind.
+pub spec fn keeps_all(before: [Item], after: [Item]) -> Bool {
+  every item in before {
+    any other in after { other.id == item.id and other.kind == item.kind }
+  }
 }

@@ -1,15 +1,16 @@
 // Every way to change a design. An edit is made on a copy, which then has to pass as a Design.
-import unicode
 import ./borrowing { borrow_letters, is_owed, with_letter }
 import ./departures { departures, keeps_released_kind }
 import ./design { Design }
-import ./draft { Cell, Draft, Item, Kind, Language, State, Switch }
+import ./draft { Cell, Draft, Item, Kind, Language, State, Switch, keeps_all, tidy }
 import ./flaws { Flaw }
+import ./folding { fold }
 import ./keymap { Keymap, keymaps_of }
 import ./letters { Letter, is_offered_by }
 import ./merge { Merge, keeps_conditions, keeps_places, merged }
 import ./pins { can_pin, first_no_longer_offered }
-import ./rows { Condition, Id, Sequence, Uses }
+import ./releases { records, ship }
+import ./rows { Condition, Id, Uses }
 
 // The item goes into `parent`, or onto the menu bar. It comes just before `before`, or else last.
 pub data Move { item: Id, parent: Id?, before: Id? = none }
@@ -139,11 +140,7 @@ pub fn apply(design: Design, change: Edit) -> Design fails Flaw {
     :rename(id, name) => rename(edit draft, id, tidy(name))
     :merge(merge) => draft = merged(design.draft, merge).draft
     :borrow_letters(language) => draft = with_borrowed_letters(design, language).draft
-    :ship => {
-      draft.shipped = all_sequences(keymaps_of(design))
-      draft.departed.clear()
-      draft.release += 1
-    }
+    :ship => ship(edit draft, keymaps_of(design))
   }
 
   edited = Design(draft)
@@ -166,12 +163,6 @@ spec fn removes_items(change: Edit) -> Bool {
 spec fn deletes(change: Edit, cell: Cell, after: Draft) -> Bool {
   (removes_items(change) and after.item(cell.item) is none)
     or change == :remove_language(cell.language)
-}
-
-spec fn keeps_all(before: [Item], after: [Item]) -> Bool {
-  every item in before {
-    any other in after { other.id == item.id and other.kind == item.kind }
-  }
 }
 
 // The item goes, and any other only goes if its menu does.
@@ -199,10 +190,6 @@ spec fn only_borrows(before: Design, after: Design, language: Id) -> Bool {
           and Keymap(after, at).letter(cell.item) == letter)
     }
 }
-
-// An accent that was typed as a separate mark is joined to its letter, so that é is never taken for
-// e.
-pub fn tidy(text: Str) -> Text { unicode.nfc(unicode.trim(text)) }
 
 fn position_of(items: [Item], id: Id) -> Size {
   items.find_where(item => item.id == id) else fail Flaw.damaged
@@ -244,45 +231,6 @@ fn move_item(edit items: List<Item>, move: Move) {
   item = items.remove(position_of(items, move.item))
   at = items.find_where(other => other.id == move.before) else items.size
   items.insert(at, Item { ..item, parent: move.parent })
-}
-
-// Moves some siblings into a new submenu, which takes the place of the first.
-pub fn fold(edit draft: Draft, items: [Id]) {
-  claim keeps_all(old draft.items, draft.items)
-  claim draft.pins == old draft.pins and draft.shipped == old draft.shipped
-  claim every cell: Cell {
-    cell.item == old draft.next_id or draft.labels.get(cell) == (old draft.labels).get(cell)
-  }
-
-  at = position_of(draft.items, items.first() else fail Flaw.damaged)
-  submenu = draft.new_id()
-  parent = draft.items[at].parent
-  for edit item in draft.items {
-    if items.has(item.id) { item.parent = submenu }
-  }
-
-  draft.items.insert(at, Item { id: submenu, parent, kind: :menu })
-  draft.labels[Cell { item: submenu, language: draft.first_language() }] = "More"
-  for language in draft.languages {
-    if word_for_more(language.name) is some(word) {
-      draft.labels[Cell { item: submenu, language: language.id }] = word
-    }
-  }
-}
-
-table word_for_more(language: Str) -> Str? {
-  "English"                   => "More"
-  "Deutsch" or "German"       => "Mehr"
-  "Français" or "French"      => "Plus"
-  "Español" or "Spanish"      => "Más"
-  "Italiano" or "Italian"     => "Altro"
-  "Português" or "Portuguese" => "Mais"
-  "Nederlands" or "Dutch"     => "Meer"
-  "Polski" or "Polish"        => "Więcej"
-  "Русский" or "Russian"      => "Ещё"
-  "日本語" or "Japanese"      => "その他(M)"
-  "中文" or "Chinese"         => "更多(M)"
-  else                        => none
 }
 
 // A blank label is one that hasn't been translated.
@@ -351,44 +299,6 @@ fn rename(edit draft: Draft, id: Id, name: Str) {
     if switch.id == id { switch.name = name }
     for edit state in switch.states {
       if state.id == id { state.name = name }
-    }
-  }
-}
-
-fn all_sequences(keymaps: [Keymap]) -> Map<Cell, Sequence> {
-  claim if keymaps.all_distinct(keymap => keymap.language) { records(result, keymaps) }
-
-  var found = Map<Cell, Sequence>()
-  for at, keymap in keymaps {
-    invariant every cell, _ in found {
-      any done in keymaps[..at] { done.language == cell.language }
-    }
-
-    invariant if keymaps.all_distinct(each => each.language) { records(found, keymaps[..at]) }
-
-    for item, sequence in keymap.sequences {
-      invariant every cell, _ in found {
-        any done in keymaps[..at + 1] { done.language == cell.language }
-      }
-
-      invariant if keymaps.all_distinct(each => each.language) {
-        records(found, keymaps[..at]) and every id: Id {
-          found.get(Cell { item: id, language: keymap.language })
-            == if _rest.has(id) { none } else { keymap.sequences.get(id) }
-        }
-      }
-
-      found[Cell { item, language: keymap.language }] = sequence
-    }
-  }
-
-  found
-}
-
-spec fn records(shipped: Map<Cell, Sequence>, keymaps: [Keymap]) -> Bool {
-  every keymap in keymaps {
-    every item: Id {
-      shipped.get(Cell { item, language: keymap.language }) == keymap.sequences.get(item)
     }
   }
 }

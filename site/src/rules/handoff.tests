@@ -1,4 +1,4 @@
-import ./edits { tidy }
+import ./draft { tidy }
 import ./helpers { design_of }
 import ./keymap { keymaps_of }
 import ./letters { letter_of }

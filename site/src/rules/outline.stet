@@ -10,8 +10,7 @@
 // Tabs may stand for the bars, so that the columns can be pasted from a spreadsheet.
 import unicode
 import ./design { Design }
-import ./draft { Cell, Draft, Item, Kind, Language }
-import ./edits { tidy }
+import ./draft { Cell, Draft, Item, Kind, Language, tidy }
 import ./flaws { max_depth }
 import ./letters { Letter, letter_of }
 import ./rows { Id, Uses }

@@ -6,7 +6,7 @@ import ./changes { is_disturbed, summarize }
 import ./cost { Cost }
 import ./design { Design }
 import ./draft { Draft, Item }
-import ./edits { fold }
+import ./folding { fold }
 import ./keymap { Keymap }
 import ./letters { letters_in }
 import ./planner { plan }

@@ -1,7 +1,7 @@
 // Builds labels from pieces, for each of which it's known where an underline may go.
 import ./design { Design }
-import ./draft { Cell }
-import ./edits { Edit, apply, tidy }
+import ./draft { Cell, tidy }
+import ./edits { Edit, apply }
 import ./helpers { english, translations }
 import ./keymap { keymaps_of }
 import ./letters { Letter, letter_of, letters_in, underline }
