@@ -1,55 +1,11 @@
 // Released commands that are gone, and where people's habits for them now lead.
 import ./changes { is_reached, leads_to }
-import ./draft { Cell, Departure, Draft, Item, Kind }
+import ./draft { Cell, Draft }
 import ./keymap { Keymap }
 import ./rows { Id, Row, Sequence }
 
 // `reached` has all that its old keys now reach.
 pub data Gone { key item: Id, path: Text, keys: Sequence, reached: List<Row> }
-
-// Returns what `departed` has to be once an edit leaves the draft with these items.
-pub fn departures(before: Draft, items: [Item]) -> Map<Cell, Departure> {
-  claim every cell, _ in before.shipped {
-    if before.released_kind(cell) is some(kind) {
-      match result.get(cell) {
-        some(departure) => departure.kind == kind
-        none => items.first_where(item => item.id == cell.item)?.kind == kind
-      }
-    }
-  }
-
-  var departed = copy before.departed
-  (kinds_before, kinds_after) = (kinds_of(before.items), kinds_of(items))
-  for cell, _ in before.shipped {
-    kind = before.departed.get(cell)?.kind else kinds_before.get(cell.item) else continue
-    if kinds_after.get(cell.item) == kind {
-      _ = departed.swap_remove(cell)
-    } else if not departed.has(cell) {
-      departed[cell] = Departure { kind, path: before.path(cell.item, cell.language) }
-    }
-  }
-
-  departed
-}
-
-pub spec fn keeps_released_kind(before: Draft, after: Draft, cell: Cell) -> Bool {
-  if before.shipped.has(cell) and before.released_kind(cell) is some(kind) {
-    after.released_kind(cell) == kind
-  }
-}
-
-fn kinds_of(items: [Item]) -> Map<Id, Kind> {
-  claim every id: Id {
-    result.get(id) == items.first_where(item => item.id == id)?.kind
-  }
-
-  var kinds = Map<Id, Kind>()
-  for item in items {
-    if not kinds.has(item.id) { kinds[item.id] = item.kind }
-  }
-
-  kinds
-}
 
 // Lists each released command that's been removed or made into a menu, if its old keys reach an
 // item that they didn't in that release.

@@ -145,6 +145,11 @@ fn Draft.row(self, item: Item, language: Id) -> Row {
   }
 }
 
+pub fn Draft.drop_labels_and_pins(edit self, is_dropped: fn(Cell) -> Bool) {
+  @labels.retain((cell, _) => not is_dropped(cell))
+  @pins.retain((cell, _) => not is_dropped(cell))
+}
+
 pub fn Draft.new_id(edit self) -> Id {
   @next_id += 1
   @next_id - 1

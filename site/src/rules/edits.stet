@@ -1,6 +1,5 @@
 // Every way to change a design. An edit is made on a copy, which then has to pass as a Design.
 import ./borrowing { borrow_letters, is_owed, with_letter }
-import ./departures { departures, keeps_released_kind }
 import ./design { Design }
 import ./draft { Cell, Draft, Item, Kind, Language, State, Switch, keeps_all, tidy }
 import ./flaws { Flaw }
@@ -10,6 +9,7 @@ import ./letters { Letter, is_offered_by }
 import ./merge { Merge, keeps_conditions, keeps_places, merged }
 import ./pins { can_pin, first_no_longer_offered }
 import ./releases { records, ship }
+import ./removal { is_removal_of, keeps_released_kind, remove }
 import ./rows { Condition, Id, Uses }
 
 // The item goes into `parent`, or onto the menu bar. It comes just before `before`, or else last.
@@ -165,15 +165,6 @@ spec fn deletes(change: Edit, cell: Cell, after: Draft) -> Bool {
     or change == :remove_language(cell.language)
 }
 
-// The item goes, and any other only goes if its menu does.
-spec fn is_removal_of(id: Id, before: Draft, after: Draft) -> Bool {
-  after.item(id) is none and every item in before.items {
-    after.items.has(item)
-      or item.id == id
-      or (item.parent is some(menu) and after.item(menu) is none)
-  }
-}
-
 // Nothing changes but labels in this language. Each of those offered no letter, and gains the one
 // that its item has in the first language, which the item then has here too.
 spec fn only_borrows(before: Design, after: Design, language: Id) -> Bool {
@@ -201,28 +192,6 @@ fn add(edit draft: Draft, parent: Id?, kind: Kind, label: Str, language: Id) {
   for each in [draft.first_language(), language] {
     relabel(edit draft.labels, Cell { item: id, language: each }, label)
   }
-}
-
-fn remove(edit draft: Draft, id: Id) {
-  proved require draft.items.all_distinct(item => item.id)
-  claim is_removal_of(id, old draft, draft)
-
-  below = draft.items_below(id)
-  gone = Set.of([id] + below.map(item => item.id))
-  prove every item in below { item.parent is some(menu) and gone.has(menu) }
-  prove every item in draft.items {
-    if gone.has(item.id) { item.id == id or below.has(item) }
-  }
-
-  items = draft.items.filter(item => not gone.has(item.id))
-  draft.departed = departures(draft, items)
-  draft.items = items
-  forget(edit draft, cell => gone.has(cell.item))
-}
-
-pub fn forget(edit draft: Draft, is_gone: fn(Cell) -> Bool) {
-  draft.labels.retain((cell, _) => not is_gone(cell))
-  draft.pins.retain((cell, _) => not is_gone(cell))
 }
 
 fn move_item(edit items: List<Item>, move: Move) {
@@ -263,7 +232,7 @@ fn pin(edit draft: Draft, cell: Cell, letter: Letter?) {
 fn remove_language(edit draft: Draft, id: Id) {
   if id == draft.first_language() { fail Flaw.no_label }
   draft.languages = draft.languages.filter(language => language.id != id)
-  forget(edit draft, cell => cell.language == id)
+  draft.drop_labels_and_pins(cell => cell.language == id)
   draft.shipped.retain((cell, _) => cell.language != id)
   draft.departed.retain((cell, _) => cell.language != id)
 }

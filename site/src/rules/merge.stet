@@ -1,10 +1,9 @@
 // Takes an outline into a draft, without disturbing what an outline can't say.
 import ./counterparts { Matches, Pair, match_lines }
-import ./departures { departures, keeps_released_kind }
 import ./draft { Cell, Draft, Item, Language }
-import ./edits { forget }
 import ./flaws { Flaw }
 import ./outline { Line, Outline }
+import ./removal { keeps_released_kind, replace_items }
 import ./rows { Id, Uses }
 
 // An update makes the menus those of the outline. Taking its translations leaves them as they are.
@@ -53,12 +52,16 @@ pub fn merged(before: Draft, merge: Merge) -> Merged fails Flaw {
   lines = merge.outline.lines
   var draft = copy before
   var matches = match_lines(draft, lines, if merge.way is :update(pairs) { pairs } else { [] })
-  if merge.way is :update(_) { update_items(edit draft, lines, edit matches.items) }
+  var items = match merge.way {
+    :update(_) => updated_items(edit draft, lines, edit matches.items)
+    :translations => copy draft.items
+  }
+
+  set_counts(edit items, lines, matches.items)
+  replace_items(edit draft, items)
 
   columns = match_columns(edit draft, merge.outline.languages)
   set_labels(edit draft.labels, lines, matches.items, columns)
-  set_counts(edit draft.items, lines, matches.items)
-  draft.departed = departures(before, draft.items)
   Merged { draft, matches }
 }
 
@@ -99,18 +102,12 @@ pub spec fn keeps_places(before: [Item], after: [Item]) -> Bool {
     and every at, was in before { after[at] == Item { ..was, uses: after[at].uses } }
 }
 
-fn update_items(edit draft: Draft, lines: [Line], edit ids: Map<Int, Id>) {
+// Returns the items that the lines stand for. A line that matches none is given a new id.
+fn updated_items(edit draft: Draft, lines: [Line], edit ids: Map<Int, Id>) -> List<Item> {
   proved require draft.items.all_distinct(item => item.id)
-  claim keeps_conditions(old draft.items, draft.items)
-  claim draft.switches == old draft.switches and draft.release == old draft.release
-  claim draft.languages == old draft.languages and draft.shipped == old draft.shipped
-  claim every cell: Cell {
-    (draft.pins.get(cell) == (old draft.pins).get(cell)
-        and draft.labels.get(cell) == (old draft.labels).get(cell))
-      or (draft.item(cell.item) is none and not draft.pins.has(cell))
-  }
+  claim keeps_conditions(draft.items, result)
+  claim identical(draft, Draft { ..old draft, next_id: draft.next_id })
 
-  had = draft.items.map(item => item.id)
   var items = List<Item>()
   for line in lines {
     if not ids.has(line.number) { ids[line.number] = draft.new_id() }
@@ -118,13 +115,8 @@ fn update_items(edit draft: Draft, lines: [Line], edit ids: Map<Int, Id>) {
   }
 
   // Only the order of siblings means anything, so any other difference isn't worth an edit.
-  if items.group_by(item => item.parent) != draft.items.group_by(item => item.parent) {
-    draft.items = items
-  }
-
-  kept = Set.of(draft.items.map(item => item.id))
-  gone = Set.of(had.filter(id => not kept.has(id)))
-  forget(edit draft, cell => gone.has(cell.item))
+  is_same = items.group_by(item => item.parent) == draft.items.group_by(item => item.parent)
+  if is_same { draft.items } else { items }
 }
 
 // The item with this id, or else a new one, as its line leaves it.

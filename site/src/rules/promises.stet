@@ -1,13 +1,14 @@
 // The rules as a designer would state them: about the items that they wrote down, and the letters
 // and sequences that the page looks up for them. Nothing here runs.
 import ./changes { disturbed, is_reached }
-import ./departures { gone_commands, is_gone_and_misleading, keeps_released_kind, was_reached }
+import ./departures { gone_commands, is_gone_and_misleading, was_reached }
 import ./design { Design }
 import ./draft { Cell, Item }
 import ./edits { Edit, apply }
 import ./keymap { Keymap }
 import ./lettering { is_spelled }
 import ./letters { Letter, is_offered_by, is_one_key, letter_of, occurs_in }
+import ./removal { keeps_released_kind }
 import ./rows { Id, Row, are_rivals, can_appear_together, is_shown }
 import ./zones { is_bracketed_letter, is_code }
 
