@@ -12,6 +12,8 @@ import ./releases { records, ship }
 import ./removal { is_removal_of, keeps_released_kind, remove }
 import ./rows { Condition, Id, Uses }
 
+part edit_rules
+
 // The item goes into `parent`, or onto the menu bar. It comes just before `before`, or else last.
 pub data Move { item: Id, parent: Id?, before: Id? = none }
 
@@ -37,88 +39,24 @@ pub type Edit =
 
 // Returns the design with the edit made, or fails with the flaw that it would have.
 pub fn apply(design: Design, change: Edit) -> Design fails Flaw {
-  // Pinning sets just that pin, and only on a command or a menu in one of the languages.
-  claim if succeeds and change is :pin(cell, letter) {
-    result.draft.pins.get(cell) == letter and design.draft.has_cell(cell)
-  }
+  spec before = design.draft
 
-  // Only a letter that's offered can be pinned. And a pin is only on another afterward if it was
-  // already, as in a design that was saved earlier.
-  claim if succeeds and change is :pin(cell, some(_)) { not has_unoffered_pin(result.draft, cell) }
-  claim if succeeds {
-    every cell: Cell {
-      if has_unoffered_pin(result.draft, cell) { has_unoffered_pin(design.draft, cell) }
-    }
-  }
+  // Each of these rules is written out in edit_rules.stet.
+  claim if succeeds { pinning_sets_its_pin(change, before, result.draft) }
+  claim if succeeds { a_new_pin_is_offered(change, result.draft) }
+  claim if succeeds { offered_pins_stay_offered(before, result.draft) }
+  claim if succeeds { other_pins_stay(change, before, result.draft) }
+  claim if succeeds { other_labels_stay(change, before, result.draft) }
+  claim if succeeds { shipping_records_what_showed(change, design, result.draft) }
+  claim if succeeds { other_edits_keep_the_release(change, before, result.draft) }
+  claim if succeeds { delete_takes_only_its_item(change, before, result.draft) }
+  claim if succeeds { other_edits_keep_every_item(change, before, result.draft) }
+  claim if succeeds { a_merge_leaves_the_rest_alone(change, before, result.draft) }
+  claim if succeeds { borrowing_only_adds_letters(change, design, result) }
 
-  // No other pin comes, goes or changes, unless it's deleted with its item or its language.
-  claim if succeeds {
-    every cell: Cell {
-      result.draft.pins.get(cell) == design.draft.pins.get(cell)
-        or (change is :pin(pinned, _) and pinned == cell)
-        or (deletes(change, cell, result.draft) and not result.draft.pins.has(cell))
-    }
-  }
-
-  // A release records just the sequences that were showing. No other edit rewrites that record,
-  // even if it removes their items.
-  claim if succeeds and change == :ship {
-    records(result.draft.shipped, keymaps_of(design)) and result.draft.departed.is_empty()
-  }
-
-  claim if succeeds and change != :ship {
-    every cell: Cell {
-      if change == :remove_language(cell.language) {
-        not result.draft.shipped.has(cell)
-      } else {
-        result.draft.shipped.get(cell) == design.draft.shipped.get(cell)
-          and if change is :remove(_) | :merge(_) {
-            keeps_released_kind(design.draft, result.draft, cell)
-          } else {
-            result.draft.departed.get(cell) == design.draft.departed.get(cell)
-          }
-      }
-    }
-  }
-
-  claim if succeeds and change is :remove(id) { is_removal_of(id, design.draft, result.draft) }
-
-  // No label is lost or reworded, unless it's the one that was edited, gives way to a filled cell
-  // of a merged outline, borrows a letter, or goes with its item or its language. An id that hasn't
-  // been given out yet is no item's.
-  claim if succeeds {
-    every cell: Cell {
-      result.draft.labels.get(cell) == design.draft.labels.get(cell)
-        or (change is :relabel(edited, _) and edited == cell)
-        or (change is :merge(merge) and merge.has_label(result.draft.labels.get(cell)))
-        or change == :borrow_letters(cell.language)
-        or deletes(change, cell, result.draft)
-        or cell.item == design.draft.next_id
-    }
-  }
-
-  // No edit loses an item or changes its kind, except Delete and an update of the menus.
-  claim if succeeds and not removes_items(change) {
-    keeps_all(design.draft.items, result.draft.items)
-  }
-
-  // A merge leaves the switches, the release's number and each kept item's condition alone, and
-  // only adds to the languages. Taking translations adds, moves and removes no item.
+  // A merge's preview is worked out from the same draft.
   claim if succeeds and change is :merge(merge) {
-    result.draft.switches == design.draft.switches
-      and result.draft.release == design.draft.release
-      and result.draft.languages.starts_with(design.draft.languages)
-      and keeps_conditions(design.draft.items, result.draft.items)
-      and (if merge.way is :translations { keeps_places(design.draft.items, result.draft.items) })
-  }
-
-  claim if succeeds and change is :merge(merge) {
-    merged(design.draft, merge) succeeds
-      and identical(result.draft, merged(design.draft, merge).draft)
-  }
-
-  claim if succeeds and change is :borrow_letters(language) {
-    only_borrows(design, result, language)
+    merged(before, merge) succeeds and identical(result.draft, merged(before, merge).draft)
   }
 
   var draft = copy design.draft
@@ -149,37 +87,6 @@ pub fn apply(design: Design, change: Edit) -> Design fails Flaw {
   }
 
   edited
-}
-
-spec fn has_unoffered_pin(draft: Draft, cell: Cell) -> Bool {
-  draft.pins.get(cell) is some(letter)
-    and not is_offered_by(letter, draft.label(cell.item, cell.language))
-}
-
-spec fn removes_items(change: Edit) -> Bool {
-  change is :remove(_) or (change is :merge(merge) and merge.way is :update(_))
-}
-
-spec fn deletes(change: Edit, cell: Cell, after: Draft) -> Bool {
-  (removes_items(change) and after.item(cell.item) is none)
-    or change == :remove_language(cell.language)
-}
-
-// Nothing changes but labels in this language. Each of those offered no letter, and gains the one
-// that its item has in the first language, which the item then has here too.
-spec fn only_borrows(before: Design, after: Design, language: Id) -> Bool {
-  at = before.draft.languages.find_where(it => it.id == language) else return false
-  identical(after.draft, Draft { ..before.draft, labels: after.draft.labels })
-    and every cell: Cell {
-      after.draft.labels.get(cell) == before.draft.labels.get(cell)
-        or (cell.language == language
-          and at > 0
-          and Keymap(before, 0).letter(cell.item) is some(letter)
-          and is_owed(cell.item, letter, Keymap(before, 0), Keymap(before, at))
-          and after.draft.labels.get(cell)
-            == with_letter(before.draft.label(cell.item, language), letter)
-          and Keymap(after, at).letter(cell.item) == letter)
-    }
 }
 
 fn position_of(items: [Item], id: Id) -> Size {
