@@ -89,8 +89,8 @@ view Suggestion(split: Split) {
     <span>
       <strong>{describe_run(split.items)}</strong>
       <small>{describe_effect(split)}</small>
-      for at, language in split.outcome.design.draft.languages if split.stranded[at] > 0 {
-        count = split.stranded[at].with_noun("more command", "more commands")
+      for at, language in split.outcome.design.draft.languages if split.more_without_keys[at] > 0 {
+        count = split.more_without_keys[at].with_noun("more command", "more commands")
         <small class="loss">"Leaves {count} without keys in {language.name}"</small>
       }
     </span>
@@ -113,12 +113,12 @@ fn describe_run(items: [Id]) -> Text {
 
 fn describe_effect(split: Split) -> Text {
   gain = "Fills {split.relieved.with_noun("missing letter", "missing letters")}"
-  cost = if split.disturbed == 0 {
+  cost = if split.taken_away == 0 {
     "no familiar sequence"
   } else {
-    split.disturbed.with_noun("familiar sequence", "familiar sequences")
+    split.taken_away.with_noun("familiar sequence", "familiar sequences")
   }
 
-  wins = if split.restored == 0 { "" } else { " and wins back {split.restored}" }
+  wins = if split.won_back == 0 { "" } else { " and wins back {split.won_back}" }
   "{gain}, costs {cost}{wins}"
 }

@@ -223,7 +223,7 @@ view Counts(seen: Forecast) {
 view Sequences(keys: NewKeys, language: Str) {
   live changed = keys.changes.size.with_noun("sequence changes", "sequences change")
   live title =
-    "{language}: {@changed}, {keys.keyless.with_noun("command", "commands")} without keys"
+    "{language}: {@changed}, {keys.without_keys.with_noun("command", "commands")} without keys"
 
   if keys.changes.is_empty() {
     <p class="fact sequences">{@title}</p>

@@ -87,7 +87,6 @@ pub fn summarize(keymap: Keymap) -> Summary {
     == keymap.lettering.rows.count(row => not row.is_menu and keymap.sequences.has(row.id))
 
   rows = keymap.lettering.rows
-  commands = rows.filter(row => not row.is_menu)
   familiar = rows.filter(row => row.is_familiar())
   prove familiar.count(row => is_disturbed(row, keymap))
     == rows.count(row => has_lost_its_keys(row, keymap))
@@ -97,7 +96,10 @@ pub fn summarize(keymap: Keymap) -> Summary {
     == familiar.size
   lettered = rows.filter(row => keymap.letter(row.id) is not none)
   Summary {
-    reachable: tally(commands, row => keymap.sequences.has(row.id)),
+    reachable: Tally {
+      count: keymap.commands_with_keys(),
+      out_of: rows.count(row => not row.is_menu),
+    },
     kept: tally(familiar, row => not is_disturbed(row, keymap)),
     at_word_start: tally(lettered, row => keymap.underlined(row.id).begins_word()),
   }

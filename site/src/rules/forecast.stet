@@ -1,5 +1,5 @@
 // All that a merge would do, worked out without making it.
-import ./changes { Change, summarize }
+import ./changes { Change }
 import ./comparison { Comparison, compare }
 import ./counterparts { Pair }
 import ./design { Design }
@@ -13,8 +13,8 @@ import ./pins { BrokenPin, are_the_broken_pins, broken_pins, first_no_longer_off
 import ./rows { Id }
 import ./trial { are_the_changes, try_out }
 
-// One language's letters after the merge. `keyless` counts the commands that have no sequence.
-pub data NewKeys { keymap: Keymap, changes: List<Change>, keyless: Int }
+// One language's letters after the merge. `without_keys` counts commands.
+pub data NewKeys { keymap: Keymap, changes: List<Change>, without_keys: Int }
 
 pub type Verdict = allowed(List<NewKeys>) | barred(List<BrokenPin>) | refused(Flaw)
 
@@ -66,7 +66,7 @@ pub fn forecast(design: Design, now: [Keymap], merge: Merge) -> Forecast fails F
 spec fn is_true_of(verdict: Verdict, now: [Keymap], before: Draft, after: Draft) -> Bool {
   match verdict {
     :allowed(languages) => every at, keys in languages {
-      keys.counts_the_keyless()
+      keys.counts_those_without_keys()
         and if at < now.size {
           keys.has_the_changes_since(now[at])
         } else {
@@ -78,8 +78,8 @@ spec fn is_true_of(verdict: Verdict, now: [Keymap], before: Draft, after: Draft)
   }
 }
 
-spec fn NewKeys.counts_the_keyless(self) -> Bool {
-  @keyless
+spec fn NewKeys.counts_those_without_keys(self) -> Bool {
+  @without_keys
     == @keymap.lettering.rows.count(row => not row.is_menu and not @keymap.sequences.has(row.id))
 }
 
@@ -122,7 +122,7 @@ fn verdict_on(design: Design, now: [Keymap], merge: Merge, after: Draft) -> Verd
 
 // An item that's removed is listed as that, and not as losing its keys.
 fn new_keys(keymap: Keymap, changes: [Change]) -> NewKeys {
-  claim identical(result.keymap, keymap) and result.counts_the_keyless()
+  claim identical(result.keymap, keymap) and result.counts_those_without_keys()
   claim if changes.is_empty() { result.changes.is_empty() }
   claim every before: Keymap {
     if are_the_changes(changes, before, keymap) { result.has_the_changes_since(before) }
@@ -138,10 +138,9 @@ fn new_keys(keymap: Keymap, changes: [Change]) -> NewKeys {
     }
   }
 
-  reachable = summarize(keymap).reachable
   NewKeys {
     keymap,
     changes: changes.filter(change => keymap.row(change.item) is not none),
-    keyless: Int(reachable.out_of) - reachable.count,
+    without_keys: keymap.commands_without_keys(),
   }
 }

@@ -31,7 +31,7 @@ fn keys_named(design: Design, merge: Merge) -> List<Text> {
   :allowed(languages) = forecast_for(design, merge).verdict else panic("it's allowed")
   languages.map(keys => {
     changes = keys.changes.map(it => "{it.before else "?"}>{it.after else "?"}")
-    (changes + ["{keys.keyless}"]).join(" ")
+    (changes + ["{keys.without_keys}"]).join(" ")
   })
 }
 

@@ -90,6 +90,15 @@ pub fn Keymap.unlettered(self) -> List<Row> {
   found
 }
 
+pub fn Keymap.commands_with_keys(self) -> Size {
+  @lettering.rows.count(row => not row.is_menu and @sequences.has(row.id))
+}
+
+// A command has no keys if it has no letter, or if a menu above it has none.
+pub fn Keymap.commands_without_keys(self) -> Size {
+  @lettering.rows.count(row => not row.is_menu and not @sequences.has(row.id))
+}
+
 // Lists each letter that an item's label offers, with the rivals that hold it.
 pub fn Keymap.rivalries(self, item: Id) -> List<Rivalry> {
   claim if @row(item) is none { result.is_empty() }

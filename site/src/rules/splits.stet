@@ -2,7 +2,7 @@
 //
 // A split folds a run of neighboring items into a new submenu, where they have the whole alphabet
 // to themselves. The runs that are tried are the groups between dividers, and the ends of the menu.
-import ./changes { is_disturbed, summarize }
+import ./changes { is_disturbed }
 import ./cost { Cost }
 import ./design { Design }
 import ./draft { Draft, Item }
@@ -26,17 +26,16 @@ const last_patience = 16
 // `menu` is none for the menu bar. `languages` has those in which it's short of letters.
 pub data Crowding { menu: Id?, languages: List<Id> }
 
-// Over all languages, `relieved` is how many fewer rows would lack a letter, `disturbed` how many
-// commands would lose a released sequence that they have now, and `restored` how many would get
-// theirs back. `stranded` has, for each language, how many more commands would be without keys,
-// which may be negative.
+// Over all languages, `relieved` is how many fewer rows would lack a letter, `taken_away` how many
+// commands would lose a released sequence that they have now, and `won_back` how many would get
+// theirs back. `more_without_keys` counts commands in each language, and may be negative.
 pub data Split {
   items: List<Id>,
   outcome: Outcome,
   relieved: Int,
-  disturbed: Int,
-  restored: Int,
-  stranded: List<Int>,
+  taken_away: Int,
+  won_back: Int,
+  more_without_keys: List<Int>,
 }
 
 // A quick guess at what folding a run would do. `is_hopeful` is whether it seems to help.
@@ -136,23 +135,29 @@ fn ranked(
 spec fn Split.is_honest(self, design: Design, now: [Keymap]) -> Bool {
   try_out(design, now, :fold(@items)) == :allowed(@outcome)
     and @relieved == count_unlettered(now) - count_unlettered(@outcome.keymaps)
-    and @disturbed == range_list(0, now.size).sum(at => taken_away(now[at], @outcome.keymaps[at]))
-    and @restored == range_list(0, now.size).sum(at => taken_away(@outcome.keymaps[at], now[at]))
+    and @taken_away
+      == range_list(0, now.size).sum(at => familiar_only_in(now[at], @outcome.keymaps[at]))
+    and @won_back
+      == range_list(0, now.size).sum(at => familiar_only_in(@outcome.keymaps[at], now[at]))
     and helps(design, now, @outcome.keymaps)
-    and @stranded.size == now.size
-    and every at, more in @stranded {
+    and @more_without_keys.size == now.size
+    and every at, more in @more_without_keys {
       more == without_keys(@outcome.keymaps[at]) - without_keys(now[at])
     }
 }
 
 // The commands that have their released sequence in one keymap, and not in the other.
-spec fn taken_away(one: Keymap, other: Keymap) -> Int {
+spec fn familiar_only_in(one: Keymap, other: Keymap) -> Int {
   one.lettering.rows.count(row => {
     not row.is_menu
       and row.shipped is some(keys)
       and one.sequences.get(row.id) == keys
       and other.sequences.get(row.id) != keys
   })
+}
+
+spec fn with_keys(keymap: Keymap) -> Int {
+  keymap.lettering.rows.count(row => not row.is_menu and keymap.sequences.has(row.id))
 }
 
 spec fn without_keys(keymap: Keymap) -> Int {
@@ -163,7 +168,7 @@ spec fn without_keys(keymap: Keymap) -> Int {
 // none itself, or that has taken the letter of another.
 spec fn helps(design: Design, now: [Keymap], after: [Keymap]) -> Bool {
   count_unlettered(after) < count_unlettered(now)
-    and count_reachable(after) >= count_reachable(now)
+    and after.sum(with_keys) >= now.sum(with_keys)
     and every keymap in after { keymap.letter(design.draft.next_id) is not none }
 }
 
@@ -175,15 +180,17 @@ fn try_split(design: Design, now: [Keymap], items: List<Id>) -> Split? {
 
   :allowed(outcome) = try_out(design, now, :fold(items)) else return none
   relieved = count_unlettered(now) - count_unlettered(outcome.keymaps)
-  if relieved <= 0 or count_reachable(outcome.keymaps) < count_reachable(now) { return none }
+  if relieved <= 0 or count_with_keys(outcome.keymaps) < count_with_keys(now) { return none }
   submenu = design.draft.next_id
   if outcome.keymaps.any(keymap => keymap.letter(submenu) is none) { return none }
 
-  disturbed = count_taken_away(now, outcome.keymaps)
-  restored = count_taken_away(outcome.keymaps, now)
-  stranded =
-    List.filled_by(now.size, at => count_stranded(outcome.keymaps[at]) - count_stranded(now[at]))
-  Split { items, outcome, relieved, disturbed, restored, stranded }
+  taken_away = count_taken_away(now, outcome.keymaps)
+  won_back = count_taken_away(outcome.keymaps, now)
+  more_without_keys = List.filled_by(now.size, at => {
+    Int(outcome.keymaps[at].commands_without_keys()) - now[at].commands_without_keys()
+  })
+
+  Split { items, outcome, relieved, taken_away, won_back, more_without_keys }
 }
 
 // A submenu of one item is only worth offering if there's no other way.
@@ -261,9 +268,11 @@ fn counting_menus_as_commands(cost: Cost) -> Cost {
 
 fn count_unlettered(keymaps: [Keymap]) -> Int { keymaps.sum(keymap => keymap.unlettered().size) }
 
+fn count_with_keys(keymaps: [Keymap]) -> Int { keymaps.sum(keymap => keymap.commands_with_keys()) }
+
 fn count_taken_away(before: [Keymap], after: [Keymap]) -> Int {
   require before.size == after.size
-  claim result == range_list(0, before.size).sum(at => taken_away(before[at], after[at]))
+  claim result == range_list(0, before.size).sum(at => familiar_only_in(before[at], after[at]))
 
   var count = 0
   for at, keymap in before {
@@ -273,17 +282,4 @@ fn count_taken_away(before: [Keymap], after: [Keymap]) -> Int {
   }
 
   count
-}
-
-fn count_stranded(keymap: Keymap) -> Int {
-  claim result == without_keys(keymap)
-
-  reachable = summarize(keymap).reachable
-  reachable.out_of - reachable.count
-}
-
-fn count_reachable(keymaps: [Keymap]) -> Int {
-  keymaps.sum(
-    keymap => keymap.lettering.rows.count(row => not row.is_menu and keymap.sequences.has(row.id))
-  )
 }

@@ -27,7 +27,7 @@ test "the split that disturbs the fewest familiar sequences comes first" {
   design = apply(design, :add(id_of(design, "File"), :command, "Noon", 0))
   keymaps = keymaps_of(design)
   best = suggest(design, keymaps, id_of(design, "File"))[0]
-  expect (best.relieved, best.disturbed) == (1, 1)
+  expect (best.relieved, best.taken_away) == (1, 1)
   expect listing(best.outcome.design) == "File=F On=FO No=FN Zip=FZ More=FM Cut=FMC Noon=FMN"
 }
 
@@ -233,7 +233,7 @@ test "a split's cost is just the familiar sequences that making it takes away" (
   before = still_familiar(design)
   for split in suggest(design, keymaps_of(design), file) {
     after = still_familiar(apply(design, :fold(split.items)))
-    expect split.disturbed == before.count(cell => not after.has(cell))
-    expect split.restored == after.count(cell => not before.has(cell))
+    expect split.taken_away == before.count(cell => not after.has(cell))
+    expect split.won_back == after.count(cell => not before.has(cell))
   }
 }
