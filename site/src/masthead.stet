@@ -4,7 +4,7 @@ import widgets/dialog
 import widgets/toasts
 import ./files { DesignMenu }
 import ./rules/changes { disturbed }
-import ./rules/departures { gone_commands }
+import ./rules/habits { misleading_keys }
 import ./workspace
 
 pub view Masthead() {
@@ -43,7 +43,7 @@ action ship() {
 
   release = Int(workspace.draft.release) + 1
   changed = workspace.keymaps.sum(
-    keymap => disturbed(keymap).size + gone_commands(workspace.draft, keymap).size
+    keymap => disturbed(keymap).size + misleading_keys(workspace.draft, keymap).size
   )
   missing = workspace.keymaps.sum(keymap => keymap.unlettered().size)
   detail = "Today's sequences become the familiar ones, which later edits will disturb as little as they can. Over all languages, this release changes {changed.with_noun("familiar sequence", "familiar sequences")} and is missing {missing.with_noun("letter", "letters")}."

@@ -4,8 +4,8 @@ import widgets/toasts
 import ./crowding { CrowdedMenus }
 import ./parts { Keys, Label, Shift }
 import ./rules/borrowing { borrow_letters, wanted_by, with_letter }
-import ./rules/changes { Change, Tally, disturbed, hijackers, summarize }
-import ./rules/departures { Gone, gone_commands }
+import ./rules/changes { Change, Tally, disturbed, summarize }
+import ./rules/habits { MisleadingKeys, hijackers, misleading_keys }
 import ./rules/letters { Letter }
 import ./rules/rows { Row }
 import ./rules/zones { cut_shortcut }
@@ -129,7 +129,7 @@ view Rival(rival: Row) {
 
 view SinceRelease() {
   live changes = disturbed(workspace.keymap)
-  live gone = gone_commands(workspace.draft, workspace.keymap)
+  live gone = misleading_keys(workspace.draft, workspace.keymap)
   live release = workspace.draft.release
 
   <section>
@@ -148,7 +148,7 @@ view SinceRelease() {
   </section>
 }
 
-view GoneCommand(command: Gone) {
+view GoneCommand(command: MisleadingKeys) {
   <li>
     <span class="what">
       <bdi>{command.path}</bdi>

@@ -1,6 +1,6 @@
 // How a language's key sequences differ from the previous release's, and how it's doing overall.
 import ./keymap { Keymap }
-import ./rows { Condition, Id, Row, Sequence }
+import ./rows { Id, Row, Sequence }
 
 pub data Change { key item: Id, before: Sequence?, after: Sequence? }
 
@@ -37,44 +37,6 @@ pub fn is_disturbed(row: Row, keymap: Keymap) -> Bool {
   claim result == has_lost_its_keys(row, keymap)
 
   row.is_familiar() and row.shipped != keymap.sequences.get(row.id)
-}
-
-// Whether typing `keys` gets the item that has this sequence. A command runs even if there are keys
-// left over.
-pub fn leads_to(keys: Str, sequence: Str, is_menu: Bool = false) -> Bool {
-  if is_menu { keys == sequence } else { keys.starts_with(sequence) }
-}
-
-pub fn is_reached(row: Row, keys: Str, keymap: Keymap) -> Bool {
-  keymap.sequences.get(row.id) is some(sequence) and leads_to(keys, sequence, is_menu: row.is_menu)
-}
-
-// Finds what someone will get by mistake if they type this item's old sequence out of habit.
-pub fn hijackers(keymap: Keymap, item: Id) -> List<Row> {
-  row = keymap.row(item) else return []
-  habit = row.shipped else return []
-  keymap.lettering.rows.filter(other => {
-    is_reached(other, habit, keymap)
-      and other.id != item
-      and can_all_hold(conditions_on(keymap, item) + conditions_on(keymap, other.id))
-  })
-}
-
-// An item's own condition, and those of the menus that it's in.
-fn conditions_on(keymap: Keymap, item: Id) -> List<Condition> {
-  var conditions = List<Condition>(), next: Id? = item
-  while next is some(id) and keymap.row(id) is some(row) {
-    if row.condition is some(condition) { conditions.push(condition) }
-    next = row.parent
-  }
-
-  conditions
-}
-
-fn can_all_hold(conditions: [Condition]) -> Bool {
-  conditions.all(condition => condition.states.any(state => {
-    conditions.all(other => other.switch != condition.switch or other.states.has(state))
-  }))
 }
 
 pub fn summarize(keymap: Keymap) -> Summary {

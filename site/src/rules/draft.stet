@@ -25,12 +25,13 @@ pub data Switch { key id: Id, name: Text, states: List<State> }
 // One item in one language.
 pub data Cell { item: Id, language: Id }
 
-// What a released item was, until it was removed or changed in kind.
-pub data Departure { kind: Kind, path: Text }
+// The saved record of a released item that has since been removed or changed in kind. `kind` is
+// what it was in the release, and `path` is where it stood before that edit.
+pub data FormerItem { kind: Kind, path: Text }
 
 // Siblings are in the order of `items`. Items, languages, switches and states all take their ids
 // from `next_id`. `release` counts the releases so far, and `shipped` has the last one's sequences,
-// even of items that have been removed since. `departed` says what those were.
+// even of items that have been removed since. `former_items` says what those were.
 pub data Draft {
   languages: Languages,
   switches: List<Switch> = [],
@@ -38,12 +39,13 @@ pub data Draft {
   labels: Map<Cell, Text> = Map(),
   pins: Map<Cell, Letter> = Map(),
   shipped: Map<Cell, Sequence> = Map(),
-  departed: Map<Cell, Departure> = Map(),
+  former_items: Map<Cell, FormerItem> = Map(),
   release: u32 = 0,
   next_id: Id,
 }
 
-pub Draft is Json
+// Designs have already been saved with the field's earlier name.
+pub Draft is Json { former_items as "departed" }
 
 // The language whose labels stand in for any that haven't been translated.
 pub fn Draft.first_language(self) -> Id { @languages[0].id }
@@ -52,7 +54,7 @@ pub fn Draft.item(self, id: Id) -> read Item? { @items.first_where(item => item.
 
 // What an item that has a released sequence was in that release.
 pub fn Draft.released_kind(self, cell: Cell) -> Kind? {
-  if @departed.get(cell) is some(departure) { departure.kind } else { @item(cell.item)?.kind }
+  if @former_items.get(cell) is some(former) { former.kind } else { @item(cell.item)?.kind }
 }
 
 // Whether this is a command or a menu, in one of the languages.

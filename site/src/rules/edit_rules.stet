@@ -58,7 +58,7 @@ spec fn removes_items(change: Edit) -> Bool {
 
 spec fn shipping_records_what_showed(change: Edit, before: Design, after: Draft) -> Bool {
   if change == :ship {
-    records(after.shipped, keymaps_of(before)) and after.departed.is_empty()
+    records(after.shipped, keymaps_of(before)) and after.former_items.is_empty()
   }
 }
 
@@ -72,7 +72,7 @@ spec fn other_edits_keep_the_release(change: Edit, before: Draft, after: Draft) 
         and if change is :remove(_) | :merge(_) {
           keeps_released_kind(before, after, cell)
         } else {
-          after.departed.get(cell) == before.departed.get(cell)
+          after.former_items.get(cell) == before.former_items.get(cell)
         }
     }
   }

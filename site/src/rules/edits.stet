@@ -141,7 +141,7 @@ fn remove_language(edit draft: Draft, id: Id) {
   draft.languages = draft.languages.filter(language => language.id != id)
   draft.drop_labels_and_pins(cell => cell.language == id)
   draft.shipped.retain((cell, _) => cell.language != id)
-  draft.departed.retain((cell, _) => cell.language != id)
+  draft.former_items.retain((cell, _) => cell.language != id)
 }
 
 fn add_switch(edit draft: Draft, name: Str, states: [Text]) {

@@ -112,7 +112,7 @@ test "what's recorded of a removed command goes with its language" {
     change(edit design, made)
   }
 
-  expect design.draft.departed.keys() == [save]
+  expect design.draft.former_items.keys() == [save]
 }
 
 test "items share a letter for as long as a switch keeps them apart" {

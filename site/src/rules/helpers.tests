@@ -86,6 +86,19 @@ pub fn starting_design() -> Design {
   design
 }
 
+// Open and New have to make way for On and No, and the menu "…" can't be opened by a key.
+pub const crowded_outline = """
+  English   | Uses
+  &File
+    &Open   | 5
+    &New    | 9
+    &Save
+    On
+    No
+  …
+    About
+  """
+
 // The sample, with what's hardest to write in an outline and to match again.
 pub fn awkward_sample() -> Design {
   var design = inkwell()

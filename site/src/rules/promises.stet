@@ -1,10 +1,10 @@
 // The rules as a designer would state them: about the items that they wrote down, and the letters
 // and sequences that the page looks up for them. Nothing here runs.
-import ./changes { disturbed, is_reached }
-import ./departures { gone_commands, is_gone_and_misleading, was_reached }
+import ./changes { disturbed }
 import ./design { Design }
 import ./draft { Cell, Item }
 import ./edits { Edit, apply }
+import ./habits { is_gone_and_misleading, is_reached, misleading_keys, was_reached }
 import ./keymap { Keymap }
 import ./lettering { is_spelled }
 import ./letters { Letter, is_offered_by, is_one_key, letter_of, occurs_in }
@@ -154,11 +154,11 @@ pub proof fn keys_that_reach_something_new_instead_are_listed(
 
   claim keymap.sequences.get(item) == keys
     or (any change in disturbed(keymap) { change.item == item })
-    or any gone in gone_commands(draft, keymap) { gone.item == item }
+    or any listed in misleading_keys(draft, keymap) { listed.item == item }
 
   spec rows = keymap.lettering.rows
   if keymap.sequences.get(item) == keys { return }
-  if draft.departed.has(cell) {
+  if draft.former_items.has(cell) {
     prove is_gone_and_misleading(item, draft, keymap)
   } else {
     prove any row in rows { row.id == item and not row.is_menu and row.shipped == keys }

@@ -6,7 +6,7 @@ import ./rows { Id, Sequence }
 // `keymaps` are those of the draft's design.
 pub fn ship(edit draft: Draft, keymaps: [Keymap]) {
   draft.shipped = all_sequences(keymaps)
-  draft.departed.clear()
+  draft.former_items.clear()
   draft.release += 1
 }
 

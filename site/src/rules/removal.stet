@@ -1,5 +1,5 @@
 // How items leave a draft, whether by Delete or by a merge.
-import ./draft { Cell, Departure, Draft, Item, Kind }
+import ./draft { Cell, Draft, FormerItem, Item, Kind }
 import ./rows { Id }
 
 // Deletes an item, and all that's inside it.
@@ -34,7 +34,7 @@ pub fn replace_items(edit draft: Draft, take items: List<Item>) {
     items,
     labels: draft.labels,
     pins: draft.pins,
-    departed: draft.departed,
+    former_items: draft.former_items,
   })
 
   claim every cell: Cell { keeps_released_kind(old draft, draft, cell) }
@@ -46,34 +46,34 @@ pub fn replace_items(edit draft: Draft, take items: List<Item>) {
 
   kept = Set.of(items.map(item => item.id))
   gone = Set.of(draft.items.map(item => item.id).filter(id => not kept.has(id)))
-  draft.departed = departures(draft, items)
+  draft.former_items = former_items_after(draft, items)
   draft.items = items
   draft.drop_labels_and_pins(cell => gone.has(cell.item))
 }
 
-// Returns what `departed` has to be once an edit leaves the draft with these items.
-fn departures(before: Draft, items: [Item]) -> Map<Cell, Departure> {
+// Returns what `former_items` has to be once an edit leaves the draft with these items.
+fn former_items_after(before: Draft, items: [Item]) -> Map<Cell, FormerItem> {
   claim every cell, _ in before.shipped {
     if before.released_kind(cell) is some(kind) {
       match result.get(cell) {
-        some(departure) => departure.kind == kind
+        some(former) => former.kind == kind
         none => items.first_where(item => item.id == cell.item)?.kind == kind
       }
     }
   }
 
-  var departed = copy before.departed
+  var former_items = copy before.former_items
   (kinds_before, kinds_after) = (kinds_of(before.items), kinds_of(items))
   for cell, _ in before.shipped {
-    kind = before.departed.get(cell)?.kind else kinds_before.get(cell.item) else continue
+    kind = before.former_items.get(cell)?.kind else kinds_before.get(cell.item) else continue
     if kinds_after.get(cell.item) == kind {
-      _ = departed.swap_remove(cell)
-    } else if not departed.has(cell) {
-      departed[cell] = Departure { kind, path: before.path(cell.item, cell.language) }
+      _ = former_items.swap_remove(cell)
+    } else if not former_items.has(cell) {
+      former_items[cell] = FormerItem { kind, path: before.path(cell.item, cell.language) }
     }
   }
 
-  departed
+  former_items
 }
 
 pub spec fn keeps_released_kind(before: Draft, after: Draft, cell: Cell) -> Bool {
