@@ -5,7 +5,7 @@ import ./parts { Keys }
 import ./rules/draft { Cell, Item }
 import ./rules/edits { Edit, Move }
 import ./rules/keymap { Rivalry }
-import ./rules/letters { is_one_key }
+import ./rules/letters { is_full_width_capital }
 import ./rules/rows { Id }
 import ./showing { ConditionFields }
 import ./workspace
@@ -51,7 +51,11 @@ view LetterPicker(cell: Cell) {
     <h3>"Its letter in {workspace.language_name}"</h3>
     <p class="muted">
       if @unoffered_pin is some(letter) {
-        fault = if is_one_key(letter) { "its label doesn't offer" } else { "no one key types" }
+        fault = if is_full_width_capital(letter) {
+          "no one key types"
+        } else {
+          "its label doesn't offer"
+        }
         "It's pinned to {letter}, but {fault} {letter}. Press it to unpin it, and it won't be offered again."
       } else if @rivalries.is_empty() {
         "Its label has no letter that one key can type."

@@ -41,7 +41,7 @@ fn needs_input_method(character: Char) -> Bool {
 
 // A full-width Latin letter takes an input method too, so no label offers it. It still counts as a
 // letter, since a design that was saved earlier may have a pin on one.
-pub fn is_one_key(letter: Letter) -> Bool { letter is not 'Ａ'..='Ｚ' }
+pub fn is_full_width_capital(letter: Letter) -> Bool { letter is 'Ａ'..='Ｚ' }
 
 pub fn occurs_in(letter: Letter, label: Str) -> Bool {
   label.char_list().any(character => letter_of(character) == letter)
@@ -50,7 +50,7 @@ pub fn occurs_in(letter: Letter, label: Str) -> Bool {
 pub fn is_offered_by(letter: Letter, label: Str) -> Bool {
   characters = label.char_list()
   zones = zones_of(characters)
-  is_one_key(letter)
+  not is_full_width_capital(letter)
     and any at in 0..characters.size { zones[at] == :open and letter_of(characters[at]) == letter }
 }
 
@@ -63,13 +63,17 @@ pub fn letters_in(label: Str) -> List<Letter> {
   var found = List<Letter>()
   for at, character in characters {
     invariant every i in 0..at {
-      if zones[i] == :open and letter_of(characters[i]) is some(letter) and is_one_key(letter) {
+      if zones[i] == :open
+          and letter_of(characters[i]) is some(letter)
+          and not is_full_width_capital(letter) {
         found.has(letter)
       }
     }
 
     letter = letter_of(character) else continue
-    if zones[at] == :open and is_one_key(letter) and not found.has(letter) { found.push(letter) }
+    if zones[at] == :open and not is_full_width_capital(letter) and not found.has(letter) {
+      found.push(letter)
+    }
   }
 
   found
@@ -119,7 +123,7 @@ pub fn choices(label: Str, pin: Letter? = none) -> List<Choice> {
 }
 
 fn is_eligible(letter: Letter, zone: Zone, pin: Letter?) -> Bool {
-  (zone == :open and is_one_key(letter)) or letter == pin
+  (zone == :open and not is_full_width_capital(letter)) or letter == pin
 }
 
 // The letter is at this position, and at none that's in a better zone.

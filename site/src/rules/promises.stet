@@ -7,7 +7,7 @@ import ./edits { Edit, apply }
 import ./habits { is_gone_and_misleading, is_reached, misleading_keys, was_reached }
 import ./keymap { Keymap }
 import ./lettering { is_spelled }
-import ./letters { Letter, is_offered_by, is_one_key, letter_of, occurs_in }
+import ./letters { Letter, is_full_width_capital, is_offered_by, letter_of, occurs_in }
 import ./removal { keeps_released_kind }
 import ./rows { Id, Row, are_rivals, can_appear_together, is_shown }
 import ./zones { is_bracketed_letter, is_code }
@@ -35,13 +35,9 @@ pub proof fn a_pin_is_honored(keymap: Keymap, design: Design, item: Item) {
   }
 }
 
-pub proof fn only_a_pin_gives_a_letter_that_no_key_types(
-  keymap: Keymap,
-  design: Design,
-  item: Item,
-) {
+pub proof fn only_a_pin_gives_a_full_width_letter(keymap: Keymap, design: Design, item: Item) {
   require is_lettered_by(keymap, design, item)
-  claim if keymap.letter(item.id) is some(letter) and not is_one_key(letter) {
+  claim if keymap.letter(item.id) is some(letter) and is_full_width_capital(letter) {
     design.draft.pins.get(Cell { item: item.id, language: keymap.language }) == letter
   }
 }
