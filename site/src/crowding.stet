@@ -8,13 +8,14 @@ pub live crowded = crowded_menus(workspace.keymaps)
 
 // Finding one menu's splits letters the whole design several times over. So if several menus are
 // overcrowded, they wait until they're asked for, unless they're few and the design is small.
-const most_menus_unasked = 3
-const most_labels_unasked = 1000
+const most_unasked_if_small = 3
+const most_unasked_if_large = 1
+const most_labels_if_small = 1000
 
 live label_count = workspace.draft.items.size * workspace.draft.languages.size
-
-live waits_to_be_asked = @crowded.size
-  > if @label_count > most_labels_unasked { 1 } else { most_menus_unasked }
+live is_small = @label_count <= most_labels_if_small
+live most_unasked = if @is_small { most_unasked_if_small } else { most_unasked_if_large }
+live waits_to_be_asked = @crowded.size > @most_unasked
 
 var asked_for = Map<Id?, List<Split>>()
 

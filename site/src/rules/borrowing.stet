@@ -95,14 +95,15 @@ fn with_room(wanted: Map<Id, Letter>, now: Keymap) -> Map<Id, Letter> {
 }
 
 // Taking a row's letter away outweighs leaving out any number of newcomers, of which menus go last.
+const losing_a_letter = Cost.ranked(first: 1)
+const leaving_out_a_command = Cost.ranked(second: 1)
+const leaving_out_a_menu = Cost.ranked(second: 1, third: 1)
+
+// Any letter will do, so only going without one costs anything.
 fn bids_for_room(row: Row, wanted: Letter?) -> List<Bid> {
   letters = if (wanted else row.pin) is some(only) { [only] } else { letters_in(row.label) }
-  going_without = if wanted is none {
-    Cost { out_of_reach: 1 }
-  } else {
-    Cost { uses_affected: 1, menus_out_of_reach: if row.is_menu { 1 } else { 0 } }
-  }
-
+  leaving_out = if row.is_menu { leaving_out_a_menu } else { leaving_out_a_command }
+  going_without = if wanted is none { losing_a_letter } else { leaving_out }
   letters.map(letter => Bid { letter, cost: Cost {} }) + [Bid { letter: none, cost: going_without }]
 }
 

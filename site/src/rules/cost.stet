@@ -15,6 +15,12 @@ pub data Cost {
 
 pub Cost is Ordered
 
+// A cost for a search that weighs other things than these, and needs only their order. It leaves
+// `disturbed` alone, since that also decides how long a search goes on.
+pub fn Cost.ranked(first: Int = 0, second: Int = 0, third: Int = 0) -> Cost {
+  Cost { out_of_reach: first, uses_affected: second, menus_out_of_reach: third }
+}
+
 pub fn Cost.plus(self, other: Cost) -> Cost {
   Cost {
     out_of_reach: @out_of_reach + other.out_of_reach,
@@ -45,3 +51,5 @@ expect Cost { disturbed: 99, uses_affected: 99 } < Cost { out_of_reach: 1 }
 expect Cost { uses_affected: 99, awkwardness: 99 } < Cost { disturbed: 1 }
 expect Cost { menus_out_of_reach: 99, awkwardness: 99 } < Cost { uses_affected: 1 }
 expect Cost { awkwardness: 99 } < Cost { menus_out_of_reach: 1 }
+expect Cost.ranked(second: 99, third: 99) < Cost.ranked(first: 1)
+expect Cost.ranked(third: 99) < Cost.ranked(second: 1)

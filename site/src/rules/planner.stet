@@ -39,20 +39,25 @@ pub fn assign(rows: List<Row>) -> Assignment {
   claim result.lettering.rows == rows
 
   best = plan(rows, none, "")
-  var lettering = Lettering(rows, best.letters(rows.size))
+  found = Lettering(rows, best.letters(rows.size))
+  lettering = if best.is_cheapest { found } else { searched_again(rows, found) }
+  Assignment { lettering, is_cheapest: best.is_cheapest }
+}
 
-  // A search that was cut short may get further when it starts from its own answer, as it will once
-  // that's released. Whatever it would find then is taken now, so that a release changes nothing.
-  while not best.is_cheapest {
+// A search that was cut short may get further when it starts from its own answer, as it will once
+// that's released. Whatever it would find then is taken now, so that a release changes nothing.
+fn searched_again(rows: List<Row>, take lettering: Lettering) -> Lettering {
+  proved require pins_fit(rows) and lettering.rows == rows
+  claim result.rows == rows
+
+  loop {
     sequences = lettering.sequences()
-    if sequences.size == rows.size { break }
+    if sequences.size == rows.size { return lettering }
     released = rows.map(row => Row { ..row, shipped: sequences.get(row.id) })
     next = Lettering(rows, plan(released, none, "").letters(rows.size))
-    if reach(rows, next.sequences()) <= reach(rows, sequences) { break }
+    if reach(rows, next.sequences()) <= reach(rows, sequences) { return lettering }
     lettering = next
   }
-
-  Assignment { lettering, is_cheapest: best.is_cheapest }
 }
 
 // How many commands have a sequence, then how much they're used, and then how many menus have one.
