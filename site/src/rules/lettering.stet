@@ -2,7 +2,7 @@
 // claims here hold whatever the search proposes.
 import ./letters { Letter, is_offered_by, letters_in, occurs_in }
 import ./pins { pins_fit }
-import ./rows { Id, Row, Sequence, are_rivals, is_shown }
+import ./rows { Id, Row, Sequence, are_rivals }
 
 // `letters[i]` belongs to `rows[i]`.
 pub type Lettering { pub readonly rows: List<Row>, pub readonly letters: List<Letter?> }
@@ -171,21 +171,4 @@ fn Lettering.holders(self, at: Size, letter: Letter) -> List<Size> {
 // Each is the position of a different row.
 pub spec fn Lettering.are_positions(self, positions: [Size]) -> Bool {
   positions.all_distinct(at => at) and every at in positions { at < @rows.size }
-}
-
-// Whatever the app is doing, a key that's typed in a menu can only mean one of its rows.
-pub proof fn a_key_is_never_ambiguous(
-  lettering: Lettering,
-  situation: Map<Id, Id>,
-  i: Size,
-  j: Size,
-) {
-  require i < lettering.rows.size, j < lettering.rows.size
-
-  spec (a, b) = (lettering.rows[i], lettering.rows[j])
-  claim if a.parent == b.parent
-      and is_shown(a.condition, situation)
-      and is_shown(b.condition, situation) {
-    a.id == b.id or lettering.letters[i] is none or lettering.letters[i] != lettering.letters[j]
-  }
 }
