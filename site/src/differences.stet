@@ -1,16 +1,14 @@
-// The lists in a merge's preview. Each has a heading that sums it up, and a long one starts out
-// folded under that, so that a large merge can still be taken in at a glance.
+// The lists in a merge's preview.
 import icons { Icon }
 import ./pairing { Added, Paired }
+import ./parts { OldAndNew, What }
 import ./preview { Consequence }
 import ./rules/comparison { Rearranged }
 import ./rules/counterparts { Pair }
-import ./rules/draft { Cell, Draft, Item }
+import ./rules/draft { Cell, Item }
 import ./rules/forecast { Forecast, NewKeys }
-import ./rules/rows { Id }
+import ./topics { Fold, Topic, name_in, place_in, whereabouts }
 import ./workspace
-
-const most_rows_unfolded = 10
 
 pub view Differences(seen: Forecast, on.pairs: List<Pair>) {
   <NewAndSkipped seen={seen}/>
@@ -27,48 +25,6 @@ pub view Differences(seen: Forecast, on.pairs: List<Pair>) {
       <Sequences keys={keys} language={seen.after.language_name(keys.keymap.language)}/>
     }
   }
-}
-
-// It isn't drawn if it has no rows.
-pub view Topic(title: Str, size: Int, children: view(), ...details) {
-  if size == 0 { return }
-
-  <Fold title={title} size={size} ...>children()</Fold>
-}
-
-view Fold(title: Str, size: Int, children: view(), ...details) {
-  var starts_open = size <= most_rows_unfolded
-
-  <details open={@starts_open} ...>
-    <summary>{title}</summary>
-    <ul class="changes">children()</ul>
-  </details>
-}
-
-pub view What(name: Str, note: Str = "") {
-  <span class="what">
-    <bdi>{name}</bdi>
-    if not note.is_empty() { <small>{note}</small> }
-  </span>
-}
-
-pub view OldAndNew(before: Str, after: Str) {
-  <span class="old-and-new">
-    <bdi class="muted">{before}</bdi>
-    <span class="muted" role="img" aria-label="becomes">" → "</span>
-    <bdi>{after}</bdi>
-  </span>
-}
-
-pub fn name_in(draft: Draft, item: Id) -> Text { draft.label(item, draft.first_language()) }
-
-pub fn place_in(draft: Draft, menu: Id?) -> Text {
-  menu.map(id => draft.path(id, draft.first_language())) else "The menu bar"
-}
-
-pub fn whereabouts(draft: Draft, item: Item) -> Text {
-  menu = item.parent else return "A menu on the bar"
-  "{if item.kind == :menu { "A menu in" } else { "In" }} {place_in(draft, menu)}"
 }
 
 view NewAndSkipped(seen: Forecast) {

@@ -2,10 +2,11 @@
 // unpaired.
 import unicode
 import widgets/combobox
-import ./differences { OldAndNew, Topic, What, name_in, place_in, whereabouts }
+import ./parts { OldAndNew, What }
 import ./rules/counterparts { Pair }
 import ./rules/draft { Draft, Item }
 import ./rules/forecast { Forecast }
+import ./topics { Topic, name_in, place_in, whereabouts }
 import ./workspace
 
 // An added item's id changes as others are paired, so it goes by its line.

@@ -27,3 +27,19 @@ pub view Shift(before: Str?, after: Str?) {
     <Keys sequence={after}/>
   </span>
 }
+
+pub view OldAndNew(before: Str, after: Str) {
+  <span class="old-and-new">
+    <bdi class="muted">{before}</bdi>
+    <span class="muted" role="img" aria-label="becomes">" → "</span>
+    <bdi>{after}</bdi>
+  </span>
+}
+
+// What a row in a list of changes is about.
+pub view What(name: Str, note: Str = "") {
+  <span class="what">
+    <bdi>{name}</bdi>
+    if not note.is_empty() { <small>{note}</small> }
+  </span>
+}

@@ -2,7 +2,7 @@
 // afterward.
 import ./crowding
 import ./moving
-import ./parts { Shift }
+import ./parts { Shift, What }
 import ./rules/changes { Change }
 import ./rules/rows { Row }
 import ./rules/trial { Outcome, Trial, try_out }
@@ -60,7 +60,7 @@ view Consequences(outcome: Outcome) {
 
 pub view Consequence(change: Change, row: Row) {
   <li>
-    <span class="what"><bdi>{row.label}</bdi></span>
+    <What name={row.label}/>
     if change.after is none {
       <span class="tag lost">"loses its keys"</span>
     } else if row.is_familiar() and change.after == row.shipped {

@@ -2,10 +2,10 @@
 // release.
 import widgets/toasts
 import ./crowding { CrowdedMenus }
-import ./parts { Keys, Label, Shift }
+import ./parts { Keys, Label, Shift, What }
 import ./rules/borrowing { borrow_letters, wanted_by, with_letter }
 import ./rules/changes { Change, Tally, disturbed, summarize }
-import ./rules/habits { MisleadingKeys, hijackers, misleading_keys }
+import ./rules/habits { hijackers, misleading_keys }
 import ./rules/letters { Letter }
 import ./rules/rows { Row }
 import ./rules/zones { cut_shortcut }
@@ -142,36 +142,39 @@ view SinceRelease() {
       <p class="muted">"No familiar sequence has changed in {workspace.language_name}."</p>
     }
     <ul class="changes">
-      for command in @gone { <GoneCommand command={command}/> }
+      for command in @gone {
+        <LostKeys
+          path={command.path}
+          remark="Gone"
+          reached={command.reached}
+          before={command.keys}
+          after={none}
+        />
+      }
       for change in @changes { <Disturbance change={change}/> }
     </ul>
   </section>
 }
 
-view GoneCommand(command: MisleadingKeys) {
-  <li>
-    <span class="what">
-      <bdi>{command.path}</bdi>
-      <small>
-        "Gone · the old keys now reach {command.reached.map(row => row.label).join(" or ")}"
-      </small>
-    </span>
-    <Shift before={command.keys} after={none}/>
-  </li>
-}
-
 view Disturbance(change: Change) {
-  live others = hijackers(workspace.keymap, change.item).map(row => row.label)
   live uses = workspace.keymap.row(change.item)?.uses else 0
 
+  <LostKeys
+    path={workspace.draft.path(change.item, workspace.language)}
+    remark="{@uses.with_commas()} {if @uses == 1 { "use" } else { "uses" }}"
+    reached={hijackers(workspace.keymap, change.item)}
+    before={change.before}
+    after={change.after}
+  />
+}
+
+// `reached` has what the old keys reach instead, if anything.
+view LostKeys(path: Str, remark: Str, reached: [Row], before: Str?, after: Str?) {
+  live labels = reached.map(row => row.label).join(" or ")
+  live warning = if reached.is_empty() { "" } else { " · the old keys now reach {@labels}" }
+
   <li>
-    <span class="what">
-      <bdi>{workspace.draft.path(change.item, workspace.language)}</bdi>
-      <small>
-        "{@uses.with_commas()} {if @uses == 1 { "use" } else { "uses" }}"
-        if not @others.is_empty() { " · the old keys now reach {@others.join(" or ")}" }
-      </small>
-    </span>
-    <Shift before={change.before} after={change.after}/>
+    <What name={path} note="{remark}{@warning}"/>
+    <Shift before={before} after={after}/>
   </li>
 }
