@@ -6,22 +6,24 @@ import widgets/toasts
 import widgets/tooltips
 import ./adding { AddMenu }
 import ./board { Board }
-import ./files { FileDialogs, UnreadableNotice }
+import ./design_menu { DesignDialogs }
+import ./files { UnreadableNotice }
 import ./inspector { Inspector }
 import ./masthead { Masthead }
 import ./overview { Overview }
 import ./preview
 import ./rehearsal { Rehearsal }
+import ./replacing
 import ./report { Report }
 import ./setup
 import ./workspace
 
 // The design only changes by an edit, which keeps the pins, or by Undo, Redo or loading another.
-claim never uses workspace.replace_design except [workspace.attempt, files.load]
+claim never uses workspace.replace_design except [workspace.attempt, replacing.load]
 claim never uses Storage.set except [workspace.replace_design, workspace.undo, workspace.redo]
 
 // Another is only loaded if no work would be lost, or from the dialog that asks.
-claim never uses files.load except [files.offer, files.ReplaceDialog]
+claim never uses replacing.load except [replacing.offer, replacing.ReplaceDialog]
 
 table Screen | title: Str {
   menus      | "Menus"
@@ -56,7 +58,7 @@ view Page() {
       }
     </aside>
     <setup.SetupDialog/>
-    <FileDialogs/>
+    <DesignDialogs/>
     <dialog.ConfirmDialog/>
     <toasts.ToastList/>
     <tooltips.Tooltips/>

@@ -3,10 +3,11 @@ import icons { Icon }
 import extra/sortable
 import ./adding { AddItem }
 import ./crowding
-import ./files
 import ./moving
 import ./parts { Keys, Label }
 import ./preview
+import ./prompts
+import ./replacing { load_sample }
 import ./rules/changes { is_disturbed }
 import ./rules/draft { Item }
 import ./workspace
@@ -45,8 +46,8 @@ view NoMenus() {
     <h2>"No menus yet"</h2>
     <p>"Name the first one under “New menu”, or bring in the ones that you have."</p>
     <div class="row">
-      <button on.click={files.ask_for_outline()}>"Paste an outline"</button>
-      <button on.click={files.load_sample()}>"See the sample"</button>
+      <button on.click={prompts.show(:outline)}>"Paste an outline"</button>
+      <button on.click={load_sample()}>"See the sample"</button>
     </div>
   </div>
 }

@@ -1,79 +1,9 @@
 import test_tabs { css, open_tab }
-import ./steps { choose, enter, menu, paste, saved, type_outline }
 import ./rules/outline { read_outline }
+import ./rules/sample { inkwell }
+import ./steps { choose, enter, menu }
 
 with test_tabs
-
-test "a pasted outline replaces the menus, once its mistake is mended, and Undo brings them back" {
-  tab = open_tab("/")
-  paste(tab, "English | Uses\n&Game\n  Ne&w | lots")
-  expect tab.texts(css("dialog .alert"))
-    == ["Line 3: “lots” isn't a count from 0 to 1,000,000,000."]
-  tab.press("escape")
-  choose(tab, "Paste an outline…")
-  tab.type("Outline", tab.value("Outline").replace("lots", "5\n  Next"))
-  tab.click("Replace the menus")
-  expect menu(tab, "Game") == "New=GW Next=GN" and tab.count(css(".languages button")) == 1
-  tab.click("Undo edit")
-  expect tab.texts(css(".bar-title .label")) == ["File", "Edit", "View", "Tools"]
-}
-
-test "the page says so when it can't use a letter that an outline marks" {
-  tab = open_tab("/")
-  paste(tab, "English\nFile\n  Sen&d")
-  expect tab.texts(css(".toast[data-kind=warning]")).any(text => text.contains("on line 3"))
-}
-
-test "each mark in an outline is either a familiar sequence or in the warning" {
-  (file, export, pdf, datei) = (each("", "&"), each("", "&"), each("", "&"), each("", "&"))
-  tab = open_tab("/")
-  paste(tab, "English | Deutsch\n{file}File | {datei}Datei\n  {export}Export\n    {pdf}PDF")
-
-  // The two lower lines have their marks in both languages.
-  marks = file.size + datei.size + 2 * (export.size + pdf.size)
-  lost = marks - saved(tab).draft.shipped.size
-  warnings = tab.texts(css(".toast[data-kind=warning]"))
-  expect warnings.size == min(lost, 1)
-  expect warnings.all(text => text.contains(lost.with_noun("marked letter", "marked letters")))
-}
-
-test "the browser asks before a reload takes an outline that hasn't been loaded" {
-  tab = open_tab("/")
-  type_outline(tab, "English\nGame")
-  tab.reload()
-  expect tab.browser_messages() == ["Leave site?"]
-
-  paste(tab, "English\nGame")
-  tab.reload()
-  expect tab.browser_messages().size == 1
-}
-
-test "the downloaded outline has the menus as they are now" {
-  tab = open_tab("/")
-  paste(tab, "English | Deutsch | Uses\n&Game | &Spiel\n  &New | | 5")
-  enter(tab, "Add to Game", "A | B")
-  choose(tab, "Download the outline")
-  expect tab.downloads()[0].text().lines() == [
-    "English      | Deutsch | Uses",
-    "Game         | Spiel",
-    "  New        |         | 5",
-    "  A &#124; B |         | 0",
-  ]
-}
-
-test "the example in the outline's field is one that can be read" {
-  expect read_outline(example_outline).draft.items.size == 5
-}
-
-test "a design can be built from nothing" {
-  tab = open_tab("/")
-  choose(tab, "Start from nothing")
-  expect tab.is_visible("No menus yet") and tab.is_disabled("Ship release 1")
-  expect tab.texts(css(".figures dd")) == ["0 of 0", "0 of 0"]
-  enter(tab, "New menu", "Game")
-  enter(tab, "Add to Game", "Quit")
-  expect menu(tab, "Game") == "Quit=GQ" and not tab.is_visible("No menus yet")
-}
 
 test "a saved copy opens again, and one with a pin that can't be honored is turned away" {
   tab = open_tab("/")

@@ -2,7 +2,7 @@
 import icons { Icon }
 import widgets/dialog
 import widgets/toasts
-import ./files { DesignMenu }
+import ./design_menu { DesignMenu }
 import ./rules/changes { disturbed }
 import ./rules/habits { misleading_keys }
 import ./workspace

@@ -1,12 +1,27 @@
 // The dialog that shows what merging an outline would do, and applies it. It's worked out from the
 // design as it stands, so it follows another tab's saves.
 import widgets/dialog
+import widgets/toasts
 import ./differences { Differences }
+import ./prompts
 import ./rules/forecast { Forecast, forecast }
 import ./rules/merge { Merge, Way }
-import ./rules/outline { outline_for }
+import ./rules/outline { Mistake, outline_for }
 import ./rules/pins { BrokenPin }
 import ./workspace
+
+// Opens the preview, unless the outline has a mistake.
+pub fn start_merge(text: Str, way: Way) fails Mistake {
+  _ = outline_for(workspace.draft, text)
+  prompts.show(:merge(text, way))
+}
+
+fn apply_merge(text: Str, merge: Merge) {
+  if not workspace.make(:merge(merge)) { return }
+  prompts.close()
+  prompts.mark_as_used(text)
+  toasts.show("The outline is merged. Undo takes it all back.")
+}
 
 // Another tab can rename the first language, so an outline may be refused after it was first read.
 type Outlook = ready(Forecast) | refused(reason: Text)
@@ -22,7 +37,7 @@ fn outlook_for(text: Str, way: Way) -> Outlook {
 
 // Neither a second press of Enter nor the rest of a double click is taken for Apply, so the focus
 // starts on the lists.
-pub view MergeDialog(text: Str, way: Way, on.apply: Merge, on.back, on.close) {
+pub view MergeDialog(text: Str, way: Way) {
   var chosen = way
   live outlook = outlook_for(text, @chosen)
   live can_apply =
@@ -33,7 +48,7 @@ pub view MergeDialog(text: Str, way: Way, on.apply: Merge, on.back, on.close) {
     "If you update the menus"
   }
 
-  <dialog.AlertDialog class="merge" aria-label={title} on.close={on.close()}>
+  <dialog.AlertDialog class="merge" aria-label={title} on.close={prompts.close()}>
     <h2>{title}</h2>
     match @outlook {
       :refused(reason) => <p class="alert danger" role="alert">{reason}</p>
@@ -46,12 +61,14 @@ pub view MergeDialog(text: Str, way: Way, on.apply: Merge, on.back, on.close) {
       }
     </div>
     <footer>
-      <button class="ghost back" on.click={on.back()}>"Edit the outline"</button>
-      <button on.click={on.close()}>"Cancel"</button>
+      <button class="ghost back" on.click={prompts.show(:outline)}>"Edit the outline"</button>
+      <button on.click={prompts.close()}>"Cancel"</button>
       <button
         class="primary"
         disabled={not @can_apply}
-        on.click={if event.click_count <= 1 and @outlook is :ready(seen) { on.apply(seen.merge) }}
+        on.click={
+          if event.click_count <= 1 and @outlook is :ready(seen) { apply_merge(text, seen.merge) }
+        }
       >
         "Apply"
       </button>

@@ -51,6 +51,16 @@ test "Replace can be undone, and the blank design gives way with no question" {
   expect not is_asking(tab) and tab.texts(css(".bar-title .label")).size == 4
 }
 
+test "a design can be built from nothing" {
+  tab = open_tab("/")
+  choose(tab, "Start from nothing")
+  expect tab.is_visible("No menus yet") and tab.is_disabled("Ship release 1")
+  expect tab.texts(css(".figures dd")) == ["0 of 0", "0 of 0"]
+  enter(tab, "New menu", "Game")
+  enter(tab, "Add to Game", "Quit")
+  expect menu(tab, "Game") == "Quit=GQ" and not tab.is_visible("No menus yet")
+}
+
 test "a bad outline is refused before any question, and a good one's text outlasts Cancel" {
   tab = open_game()
   paste(tab, "English | Uses\n&Play\n  Ne&w | lots")
