@@ -268,7 +268,11 @@ fn counting_menus_as_commands(cost: Cost) -> Cost {
 
 fn count_unlettered(keymaps: [Keymap]) -> Int { keymaps.sum(keymap => keymap.unlettered().size) }
 
-fn count_with_keys(keymaps: [Keymap]) -> Int { keymaps.sum(keymap => keymap.commands_with_keys()) }
+fn count_with_keys(keymaps: [Keymap]) -> Int {
+  claim result == keymaps.sum(with_keys)
+
+  keymaps.sum(keymap => keymap.commands_with_keys())
+}
 
 fn count_taken_away(before: [Keymap], after: [Keymap]) -> Int {
   require before.size == after.size
