@@ -1,5 +1,5 @@
 import test_tabs { css, open_tab }
-import ./steps { label }
+import ./steps { download_for_app, label, menu, paste }
 
 with test_tabs
 
@@ -26,6 +26,30 @@ test "each language has its own letters" {
   tab.click("Русский")
   expect tab.texts(css(".bar-title u")) == ["Ф", "П", "В", "И"]
   expect tab.count(css(".unlettered")) == 0
+}
+
+test "README.md's example runs as it's shown" {
+  tab = open_tab("/")
+  paste(tab, """
+    English  | Deutsch
+    &File    | &Datei
+      &Save  | &Speichern
+      &Print | &Drucken
+      Share  | Senden
+    """)
+  expect menu(tab, "File") == "Save=FS Print=FP Share=FH"
+  expect tab.texts(css(".figures dd"))[1] == "2 of 2"
+  tab.click(label("Share"))
+  tab.click("Pin A")
+  expect download_for_app(tab).map(row => row.join(",")) == [
+    "Item,English,English keys,Deutsch,Deutsch keys",
+    "File,&File,F,&Datei,D",
+    "File › Save,&Save,FS,&Speichern,DS",
+    "File › Print,&Print,FP,&Drucken,DD",
+    "File › Share,Sh&are,FA,S&enden,DE",
+  ]
+
+  expect tab.is_visible("Ship release 2")
 }
 
 test "every screen fits a phone, and the inspector comes up within it" {
